@@ -1,0 +1,176 @@
+// Formulas in x, and how they're read from text.
+import scan { Scanner }
+import ./functions { Function }
+import ./interval { Interval, point }
+import ./operators { Operator }
+
+pub type Formula =
+  | x
+  | number(Interval)  // This encloses the number that was written, since 0.1 isn't a float.
+  | negate(Formula)
+  | call(Function, Formula)
+  | combine(Operator, Formula, Formula)
+
+// `column` counts characters from 1.
+pub data SyntaxError { column: Int, message: Text }
+
+// Formulas are read and evaluated by recursion. These keep that within the stack.
+const max_nesting = 200
+const max_characters = 10_000
+
+const digits = ascii_set("0123456789")
+const letters = ascii_set_where(c => c.is_letter())
+
+// Reads a formula, which may follow a label such as `y =` or `f(x) =`.
+pub fn parse(text: Str) -> Formula {
+  if text.char_count() > max_characters {
+    fail SyntaxError {
+      column: 1,
+      message: "a formula can have {max_characters} characters at most",
+    }
+  }
+
+  var input = scan.new(text)
+  parse_all(edit input) catch e {
+    problem = match e {
+      scan.ParseError(found) => found
+      TooDeep(_) => input.error("this is nested too deeply")
+    }
+
+    fail SyntaxError { column: problem.column, message: problem.message }
+  }
+}
+
+fn parse_all(edit input: Scanner) -> Formula {
+  skip_label(edit input)
+  formula = parse_sum(edit input)
+  if input.skip_to_token() is not none { fail input.error("expected an operator, such as + or *") }
+  formula
+}
+
+// `x = 3` would be a vertical line, and not the formula 3, so x isn't a label.
+fn skip_label(edit input: Scanner) {
+  var after = input
+  name = after.eat_word(letters)
+  after.skip_while(digits)
+  is_call = after.eat_token("(") and after.eat_token("x") and after.eat_token(")")
+  is_name = not name.is_empty() and name != "x" and Function.from_name(name) is none
+  has_stray_bracket = not is_call and after.text_since(0).has('(')
+  if is_name and not has_stray_bracket and after.eat_token("=") { input = after }
+}
+
+fn eat_any(edit input: Scanner, spellings: [Str]) -> Bool {
+  for spelling in spellings {
+    if input.eat_token(spelling) { return true }
+  }
+
+  false
+}
+
+fn eat_minus(edit input: Scanner) -> Bool { eat_any(edit input, ["-", "−"]) }
+
+fn parse_sum(edit input: Scanner) -> Formula {
+  var sum = parse_product(edit input)
+  loop {
+    operator: Operator = if input.eat_token("+") {
+      :add
+    } else if eat_minus(edit input) {
+      :subtract
+    } else {
+      return sum
+    }
+
+    sum = :combine(operator, sum, parse_product(edit input))
+  }
+}
+
+fn parse_product(edit input: Scanner) -> Formula {
+  var product = parse_factor(edit input)
+  loop {
+    operator: Operator = if eat_any(edit input, ["/", "÷"]) {
+      :divide
+    } else if eat_any(edit input, ["*", "×", "·"]) or starts_implied_factor(input) {
+      :multiply
+    } else {
+      return product
+    }
+
+    product = :combine(operator, product, parse_factor(edit input))
+  }
+}
+
+// As in 2x or (x + 1)(x - 1). A number can't be one, since x2 is more likely a slip for x^2.
+fn starts_implied_factor(input: Scanner) -> Bool {
+  input.rest.trim_start().chars.first() is some('a'..='z' | 'A'..='Z' | 'π' | '(')
+}
+
+// A power binds tighter than a sign, and groups from the right.
+fn parse_factor(edit input: Scanner) -> Formula {
+  max_depth max_nesting
+
+  if eat_minus(edit input) { return :negate(parse_factor(edit input)) }
+  if input.eat_token("+") { return parse_factor(edit input) }
+
+  base = parse_atom(edit input)
+  if eat_any(edit input, ["^", "**"]) { return :combine(:power, base, parse_factor(edit input)) }
+  if input.eat("²") { return :combine(:power, base, :number(point(2.0))) }
+  if input.eat("³") { return :combine(:power, base, :number(point(3.0))) }
+  base
+}
+
+fn parse_atom(edit input: Scanner) -> Formula {
+  next = input.skip_to_token()
+  if input.eat("(") { return parse_bracketed(edit input) }
+  if next is some('0'..='9' | '.') { return :number(parse_number(edit input)) }
+
+  // Names may run together, as in xsin(x). Functions go first, so that exp isn't read as e, x, p.
+  for function in Function.all {
+    if input.eat(function.name) {
+      if not input.eat_token("(") { fail input.error("expected ( after {function.name}") }
+      return :call(function, parse_bracketed(edit input))
+    }
+  }
+
+  if input.eat("x") { return :x }
+  if input.eat("pi") or input.eat("π") { return :number(interval.pi) }
+  if input.eat("e") { return :number(interval.around(1.0.exp())) }
+
+  start = input.offset()
+  name = input.eat_while(letters)
+  if name.is_empty() { fail input.error("expected a number, x, a function or (") }
+  fail input.error_at(start, "{name} isn't x, pi, e or a known function")
+}
+
+// Reads what follows an opening bracket.
+fn parse_bracketed(edit input: Scanner) -> Formula {
+  inner = parse_sum(edit input)
+  if not input.eat_token(")") { fail input.error("expected )") }
+  inner
+}
+
+fn parse_number(edit input: Scanner) -> Interval {
+  start = input.offset()
+  input.skip_while(digits)
+  if input.eat(".") { input.skip_while(digits) }
+  mantissa = input.text_since(start)
+
+  // The e in 2e^x or 2e-x is the constant.
+  var after = input
+  if after.eat("e") or after.eat("E") {
+    _ = after.eat("-") or after.eat("+")
+    if not after.eat_while(digits).is_empty() { input = after }
+  }
+
+  nearest = input.text_since(start).to_float()
+    else fail input.error_at(start, "this isn't a number, or is too large")
+  if is_exact(mantissa, nearest) { point(nearest) } else { interval.around(nearest) }
+}
+
+// Whether `nearest` is the very number that was written with these digits before its exponent.
+fn is_exact(mantissa: Str, nearest: F64) -> Bool {
+  // A float that's a whole number of 2^-100 has no more than 100 decimal places.
+  scaled = nearest.ldexp(100)
+  scaled == scaled.floor() and significant(nearest.to_fixed(100)) == significant(mantissa)
+}
+
+fn significant(decimal: Str) -> Text { decimal.replace(".", "").trim_chars("0") }
