@@ -1,0 +1,116 @@
+// Which part of the plane is on the screen.
+//
+// The plane is a grid of dots, each a power of two wide, so that every edge is an exact float. Dot
+// i is centered on i times that width. Zooming changes nothing but the power, which is what makes
+// it exactly reversible.
+import ./interval { Interval, between }
+
+// The limits of floats, with room to spare.
+const max_level = 900
+const max_dot_bits = 50
+
+type Level = Int where -max_level <= it <= max_level
+
+// One direction of the view.
+pub type Axis {
+  pub readonly level: Level = -3,  // A dot is 2^level wide.
+  pub readonly anchor: F64 = 0.0,  // This stays at the same place on the screen during a zoom.
+  pub readonly offset: Int = 0,    // How many dots the anchor is from the middle of the screen.
+}
+  claim can_show(@anchor, @level)
+
+// Whether floats can tell the dots near `value` apart.
+fn can_show(value: F64, level: Int) -> Bool {
+  -max_level <= level <= max_level and value.abs() <= 1.0.ldexp(level + max_dot_bits)
+}
+
+pub fn Axis.new() -> Axis { Axis {} }
+
+pub fn Axis.dot_width(self) -> F64 { 1.0.ldexp(@level) }
+
+// The values that the view can move to at this zoom.
+pub fn Axis.world(self) -> Interval {
+  edge = 1.0.ldexp(@level + max_dot_bits)
+  between(-edge, edge)
+}
+
+pub fn Axis.anchor_dot(self) -> Int {
+  @anchor.ldexp(-@level).round_half_ceiling().to_int() else panic("an anchor can be shown")
+}
+
+pub fn Axis.ruler(self, size: Size) -> Ruler {
+  Ruler { first: @anchor_dot() - @offset - size / 2, size, level: @level }
+}
+
+// Moves the anchor and leaves the picture where it is. Returns false if that's outside the world.
+pub fn Axis.move_anchor(edit self, value: F64) -> Bool {
+  if not can_show(value, @level) { return false }
+
+  middle = @anchor_dot() - @offset
+  @anchor = value
+  @offset = @anchor_dot() - middle
+  true
+}
+
+pub fn Axis.shows_anchor(self, size: Size) -> Bool { @offset == nearest_on_screen(@offset, size) }
+
+pub fn Axis.center_on_anchor(edit self) { @offset = 0 }
+
+// Scrolls just far enough.
+pub fn Axis.scroll_to_anchor(edit self, size: Size) { @offset = nearest_on_screen(@offset, size) }
+
+// Moves the view, and drags the anchor along if it would leave the screen. Returns false at the
+// edge of the world.
+pub fn Axis.pan(edit self, dots: Int, size: Size) -> Bool {
+  offset = nearest_on_screen(@offset - dots, size)
+  dragged = offset - (@offset - dots)
+  anchor = if dragged == 0 { @anchor } else { F64(@anchor_dot() + dragged).ldexp(@level) }
+  if not can_show(anchor, @level) { return false }
+
+  self = Axis { level: @level, anchor, offset }
+  true
+}
+
+fn nearest_on_screen(offset: Int, size: Size) -> Int {
+  offset.clamp(-(size / 2), max(size - 1, 0) - size / 2)
+}
+
+pub data Viewport { x: Axis = Axis.new(), y: Axis = Axis.new() }
+
+// Doubles the magnification this many times on each axis, or halves it for a negative number.
+// Returns none if floats couldn't show the result.
+pub fn Viewport.zoomed(self, x_steps: Int, y_steps: Int) -> Viewport? {
+  Viewport { x: try @x.zoomed(x_steps), y: try @y.zoomed(y_steps) }
+}
+
+fn Axis.zoomed(self, steps: Int) -> Axis? {
+  level = @level - steps
+  if can_show(@anchor, level) { Axis { ..self, level } } else { none }
+}
+
+// The dots that the screen has along one axis, at positions from 0 for the lowest value.
+pub data Ruler { first: Int, size: Size, level: Level }
+
+pub fn Ruler.dot_width(self) -> F64 { 1.0.ldexp(@level) }
+
+pub fn Ruler.value_at(self, position: Int) -> F64 { F64(@first + position).ldexp(@level) }
+
+// Neighboring dots share an edge, so no real number falls between them.
+pub fn Ruler.span_at(self, position: Int) -> Interval {
+  dot = F64(@first + position)
+  between((dot - 0.5).ldexp(@level), (dot + 0.5).ldexp(@level))
+}
+
+pub fn Ruler.span(self) -> Interval { @span_at(0).hull(@span_at(@size - 1)) }
+
+// Returns -1 or `size` for any value that's off the screen on that side.
+pub fn Ruler.position_of(self, value: F64) -> Int {
+  value.ldexp(-@level).round_half_ceiling().to_int_clamped(@first - 1, @first + @size) - @first
+}
+
+// Whatever a zoom does, the opposite one is allowed, and gives back the very same view.
+pub proof fn zoom_is_undone(view: Viewport, x_steps: i16, y_steps: i16) {
+  claim if view.zoomed(x_steps, y_steps) is some(zoomed) {
+    zoomed.zoomed(-Int(x_steps), -Int(y_steps)) is some(back) and identical(back, view)
+  }
+}
