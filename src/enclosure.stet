@@ -32,6 +32,8 @@ pub fn Enclosure.may_be_zero(self) -> Bool {
   }
 }
 
+pub fn Enclosure.may_be_undefined(self) -> Bool { self is :broken(:gap | :division, _) }
+
 pub fn Enclosure.is_nowhere_defined(self) -> Bool {
   self is :broken(_, ranges) and ranges.is_empty()
 }
@@ -82,7 +84,9 @@ fn combine(operator: Operator, a: Enclosure, b: Enclosure, xs: Interval) -> Encl
     return combine_arcs(operator, left, right, xs)
   }
 
+  // A division by zero counts even where the top is undefined, and so gives no image.
   var images = List<Image>()
+  if operator is :divide and b.may_be_zero() { images.push(:broken(:division, [])) }
   for left in a.ranges() {
     for right in b.ranges() { images.push(operator.image(left, right)) }
   }

@@ -58,6 +58,10 @@ test "a division by zero is a break, whatever is done with it afterward" {
   expect over(text, -0.25, 0.25) is :broken(:division, _)
 }
 
+test "a division by zero inside a gap is still one" {
+  expect over("sqrt(x^2 - 1) / x", -0.25, 0.25) == :broken(:division, [])
+}
+
 test "the branches of a pole stay apart" {
   expect over("1/x + 3", -0.125, 0.25).ranges()
     == [between(-infinity, -5.0), between(7.0, infinity)]
