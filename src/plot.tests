@@ -1,0 +1,88 @@
+import random
+import ./enclosure
+import ./formula { parse }
+import ./interval { point }
+import ./samples
+import ./viewport { Axis }
+
+// Draws 17 by 9 dots around the origin, with # for the curve and : for shading.
+fn picture(text: Str) -> Text {
+  (xs, ys) = (Axis.new().ruler(17), Axis.new().ruler(9))
+  strips = plot(parse(text), xs, ys)
+  List.filled_by(9, row => strips.map(here => mark(here, ys, 8 - row)).join("")).join("\n")
+}
+
+fn mark(here: Strip, ys: Ruler, position: Int) -> Str {
+  if here.dots(ys).has(position) { "#" } else if here.is_shaded { ":" } else { "." }
+}
+
+test "a line is one dot thick" {
+  expect picture("x") == """
+    ............#....
+    ...........#.....
+    ..........#......
+    .........#.......
+    ........#........
+    .......#.........
+    ......#..........
+    .....#...........
+    ....#............
+    """
+}
+
+test "a pole that fits inside one dot has both branches, and they don't meet" {
+  expect picture("1e-6 / (x - 0.01)") == """
+    ........:#.......
+    ........:#.......
+    ........:#.......
+    ........:#.......
+    ########:########
+    .......#:........
+    .......#:........
+    .......#:........
+    .......#:........
+    """
+}
+
+test "a spike, a hole and an undefined stretch" {
+  expect picture("0.4 exp(-1e12 (x - 0.77)^2) * x/x + 0 sqrt(x + 0.7)") == """
+    :::.....:........
+    :::.....:.....#..
+    :::.....:.....#..
+    :::.....:.....#..
+    ::######:########
+    :::.....:........
+    :::.....:........
+    :::.....:........
+    :::.....:........
+    """
+}
+
+test "nothing is drawn in a column where a divisor is zero" (seed: Int) {
+  var rng = random.new(seed)
+  (xs, ys) = (Axis.new().ruler(5), Axis.new().ruler(40))
+
+  // Every other one of these is on the edge between two columns.
+  zero = F64(rng.between(-4, 4)) / 16.0 + if rng.chance(0.5) { rng.float() / 64.0 } else { 0.0 }
+  divisor: Formula = :combine(:subtract, :x, :number(point(zero)))
+  quotient: Formula = :combine(:divide, samples.random_formula(edit rng, 2), divisor)
+  strips = plot(:combine(:add, samples.random_formula(edit rng, 2), quotient), xs, ys)
+  for position, here in strips {
+    if xs.span_at(position).has(zero) { expect here.is_shaded and here.dots(ys).is_empty() }
+  }
+}
+
+test "every value is drawn, and every undefined place is shaded" (seed: Int) {
+  var rng = random.new(seed)
+  (xs, ys) = (Axis.new().ruler(12), Axis.new().ruler(40))
+  sample = samples.random_formula(edit rng, 4)
+  for position, here in plot(sample, xs, ys) {
+    for step in 0..=8 {
+      x = xs.span_at(position).at(F64(step) / 8.0)
+      if samples.evaluate(sample, x) is :undefined { expect here.is_shaded }
+      if enclosure.value_at(sample, x) is some(y) and ys.span().covers(y) and not here.is_shaded {
+        expect here.dots(ys).any(dot => ys.span_at(dot).overlap(y) is not none)
+      }
+    }
+  }
+}
