@@ -1,0 +1,46 @@
+// A file of formulas: one on each line, with # starting a comment.
+import ./formula { Formula }
+
+// `text` is the formula as it was written.
+pub data Curve { text: Text, formula: Formula }
+
+// Lines and columns count from 1.
+pub data Mistake { line: Int, column: Int, message: Text }
+
+pub type SheetError = no_formulas | mistakes(List<Mistake>)
+
+pub type Curves = List<Curve> where it.size > 0
+
+// Fails with the first mistake of every line that has one, so that they can be mended in one go.
+pub fn parse(contents: Str) -> Curves {
+  var curves = List<Curve>(), mistakes = List<Mistake>()
+  for index, line in contents.trim_prefix("\u{feff}").lines() {
+    (text, _) = line.cut('#')
+    if text.is_blank() { continue }
+
+    parsed = formula.parse(text) catch e {
+      mistakes.push(Mistake { line: index + 1, column: e.column, message: e.message })
+      continue
+    }
+
+    curves.push(Curve { text: text.trim(), formula: parsed })
+  }
+
+  if not mistakes.is_empty() { fail SheetError.mistakes(mistakes) }
+  Curves.of(curves) else fail SheetError.no_formulas
+}
+
+test "comments, blank lines and what Windows adds are skipped" {
+  curves = parse("\u{feff}y = x  # a line\r\n\r\n# a parabola\r\n  x^2")
+  expect curves.map(curve => curve.text) == ["y = x", "x^2"]
+  expect curves[0].formula == :x
+}
+
+test "every line's mistake is reported" {
+  expect parse("x +\nx\n\n  (x") fails :mistakes([
+    Mistake { line: 1, column: 4, .. },
+    Mistake { line: 4, column: 5, .. },
+  ])
+}
+
+expect parse("# nothing yet\n") fails :no_formulas
