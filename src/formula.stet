@@ -1,5 +1,6 @@
 // Formulas in x, and how they're read from text.
 import scan { Scanner }
+import ./decimal
 import ./functions { Function }
 import ./interval { Interval, point }
 import ./operators { Operator }
@@ -163,14 +164,5 @@ fn parse_number(edit input: Scanner) -> Interval {
 
   nearest = input.text_since(start).to_float()
     else fail input.error_at(start, "this isn't a number, or is too large")
-  if is_exact(mantissa, nearest) { point(nearest) } else { interval.around(nearest) }
+  if decimal.has_digits(nearest, mantissa) { point(nearest) } else { interval.around(nearest) }
 }
-
-// Whether `nearest` is the very number that was written with these digits before its exponent.
-fn is_exact(mantissa: Str, nearest: F64) -> Bool {
-  // A float that's a whole number of 2^-100 has no more than 100 decimal places.
-  scaled = nearest.ldexp(100)
-  scaled == scaled.floor() and significant(nearest.to_fixed(100)) == significant(mantissa)
-}
-
-fn significant(decimal: Str) -> Text { decimal.replace(".", "").trim_chars("0") }
