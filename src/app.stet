@@ -1,4 +1,9 @@
 // The explorer's state, and what the user can do to it. This knows nothing about keys.
+//
+// The view is anchored on the cursor's point, so a zoom closes in on that.
+import ./decimal
+import ./enclosure
+import ./formula { Formula }
 import ./graph { Dots, Grid }
 import ./sheet { Curves }
 import ./viewport { Viewport }
@@ -6,23 +11,52 @@ import ./viewport { Viewport }
 // What came of the last action, for the status line.
 pub type Notice = nothing | zoom_limit | edge_of_world
 
+const dots_per_pan = 8
+
 pub type App {
   pub readonly curves: Frozen<Curves>,
+  pub readonly traced: Size = 0,     // The cursor is on this curve, which is always drawn.
+  pub readonly is_kept: List<Bool>,  // Whether each curve is drawn while another is traced.
   pub readonly view: Viewport = Viewport {},
   pub readonly notice: Notice = :nothing,
   size: Dots = Dots { across: 2, up: 4 },
 }
+  claim @traced < @curves.size and @is_kept.size == @curves.size
 
-pub fn App.new(take curves: Curves) -> App { App { curves: Frozen.of(curves) } }
+pub fn App.new(take curves: Curves) -> App {
+  is_kept = List.filled(curves.size, true)
+  App { curves: Frozen.of(curves), is_kept }
+}
 
 pub fn App.grid(self) -> Grid { Grid.new(@view, @size) }
 
-pub fn App.resize(edit self, size: Dots) { @size = size }
+pub fn App.formula(self) -> read Formula { @curves[@traced].formula }
 
-// Moves the view by this many steps, each of which is a few cells.
+pub fn App.others_drawn(self) -> List<Size> {
+  List.filled_by(@curves.size, at => Size(at)).filter(at => at != @traced and @is_kept[at])
+}
+
+pub fn App.cursor(self) -> F64 { @view.x.anchor }
+
+// Returns none if the traced formula has no value there, or none that floats can hold.
+pub fn App.cursor_height(self) -> F64? {
+  value = try enclosure.value_at(@formula(), @cursor())
+  if value.width().is_finite() { decimal.simplest(value) } else { none }
+}
+
+pub fn App.resize(edit self, size: Dots) {
+  if size == @size { return }
+
+  @size = size
+  @view.x.scroll_to_anchor(size.across)
+  @anchor_height()
+}
+
+// Moves the view by this many steps.
 pub fn App.pan(edit self, right: Int, up: Int) {
-  has_moved = @view.x.pan(right * 8, @size.across) and @view.y.pan(up * 8, @size.up)
-  @notice = if has_moved { :nothing } else { :edge_of_world }
+  has_moved =
+    @view.x.pan(right * dots_per_pan, @size.across) and @view.y.pan(up * dots_per_pan, @size.up)
+  @finish_move(has_moved)
 }
 
 // Positive steps zoom in. Returns false, and leaves the view alone, at the limit.
@@ -39,5 +73,56 @@ pub fn App.zoom(edit self, x_steps: Int, y_steps: Int) -> Bool {
 
 pub fn App.go_home(edit self) {
   @view = Viewport {}
-  @notice = :nothing
+  @finish_move(true)
+}
+
+pub fn App.move_cursor(edit self, dots: Int) {
+  has_moved = @view.x.step_anchor(dots)
+  @view.x.scroll_to_anchor(@size.across)
+  @finish_move(has_moved)
+}
+
+pub fn App.center_on_cursor(edit self) {
+  @view.x.center_on_anchor()
+  @notice = if @center_on_height() { :nothing } else { :edge_of_world }
+}
+
+// Goes this many places down the file, and around from its end.
+pub fn App.trace_another(edit self, places: Int) {
+  @traced = (@traced + places).floor_mod(@curves.size)
+  @finish_move(true)
+}
+
+pub fn App.toggle_kept(edit self) { @is_kept[@traced] = not @is_kept[@traced] }
+
+// Leaves only the traced curve, or brings all of them back if it's already alone.
+pub fn App.toggle_others(edit self) {
+  @is_kept = List.filled(@curves.size, @others_drawn().is_empty())
+}
+
+fn App.finish_move(edit self, has_moved: Bool) {
+  @notice = if has_moved { :nothing } else { :edge_of_world }
+  @anchor_height()
+}
+
+// Anchors the view on the cursor's point, or at its own middle if that point is off the screen.
+fn App.anchor_height(edit self) {
+  ys = @grid().ys
+  height = if @cursor_height() is some(y) and ys.visible_position_of(y) is not none {
+    y
+  } else {
+    ys.value_at(ys.size / 2)
+  }
+
+  // At the very edge of the world, the old anchor stays.
+  _ = @view.y.move_anchor(height)
+}
+
+// Returns false if the cursor's point is too far up or down to show at this zoom.
+fn App.center_on_height(edit self) -> Bool {
+  height = @cursor_height() else return true
+  if not @view.y.move_anchor(height) { return false }
+
+  @view.y.center_on_anchor()
+  true
 }

@@ -24,6 +24,9 @@ pub fn dots_in(columns: Size, rows: Size) -> Dots {
 
 pub data Layer { strips: List<Strip>, color: Color }
 
+// `y` is none where the traced formula has no value.
+pub data Cursor { x: F64, y: F64? }
+
 // The rulers of a picture, and where its dots are on the frame.
 pub data Grid { xs: Ruler, ys: Ruler }
 
@@ -39,7 +42,7 @@ fn Grid.row_of(self, y: Int) -> Int { (@ys.size - 1 - y) / 4 }
 
 // The last layer is on top, and is shaded from top to bottom. If every layer were, they would hide
 // each other, so the others each get a band along the bottom.
-pub fn paint(edit frame: Frame, grid: Grid, layers: [Layer]) {
+pub fn paint(edit frame: Frame, grid: Grid, layers: [Layer], cursor: Cursor?) {
   paint_axes(edit frame, grid)
 
   var band = 0
@@ -59,6 +62,7 @@ pub fn paint(edit frame: Frame, grid: Grid, layers: [Layer]) {
     }
   }
 
+  if cursor is some(place) { paint_cursor(edit frame, edit canvas, place) }
   canvas.paint(edit frame)
   paint_numbers(edit frame, grid)
 }
@@ -70,19 +74,26 @@ fn paint_shading(edit frame: Frame, grid: Grid, layer: Layer, row: Int) {
   }
 }
 
+// The cursor highlights a cell and adds no dot, since a dot could close the gap at a hole.
+fn paint_cursor(edit frame: Frame, edit canvas: Canvas, cursor: Cursor) {
+  grid = canvas.grid
+  x = grid.xs.visible_position_of(cursor.x) else return
+  for row in 0..grid.rows() by 2 { frame.put(grid.column_of(x), row, "╎", Style {}) }
+  if cursor.y is some(value) and grid.ys.visible_position_of(value) is some(y) {
+    canvas.highlight(x, y)
+  }
+}
+
 // The axes are lines and not dots, so that they can't be taken for a curve that crosses a gap.
 fn paint_axes(edit frame: Frame, grid: Grid) {
-  (x, y) = (grid.xs.position_of(0.0), grid.ys.position_of(0.0))
-  (has_y_axis, has_x_axis) = (0 <= x < grid.xs.size, 0 <= y < grid.ys.size)
-  if has_x_axis {
-    frame.put(left_margin, grid.row_of(y), "─".repeat(grid.xs.size / 2), muted)
+  x_axis_row = grid.ys.visible_position_of(0.0).map(y => grid.row_of(y))
+  if x_axis_row is some(row) {
+    frame.put(left_margin, row, "─".repeat(grid.xs.size / 2), muted)
   }
 
-  if has_y_axis {
-    for row in 0..grid.rows() {
-      is_origin = has_x_axis and row == grid.row_of(y)
-      frame.put(grid.column_of(x), row, if is_origin { "┼" } else { "│" }, muted)
-    }
+  x = grid.xs.visible_position_of(0.0) else return
+  for row in 0..grid.rows() {
+    frame.put(grid.column_of(x), row, if x_axis_row == row { "┼" } else { "│" }, muted)
   }
 }
 
@@ -133,14 +144,18 @@ fn Canvas.new(grid: Grid) -> Canvas {
   Canvas { grid, cells: List.filled(grid.xs.size / 2 * grid.rows(), Cell {}) }
 }
 
+fn Canvas.index_of(self, x: Int, y: Int) -> Int { x / 2 * @grid.rows() + @grid.row_of(y) }
+
 fn Canvas.add(edit self, x: Int, y: Int, style: Style) {
-  at = x / 2 * @grid.rows() + @grid.row_of(y)
+  at = @index_of(x, y)
   @cells[at] = Cell { dots: @cells[at].dots | dot_bits[x % 2][y % 4], style }
 }
 
+fn Canvas.highlight(edit self, x: Int, y: Int) { @cells[@index_of(x, y)].style.reverse = true }
+
 fn Canvas.paint(self, edit frame: Frame) {
   for at, cell in @cells {
-    if cell.dots == 0 { continue }
+    if cell.dots == 0 and not cell.style.reverse { continue }
     pattern = Char.of(0x2800 + u32(cell.dots)) else panic("every Braille pattern is a character")
     frame.put(left_margin + at / @grid.rows(), at % @grid.rows(), "{pattern}", cell.style)
   }

@@ -8,7 +8,7 @@ fn picture(texts: [Str], view: Viewport = Viewport {}) -> Text {
     color: :usual,
   })
 
-  paint(edit frame, grid, layers)
+  paint(edit frame, grid, layers, cursor: none)
   frame.text().lines().map(line => line.trim_end()).join("\n")
 }
 

@@ -2,12 +2,15 @@
 import extra/term_ui as ui
 import extra/tui { Color, Frame, Run, Style }
 import ./app { App }
-import ./graph { Layer }
+import ./decimal
+import ./enclosure
+import ./graph { Cursor, Layer }
+import ./interval { point }
 import ./plot
 
 const colors: [Color; 6] = [:cyan, :yellow, :magenta, :green, :red, :blue]
 
-const key_summary = "arrows move  + - zoom  0 home  q quit"
+const key_summary = "arrows roam  + - zoom  , . trace  tab curve  q quit"
 
 // This runs several times for each key, so the state changes only inside a handler, or in a way
 // that can be repeated.
@@ -35,6 +38,17 @@ fn handle_keys(edit app: App) {
   if is_typed('[') { _ = app.zoom(0, -1) }
   if is_typed('0') { app.go_home() }
 
+  if is_typed(',') { app.move_cursor(-1) }
+  if is_typed('.') { app.move_cursor(1) }
+  if is_typed('<') { app.move_cursor(-8) }
+  if is_typed('>') { app.move_cursor(8) }
+  if ui.is_pressed(:enter) { app.center_on_cursor() }
+
+  if ui.is_pressed(:tab) { app.trace_another(1) }
+  if ui.is_pressed(:tab, mods: :shift) { app.trace_another(-1) }
+  if is_typed(' ') { app.toggle_kept() }
+  if is_typed('o') { app.toggle_others() }
+
   if is_typed('q') { ui.quit() }
 }
 
@@ -44,27 +58,58 @@ fn color_of(curve: Size) -> Color { colors[curve % colors.size] }
 
 fn paint(edit frame: Frame, app: App) {
   grid = app.grid()
-  layers = List.filled_by(app.curves.size, at => Layer {
+  layers = (app.others_drawn() + [app.traced]).map(at => Layer {
     strips: plot.plot(app.curves[at].formula, grid.xs, grid.ys),
     color: color_of(at),
   })
 
-  graph.paint(edit frame, grid, layers)
+  graph.paint(edit frame, grid, layers, Cursor { x: app.cursor(), y: app.cursor_height() })
 }
 
+// Lists the formulas on one row, which starts late enough to show the traced one.
 fn legend(app: App) {
-  runs = List.filled_by(app.curves.size, at => Run {
-    text: " {app.curves[at].text} ",
-    style: Style { color: color_of(at) },
-  })
+  ui.with_size(height: :fixed(1), (columns, _) => {
+    var first = app.traced, width = legend_entry(app, first).text.char_count() + 2
+    while first > 0 {
+      width += legend_entry(app, first - 1).text.char_count()
+      if width > columns { break }
+      first -= 1
+    }
 
-  ui.styled_text(runs, wraps: false)
+    var runs: List<Run> = if first > 0 { [Run { text: "…" }] } else { [] }
+    for at in first..app.curves.size { runs.push(legend_entry(app, at)) }
+    ui.styled_text(runs, wraps: false)
+  })
+}
+
+fn legend_entry(app: App, at: Size) -> Run {
+  is_traced = at == app.traced
+  Run {
+    text: " {if app.is_kept[at] { "●" } else { "○" }} {app.curves[at].text} ",
+    style: Style {
+      color: color_of(at),
+      reverse: is_traced,
+      dim: not (is_traced or app.is_kept[at]),
+    },
+  }
 }
 
 fn status(app: App) {
   ui.label(match app.notice {
-    :nothing => ""
+    :nothing => readout(app)
     :zoom_limit => "The view can't zoom any further."
     :edge_of_world => "The view can't go any further. Zoom out first."
   })
+}
+
+fn readout(app: App) -> Text {
+  x = point(app.cursor())
+  y = match enclosure.enclose(app.formula(), x) {
+    :unbroken(arc) => decimal.describe(arc.range, app.view.y.dot_width())
+    :broken(_, []) => "is undefined"
+    :broken(:jump, _) => "may step here"
+    :broken(:gap | :division, _) => "may be undefined"
+  }
+
+  "x {decimal.describe(x, app.view.x.dot_width())}   y {y}"
 }

@@ -56,3 +56,50 @@ test "a screen of any size can be drawn" {
   var explorer = Explorer.new("1/x", (each(1, 8, 9, 30), each(1, 3, 4, 5, 9)))
   expect explorer.press(left + up + "+") succeeds
 }
+
+fn status_after(formulas: Str, keys: Str) -> Text {
+  screen_after(formulas, keys).lines()[22].trim()
+}
+
+test "the cursor reads off the traced formula" {
+  expect status_after("x^2\nsqrt(x)", ">>.") == "x = 2.125   y = 4.515625"
+  expect status_after("x^2\nsqrt(x)", ">>\t") == "x = 2   y ≈ 1.4142135624"
+  expect status_after("x^2\nx\nsqrt(x)", ",\x1b[Z") == "x = -0.125   y is undefined"
+  expect status_after("sin(x)/x", "") == "x = 0   y is undefined"
+}
+
+test "the view follows the cursor off its edge" {
+  expect screen_after("x", ">".repeat(30)).contains("╵28")
+}
+
+test "a zoom closes in on the cursor's point" {
+  var explorer = Explorer.new("sqrt(x)")
+  _ = explorer.press(">>" + "+".repeat(30))
+  grid = explorer.app.grid()
+  expect grid.xs.position_of(2.0) == 72 + 16 and grid.ys.position_of(2.0.sqrt()) == 40 + 11
+}
+
+test "Enter brings the cursor's point to the middle" {
+  var explorer = Explorer.new("x + 1000")
+  _ = explorer.press(">\r")
+  grid = explorer.app.grid()
+  expect grid.xs.position_of(1.0) == 72 and grid.ys.position_of(1001.0) == 40
+  expect status_after("1e300", "\r") == "The view can't go any further. Zoom out first."
+}
+
+test "a curve that isn't kept is drawn only while it's traced" {
+  graph_after = List.filled_by(4, i => {
+    screen_after("x\nsqrt(x)", ["", "\t \t", "o", "oo"][i]).lines()[1..22].join("\n")
+  })
+
+  alone = screen_after("x", "").lines()[1..22].join("\n")
+  expect graph_after[0] != alone and graph_after[3] == graph_after[0]
+  expect graph_after[1] == alone and graph_after[2] == alone
+  expect screen_after("x\nsqrt(x)", "o\t").contains("░")
+}
+
+test "the legend scrolls to the traced formula" {
+  formulas = List.filled_by(40, i => "x + {i}").join("\n")
+  legend_row = screen_after(formulas, "\t".repeat(30)).lines()[0]
+  expect legend_row.starts_with("…") and legend_row.contains("x + 30 ")
+}

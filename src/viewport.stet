@@ -34,7 +34,7 @@ pub fn Axis.world(self) -> Interval {
   between(-edge, edge)
 }
 
-pub fn Axis.anchor_dot(self) -> Int {
+fn Axis.anchor_dot(self) -> Int {
   @anchor.ldexp(-@level).round_half_ceiling().to_int() else panic("an anchor can be shown")
 }
 
@@ -52,7 +52,10 @@ pub fn Axis.move_anchor(edit self, value: F64) -> Bool {
   true
 }
 
-pub fn Axis.shows_anchor(self, size: Size) -> Bool { @offset == nearest_on_screen(@offset, size) }
+// Moves it to the middle of a dot, this many dots along.
+pub fn Axis.step_anchor(edit self, dots: Int) -> Bool {
+  @move_anchor(F64(@anchor_dot() + dots).ldexp(@level))
+}
 
 pub fn Axis.center_on_anchor(edit self) { @offset = 0 }
 
@@ -106,6 +109,11 @@ pub fn Ruler.span(self) -> Interval { @span_at(0).hull(@span_at(@size - 1)) }
 // Returns -1 or `size` for any value that's off the screen on that side.
 pub fn Ruler.position_of(self, value: F64) -> Int {
   value.ldexp(-@level).round_half_ceiling().to_int_clamped(@first - 1, @first + @size) - @first
+}
+
+pub fn Ruler.visible_position_of(self, value: F64) -> Int? {
+  position = @position_of(value)
+  if 0 <= position < @size { position } else { none }
 }
 
 // Whatever a zoom does, the opposite one is allowed, and gives back the very same view.
