@@ -1,0 +1,135 @@
+// Finds the next place where a formula may be zero.
+//
+// The way ahead is cut into pieces, which are taken in order. A piece is passed only when it's
+// certain to have no root, so the search may stop where there's none, but can't miss one.
+import ./enclosure { Enclosure, enclose, value_at }
+import ./formula { Formula }
+import ./interval { Interval, between, point }
+import ./verdict { Candidate, judge, sign_at }
+
+pub table Direction | sign: F64 {
+  left              | -1.0
+  right             | 1.0
+}
+
+// The end that a search comes to first.
+pub fn Direction.near(self, xs: Interval) -> F64 {
+  if self is :right { xs.low } else { xs.high }
+}
+
+pub fn Direction.far(self, xs: Interval) -> F64 {
+  if self is :right { xs.high } else { xs.low }
+}
+
+pub fn Direction.is_before(self, a: F64, b: F64) -> Bool { a * @sign < b * @sign }
+
+pub data Search {
+  xs: Interval,
+  direction: Direction,
+  dot_width: F64,            // The zoom sets how finely the search looks.
+  cutoff: F64? = none,       // A candidate that would start after this isn't wanted.
+  max_steps: Size = 40_000,  // This keeps a key from taking more than a moment.
+}
+
+// `searched` covers the candidate, and has no root outside it. A later search goes on from its
+// ends.
+pub data Find { candidate: Candidate, searched: Interval }
+
+pub type Outcome = found(Find) | none_until(F64)
+
+// Pieces are cut off center, so that a root at a round number doesn't land on a cut.
+const cut = 0.4871
+
+// These are parts of a dot. A piece that can't be cleared is cut down to `finest`. Near a repeated
+// root that would take too long, so after `patience` steps in one dot, `coarsest` will do.
+const finest = 1e-12
+const coarsest = 1.0 / 1024.0
+const patience = 2_000
+
+// Rounding scatters suspect pieces around a repeated root. Those within this much of a dot of each
+// other are one candidate.
+const blur = 1.0 / 16.0
+
+type Finding =
+  | clear     // It has no root.
+  | one_root  // It has exactly one.
+  | suspect   // It may have some, and cutting it further wouldn't help.
+  | parts(Interval, Interval)
+
+pub fn next_root(formula: Formula, search: Search) -> Outcome {
+  Search { direction, dot_width, .. } = search
+  var ahead: List<Interval> = [search.xs], suspects: Interval? = none
+  var reached = direction.near(search.xs), dot_start = reached, steps_in_dot = 0
+  for _ in 0..search.max_steps {
+    piece = ahead.pop() else break
+    if suspects is some(run) {
+      if (reached - direction.far(run)).abs() > blur * dot_width { break }
+    } else if search.cutoff is some(cutoff) and direction.is_before(cutoff, reached) {
+      break
+    } else if (reached - dot_start).abs() > dot_width {
+      (dot_start, steps_in_dot) = (reached, 0)
+    }
+
+    steps_in_dot += 1
+    min_width = dot_width * if steps_in_dot > patience { coarsest } else { finest }
+    match inspect(formula, piece, min_width, dot_width) {
+      :clear => reached = direction.far(piece)
+      :suspect => (suspects, reached) = (piece.hull(suspects else piece), direction.far(piece))
+      :one_root if suspects is not none => break
+      :one_root => return :found(Find { candidate: pin_down(formula, piece), searched: piece })
+      :parts(left, right) =>
+        ahead.extend(if direction is :right { [right, left] } else { [left, right] })
+    }
+  }
+
+  stretch = suspects else return :none_until(reached)
+  :found(Find { candidate: judge(formula, stretch), searched: stretch.hull(point(reached)) })
+}
+
+fn inspect(formula: Formula, piece: Interval, min_width: F64, dot_width: F64) -> Finding {
+  found = enclose(formula, piece)
+  if not found.may_be_zero() or is_never_zero(formula, piece) { return :clear }
+
+  if found is :unbroken(arc) {
+    if arc.range.is_point() { return :suspect }
+
+    // A curve that only rises or only falls is settled by its ends.
+    if not arc.slope.has(0.0)
+        and sign_at(formula, piece.low) is some(first)
+        and sign_at(formula, piece.high) is some(last) {
+      return if first == last { :clear } else { :one_root }
+    }
+  }
+
+  (left, right) = piece.split_at(piece.at(cut)) else return :suspect
+  is_lost_in_rounding = piece.width() <= dot_width
+    and [piece.low, left.high, piece.high].all(x => enclose(formula, point(x)).may_be_zero())
+  if piece.width() <= min_width or is_lost_in_rounding { :suspect } else { :parts(left, right) }
+}
+
+// Sees what a range can't, where a value such as exp(-x^2) is too small for a float.
+fn is_never_zero(formula: Formula, xs: Interval) -> Bool {
+  match formula {
+    :call(:exp, _) => true
+    :negate(inner) | :call(:sqrt | :cbrt | :abs, inner) => is_never_zero(inner, xs)
+    :combine(:divide | :power, first, _) => is_never_zero(first, xs)
+    :combine(:multiply, a, b) => is_never_zero(a, xs) and is_never_zero(b, xs)
+    else => not enclose(formula, xs).may_be_zero()
+  }
+}
+
+// Shrinks a piece that has exactly one root, as far as the signs are certain.
+fn pin_down(formula: Formula, piece: Interval) -> Candidate {
+  low = last_with_same_sign(formula, piece.low, piece.high)
+  judge(formula, between(low, last_with_same_sign(formula, piece.high, low)))
+}
+
+fn last_with_same_sign(formula: Formula, start: F64, end: F64) -> F64 {
+  sign = sign_at(formula, start)
+  var same = start, other = end
+  loop {
+    middle = between(same, other).middle()
+    if middle == same or middle == other { return same }
+    if sign_at(formula, middle) == sign { same = middle } else { other = middle }
+  }
+}

@@ -1,0 +1,131 @@
+import math { pi }
+import random
+import ./decimal
+import ./formula { parse }
+import ./samples
+
+// Lists the candidates from one end of `xs` to the other, or the first 40.
+fn candidates_in(formula: Formula, xs: Interval, direction: Direction) -> List<Candidate> {
+  var found = List<Candidate>(), from = direction.near(xs)
+  while from != direction.far(xs) and found.size < 40 {
+    search = Search { xs: between(from, direction.far(xs)), direction, dot_width: 0.125 }
+    match next_root(formula, search) {
+      :found(find) => {
+        found.push(find.candidate)
+        from = direction.far(find.searched)
+      }
+      :none_until(x) => from = x
+    }
+  }
+
+  found
+}
+
+// Lists the roots from about -10 to 10 in rising order, with ? after each that's only possible.
+fn roots_of(text: Str, direction: Direction) -> Text {
+  var roots = candidates_in(parse(text), between(-10.01, 10.01), direction).map(candidate => {
+    mark = if candidate.verdict is :confirmed { "" } else { "?" }
+    "{decimal.rounded(candidate.stretch, 0.125)}{mark}"
+  })
+
+  if direction is :left { roots.reverse() }
+  roots.join(" ")
+}
+
+test "roots are found from either side" {
+  (text, roots) = each(
+    ("x^2 - 2", "-1.4142135624 1.4142135624"),
+    ("x^3 - x", "-1 0 1"),
+    ("10x - 3", "0.3"),
+    ("cbrt(x - 2)", "2"),
+    ("x^2 - 1e-20", "-1e-10 1e-10"),
+    ("2 exp(-1e12 (x - 1)^2) - 1", "0.9999991674 1.0000008326"),
+    ("x exp(-100 x^2)", "0"),
+    ("ln(x)", "1"),
+  )
+  expect roots_of(text, each(Direction.all)) == roots
+}
+
+test "a pole, a step or a near miss isn't a root" {
+  text =
+    each("1/x", "1/(x - 0.3) + 0.01", "floor(x) - 0.5", "x^2 + 1e-30", "exp(-100 x^2)", "1/x^2")
+  expect roots_of(text, each(Direction.all)) == ""
+}
+
+test "the tangent has roots between its poles" {
+  found = candidates_in(parse("tan(x)"), between(-0.1, 10.0), :right)
+  expect found.size == 4
+  for turn, candidate in found {
+    expect candidate.verdict is :confirmed and candidate.stretch.has(F64(turn) * pi)
+  }
+}
+
+test "a touch, a hole or the end of a domain is only possible" {
+  (text, roots) = each(
+    ("x^2", "0?"),
+    ("abs(x - 0.1)", "0.1?"),
+    ("cos(x) + 1", "-9.42477796? -3.14159265? 3.14159265? 9.42477796?"),
+    ("x^2 / x", "0?"),
+    ("sqrt(9 - x^2)", "-3? 3?"),
+  )
+  expect roots_of(text, each(Direction.all)) == roots
+}
+
+test "a repeated root that's multiplied out is found once" {
+  (text, roots) = each(
+    ("x^2 - 2x + 1", "1?"),
+    ("x^3 - 3x^2 + 3x - 1", "1"),
+    ("x^4 - 4x^3 + 6x^2 - 4x + 1", "1?"),
+    ("x^5 - 5x^4 + 10x^3 - 10x^2 + 5x - 1", "1"),
+    ("x^6 - 6x^5 + 15x^4 - 20x^3 + 15x^2 - 6x + 1", "1?"),
+  )
+  expect roots_of(text, each(Direction.all)) == roots
+}
+
+test "a stretch of zeros is one candidate" {
+  (text, zeros) =
+    each(("floor(x)", between(0.0, 1.0)), ("sin(2x) - 2 sin(x) cos(x)", between(-5.0, 5.0)))
+  expect candidates_in(parse(text), between(-5.0, 5.0), each(Direction.all)) is [only]
+    and only.verdict is :possible(_)
+    and only.stretch.covers(zeros)
+    and only.stretch.width() < zeros.width() + 0.001
+}
+
+test "a search that runs out of steps says how far it got" {
+  search = Search { xs: between(0.0, 1e6), direction: :right, dot_width: 0.125, max_steps: 100 }
+  expect next_root(parse("sin(x)^2 + cos(x)^2 - 0.5"), search) is :none_until(x) and 0.0 < x < 1e3
+}
+
+test "a product of factors has just their roots" (eighths: List<i8>, direction: Direction) {
+  roots =
+    Set.of(eighths.first_items(6)).keys().map(n => F64(n) / 8.0).sorted_by(x => x * direction.sign)
+  text = (["1"] + roots.map(root => "(x - {root})")).join("")
+  found = candidates_in(parse(text), between(-20.0, 20.0), direction)
+  expect found.size == roots.size
+  for at, candidate in found {
+    expect candidate.verdict is :confirmed and candidate.stretch.has(roots[at])
+  }
+}
+
+test "no root of a random formula is passed" (seed: Int, direction: Direction) {
+  var rng = random.new(seed)
+  sample = samples.random_formula(edit rng, 3)
+  xs = between(-2.01, 2.01)
+  passed_until = match next_root(sample, Search {
+    xs,
+    direction,
+    dot_width: 0.125,
+    max_steps: 3000,
+  }) {
+    :found(find) => direction.near(find.candidate.stretch)
+    :none_until(x) => x
+  }
+
+  for step in -64..64 {
+    piece = between(F64(step) / 32.0, F64(step + 1) / 32.0)
+    if direction.is_before(direction.far(piece), passed_until) {
+      expect judge(sample, piece).verdict is :possible(_)
+      expect value_at(sample, piece.low) != point(0.0)
+    }
+  }
+}
