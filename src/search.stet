@@ -23,6 +23,10 @@ pub fn Direction.far(self, xs: Interval) -> F64 {
 
 pub fn Direction.is_before(self, a: F64, b: F64) -> Bool { a * @sign < b * @sign }
 
+pub fn Direction.further(self, a: F64, b: F64) -> F64 {
+  if @is_before(a, b) { b } else { a }
+}
+
 pub data Search {
   xs: Interval,
   direction: Direction,
