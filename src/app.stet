@@ -5,11 +5,15 @@ import ./decimal
 import ./enclosure
 import ./formula { Formula }
 import ./graph { Dots, Grid }
+import ./search { Direction }
 import ./sheet { Curves }
+import ./trail { Stop, Target, Trail }
 import ./viewport { Viewport }
 
 // What came of the last action, for the status line.
-pub type Notice = nothing | zoom_limit | edge_of_world
+pub type Notice = nothing | zoom_limit | edge_of_world | no_other_curve | none_until(Quarry, F64)
+
+pub type Quarry = root | crossing
 
 const dots_per_pan = 8
 
@@ -19,6 +23,8 @@ pub type App {
   pub readonly is_kept: List<Bool>,  // Whether each curve is drawn while another is traced.
   pub readonly view: Viewport = Viewport {},
   pub readonly notice: Notice = :nothing,
+  pub readonly stop: Stop? = none,  // The root or crossing that the cursor is on.
+  trail: Trail = Trail.new(),
   size: Dots = Dots { across: 2, up: 4 },
 }
   claim @traced < @curves.size and @is_kept.size == @curves.size
@@ -54,8 +60,10 @@ pub fn App.resize(edit self, size: Dots) {
 
 // Moves the view by this many steps.
 pub fn App.pan(edit self, right: Int, up: Int) {
+  before = @cursor()
   has_moved =
     @view.x.pan(right * dots_per_pan, @size.across) and @view.y.pan(up * dots_per_pan, @size.up)
+  if @cursor() != before { @leave_trail() }
   @finish_move(has_moved)
 }
 
@@ -73,12 +81,14 @@ pub fn App.zoom(edit self, x_steps: Int, y_steps: Int) -> Bool {
 
 pub fn App.go_home(edit self) {
   @view = Viewport {}
+  @leave_trail()
   @finish_move(true)
 }
 
 pub fn App.move_cursor(edit self, dots: Int) {
   has_moved = @view.x.step_anchor(dots)
   @view.x.scroll_to_anchor(@size.across)
+  @leave_trail()
   @finish_move(has_moved)
 }
 
@@ -90,6 +100,7 @@ pub fn App.center_on_cursor(edit self) {
 // Goes this many places down the file, and around from its end.
 pub fn App.trace_another(edit self, places: Int) {
   @traced = (@traced + places).floor_mod(@curves.size)
+  @leave_trail()
   @finish_move(true)
 }
 
@@ -99,6 +110,50 @@ pub fn App.toggle_kept(edit self) { @is_kept[@traced] = not @is_kept[@traced] }
 pub fn App.toggle_others(edit self) {
   @is_kept = List.filled(@curves.size, @others_drawn().is_empty())
 }
+
+pub fn App.jump(edit self, quarry: Quarry, direction: Direction) {
+  targets = @targets(quarry)
+  if targets.is_empty() {
+    @notice = :no_other_curve
+    return
+  }
+
+  match @trail.jump(targets, @view.x, direction) {
+    :to(stop) => @go_to(stop)
+    :none_until(x) => @notice = :none_until(quarry, x)
+  }
+}
+
+fn App.targets(self, quarry: Quarry) -> List<Target> {
+  match quarry {
+    :root => [Target { partner: :axis, difference: @formula() }]
+    :crossing => @others_drawn().map(other => Target {
+      partner: :curve(other),
+      difference: :combine(:subtract, @formula(), @curves[other].formula),
+    })
+  }
+}
+
+// The view moves only if the stop is off the screen.
+fn App.go_to(edit self, stop: Stop) {
+  if not @view.x.move_anchor(stop.x) {
+    @leave_trail()
+    return @finish_move(false)
+  }
+
+  @stop = stop
+  grid = @grid()
+  if grid.xs.visible_position_of(stop.x) is none { @view.x.center_on_anchor() }
+
+  // A crossing that's too high to show at this zoom is still reported.
+  if @cursor_height() is some(y) and grid.ys.visible_position_of(y) is none {
+    _ = @center_on_height()
+  }
+
+  @finish_move(true)
+}
+
+fn App.leave_trail(edit self) { (@stop, @trail) = (none, Trail.new()) }
 
 fn App.finish_move(edit self, has_moved: Bool) {
   @notice = if has_moved { :nothing } else { :edge_of_world }

@@ -2,15 +2,13 @@
 import extra/term_ui as ui
 import extra/tui { Color, Frame, Run, Style }
 import ./app { App }
-import ./decimal
-import ./enclosure
 import ./graph { Cursor, Layer }
-import ./interval { point }
 import ./plot
+import ./status
 
 const colors: [Color; 6] = [:cyan, :yellow, :magenta, :green, :red, :blue]
 
-const key_summary = "arrows roam  + - zoom  , . trace  tab curve  q quit"
+const key_summary = "arrows roam  + - zoom  , . trace  r root  c crossing  tab curve  q quit"
 
 // This runs several times for each key, so the state changes only inside a handler, or in a way
 // that can be repeated.
@@ -21,7 +19,7 @@ pub fn show(edit app: App) {
     ui.canvas((edit frame) => paint(edit frame, app))
   })
 
-  status(app)
+  ui.styled_text(status.line(app), wraps: false)
   ui.label(key_summary, style: Style { dim: true })
   handle_keys(edit app)
 }
@@ -43,6 +41,11 @@ fn handle_keys(edit app: App) {
   if is_typed('<') { app.move_cursor(-8) }
   if is_typed('>') { app.move_cursor(8) }
   if ui.is_pressed(:enter) { app.center_on_cursor() }
+
+  if is_typed('r') { app.jump(:root, :right) }
+  if is_typed('R') { app.jump(:root, :left) }
+  if is_typed('c') { app.jump(:crossing, :right) }
+  if is_typed('C') { app.jump(:crossing, :left) }
 
   if ui.is_pressed(:tab) { app.trace_another(1) }
   if ui.is_pressed(:tab, mods: :shift) { app.trace_another(-1) }
@@ -92,24 +95,4 @@ fn legend_entry(app: App, at: Size) -> Run {
       dim: not (is_traced or app.is_kept[at]),
     },
   }
-}
-
-fn status(app: App) {
-  ui.label(match app.notice {
-    :nothing => readout(app)
-    :zoom_limit => "The view can't zoom any further."
-    :edge_of_world => "The view can't go any further. Zoom out first."
-  })
-}
-
-fn readout(app: App) -> Text {
-  x = point(app.cursor())
-  y = match enclosure.enclose(app.formula(), x) {
-    :unbroken(arc) => decimal.describe(arc.range, app.view.y.dot_width())
-    :broken(_, []) => "is undefined"
-    :broken(:jump, _) => "may step here"
-    :broken(:gap | :division, _) => "may be undefined"
-  }
-
-  "x {decimal.describe(x, app.view.x.dot_width())}   y {y}"
 }

@@ -103,3 +103,39 @@ test "the legend scrolls to the traced formula" {
   legend_row = screen_after(formulas, "\t".repeat(30)).lines()[0]
   expect legend_row.starts_with("…") and legend_row.contains("x + 30 ")
 }
+
+test "r and R go from root to root, and say how sure each is" {
+  cubic = "(x + 2)(x - 1)^2 (x^2 - 5)"
+  expect status_after(cubic, "r") == "Possible root at x ≈ 1 (no change of sign)"
+  expect status_after(cubic, "rr") == "Confirmed root at x ≈ 2.2360679775"
+  expect status_after(cubic, "rrRR") == "Confirmed root at x ≈ -2"
+  expect status_after(cubic, "rrr").starts_with("No root ahead, as far as x ≈ ")
+  expect status_after("x^2/x", "r") == "Possible root at x ≈ 0 (the curve may break)"
+  expect status_after("floor(x - 2)", "r")
+    == "Possible root between x ≈ 2 and 3 (the curve may break)"
+  expect status_after("1/(x - 1)", "r")
+    == "No root ahead, as far as x ≈ 2048. Press again to look further."
+}
+
+test "c and C go to crossings with the curves that are drawn" {
+  formulas = "x^2\ny = x + 2\n1"
+  expect status_after(formulas, "c") == "Confirmed crossing at x ≈ 1, y ≈ 1 with 1"
+  expect status_after(formulas, "cc") == "Confirmed crossing at x ≈ 2, y ≈ 4 with y = x + 2"
+  expect status_after(formulas, "\t\t \tc").ends_with("with y = x + 2")
+  expect status_after(formulas, "C").starts_with("Confirmed crossing at x ≈ -1, ")
+  expect status_after(formulas, "oc") == "No other curve is drawn."
+}
+
+test "the view goes to a crossing that's off the screen" {
+  var explorer = Explorer.new("2x\nx + 100")
+  _ = explorer.press("c")
+  grid = explorer.app.grid()
+  expect grid.xs.position_of(100.0) == 72 and grid.ys.position_of(200.0) == 40
+}
+
+test "a root stays under the cursor until the cursor moves" {
+  expect status_after("x - 1", "r++" + left + up) == "Confirmed root at x ≈ 1"
+  expect status_after("x - 1", "r.") == "x = 1.125   y = 0.125"
+  expect status_after("x - 1", "r,r") == "Confirmed root at x ≈ 1"
+  expect status_after("x - 1", "r" + right.repeat(20)).starts_with("x = 11 ")
+}
