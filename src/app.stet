@@ -24,6 +24,7 @@ pub type App {
   pub readonly view: Viewport = Viewport {},
   pub readonly notice: Notice = :nothing,
   pub readonly stop: Stop? = none,  // The root or crossing that the cursor is on.
+  pub shows_help: Bool = false,
   trail: Trail = Trail.new(),
   size: Dots = Dots { across: 2, up: 4 },
 }

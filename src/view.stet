@@ -8,7 +8,23 @@ import ./status
 
 const colors: [Color; 6] = [:cyan, :yellow, :magenta, :green, :red, :blue]
 
-const key_summary = "arrows roam  + - zoom  , . trace  r root  c crossing  tab curve  q quit"
+const key_summary =
+  "arrows roam  + - zoom  , . trace  r root  c crossing  tab curve  ? help  q quit"
+
+const help_rows: List<(Text, Text)> = [
+  ("arrows", "roam"),
+  ("+ -", "zoom in and out, around the cursor"),
+  ("] [", "stretch and squash the y axis"),
+  (", .", "move the cursor a dot, or further with < >"),
+  ("r R", "go to the next root on the right, or the left"),
+  ("c C", "go to the next crossing on the right, or the left"),
+  ("enter", "bring the cursor's point to the middle"),
+  ("0", "go back to the first view"),
+  ("tab", "trace the next formula, or with shift the one before"),
+  ("space", "keep this curve drawn ● while tracing others, or not ○"),
+  ("o", "draw only this curve, or all of them again"),
+  ("q", "quit"),
+]
 
 // This runs several times for each key, so the state changes only inside a handler, or in a way
 // that can be repeated.
@@ -22,6 +38,7 @@ pub fn show(edit app: App) {
   ui.styled_text(status.line(app), wraps: false)
   ui.label(key_summary, style: Style { dim: true })
   handle_keys(edit app)
+  if app.shows_help { help(edit app) }
 }
 
 fn handle_keys(edit app: App) {
@@ -52,6 +69,7 @@ fn handle_keys(edit app: App) {
   if is_typed(' ') { app.toggle_kept() }
   if is_typed('o') { app.toggle_others() }
 
+  if is_typed('?') { app.shows_help = true }
   if is_typed('q') { ui.quit() }
 }
 
@@ -95,4 +113,16 @@ fn legend_entry(app: App, at: Size) -> Run {
       dim: not (is_traced or app.is_kept[at]),
     },
   }
+}
+
+fn help(edit app: App) {
+  ui.dialog("help", "Keys", width: :fixed(68), () => {
+    for (keys, meaning) in help_rows { ui.label(" {keys.pad_end(8)}{meaning}") }
+    ui.label("")
+    ui.label(" ░ marks where a formula is undefined, or may be. That's at full")
+    ui.label(" height for the traced one, and along the bottom for the others.")
+    ui.label(" Esc closes this.", style: Style { dim: true })
+    if ui.is_pressed(:escape) or is_typed('?') { app.shows_help = false }
+    if is_typed('q') { ui.quit() }
+  })
 }

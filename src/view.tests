@@ -139,3 +139,19 @@ test "a root stays under the cursor until the cursor moves" {
   expect status_after("x - 1", "r,r") == "Confirmed root at x ≈ 1"
   expect status_after("x - 1", "r" + right.repeat(20)).starts_with("x = 11 ")
 }
+
+test "? shows the keys, and Esc or ? closes them" {
+  expect screen_after("x", "?").contains("stretch and squash")
+  expect screen_after("x", "?r+" + each("?", "\x1b")) == screen_after("x", "")
+}
+
+test "after any keys, the cursor is on the screen and a zoom can be undone" (choices: List<u8>) {
+  var explorer = Explorer.new("tan(x)\nsqrt(4 - x^2)\nx^3 - 1000", (24, 9))
+  for choice in choices.first_items(25) {
+    events = explorer.session.active_events()
+    explorer.session.send_event(events[choice % events.size])
+    before = explorer.press("")
+    expect explorer.app.grid().xs.visible_position_of(explorer.app.cursor()) is not none
+    expect explorer.press("+-").lines()[..7] == before.lines()[..7]
+  }
+}
