@@ -86,22 +86,23 @@ fn paint_cursor(edit frame: Frame, edit canvas: Canvas, cursor: Cursor) {
 
 // The axes are lines and not dots, so that they can't be taken for a curve that crosses a gap.
 fn paint_axes(edit frame: Frame, grid: Grid) {
-  x_axis_row = grid.ys.visible_position_of(0.0).map(y => grid.row_of(y))
-  if x_axis_row is some(row) {
-    frame.put(left_margin, row, "─".repeat(grid.xs.size / 2), muted)
+  if grid.ys.visible_position_of(0.0) is some(y) {
+    frame.put(left_margin, grid.row_of(y), level_line(y).repeat(grid.xs.size / 2), muted)
   }
 
-  x = grid.xs.visible_position_of(0.0) else return
-  for row in 0..grid.rows() {
-    frame.put(grid.column_of(x), row, if x_axis_row == row { "┼" } else { "│" }, muted)
+  if grid.xs.visible_position_of(0.0) is some(x) {
+    for row in 0..grid.rows() { frame.put(grid.column_of(x), row, "│", muted) }
   }
 }
+
+// A line at about the height of this dot in its cell, so that a curve meets the axis at its root.
+fn level_line(y: Int) -> Str { ["_", "─", "─", "‾"][y % 4] }
 
 fn paint_numbers(edit frame: Frame, grid: Grid) {
   y_ticks = ticks_on(grid.ys, y_tick_gap)
   places = y_ticks.map(((_, number)) => decimal_places(number)).max() else 0
   for (y, number) in y_ticks {
-    frame.put(0, grid.row_of(y), "{fitted(number, places)}╶", muted)
+    frame.put(0, grid.row_of(y), "{fitted(number, places)}{level_line(y)}", muted)
   }
 
   // Long numbers are spread further apart, with room for a mark and two spaces.

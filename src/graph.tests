@@ -15,13 +15,13 @@ fn picture(texts: [Str], view: Viewport = Viewport {}) -> Text {
 test "a pole is a shaded strip between two branches" {
   expect picture(["1/x"]) == """
                           ░ ⢳⡀
-          1╶              ░  ⠳⣄
+          1_              ░  ⠳⣄
                           ░   ⠈⠓⠦⣄⣀⡀
-          0╶──────────────░────────⠉⠉⠉⠉⠓
+          0_______________░________⠉⠉⠉⠉⠓
             ⠒⠦⠤⠤⠤⣄⣀⡀      ░
-         -1╶       ⠉⠓⢦⡀   ░
+         -1_       ⠉⠓⢦⡀   ░
                       ⠙⣆  ░
-         -2╶           ⠘⡆ ░
+         -2_           ⠘⡆ ░
                   ╵-2     ╵0      ╵2
     """
 }
@@ -29,13 +29,13 @@ test "a pole is a shaded strip between two branches" {
 test "the top layer is shaded at full height, and another along the bottom" {
   expect picture(["sqrt(x + 2)", "sqrt(1 - x) - 1"]) == """
                           ⢀⣀⡤⠴⠒⠋⠉⠁░░░░░░
-          1╶⠤⣄⣀⡀     ⢀⣠⠴⠒⠋⠉   ░░░░░░░░░░
+          1_⠤⣄⣀⡀     ⢀⣠⠴⠒⠋⠉   ░░░░░░░░░░
                ⠉⠉⠓⠲⣤⣞⣉    │   ░░░░░░░░░░
-          0╶──────⡞⠁─⠈⠉⠓⠲⢤⣀───░░░░░░░░░░
+          0_______⡞⠁_⠈⠉⠓⠲⢤⣀___░░░░░░░░░░
                           ⠈⠙⢦⡀░░░░░░░░░░
-         -1╶              │  ⠙⡆░░░░░░░░░
+         -1_              │  ⠙⡆░░░░░░░░░
                           │   ░░░░░░░░░░
-         -2╶░░░░░░░       │   ░░░░░░░░░░
+         -2_░░░░░░░       │   ░░░░░░░░░░
                   ╵-2     ╵0      ╵2
     """
 }
@@ -44,7 +44,7 @@ test "after a deep zoom, the margin has the last digits of each number" {
   var view = Viewport {}
   expect view.x.move_anchor(0.33333333) and view.y.move_anchor(0.33333333)
   drawn = picture(["x"], view.zoomed(30, 30) else panic("it can't zoom"))
-  expect drawn.contains("…333331╶") and drawn.contains("…333330╶") and drawn.contains("…333329╶")
+  expect drawn.contains("…333331") and drawn.contains("…333330") and drawn.contains("…333329")
   expect drawn.contains("╵0.33333333")
 }
 

@@ -29,13 +29,13 @@ fn screen_after(formulas: Str, keys: Str) -> Text {
 test "the screen shows the formulas, the axes and the keys" {
   screen = screen_after("y = sin(x)\nx^2", "")
   expect screen.lines()[0].contains("y = sin(x)") and screen.lines()[0].contains("x^2")
-  expect screen.contains("╵-8") and screen.contains("4╶") and screen.contains("q quit")
+  expect screen.contains("╵-8") and screen.contains("4_") and screen.contains("q quit")
 }
 
 test "the arrows roam, and 0 comes home" {
   home = screen_after("sin(x)", "")
   expect screen_after("sin(x)", right.repeat(10)).contains("╵16")
-  expect screen_after("sin(x)", down.repeat(10)).contains("-14╶")
+  expect screen_after("sin(x)", down.repeat(10)).contains("-14_")
   expect screen_after("sin(x)", up + left + down + right) == home
   expect screen_after("sin(x)", up + left + "++]0") == home
 }
