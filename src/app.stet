@@ -5,6 +5,7 @@ import ./decimal
 import ./enclosure
 import ./formula { Formula }
 import ./graph { Dots, Grid }
+import ./plot { Strip }
 import ./search { Direction }
 import ./sheet { Curves }
 import ./trail { Stop, Target, Trail }
@@ -17,6 +18,8 @@ pub type Quarry = root | crossing
 
 const dots_per_pan = 8
 
+data Plot { grid: Grid, strips: Frozen<List<Strip>> }
+
 pub type App {
   pub readonly curves: Frozen<Curves>,
   pub readonly traced: Size = 0,     // The cursor is on this curve, which is always drawn.
@@ -27,6 +30,7 @@ pub type App {
   pub shows_help: Bool = false,
   trail: Trail = Trail.new(),
   size: Dots = Dots { across: 2, up: 4 },
+  plots: Map<Size, Plot> = Map(),  // The last one of each curve.
 }
   claim @traced < @curves.size and @is_kept.size == @curves.size
 
@@ -41,6 +45,16 @@ pub fn App.formula(self) -> read Formula { @curves[@traced].formula }
 
 pub fn App.others_drawn(self) -> List<Size> {
   List.filled_by(@curves.size, at => Size(at)).filter(at => at != @traced and @is_kept[at])
+}
+
+// Returns what to draw of a curve. It's worked out again only if the view has moved.
+pub fn App.strips_of(edit self, curve: Size) -> Frozen<List<Strip>> {
+  grid = @grid()
+  if @plots.get(curve) is some(last) and last.grid == grid { return last.strips }
+
+  strips = Frozen.of(plot.plot(@curves[curve].formula, grid.xs, grid.ys))
+  @plots[curve] = Plot { grid, strips }
+  strips
 }
 
 pub fn App.cursor(self) -> F64 { @view.x.anchor }

@@ -22,7 +22,7 @@ pub fn dots_in(columns: Size, rows: Size) -> Dots {
   Dots { across: max(columns - left_margin, 1) * 2, up: max(rows - bottom_margin, 1) * 4 }
 }
 
-pub data Layer { strips: List<Strip>, color: Color }
+pub data Layer { strips: Frozen<List<Strip>>, color: Color }
 
 // `y` is none where the traced formula has no value.
 pub data Cursor { x: F64, y: F64? }

@@ -4,7 +4,7 @@ fn picture(texts: [Str], view: Viewport = Viewport {}) -> Text {
   var frame = Frame.new((36, 9))
   grid = Grid.new(view, dots_in(frame.columns, frame.rows))
   layers = texts.map(text => Layer {
-    strips: plot.plot(formula.parse(text), grid.xs, grid.ys),
+    strips: Frozen.of(plot.plot(formula.parse(text), grid.xs, grid.ys)),
     color: :usual,
   })
 

@@ -109,7 +109,10 @@ pub fn Interval.sqrt(self) -> Interval {
 
 // Encloses a function that's monotonic in each argument, whose extremes are then at the corners.
 pub fn over_corners(a: Interval, b: Interval, f: fn(F64, F64) -> Interval) -> Interval {
-  f(a.low, b.low).hull(f(a.low, b.high)).hull(f(a.high, b.low)).hull(f(a.high, b.high))
+  // Most operations in a formula have a constant on one side, and so only two corners.
+  diagonal = f(a.low, b.low).hull(f(a.high, b.high))
+  if a.is_point() or b.is_point() { return diagonal }
+  diagonal.hull(f(a.low, b.high)).hull(f(a.high, b.low))
 }
 
 // Encloses `nearest + error`, where the error is less than the step to the next float. If it's NaN,

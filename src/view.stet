@@ -32,7 +32,7 @@ pub fn show(edit app: App) {
   legend(app)
   ui.with_size((columns, rows) => {
     app.resize(graph.dots_in(columns, rows))
-    ui.canvas((edit frame) => paint(edit frame, app))
+    ui.canvas((edit frame) => paint(edit frame, edit app))
   })
 
   ui.styled_text(status.line(app), wraps: false)
@@ -77,14 +77,10 @@ fn is_typed(char: Char) -> Bool { ui.is_pressed(:char(char)) }
 
 fn color_of(curve: Size) -> Color { colors[curve % colors.size] }
 
-fn paint(edit frame: Frame, app: App) {
-  grid = app.grid()
-  layers = (app.others_drawn() + [app.traced]).map(at => Layer {
-    strips: plot.plot(app.curves[at].formula, grid.xs, grid.ys),
-    color: color_of(at),
-  })
-
-  graph.paint(edit frame, grid, layers, Cursor { x: app.cursor(), y: app.cursor_height() })
+fn paint(edit frame: Frame, edit app: App) {
+  drawn = app.others_drawn() + [app.traced]
+  layers = drawn.map(at => Layer { strips: app.strips_of(at), color: color_of(at) })
+  graph.paint(edit frame, app.grid(), layers, Cursor { x: app.cursor(), y: app.cursor_height() })
 }
 
 // Lists the formulas on one row, which starts late enough to show the traced one.
