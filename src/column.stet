@@ -18,7 +18,9 @@ pub type Column =
   | divided(before: List<Interval>, after: List<Interval>)
 
 const splits_for_breaks = 96
-const splits_for_ranges = 256
+
+// A long formula, such as a Fourier series, gets fewer, so that it doesn't freeze the screen.
+fn splits_for_ranges(formula: Formula) -> Int { (25_000 / formula.size()).clamp(8, 256) }
 
 // A range is tight if it overshoots by less than this much of a dot.
 const tolerance = 0.125
@@ -95,7 +97,7 @@ fn stretches(formula: Formula, pieces: [Piece], ys: Ruler) -> List<Stretch> {
 
   if not run.is_empty() { runs.push(run) }
   for spans in runs {
-    found.push(tighten(formula, spans, ys, splits_for_ranges / runs.size))
+    found.push(tighten(formula, spans, ys, splits_for_ranges(formula) / runs.size))
   }
 
   found

@@ -81,3 +81,9 @@ test "an island or a gap that's narrower than a dot is found" {
     and is_about(ranges, 0.0, 1.0)
   expect column_at("sqrt((x - 0.01)^2 - 1e-20)", 0.0) is :patchy([_, _])
 }
+
+test "a long formula has a smaller budget, and still keeps its spike" {
+  series = List.filled_by(300, n => "sin({2 * n + 1}x)/{2 * n + 1}").join(" + ")
+  expect column_at("{series} + 3 exp(-1e20 (x - 1.01)^2)", 1.0) is :defined([range])
+    and range.covers(between(0.79, 3.78))
+}

@@ -12,6 +12,15 @@ pub type Formula =
   | call(Function, Formula)
   | combine(Operator, Formula, Formula)
 
+// How many numbers, names and operators it has, which is about what it costs to evaluate.
+pub fn Formula.size(self) -> Int {
+  match self {
+    :x | :number(_) => 1
+    :negate(inner) | :call(_, inner) => 1 + inner.size()
+    :combine(_, a, b) => 1 + a.size() + b.size()
+  }
+}
+
 // `column` counts characters from 1.
 pub data SyntaxError { column: Int, message: Text }
 

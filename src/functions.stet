@@ -23,7 +23,7 @@ const unit = between(-1.0, 1.0)
 
 // The library's sin, cos, exp and ln are within one float of the truth. The others make no promise,
 // but were measured to be as close.
-const library_error = 4
+const library_error = 3.0
 
 pub fn Function.image(self, x: Interval) -> Image {
   match self {
@@ -85,12 +85,10 @@ pub fn Function.estimate(self, x: F64) -> F64 {
 
 // Encloses an answer from the library.
 pub fn allowing_for_error(estimate: F64) -> Interval {
-  var bounds = interval.around(estimate)
-  for _ in 1..library_error {
-    bounds = between(interval.next_down(bounds.low), interval.next_up(bounds.high))
-  }
+  if not estimate.is_finite() { return interval.around(estimate) }
 
-  bounds
+  one_float = max(estimate.abs() * F64.epsilon(), interval.next_up(0.0))
+  between(estimate - library_error * one_float, estimate + library_error * one_float)
 }
 
 // A whole-number answer at 0 or 1 is exact, as in sin(0), exp(0) and ln(1).

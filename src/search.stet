@@ -30,9 +30,8 @@ pub fn Direction.further(self, a: F64, b: F64) -> F64 {
 pub data Search {
   xs: Interval,
   direction: Direction,
-  dot_width: F64,            // The zoom sets how finely the search looks.
-  cutoff: F64? = none,       // A candidate that would start after this isn't wanted.
-  max_steps: Size = 40_000,  // This keeps a key from taking more than a moment.
+  dot_width: F64,       // The zoom sets how finely the search looks.
+  cutoff: F64? = none,  // A candidate that would start after this isn't wanted.
 }
 
 // `searched` covers the candidate, and has no root outside it. A later search goes on from its
@@ -54,6 +53,9 @@ const patience = 2_000
 // other are one candidate.
 const blur = 1.0 / 16.0
 
+// This keeps a key from taking more than a moment.
+fn max_steps(formula: Formula) -> Int { (1_000_000 / formula.size()).clamp(200, 40_000) }
+
 type Finding =
   | clear     // It has no root.
   | one_root  // It has exactly one.
@@ -64,7 +66,7 @@ pub fn next_root(formula: Formula, search: Search) -> Outcome {
   Search { direction, dot_width, .. } = search
   var ahead: List<Interval> = [search.xs], suspects: Interval? = none
   var reached = direction.near(search.xs), dot_start = reached, steps_in_dot = 0
-  for _ in 0..search.max_steps {
+  for _ in 0..max_steps(formula) {
     piece = ahead.pop() else break
     if suspects is some(run) {
       if (reached - direction.far(run)).abs() > blur * dot_width { break }

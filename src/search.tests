@@ -92,8 +92,8 @@ test "a stretch of zeros is one candidate" {
 }
 
 test "a search that runs out of steps says how far it got" {
-  search = Search { xs: between(0.0, 1e6), direction: :right, dot_width: 0.125, max_steps: 100 }
-  expect next_root(parse("sin(x)^2 + cos(x)^2 - 0.5"), search) is :none_until(x) and 0.0 < x < 1e3
+  search = Search { xs: between(0.0, 1e6), direction: :right, dot_width: 0.125 }
+  expect next_root(parse("sin(x)^2 + cos(x)^2 - 0.5"), search) is :none_until(x) and 1e3 < x < 1e5
 }
 
 test "a product of factors has just their roots" (eighths: List<i8>, direction: Direction) {
@@ -111,12 +111,7 @@ test "no root of a random formula is passed" (seed: Int, direction: Direction) {
   var rng = random.new(seed)
   sample = samples.random_formula(edit rng, 3)
   xs = between(-2.01, 2.01)
-  passed_until = match next_root(sample, Search {
-    xs,
-    direction,
-    dot_width: 0.125,
-    max_steps: 3000,
-  }) {
+  passed_until = match next_root(sample, Search { xs, direction, dot_width: 0.125 }) {
     :found(find) => direction.near(find.candidate.stretch)
     :none_until(x) => x
   }
