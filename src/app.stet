@@ -84,6 +84,13 @@ pub fn App.pan(edit self, right: Int, up: Int) {
 
 // Positive steps zoom in. Returns false, and leaves the view alone, at the limit.
 pub fn App.zoom(edit self, x_steps: Int, y_steps: Int) -> Bool {
+  // A zoom changes nothing but the view and the notice, so undoing it in the view undoes it all.
+  claim identical(self, App { ..old self, view: @view, notice: @notice })
+  claim match (old @view).zoomed(x_steps, y_steps) {
+    some(view) => result and identical(@view, view)
+    none => not result and identical(@view, old @view)
+  }
+
   zoomed = @view.zoomed(x_steps, y_steps) else {
     @notice = :zoom_limit
     return false

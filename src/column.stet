@@ -28,7 +28,14 @@ const tolerance = 0.125
 data Piece { xs: Interval, enclosure: Enclosure }
 
 pub fn examine(formula: Formula, xs: Interval, ys: Ruler) -> Column {
-  pieces = isolate_breaks(formula, xs)
+  summarize(formula, isolate_breaks(formula, xs), ys)
+}
+
+fn summarize(formula: Formula, pieces: [Piece], ys: Ruler) -> Column {
+  // One doubtful piece is enough to mark the column.
+  claim (result is :divided(_, _)) == pieces.any(piece => piece.enclosure.may_divide_by_zero())
+  claim (result is :defined(_)) == pieces.all(piece => not piece.enclosure.may_be_undefined())
+
   if not pieces.any(piece => piece.enclosure.may_be_undefined()) {
     return :defined(stretches(formula, pieces, ys).map(stretch => stretch.range))
   }
@@ -41,7 +48,7 @@ pub fn examine(formula: Formula, xs: Interval, ys: Ruler) -> Column {
   )
 }
 
-fn may_divide(piece: Piece) -> Bool { piece.enclosure is :broken(:division, _) }
+fn may_divide(piece: Piece) -> Bool { piece.enclosure.may_divide_by_zero() }
 
 fn piece_over(formula: Formula, xs: Interval) -> Piece {
   Piece { xs, enclosure: enclose(formula, xs) }
@@ -50,10 +57,21 @@ fn piece_over(formula: Formula, xs: Interval) -> Piece {
 // Returns pieces that cover `xs` from left to right. All the broken ones are halved in each round,
 // so that one break can't use up the budget of the others.
 fn isolate_breaks(formula: Formula, xs: Interval) -> List<Piece> {
+  // No part of the column is left out.
+  claim runs_between(result, xs.low, xs.high)
+
   var pieces: List<Piece> = [piece_over(formula, xs)], budget = splits_for_breaks
   loop {
+    invariant runs_between(pieces, xs.low, xs.high)
+
     var finer = List<Piece>()
-    for piece in pieces {
+    for at, piece in pieces {
+      invariant if at == 0 {
+        finer.is_empty()
+      } else {
+        runs_between(finer, xs.low, pieces[at - 1].xs.high)
+      }
+
       is_unsettled = piece.enclosure is :broken(_, ranges) and not ranges.is_empty()
       if is_unsettled
           and budget > 0
@@ -69,6 +87,13 @@ fn isolate_breaks(formula: Formula, xs: Interval) -> List<Piece> {
     if finer.size == pieces.size { return finer }
     pieces = finer
   }
+}
+
+spec fn runs_between(pieces: [Piece], low: F64, high: F64) -> Bool {
+  pieces.size > 0
+    and pieces[0].xs.low == low
+    and pieces[pieces.size - 1].xs.high == high
+    and every i in 1..pieces.size { pieces[i - 1].xs.high == pieces[i].xs.low }
 }
 
 // `range` encloses the values of a part of the column, and `known` is what's safe to draw beside an

@@ -34,6 +34,8 @@ pub fn Enclosure.may_be_zero(self) -> Bool {
 
 pub fn Enclosure.may_be_undefined(self) -> Bool { self is :broken(:gap | :division, _) }
 
+pub fn Enclosure.may_divide_by_zero(self) -> Bool { self is :broken(:division, _) }
+
 pub fn Enclosure.is_nowhere_defined(self) -> Bool {
   self is :broken(_, ranges) and ranges.is_empty()
 }
@@ -45,12 +47,26 @@ pub fn value_at(formula: Formula, x: F64) -> Interval? {
 
 // `xs` has to be bounded.
 pub fn enclose(formula: Formula, xs: Interval) -> Enclosure {
+  // Nothing that's done with a quotient afterward can hide that its divisor may be zero.
+  claim if has_zero_divisor(formula, xs) { result.may_divide_by_zero() }
+
   match formula {
     :x => :unbroken(Arc { range: xs, slope: point(1.0), middle: point(xs.middle()) })
     :number(value) => :unbroken(Arc { range: value, slope: point(0.0), middle: value })
     :negate(inner) => negate(enclose(inner, xs))
     :call(function, argument) => call(function, enclose(argument, xs))
     :combine(operator, a, b) => combine(operator, enclose(a, xs), enclose(b, xs), xs)
+  }
+}
+
+// Somewhere in the formula is a division by something whose enclosure has 0.
+fn has_zero_divisor(formula: Formula, xs: Interval) -> Bool {
+  match formula {
+    :x | :number(_) => false
+    :negate(inner) | :call(_, inner) => has_zero_divisor(inner, xs)
+    :combine(operator, a, b) => has_zero_divisor(a, xs)
+      or has_zero_divisor(b, xs)
+      or (operator is :divide and enclose(b, xs).may_be_zero())
   }
 }
 
@@ -66,6 +82,8 @@ fn negate(inner: Enclosure) -> Enclosure {
 }
 
 fn call(function: Function, argument: Enclosure) -> Enclosure {
+  claim if argument.may_divide_by_zero() { result.may_divide_by_zero() }
+
   match argument {
     :broken(reason, ranges) => gather(reason, ranges.map(range => function.image(range)))
     :unbroken(arc) => match function.image(arc.range) {
@@ -80,17 +98,20 @@ fn call(function: Function, argument: Enclosure) -> Enclosure {
 }
 
 fn combine(operator: Operator, a: Enclosure, b: Enclosure, xs: Interval) -> Enclosure {
+  claim if operator is :divide and b.may_be_zero() { result.may_divide_by_zero() }
+  claim if a.may_divide_by_zero() or b.may_divide_by_zero() { result.may_divide_by_zero() }
+
   if a is :unbroken(left) and b is :unbroken(right) {
     return combine_arcs(operator, left, right, xs)
   }
 
-  // A division by zero counts even where the top is undefined, and so gives no image.
   var images = List<Image>()
-  if operator is :divide and b.may_be_zero() { images.push(:broken(:division, [])) }
   for left in a.ranges() {
     for right in b.ranges() { images.push(operator.image(left, right)) }
   }
 
+  // A division by zero counts even where the top is undefined, and so gives no image.
+  if operator is :divide and b.may_be_zero() { return gather(:division, images) }
   gather(mildest_break(a).worse(mildest_break(b)), images)
 }
 
@@ -125,6 +146,8 @@ fn common_part(a: Interval, b: Interval) -> Interval {
 
 // Puts together the images of the branches of something that's already broken.
 fn gather(reason: Break, images: [Image]) -> Enclosure {
+  claim if reason is :division { result.may_divide_by_zero() }
+
   var worst = reason, ranges = List<Interval>()
   for image in images {
     if image is :broken(found, _) { worst = worst.worse(found) }

@@ -83,6 +83,12 @@ pub data Viewport { x: Axis = Axis.new(), y: Axis = Axis.new() }
 // Doubles the magnification this many times on each axis, or halves it for a negative number.
 // Returns none if floats couldn't show the result.
 pub fn Viewport.zoomed(self, x_steps: Int, y_steps: Int) -> Viewport? {
+  claim (result is not none)
+    == (can_show(@x.anchor, @x.level - x_steps) and can_show(@y.anchor, @y.level - y_steps))
+  claim if result is some(view) {
+    view.x.level == @x.level - x_steps and view.y.level == @y.level - y_steps
+  }
+
   Viewport { x: try @x.zoomed(x_steps), y: try @y.zoomed(y_steps) }
 }
 
