@@ -41,7 +41,8 @@ fn Grid.column_of(self, x: Int) -> Int { left_margin + x / 2 }
 fn Grid.row_of(self, y: Int) -> Int { (@ys.size - 1 - y) / 4 }
 
 // The last layer is on top, and is shaded from top to bottom. If every layer were, they would hide
-// each other, so the others each get a band along the bottom.
+// each other, so the others each get a band along the top and the bottom. A pole's own branch
+// often covers one of those.
 pub fn paint(edit frame: Frame, grid: Grid, layers: [Layer], cursor: Cursor?) {
   paint_axes(edit frame, grid)
 
@@ -50,6 +51,7 @@ pub fn paint(edit frame: Frame, grid: Grid, layers: [Layer], cursor: Cursor?) {
     if at == layers.size - 1 {
       for row in 0..grid.rows() { paint_shading(edit frame, grid, layer, row) }
     } else if layer.strips.any(strip => strip.is_shaded) {
+      paint_shading(edit frame, grid, layer, band % grid.rows())
       paint_shading(edit frame, grid, layer, grid.rows() - 1 - band % grid.rows())
       band += 1
     }

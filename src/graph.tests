@@ -26,9 +26,9 @@ test "a pole is a shaded strip between two branches" {
     """
 }
 
-test "the top layer is shaded at full height, and another along the bottom" {
+test "the top layer is shaded at full height, and another along the edges" {
   expect picture(["sqrt(x + 2)", "sqrt(1 - x) - 1"]) == """
-                          ⢀⣀⡤⠴⠒⠋⠉⠁░░░░░░
+            ░░░░░░░       ⢀⣀⡤⠴⠒⠋⠉⠁░░░░░░
           1_⠤⣄⣀⡀     ⢀⣠⠴⠒⠋⠉   ░░░░░░░░░░
                ⠉⠉⠓⠲⣤⣞⣉    │   ░░░░░░░░░░
           0_______⡞⠁_⠈⠉⠓⠲⢤⣀___░░░░░░░░░░
