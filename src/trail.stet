@@ -20,8 +20,11 @@ pub type Jump = to(Stop) | none_until(F64)
 // One key looks about 100 screens ahead, and the next one goes on from there.
 const reach_in_dots = 16_384.0
 
-// A search starts this much of a dot behind the cursor, to find a root that's right under it.
-const run_up = 1.0 / 1024.0
+// A root within this much of a dot is under the cursor, and so is found in either direction.
+const under_cursor = 1e-6
+
+// A search starts further back than that, since a repeated root's sign is only clear some way off.
+const full_run_up = 1e-3
 
 // A trail is only good while nothing else moves the cursor or changes the traced curve.
 pub type Trail {
@@ -41,14 +44,7 @@ pub fn Trail.jump(edit self, targets: [Target], axis: Axis, direction: Direction
   var nearest: (Partner, Outcome)? = none
   for target in targets {
     cutoff = nearest.map(((_, best)) => position_of(best, direction))
-    xs = @way_ahead(target.partner, axis)
-    outcome = search.next_root(target.difference, Search {
-      xs,
-      direction,
-      dot_width: axis.dot_width(),
-      cutoff,
-    })
-
+    outcome = @look_ahead(target, axis, cutoff)
     if outcome is :none_until(x) { @reached[target.partner] = x }
     if cutoff is some(x) and not direction.is_before(position_of(outcome, direction), x) {
       continue
@@ -84,13 +80,29 @@ fn position_of(outcome: Outcome, direction: Direction) -> F64 {
   }
 }
 
-fn Trail.way_ahead(self, partner: Partner, axis: Axis) -> Interval {
-  dot = @direction.sign * axis.dot_width()
-  var start = axis.anchor - run_up * dot
-  if @reached.get(partner) is some(x) { start = @direction.further(start, x) }
+// If the run-up has a root of its own, that one is behind the cursor, so this tries without.
+fn Trail.look_ahead(self, target: Target, axis: Axis, cutoff: F64?) -> Outcome {
+  outcome = @search_after(full_run_up, target, axis, cutoff)
+  is_behind = outcome is :found(find)
+    and @direction.is_before(@direction.far(find.candidate.stretch), @behind(axis, under_cursor))
+  if is_behind { @search_after(under_cursor, target, axis, cutoff) } else { outcome }
+}
 
-  end = (start + reach_in_dots * dot).clamp(axis.world().low, axis.world().high)
-  between(start, @direction.further(start, end))
+fn Trail.behind(self, axis: Axis, dots: F64) -> F64 {
+  axis.anchor - dots * @direction.sign * axis.dot_width()
+}
+
+fn Trail.search_after(self, run_up: F64, target: Target, axis: Axis, cutoff: F64?) -> Outcome {
+  var start = @behind(axis, run_up)
+  if @reached.get(target.partner) is some(x) { start = @direction.further(start, x) }
+
+  dot_width = axis.dot_width()
+  end = (start + reach_in_dots * @direction.sign * dot_width).clamp(
+    axis.world().low,
+    axis.world().high,
+  )
+  xs = between(start, @direction.further(start, end))
+  search.next_root(target.difference, Search { xs, direction: @direction, dot_width, cutoff })
 }
 
 // The cursor goes to the roundest number in a stretch, or to the start of a long one.

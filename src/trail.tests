@@ -39,7 +39,7 @@ test "where three curves meet, the cursor stops once for each other curve" {
 }
 
 test "crossings far closer than a dot are all visited, in both directions" {
-  expect stops(["sin(1e6 pi x)", "cos(1e6 pi x)"], rightward(1)).starts_with("-0.000122a")
+  expect stops(["sin(1e6 pi x)", "cos(1e6 pi x)"], rightward(3)) == "0a 5e-7b 0.000001a"
   expect stops(["(x - 1)(x - 1.000002)", "x - 1.000001"], [:right, :right, :right, :left, :left])
     == "1a 1.000001b 1.000002a 1.000001b 1a"
 }
@@ -50,4 +50,25 @@ test "a curve that's the same as the traced one doesn't hide the others" {
 
 test "each try looks further" {
   expect stops(["x - 5000"], rightward(3)) == "<2048> <4096> 5000a"
+}
+
+test "a root just behind the cursor isn't the next one" {
+  expect stops(["(x - 0.00007)(x + 1)"], [:left]) == "-1a"
+}
+
+test "the cursor visits every crossing in order" (eighths: List<(i8, Bool)>, direction: Direction) {
+  var differences: List<Text> = ["1", "1"], wanted = List<(F64, Text)>()
+  for (n, is_second) in Set.of(eighths.first_items(6)).keys() {
+    (x, at) = (F64(n) / 8.0, if is_second { 1 } else { 0 })
+    differences[at].add("(x - {x})")
+    if x * direction.sign >= 0.0 { wanted.push((x * direction.sign, "{x}{["a", "b"][at]}")) }
+  }
+
+  visited = stops(differences.map(text => text[..]), List.filled(wanted.size + 1, direction))
+  (crossings, end) = visited.cut('<')
+  expect Set.of(crossings.words().map(word => Text(word))) == Set.of(wanted.map(pair => pair.1))
+  expect crossings.words()
+      .map(word => word[..word.size - 1].to_float().map(x => x * direction.sign))
+    == wanted.map(pair => pair.0).sorted_by(x => x).map(x => some(x))
+  expect end is not none
 }
