@@ -4,6 +4,7 @@
 - The spec doesn't say how a file of formulas is written. It's one formula in x on each line, as a teacher would write it on the board.
 - "A crossing with another curve" doesn't say which curve. It's the nearest crossing with any other curve that's drawn.
 - A curve that touches zero without changing sign, as x^2 does, has only a *possible* root, even where its value is exactly 0. That follows the spec's words, though a teacher may expect "confirmed".
+- A column's range can't be drawn in full where it may divide by zero, since both branches of a pole would make one line. "Never joined" wins there: the column is shaded and left empty.
 
 ## What must always hold
 1. No spike is lost. Every value that a formula takes in a column is drawn, unless the column is shaded.
@@ -12,3 +13,21 @@
 4. A root or a crossing is called confirmed only where the sign changes over an unbroken stretch. Any other candidate is called possible.
 5. The cursor never jumps past a root or a crossing.
 6. Zooming in and back out restores exactly the same view.
+
+## Other rules
+- A column is one Braille dot wide, which is half a cell. A cell is shaded if either of its columns is, unless a curve or the cursor is drawn over it.
+- Shading also marks where a formula can't be shown to be defined, as where a divisor is too small for a float. The traced formula is shaded at full height, and each other one in a band along the top and the bottom.
+- In a shaded column, only values that are certain are drawn. Those on each side of a division by zero are drawn one dot to that side, and those between two divisions in one column aren't drawn until a zoom separates them.
+- A step, as in floor(x), is neither joined nor shaded.
+- The work for a column is limited, and more so for a long formula. A curve may then look too thick until it's zoomed in on.
+- A negative number has only whole powers, so x^(1/3) is undefined below 0, and cbrt(x) isn't. Anything to the power 0 is 1.
+- A product with no sign binds like any other, so 1/2x is half of x. -x^2 is -(x^2), and 2e-1 is 0.2.
+- π, ², ³, ×, ·, ÷, − and ** can be used too. A label is only for show, and other formulas can't call it.
+- A formula has at most 10,000 characters and 200 levels of nesting, which keeps it within the stack.
+- A root or a crossing right under the cursor is the first one found. Where three curves meet, the cursor stops once for each of the other two.
+- One key searches about 16,000 dots ahead, or less if that's hard. It then says how far it got, and the next goes on from there.
+- A stretch of zeros is one stop. So are candidates within a sixteenth of a dot of each other, apart from simple roots, which are each a stop. A wide stop is reported with both of its ends.
+- A hole where the top is also zero, as in sin(x)/x, is a possible root.
+- The arrows leave the cursor where it is, until the edge of the screen pushes it along.
+- Zooming stops where floats couldn't tell the dots apart. A key that's refused there does nothing, and needs no undoing.
+- The exit code is 1 if the file or the terminal can't be used, 2 for a wrong command line, and 130 after Ctrl-C.
