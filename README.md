@@ -43,7 +43,7 @@ These are about calls that return. Those about formulas take the ranges that the
 
 ## What's only tested
 - That the ranges enclose the true values, and that a stretch found unbroken is. Arithmetic is tested against exact big integers, and whole formulas against plain floats, on random inputs. This relies on the library's `sin`, `exp` and the rest being within two floats of the truth.
-- That the poles of `tan` and of negative powers count as divisions by zero.
+- That the poles of `tan` and of negative powers count as divisions by zero, and that the proved steps are put together so that the gap lands in the right column.
 - That no spike is lost, and that the cursor passes no root or crossing.
 - Reading formulas, the keys, the wording of the status line, and painting the screen, including that it's the same after zooming in and out.
 
