@@ -15,7 +15,7 @@
 6. Zooming in and back out restores exactly the same view.
 
 ## Other rules
-- A column is one Braille dot wide, which is half a cell. A cell is shaded if either of its columns is, unless a curve or the cursor is drawn over it.
+- A column is one Braille dot wide, which is half a cell. A cell is shaded if either of its columns is, unless a curve or the cursor is drawn over it. If they hide all of a column's shading, it's shown under the column, in the row of numbers, and a number that it would cut into is left out.
 - Shading also marks where a formula can't be shown to be defined, as where a divisor is too small for a float. The traced formula is shaded at full height, and each other one in a band along the top and the bottom.
 - In a shaded column, only values that are certain are drawn. Those on each side of a division by zero are drawn one dot to that side, and those between two divisions in one column aren't drawn until a zoom separates them.
 - A step, as in floor(x), is neither joined nor shaded.

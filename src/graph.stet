@@ -40,49 +40,114 @@ fn Grid.column_of(self, x: Int) -> Int { left_margin + x / 2 }
 
 fn Grid.row_of(self, y: Int) -> Int { (@ys.size - 1 - y) / 4 }
 
-// The last layer is on top, and is shaded from top to bottom. If every layer were, they would hide
-// each other, so the others each get a band along the top and the bottom. A pole's own branch
-// often covers one of those.
+// The last layer is on top.
 pub fn paint(edit frame: Frame, grid: Grid, layers: [Layer], cursor: Cursor?) {
-  paint_axes(edit frame, grid)
+  shaded_rows = rows_to_shade(layers, grid.rows())
+  columns =
+    List.filled_by(grid.xs.size / 2, column => cells_of(grid, layers, shaded_rows, cursor, column))
 
-  var band = 0
+  paint_axes(edit frame, grid)
+  paint_numbers(edit frame, grid, columns.map(cells => cells[grid.rows()] is :shade(_)))
+  for column, cells in columns {
+    for row, cell in cells { cell.paint(edit frame, left_margin + column, row) }
+  }
+}
+
+// `dots` has the dots of every curve in the cell, and the style of the last.
+type Cell = blank | shade(Color) | cursor_line | dots(u8, Style)
+
+// A dot's bit in a Braille pattern, by its column and then its height in the cell.
+const dot_bits: [[u8; 4]; 2] = [[0x40, 0x04, 0x02, 0x01], [0x80, 0x20, 0x10, 0x08]]
+
+fn Cell.pattern(self) -> u8 {
+  if self is :dots(bits, _) { bits } else { 0 }
+}
+
+fn Cell.highlighted(self) -> Cell {
+  style = if self is :dots(_, own) { own } else { Style {} }
+  :dots(@pattern(), Style { ..style, reverse: true })
+}
+
+fn Cell.paint(self, edit frame: Frame, column: Int, row: Int) {
+  match self {
+    :blank => {}
+    :shade(color) => frame.put(column, row, shading, Style { color, dim: true })
+    :cursor_line => frame.put(column, row, "╎", Style {})
+    :dots(bits, style) => {
+      pattern = Char.of(0x2800 + u32(bits)) else panic("every Braille pattern is a character")
+      frame.put(column, row, "{pattern}", style)
+    }
+  }
+}
+
+// A column of cells has two strips.
+fn Layer.is_shaded_at(self, column: Int) -> Bool {
+  @strips[2 * column].is_shaded or @strips[2 * column + 1].is_shaded
+}
+
+// Returns the rows that each layer's shading takes. The top layer has them all. If every layer did,
+// they would hide each other, so the others each get a band along the top and the bottom.
+fn rows_to_shade(layers: [Layer], rows: Size) -> List<List<Int>> {
+  var found = List.filled(layers.size, List<Int>()), band = 0
   for at, layer in reverse layers {
     if at == layers.size - 1 {
-      for row in 0..grid.rows() { paint_shading(edit frame, grid, layer, row) }
+      found[at] = List.filled_by(rows, row => row)
     } else if layer.strips.any(strip => strip.is_shaded) {
-      paint_shading(edit frame, grid, layer, band % grid.rows())
-      paint_shading(edit frame, grid, layer, grid.rows() - 1 - band % grid.rows())
+      found[at] = [band % rows, rows - 1 - band % rows]
       band += 1
     }
   }
 
-  var canvas = Canvas.new(grid)
-  for layer in layers {
-    for x, strip in layer.strips {
-      for y in strip.dots(grid.ys) { canvas.add(x, y, Style { color: layer.color }) }
+  found
+}
+
+// Returns a column's cells from the top down, and then its cell in the bottom margin. That one is
+// shaded if curves and the cursor hide all of the column's shading, as a pole's own branch can.
+fn cells_of(
+  grid: Grid,
+  layers: [Layer],
+  shaded_rows: [List<Int>],
+  cursor: Cursor?,
+  column: Int,
+) -> List<Cell> {
+  var cells = List.filled(grid.rows(), Cell.blank)
+  for at, layer in reverse layers {
+    if layer.is_shaded_at(column) {
+      for row in shaded_rows[at] { cells[row] = :shade(layer.color) }
     }
   }
 
-  if cursor is some(place) { paint_cursor(edit frame, edit canvas, place) }
-  canvas.paint(edit frame)
-  paint_numbers(edit frame, grid)
+  for layer in layers {
+    for side in 0..2 {
+      add_dots(edit cells, grid, side, layer.strips[2 * column + side].dots(grid.ys), layer.color)
+    }
+  }
+
+  if cursor is some(place) and grid.xs.visible_position_of(place.x) is some(x) and x / 2 == column {
+    add_cursor(edit cells, grid, place.y)
+  }
+
+  is_hidden = not cells.any(cell => cell is :shade(_))
+  shaded = layers.last_where(layer => layer.is_shaded_at(column))
+  cells.push(if is_hidden and shaded is some(layer) { :shade(layer.color) } else { :blank })
+  cells
 }
 
-fn paint_shading(edit frame: Frame, grid: Grid, layer: Layer, row: Int) {
-  style = Style { color: layer.color, dim: true }
-  for x, strip in layer.strips {
-    if strip.is_shaded { frame.put(grid.column_of(x), row, shading, style) }
+fn add_dots(edit cells: [Cell], grid: Grid, side: Int, dots: [Int], color: Color) {
+  for y in dots {
+    row = grid.row_of(y)
+    cells[row] = :dots(cells[row].pattern() | dot_bits[side][y % 4], Style { color })
   }
 }
 
 // The cursor highlights a cell and adds no dot, since a dot could close the gap at a hole.
-fn paint_cursor(edit frame: Frame, edit canvas: Canvas, cursor: Cursor) {
-  grid = canvas.grid
-  x = grid.xs.visible_position_of(cursor.x) else return
-  for row in 0..grid.rows() by 2 { frame.put(grid.column_of(x), row, "╎", Style {}) }
-  if cursor.y is some(value) and grid.ys.visible_position_of(value) is some(y) {
-    canvas.highlight(x, y)
+fn add_cursor(edit cells: [Cell], grid: Grid, height: F64?) {
+  for row in 0..cells.size by 2 {
+    if cells[row] is not :dots(_, _) { cells[row] = :cursor_line }
+  }
+
+  if height is some(value) and grid.ys.visible_position_of(value) is some(y) {
+    cells[grid.row_of(y)] = cells[grid.row_of(y)].highlighted()
   }
 }
 
@@ -100,7 +165,8 @@ fn paint_axes(edit frame: Frame, grid: Grid) {
 // A line at about the height of this dot in its cell, so that a curve meets the axis at its root.
 fn level_line(y: Int) -> Str { ["_", "─", "─", "‾"][y % 4] }
 
-fn paint_numbers(edit frame: Frame, grid: Grid) {
+// A number is left out if shading in the bottom margin would hide a part of it.
+fn paint_numbers(edit frame: Frame, grid: Grid, is_margin_shaded: [Bool]) {
   y_ticks = ticks_on(grid.ys, y_tick_gap)
   places = y_ticks.map(((_, number)) => decimal_places(number)).max() else 0
   for (y, number) in y_ticks {
@@ -111,7 +177,8 @@ fn paint_numbers(edit frame: Frame, grid: Grid) {
   longest = ticks_on(grid.xs, x_tick_gap).map(((_, number)) => number.size).max() else 0
   for (x, number) in ticks_on(grid.xs, max(x_tick_gap, F64((longest + 3) * 2))) {
     start = grid.column_of(x)
-    if start + 1 + number.size <= frame.columns {
+    is_hidden = is_margin_shaded[x / 2 + 1..].first_items(number.size).has(true)
+    if start + 1 + number.size <= frame.columns and not is_hidden {
       frame.put(start, grid.rows(), "╵{number}", muted)
     }
   }
@@ -133,33 +200,4 @@ fn ticks_on(ruler: Ruler, gap: F64) -> List<(Int, Text)> {
   decimal.ticks(ruler.span(), gap * ruler.dot_width())
     .map(tick => (ruler.position_of(tick), decimal.write(tick)))
     .filter(((position, _)) => position < ruler.size)
-}
-
-// A cell has the dots of every curve in it, and the style of the last.
-data Cell { dots: u8 = 0, style: Style = Style {} }
-
-type Canvas { grid: Grid, cells: List<Cell> }
-
-// A dot's bit in a Braille pattern, by its column and then its height in the cell.
-const dot_bits: [[u8; 4]; 2] = [[0x40, 0x04, 0x02, 0x01], [0x80, 0x20, 0x10, 0x08]]
-
-fn Canvas.new(grid: Grid) -> Canvas {
-  Canvas { grid, cells: List.filled(grid.xs.size / 2 * grid.rows(), Cell {}) }
-}
-
-fn Canvas.index_of(self, x: Int, y: Int) -> Int { x / 2 * @grid.rows() + @grid.row_of(y) }
-
-fn Canvas.add(edit self, x: Int, y: Int, style: Style) {
-  at = @index_of(x, y)
-  @cells[at] = Cell { dots: @cells[at].dots | dot_bits[x % 2][y % 4], style }
-}
-
-fn Canvas.highlight(edit self, x: Int, y: Int) { @cells[@index_of(x, y)].style.reverse = true }
-
-fn Canvas.paint(self, edit frame: Frame) {
-  for at, cell in @cells {
-    if cell.dots == 0 and not cell.style.reverse { continue }
-    pattern = Char.of(0x2800 + u32(cell.dots)) else panic("every Braille pattern is a character")
-    frame.put(left_margin + at / @grid.rows(), at % @grid.rows(), "{pattern}", cell.style)
-  }
 }

@@ -54,3 +54,8 @@ test "the axes can be painted at every zoom" {
       .contains("╵0")
   }
 }
+
+test "shading that's hidden moves to the bottom margin, and leaves no part of a number" {
+  expect picture(["1/x - 15"]).lines()[8] == "              ╵-2     ░0      ╵2"
+  expect picture(["1/(x + 1.75) - 15"]).lines()[8] == "               ░      ╵0      ╵2"
+}

@@ -1,4 +1,5 @@
 // A Session runs the view with no terminal.
+import math
 import ./sheet
 
 const up = "\x1b[A"
@@ -154,4 +155,30 @@ test "after any keys, the cursor is on the screen and a zoom can be undone" (cho
     expect explorer.app.grid().xs.visible_position_of(explorer.app.cursor()) is not none
     expect explorer.press("+-").lines()[..7] == before.lines()[..7]
   }
+}
+
+// Whether the column of cells that has `x` shows any shading, on a screen of 80 by 24.
+fn shows_shading_at(screen: Str, x: F64) -> Bool {
+  column = 8 + (72 + (x * 8.0).round().to_int_clamped()) / 2
+  screen.lines()[1..22].any(line => line.chars.get(column) == '░')
+}
+
+test "a pole is shaded even where its own branch fills the other half of each cell" {
+  expect shows_shading_at(screen_after("1/x - 15", ""), 0.0)
+
+  screen = screen_after("tan(x^2)", "")
+  for turn in 0..25 {
+    pole = ((F64(turn) + 0.5) * math.pi).sqrt()
+    expect shows_shading_at(screen, pole) and shows_shading_at(screen, -pole)
+  }
+}
+
+test "another curve doesn't hide all of the shading" {
+  formulas = each("sqrt(x)\n9 sin(1e6 x)", "9 sin(1e6 x)\nsqrt(x)", "4.75\n-4.75\nsqrt(x)")
+  expect shows_shading_at(screen_after(formulas, ""), -3.0)
+}
+
+test "nor does the cursor" {
+  var explorer = Explorer.new("2\nx/x", (80, each(5, 23, 24)))
+  expect explorer.press("").contains("░")
 }
