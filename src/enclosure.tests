@@ -10,22 +10,23 @@ fn range_over(text: Str, low: F64, high: F64) -> Interval {
   arc.range
 }
 
-test "the enclosure at a point has the value that plain floats give" (seed: Int) {
+fn expect_truth_at(formula: Formula, x: F64, found: Enclosure) {
+  match samples.evaluate(formula, x) {
+    :value(y) => expect found.ranges().any(range => samples.may_hold(range, y))
+    :undefined => expect found is :broken(:gap | :division, _)
+    :unsure => {}
+  }
+}
+
+test "the enclosure at a point has the true value" (seed: Int) {
   var rng = random.new(seed)
   for _ in 0..20 {
     sample = samples.random_formula(edit rng, 4)
     x = F64(rng.between(-32, 32)) / 8.0
-    found = enclose(sample, point(x))
-    match samples.evaluate(sample, x) {
-      :value(y) => expect found.ranges().any(range => range.has(y))
-      :undefined => expect found is :broken(:gap | :division, _)
-      :unsure => {}
-    }
+    expect_truth_at(sample, x, enclose(sample, point(x)))
   }
 }
 
-// Plain floats round, and so can stray outside a tight enclosure. The test above ties them to the
-// enclosure at a point, which is used here in their place.
 test "the enclosure over an interval has the value at each point in it" (seed: Int) {
   var rng = random.new(seed)
   for _ in 0..20 {
@@ -34,13 +35,41 @@ test "the enclosure over an interval has the value at each point in it" (seed: I
     xs = between(start, start + 4.0.ldexp(-rng.below(12)))
     found = enclose(sample, xs)
     for step in 0..=8 {
-      there = enclose(sample, point(xs.at(F64(step) / 8.0)))
+      x = xs.at(F64(step) / 8.0)
+      expect_truth_at(sample, x, found)
+
+      there = enclose(sample, point(x))
       if there.is_nowhere_defined() { expect found is :broken(:gap | :division, _) }
       if there is :unbroken(arc) {
         expect found.ranges().any(range => range.overlap(arc.range) is not none)
       }
     }
   }
+}
+
+// This is what would notice if the library's functions were less accurate than is allowed for.
+test "each function and power has the true value, for numbers of any size" (seed: Int) {
+  var rng = random.new(seed)
+  power: Formula = :combine(:power, :x, :number(point(rng.normal())))
+  for sample in Function.all.map(function => Formula.call(function, :x)) + [power] {
+    for most_bits in [1, 4, 60, 1000] {
+      x = rng.normal().ldexp(rng.between(-most_bits, most_bits))
+      expect_truth_at(sample, x, enclose(sample, point(x)))
+    }
+  }
+}
+
+test "the reference is nearly always exact enough to judge by" {
+  var rng = random.new(1), sharp = 0
+  for _ in 0..500 {
+    match samples.evaluate(samples.random_formula(edit rng, 4), rng.normal()) {
+      :value(y) => if y.error <= y.float().abs() * 1e-20 { sharp += 1 }
+      :undefined => sharp += 1
+      :unsure => {}
+    }
+  }
+
+  expect sharp > 475
 }
 
 test "a spike is inside the range, however narrow it is" {

@@ -1,9 +1,10 @@
-// Random formulas, and a plain evaluator in floats to judge them by.
+// Random formulas, and an evaluator to judge them by, which shares no arithmetic with the program.
 import random { Rng }
 import ./formula { Formula }
 import ./functions { Function }
-import ./interval { point }
+import ./interval { Interval, point }
 import ./operators { Operator }
+import ./real { Real, one }
 
 pub fn random_formula(edit rng: Rng, depth: Int) -> Formula {
   if depth <= 0 or rng.chance(0.15) {
@@ -22,40 +23,87 @@ pub fn random_formula(edit rng: Rng, depth: Int) -> Formula {
   }
 }
 
-// Floats can't always say: `unsure` is for a step along the way that overflowed or underflowed.
-pub type Plain = value(F64) | undefined | unsure
+// `unsure` is for a step along the way that's too close to the edge of its domain to tell.
+pub type Truth = value(Real) | undefined | unsure
 
-pub fn evaluate(formula: Formula, x: F64) -> Plain {
+pub fn may_hold(range: Interval, value: Real) -> Bool {
+  value.may_be_between(range.low, range.high)
+}
+
+pub fn evaluate(formula: Formula, x: F64) -> Truth {
   match formula {
-    :x => :value(x)
-    :number(range) => :value(range.middle())
+    :x => :value(Real(x))
+    :number(range) => :value(Real(range.middle()))
     :negate(inner) => evaluate(:combine(:subtract, :number(point(0.0)), inner), x)
     :call(function, inner) => {
       argument = evaluate(inner, x)
-      :value(a) = argument else return argument
-      if function is :ln | :log and a == 0.0 { return :undefined }
-      judge(function.estimate(a), may_be_zero: function is not :exp)
+      if argument is :value(a) { apply(function, a) } else { argument }
     }
     :combine(operator, left, right) => match (evaluate(left, x), evaluate(right, x)) {
       (:value(a), :value(b)) => operate(operator, a, b)
-      (:unsure, _) | (_, :unsure) => :unsure
-      else => :undefined
+      (:undefined, _) | (_, :undefined) => :undefined
+      else => :unsure
     }
   }
 }
 
-fn operate(operator: Operator, a: F64, b: F64) -> Plain {
+fn apply(function: Function, a: Real) -> Truth {
+  :value(match function {
+    :sin => a.wave().0
+    :cos => a.wave().1
+    :tan => {
+      (sine, cosine) = a.wave()
+      return operate(:divide, sine, cosine)
+    }
+    :asin | :acos => {
+      other_side = apply(:sqrt, one.minus(a.times(a)))
+      :value(side) = other_side else return other_side
+      angle = a.over(one.plus(side)).atan().times(Real(2.0))
+      if function is :asin { angle } else { real.pi.over(Real(2.0)).minus(angle) }
+    }
+    :atan => a.atan()
+    :exp => a.exp()
+    :ln | :log => {
+      if (a.sign() else return :unsure) <= 0 { return :undefined }
+      if function is :ln { a.ln() } else { a.ln().over(Real(10.0).ln()) }
+    }
+    :sqrt => {
+      if (a.sign() else return :unsure) < 0 { return :undefined }
+      a.root(2.0)
+    }
+    :cbrt => a.abs().root(3.0).times(sign_of(a))
+    :abs => a.abs()
+    :floor => a.floor()
+    :ceil => a.negated().floor().negated()
+    :sign => sign_of(a)
+  })
+}
+
+fn sign_of(a: Real) -> Real { a.sign().map(sign => Real(F64(sign))) else real.unknown }
+
+fn operate(operator: Operator, a: Real, b: Real) -> Truth {
   match operator {
-    :add => judge(a + b, true)
-    :subtract => judge(a - b, true)
-    :multiply => judge(a * b, a == 0.0 or b == 0.0)
-    :divide => if b == 0.0 { :undefined } else { judge(a / b, a == 0.0) }
-    :power => if a == 0.0 and b < 0.0 { :undefined } else { judge(a.pow(b), a == 0.0) }
+    :add => :value(a.plus(b))
+    :subtract => :value(a.minus(b))
+    :multiply => :value(a.times(b))
+    :divide => if (b.sign() else return :unsure) == 0 { :undefined } else { :value(a.over(b)) }
+    :power => power(a, b)
   }
 }
 
-fn judge(result: F64, may_be_zero: Bool) -> Plain {
-  if result.is_nan() { return :undefined }
-  if not result.is_finite() or (result == 0.0 and not may_be_zero) { return :unsure }
-  :value(result)
+// A negative number has only whole powers, and anything to the power 0 is 1.
+fn power(base: Real, exponent: Real) -> Truth {
+  if exponent.sign() == 0 { return :value(one) }
+
+  sign = base.sign() else return :unsure
+  if sign == 0 {
+    return if (exponent.sign() else return :unsure) > 0 { :value(base) } else { :undefined }
+  }
+
+  size = base.abs().ln().times(exponent).exp()
+  if sign > 0 { return :value(size) }
+  if (exponent.minus(exponent.floor()).sign() else return :unsure) != 0 { return :undefined }
+
+  half = exponent.times(Real(0.5))
+  :value(if half.minus(half.floor()).sign() == 0 { size } else { size.negated() })
 }
