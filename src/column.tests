@@ -29,6 +29,20 @@ test "a column encloses every value, or says that it may be undefined" (seed: In
   }
 }
 
+test "in any view, a defined column has every true value" (seed: Int) {
+  var rng = random.new(seed)
+  for _ in 0..5 {
+    scene = samples.random_scene(edit rng, 4)
+    xs = scene.view.x.ruler(0).span_at(rng.between(-2, 2))
+    :defined(ranges) = examine(scene.formula, xs, scene.view.y.ruler(80)) else continue
+    for step in 0..=16 {
+      truth = samples.evaluate(scene.formula, xs.at(F64(step) / 16.0))
+      expect truth is not :undefined
+      if truth is :value(y) { expect ranges.any(range => samples.may_hold(range, y)) }
+    }
+  }
+}
+
 test "a spike survives at its true height, however narrow it is" {
   sharpness = each("1e4", "1e10", "1e20", "1e100")
   expect column_at("3 exp(-{sharpness} (x - 1.01)^2)", 1.0) is :defined(ranges)

@@ -1,4 +1,7 @@
+import random
 import ./formula
+import ./interval { between }
+import ./samples
 
 fn picture(texts: [Str], view: Viewport = Viewport {}) -> Text {
   var frame = Frame.new((36, 9))
@@ -58,4 +61,45 @@ test "the axes can be painted at every zoom" {
 test "shading that's hidden moves to the bottom margin, and leaves no part of a number" {
   expect picture(["1/x - 15"]).lines()[8] == "              ╵-2     ░0      ╵2"
   expect picture(["1/(x + 1.75) - 15"]).lines()[8] == "               ░      ╵0      ╵2"
+}
+
+// Many of these fill the picture from top to bottom.
+fn random_strip(edit rng: random.Rng, ys: Ruler) -> Strip {
+  ranges = List.filled_by(rng.below(2), _ => {
+    between(ys.value_at(rng.between(-ys.size, ys.size)), ys.value_at(rng.below(2 * ys.size)))
+  })
+
+  Strip { ranges, is_shaded: rng.chance(0.15) }
+}
+
+// Unicode numbers a Braille cell's dots like this, from the top down.
+const dot_numbers = [[1, 4], [2, 5], [3, 6], [7, 8]]
+
+fn has_dot(cell: Char, side: Int, depth: Int) -> Bool {
+  cell is '\u{2800}'..='⣿' and ((Int(cell) >> (dot_numbers[depth][side] - 1)) & 1) == 1
+}
+
+test "the frame has just the strips' dots, and shading in just their shaded columns" (seed: Int) {
+  var rng = random.new(seed), frame = Frame.new((rng.between(9, 30), rng.between(2, 7)))
+  view = Viewport { x: samples.random_axis(edit rng), y: samples.random_axis(edit rng) }
+  grid = Grid.new(view, dots_in(frame.columns, frame.rows))
+  Grid { xs, ys } = grid
+  layers = List.filled_by(rng.between(1, 3), _ => Layer {
+    strips: Frozen.of(List.filled_by(xs.size, _ => random_strip(edit rng, ys))),
+    color: :usual,
+  })
+
+  cursor = Cursor { x: xs.value_at(rng.below(xs.size)), y: ys.value_at(rng.below(ys.size)) }
+  paint(edit frame, grid, layers, cursor)
+  lines = frame.text().lines().map(line => line.pad_end(frame.columns).char_list())
+  for x in 0..xs.size {
+    cells = lines.map(line => line[8 + x / 2])
+    expect cells.has('░')
+      == layers.any(layer => layer.strips[x].is_shaded or layer.strips[x ^ 1].is_shaded)
+
+    dots = layers.flat_map(layer => layer.strips[x].dots(ys))
+    for depth in 0..ys.size {
+      expect has_dot(cells[depth / 4], x % 2, depth % 4) == dots.has(ys.size - 1 - depth)
+    }
+  }
 }

@@ -1,7 +1,7 @@
 import random
 import ./enclosure
 import ./formula { parse }
-import ./interval { point }
+import ./interval { between, infinity, point }
 import ./samples
 import ./viewport { Axis }
 
@@ -84,5 +84,48 @@ test "every value is drawn, and every undefined place is shaded" (seed: Int) {
         expect here.dots(ys).any(dot => ys.span_at(dot).overlap(y) is not none)
       }
     }
+  }
+}
+
+test "in any view, every true value is drawn, and every undefined place is shaded" (seed: Int) {
+  var rng = random.new(seed)
+  scene = samples.random_scene(edit rng, 4)
+  (xs, ys) = (scene.view.x.ruler(12), scene.view.y.ruler(40))
+  for position, here in plot(scene.formula, xs, ys) {
+    off_screen = [between(-infinity, ys.span().low), between(ys.span().high, infinity)]
+    allowed = here.dots(ys).map(dot => ys.span_at(dot)) + off_screen
+    for step in 0..=4 {
+      match samples.evaluate(scene.formula, xs.span_at(position).at(F64(step) / 4.0)) {
+        :value(y) => expect here.is_shaded or allowed.any(range => samples.may_hold(range, y))
+        :undefined => expect here.is_shaded
+        :unsure => {}
+      }
+    }
+  }
+}
+
+test "in any view, a spike is drawn to its tip, and only in its own column" (seed: Int) {
+  var rng = random.new(seed)
+  axis = samples.random_axis(edit rng)
+  (xs, ys) = (axis.ruler(5), Axis.new().ruler(40))
+  spike = samples.moved_to(parse("2 exp(-1e{rng.between(30, 300)} x^2)"), axis)
+  for position, here in plot(spike, xs, ys) {
+    tip = if xs.span_at(position).has(axis.anchor) { 36 } else { 20 }
+    expect not here.is_shaded
+      and Set.of(here.dots(ys)) == Set.of(List.filled_by(tip - 19, i => 20 + i))
+  }
+}
+
+test "in any view, each kind of pole has a gap, with each branch on its own side" (seed: Int) {
+  var rng = random.new(seed), axis = samples.random_axis(edit rng)
+  expect axis.step_anchor(0)
+  (xs, ys) = (axis.ruler(3), Axis.new().ruler(41))
+  for text in ["1/x", "x^-1", "x^-3", "tan(x - pi/2) * -1", "sign(x) abs(x)^-1.5"] {
+    expect plot(samples.moved_to(parse(text), axis), xs, ys) is [left, here, right]
+      and here.is_shaded
+      and here.dots(ys).is_empty()
+      and left.ranges.all(range => range.high < 0.0)
+      and right.ranges.all(range => range.low > 0.0)
+      and not (left.ranges.is_empty() or right.ranges.is_empty())
   }
 }

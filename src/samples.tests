@@ -1,10 +1,12 @@
-// Random formulas, and an evaluator to judge them by, which shares no arithmetic with the program.
+// Random formulas and views, and an evaluator to judge them by, which shares no arithmetic with the
+// program.
 import random { Rng }
 import ./formula { Formula }
 import ./functions { Function }
 import ./interval { Interval, point }
 import ./operators { Operator }
 import ./real { Real, one }
+import ./viewport { Axis, Viewport }
 
 pub fn random_formula(edit rng: Rng, depth: Int) -> Formula {
   if depth <= 0 or rng.chance(0.15) {
@@ -20,6 +22,57 @@ pub fn random_formula(edit rng: Rng, depth: Int) -> Formula {
       operator = Operator.all[rng.below(Operator.all.size)]
       :combine(operator, inner, random_formula(edit rng, depth - 1))
     }
+  }
+}
+
+pub data Scene { formula: Formula, view: Viewport }
+
+// Returns a formula, and a view at any zoom and any distance from the origin that has its curve in
+// the middle.
+pub fn random_scene(edit rng: Rng, depth: Int) -> Scene {
+  var formula = random_formula(edit rng, depth)
+  x = random_axis(edit rng)
+  if rng.chance(0.6) { formula = moved_to(formula, x) }
+
+  height = if evaluate(formula, x.anchor) is :value(y) {
+    y.float().clamp(-1e200, 1e200)
+  } else {
+    0.0
+  }
+
+  Scene { formula, view: Viewport { x, y: axis_at(height, -3 - rng.below(2) * rng.below(50)) } }
+}
+
+pub fn random_axis(edit rng: Rng) -> Axis {
+  if rng.chance(0.3) {
+    return axis_at(F64(rng.between(-8, 8)) / 2.0, rng.between(-50, 0))
+  }
+
+  level = if rng.chance(0.8) { rng.between(-50, 20) } else { rng.between(-900, 900) }
+  axis_at(rng.normal().ldexp(level + rng.below(47)), level)
+}
+
+// Centers on `anchor`, as near to this level as can be shown there.
+fn axis_at(anchor: F64, level: Int) -> Axis {
+  view = Viewport {}.zoomed(Axis.new().level - level, 0) else panic("{anchor} can't be shown")
+  var axis = view.x
+  if not axis.move_anchor(anchor) { return axis_at(anchor, level + 1) }
+
+  axis.center_on_anchor()
+  axis
+}
+
+// Returns a formula that does around the anchor what this one does in the first view.
+pub fn moved_to(formula: Formula, axis: Axis) -> Formula {
+  match formula {
+    :x => {
+      from_anchor: Formula = :combine(:subtract, :x, :number(point(axis.anchor)))
+      :combine(:divide, from_anchor, :number(point(8.0 * axis.dot_width())))
+    }
+    :number(_) => formula
+    :negate(inner) => :negate(moved_to(inner, axis))
+    :call(function, inner) => :call(function, moved_to(inner, axis))
+    :combine(operator, a, b) => :combine(operator, moved_to(a, axis), moved_to(b, axis))
   }
 }
 

@@ -124,3 +124,39 @@ test "no root of a random formula is passed" (seed: Int, direction: Direction) {
     }
   }
 }
+
+fn true_sign(formula: Formula, x: F64) -> Int? {
+  if samples.evaluate(formula, x) is :value(y) { y.sign() } else { none }
+}
+
+test "in any view, the true sign changes at a confirmed root, and not before it" (
+  seed: Int,
+  direction: Direction,
+) {
+  var rng = random.new(seed)
+  samples.Scene { formula: sample, view } = samples.random_scene(edit rng, 3)
+  xs = view.x.ruler(32).span()
+  outcome = next_root(sample, Search { xs, direction, dot_width: view.x.dot_width() })
+  if outcome is :found(find) and find.candidate.verdict is :confirmed {
+    stretch = find.candidate.stretch
+    expect samples.evaluate(sample, stretch.middle()) is not :undefined
+    if true_sign(sample, stretch.low) is some(first)
+        and true_sign(sample, stretch.high) is some(last) {
+      expect first * last == -1
+    }
+  }
+
+  passed_until = match outcome {
+    :found(find) => direction.near(find.candidate.stretch)
+    :none_until(x) => x
+  }
+
+  for step in 0..64 {
+    piece = between(xs.at(F64(step) / 64.0), xs.at(F64(step + 1) / 64.0))
+    if not direction.is_before(direction.far(piece), passed_until) { continue }
+
+    first = true_sign(sample, piece.low) else continue
+    expect first != 0
+    if enclose(sample, piece) is :unbroken(_) { expect true_sign(sample, piece.high) != -first }
+  }
+}
