@@ -108,7 +108,8 @@ test "in any view, a spike is drawn to its tip, and only in its own column" (see
   var rng = random.new(seed)
   axis = samples.random_axis(edit rng)
   (xs, ys) = (axis.ruler(5), Axis.new().ruler(40))
-  spike = samples.moved_to(parse("2 exp(-1e{rng.between(30, 300)} x^2)"), axis)
+  spike =
+    samples.moved_to(parse("2 exp(-1e{rng.between(30, 300)} x^2)"), axis.anchor, axis.dot_width())
   for position, here in plot(spike, xs, ys) {
     tip = if xs.span_at(position).has(axis.anchor) { 36 } else { 20 }
     expect not here.is_shaded
@@ -121,7 +122,8 @@ test "in any view, each kind of pole has a gap, with each branch on its own side
   expect axis.step_anchor(0)
   (xs, ys) = (axis.ruler(3), Axis.new().ruler(41))
   for text in ["1/x", "x^-1", "x^-3", "tan(x - pi/2) * -1", "sign(x) abs(x)^-1.5"] {
-    expect plot(samples.moved_to(parse(text), axis), xs, ys) is [left, here, right]
+    expect plot(samples.moved_to(parse(text), axis.anchor, axis.dot_width()), xs, ys)
+        is [left, here, right]
       and here.is_shaded
       and here.dots(ys).is_empty()
       and left.ranges.all(range => range.high < 0.0)

@@ -32,7 +32,7 @@ pub data Scene { formula: Formula, view: Viewport }
 pub fn random_scene(edit rng: Rng, depth: Int) -> Scene {
   var formula = random_formula(edit rng, depth)
   x = random_axis(edit rng)
-  if rng.chance(0.6) { formula = moved_to(formula, x) }
+  if rng.chance(0.6) { formula = moved_to(formula, x.anchor, x.dot_width()) }
 
   height = if evaluate(formula, x.anchor) is :value(y) {
     y.float().clamp(-1e200, 1e200)
@@ -62,17 +62,19 @@ fn axis_at(anchor: F64, level: Int) -> Axis {
   axis
 }
 
-// Returns a formula that does around the anchor what this one does in the first view.
-pub fn moved_to(formula: Formula, axis: Axis) -> Formula {
+// Returns a formula that does around `origin`, at this zoom, what this one does in the first view.
+pub fn moved_to(formula: Formula, origin: F64, dot_width: F64) -> Formula {
+  offset: Formula = :combine(:subtract, :x, :number(point(origin)))
+  with_x_as(formula, :combine(:divide, offset, :number(point(8.0 * dot_width))))
+}
+
+fn with_x_as(formula: Formula, x: Formula) -> Formula {
   match formula {
-    :x => {
-      from_anchor: Formula = :combine(:subtract, :x, :number(point(axis.anchor)))
-      :combine(:divide, from_anchor, :number(point(8.0 * axis.dot_width())))
-    }
+    :x => x
     :number(_) => formula
-    :negate(inner) => :negate(moved_to(inner, axis))
-    :call(function, inner) => :call(function, moved_to(inner, axis))
-    :combine(operator, a, b) => :combine(operator, moved_to(a, axis), moved_to(b, axis))
+    :negate(inner) => :negate(with_x_as(inner, x))
+    :call(function, inner) => :call(function, with_x_as(inner, x))
+    :combine(operator, a, b) => :combine(operator, with_x_as(a, x), with_x_as(b, x))
   }
 }
 

@@ -21,7 +21,13 @@ pub fn Direction.far(self, xs: Interval) -> F64 {
   if self is :right { xs.high } else { xs.low }
 }
 
-pub fn Direction.is_before(self, a: F64, b: F64) -> Bool { a * @sign < b * @sign }
+pub fn Direction.is_before(self, a: F64, b: F64) -> Bool {
+  if self is :right { a < b } else { b < a }
+}
+
+pub fn Direction.nearer(self, a: F64, b: F64) -> F64 {
+  if @is_before(b, a) { b } else { a }
+}
 
 pub fn Direction.further(self, a: F64, b: F64) -> F64 {
   if @is_before(a, b) { b } else { a }
@@ -34,11 +40,14 @@ pub data Search {
   cutoff: F64? = none,  // A candidate that would start after this isn't wanted.
 }
 
-// `searched` covers the candidate, and has no root outside it. A later search goes on from its
-// ends.
-pub data Find { candidate: Candidate, searched: Interval }
+// `searched` goes from the start of the search to where it stopped. It has no root outside the
+// candidate, unless it's a single point, which means that the search got nowhere.
+pub data Outcome { searched: Interval, candidate: Candidate? }
 
-pub type Outcome = found(Find) | none_until(F64)
+// There's no root before this.
+pub fn Outcome.clear_until(self, direction: Direction) -> F64 {
+  if @candidate is some(found) { direction.near(found.stretch) } else { direction.far(@searched) }
+}
 
 // Pieces are cut off center, so that a root at a round number doesn't land on a cut.
 const cut = 0.4871
@@ -51,7 +60,7 @@ const patience = 2_000
 
 // Rounding scatters suspect pieces around a repeated root. Those within this much of a dot of each
 // other are one candidate.
-const blur = 1.0 / 16.0
+pub const blur = 1.0 / 16.0
 
 // This keeps a key from taking more than a moment.
 fn max_steps(formula: Formula) -> Int { (1_000_000 / formula.size()).clamp(200, 40_000) }
@@ -65,7 +74,8 @@ type Finding =
 pub fn next_root(formula: Formula, search: Search) -> Outcome {
   Search { direction, dot_width, .. } = search
   var ahead: List<Interval> = [search.xs], suspects: Interval? = none
-  var reached = direction.near(search.xs), dot_start = reached, steps_in_dot = 0
+  start = direction.near(search.xs)
+  var reached = start, dot_start = start, steps_in_dot = 0
   for _ in 0..max_steps(formula) {
     piece = ahead.pop() else break
     if suspects is some(run) {
@@ -82,14 +92,16 @@ pub fn next_root(formula: Formula, search: Search) -> Outcome {
       :clear => reached = direction.far(piece)
       :suspect => (suspects, reached) = (piece.hull(suspects else piece), direction.far(piece))
       :one_root if suspects is not none => break
-      :one_root => return :found(Find { candidate: pin_down(formula, piece), searched: piece })
+      :one_root => return Outcome {
+        searched: between(start, direction.far(piece)),
+        candidate: pin_down(formula, piece),
+      }
       :parts(left, right) =>
         ahead.extend(if direction is :right { [right, left] } else { [left, right] })
     }
   }
 
-  stretch = suspects else return :none_until(reached)
-  :found(Find { candidate: judge(formula, stretch), searched: stretch.hull(point(reached)) })
+  Outcome { searched: between(start, reached), candidate: suspects.map(run => judge(formula, run)) }
 }
 
 fn inspect(formula: Formula, piece: Interval, min_width: F64, dot_width: F64) -> Finding {

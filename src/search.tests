@@ -9,13 +9,9 @@ fn candidates_in(formula: Formula, xs: Interval, direction: Direction) -> List<C
   var found = List<Candidate>(), from = direction.near(xs)
   while from != direction.far(xs) and found.size < 40 {
     search = Search { xs: between(from, direction.far(xs)), direction, dot_width: 0.125 }
-    match next_root(formula, search) {
-      :found(find) => {
-        found.push(find.candidate)
-        from = direction.far(find.searched)
-      }
-      :none_until(x) => from = x
-    }
+    outcome = next_root(formula, search)
+    if outcome.candidate is some(candidate) { found.push(candidate) }
+    from = direction.far(outcome.searched)
   }
 
   found
@@ -93,7 +89,8 @@ test "a stretch of zeros is one candidate" {
 
 test "a search that runs out of steps says how far it got" {
   search = Search { xs: between(0.0, 1e6), direction: :right, dot_width: 0.125 }
-  expect next_root(parse("sin(x)^2 + cos(x)^2 - 0.5"), search) is :none_until(x) and 1e3 < x < 1e5
+  outcome = next_root(parse("sin(x)^2 + cos(x)^2 - 0.5"), search)
+  expect outcome.candidate is none and 1e3 < outcome.searched.high < 1e5
 }
 
 test "a product of factors has just their roots" (eighths: List<i8>, direction: Direction) {
@@ -111,11 +108,8 @@ test "no root of a random formula is passed" (seed: Int, direction: Direction) {
   var rng = random.new(seed)
   sample = samples.random_formula(edit rng, 3)
   xs = between(-2.01, 2.01)
-  passed_until = match next_root(sample, Search { xs, direction, dot_width: 0.125 }) {
-    :found(find) => direction.near(find.candidate.stretch)
-    :none_until(x) => x
-  }
-
+  passed_until =
+    next_root(sample, Search { xs, direction, dot_width: 0.125 }).clear_until(direction)
   for step in -64..64 {
     piece = between(F64(step) / 32.0, F64(step + 1) / 32.0)
     if direction.is_before(direction.far(piece), passed_until) {
@@ -137,8 +131,8 @@ test "in any view, the true sign changes at a confirmed root, and not before it"
   samples.Scene { formula: sample, view } = samples.random_scene(edit rng, 3)
   xs = view.x.ruler(32).span()
   outcome = next_root(sample, Search { xs, direction, dot_width: view.x.dot_width() })
-  if outcome is :found(find) and find.candidate.verdict is :confirmed {
-    stretch = find.candidate.stretch
+  if outcome.candidate is some(candidate) and candidate.verdict is :confirmed {
+    stretch = candidate.stretch
     expect samples.evaluate(sample, stretch.middle()) is not :undefined
     if true_sign(sample, stretch.low) is some(first)
         and true_sign(sample, stretch.high) is some(last) {
@@ -146,11 +140,7 @@ test "in any view, the true sign changes at a confirmed root, and not before it"
     }
   }
 
-  passed_until = match outcome {
-    :found(find) => direction.near(find.candidate.stretch)
-    :none_until(x) => x
-  }
-
+  passed_until = outcome.clear_until(direction)
   for step in 0..64 {
     piece = between(xs.at(F64(step) / 64.0), xs.at(F64(step + 1) / 64.0))
     if not direction.is_before(direction.far(piece), passed_until) { continue }

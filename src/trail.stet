@@ -3,7 +3,7 @@
 import ./decimal
 import ./formula { Formula }
 import ./interval { Interval, between }
-import ./search { Direction, Find, Outcome, Search }
+import ./search { Direction, Outcome, Search }
 import ./verdict { Candidate }
 import ./viewport { Axis }
 
@@ -26,12 +26,12 @@ const under_cursor = 1e-6
 // A search starts further back than that, since a repeated root's sign is only clear some way off.
 const full_run_up = 1e-3
 
+// A search that needn't be made again, since it found nothing or the cursor stopped at what it
+// found.
+data Searched { outcome: Outcome, dot_width: F64 }
+
 // A trail is only good while nothing else moves the cursor or changes the traced curve.
-pub type Trail {
-  direction: Direction = :right,
-  reached: Map<Partner, F64> = Map(),  // How far each has been searched in that direction.
-  last_stops: Map<Partner, Find> = Map(),
-}
+pub type Trail { direction: Direction = :right, searched: Map<Partner, List<Searched>> = Map() }
 
 pub fn Trail.new() -> Trail { Trail {} }
 
@@ -39,70 +39,125 @@ pub fn Trail.new() -> Trail { Trail {} }
 pub fn Trail.jump(edit self, targets: [Target], axis: Axis, direction: Direction) -> Jump {
   require not targets.is_empty()
 
-  if direction != @direction { @turn(direction, axis.anchor) }
+  @set_out(axis, direction)
+  outcomes = @look_at_all(targets, axis)
+  nearest = nearest_of(outcomes, direction)
+  for at, outcome in outcomes {
+    if at == nearest or outcome.candidate is none { @record(targets[at].partner, outcome, axis) }
+  }
 
-  var nearest: (Partner, Outcome)? = none
+  candidate =
+    outcomes[nearest].candidate else return :none_until(outcomes[nearest].clear_until(direction))
+
+  // Another curve's meeting may be inside this one's stretch. The cursor then waits at its start.
+  var x = resting_place(candidate.stretch, direction, axis.dot_width())
+  for at, outcome in outcomes {
+    limit = direction.further(axis.anchor, outcome.clear_until(direction))
+    if at != nearest and is_behind(limit, x, axis, direction) { x = limit }
+  }
+
+  :to(Stop { partner: targets[nearest].partner, candidate, x })
+}
+
+fn Trail.set_out(edit self, axis: Axis, direction: Direction) {
+  is_turning = direction != @direction
+  var kept = Map<Partner, List<Searched>>()
+  for partner, searches in @searched {
+    kept[partner] = searches.filter(done => done.still_counts(axis, direction, is_turning))
+  }
+
+  self = Trail { direction, searched: kept }
+}
+
+fn Searched.still_counts(self, axis: Axis, direction: Direction, is_turning: Bool) -> Bool {
+  is_left_behind =
+    direction.is_before(direction.far(@outcome.searched), along(axis.anchor, -1.0, axis, direction))
+  if is_left_behind { return false }
+
+  // After a turn, only the stops right under the cursor count.
+  stop = @outcome.candidate else return not is_turning
+  if is_turning and not stop.stretch.has(axis.anchor) { return false }
+
+  // After a zoom in, what was one stop may be several.
+  is_wide = direction.is_before(
+    along(axis.anchor, search.blur, axis, direction),
+    direction.far(stop.stretch),
+  )
+  not (is_wide and axis.dot_width() < @dot_width)
+}
+
+fn Trail.record(edit self, partner: Partner, outcome: Outcome, axis: Axis) {
+  @searched.get_or_insert(partner, []).push(Searched { outcome, dot_width: axis.dot_width() })
+}
+
+// Each search goes only as far as the cursor would after the ones before it.
+fn Trail.look_at_all(self, targets: [Target], axis: Axis) -> List<Outcome> {
+  var outcomes = List<Outcome>(), cutoff: F64? = none
   for target in targets {
-    cutoff = nearest.map(((_, best)) => position_of(best, direction))
     outcome = @look_ahead(target, axis, cutoff)
-    if outcome is :none_until(x) { @reached[target.partner] = x }
-    if cutoff is some(x) and not direction.is_before(position_of(outcome, direction), x) {
-      continue
+    x = match outcome.candidate {
+      some(candidate) => resting_place(candidate.stretch, @direction, axis.dot_width())
+      none => @direction.far(outcome.searched)
     }
 
-    nearest = (target.partner, outcome)
+    cutoff = @direction.nearer(x, cutoff else x)
+    outcomes.push(outcome)
   }
 
-  match nearest else panic("there's a target") {
-    (_, :none_until(x)) => :none_until(x)
-    (partner, :found(find)) => {
-      @reached[partner] = direction.far(find.searched)
-      @last_stops[partner] = find
-      x = resting_place(find.candidate.stretch, direction, axis.dot_width())
-      :to(Stop { partner, candidate: find.candidate, x })
-    }
-  }
+  outcomes
 }
 
-// After a turn, only the stops right under the cursor count as searched.
-fn Trail.turn(edit self, direction: Direction, cursor: F64) {
-  @direction = direction
-  @reached = Map()
-  for partner, find in @last_stops {
-    if find.candidate.stretch.has(cursor) { @reached[partner] = direction.far(find.searched) }
+fn nearest_of(outcomes: [Outcome], direction: Direction) -> Size {
+  var nearest: Size = 0
+  for at, outcome in outcomes {
+    best = outcomes[nearest].clear_until(direction)
+    if direction.is_before(outcome.clear_until(direction), best) { nearest = at }
   }
-}
 
-fn position_of(outcome: Outcome, direction: Direction) -> F64 {
-  match outcome {
-    :found(find) => direction.near(find.candidate.stretch)
-    :none_until(x) => x
-  }
+  nearest
 }
 
 // If the run-up has a root of its own, that one is behind the cursor, so this tries without.
 fn Trail.look_ahead(self, target: Target, axis: Axis, cutoff: F64?) -> Outcome {
   outcome = @search_after(full_run_up, target, axis, cutoff)
-  is_behind = outcome is :found(find)
-    and @direction.is_before(@direction.far(find.candidate.stretch), @behind(axis, under_cursor))
-  if is_behind { @search_after(under_cursor, target, axis, cutoff) } else { outcome }
+  is_passed = outcome.candidate is some(candidate)
+    and is_behind(@direction.far(candidate.stretch), axis.anchor, axis, @direction)
+  if is_passed { @search_after(under_cursor, target, axis, cutoff) } else { outcome }
 }
 
-fn Trail.behind(self, axis: Axis, dots: F64) -> F64 {
-  axis.anchor - dots * @direction.sign * axis.dot_width()
+// Whether a cursor at `cursor` has left `x` behind, so that it's no longer under the cursor.
+fn is_behind(x: F64, cursor: F64, axis: Axis, direction: Direction) -> Bool {
+  direction.is_before(x, along(cursor, -under_cursor, axis, direction))
+}
+
+fn along(x: F64, dots: F64, axis: Axis, direction: Direction) -> F64 {
+  x + dots * direction.sign * axis.dot_width()
+}
+
+// Goes on from the end of any earlier searches that lead on from the cursor without a gap.
+fn Trail.start_for(self, partner: Partner, run_up: F64, axis: Axis) -> F64 {
+  var start = along(axis.anchor, -run_up, axis, @direction)
+  searches = @searched.get(partner) else return start
+  for done in searches {
+    xs = done.outcome.searched
+    if not @direction.is_before(@direction.further(start, axis.anchor), @direction.near(xs)) {
+      start = @direction.further(start, @direction.far(xs))
+    }
+  }
+
+  start
 }
 
 fn Trail.search_after(self, run_up: F64, target: Target, axis: Axis, cutoff: F64?) -> Outcome {
-  var start = @behind(axis, run_up)
-  if @reached.get(target.partner) is some(x) { start = @direction.further(start, x) }
-
-  dot_width = axis.dot_width()
-  end = (start + reach_in_dots * @direction.sign * dot_width).clamp(
-    axis.world().low,
-    axis.world().high,
-  )
+  start = @start_for(target.partner, run_up, axis)
+  end = along(start, reach_in_dots, axis, @direction).clamp(axis.world().low, axis.world().high)
   xs = between(start, @direction.further(start, end))
-  search.next_root(target.difference, Search { xs, direction: @direction, dot_width, cutoff })
+  search.next_root(target.difference, Search {
+    xs,
+    direction: @direction,
+    dot_width: axis.dot_width(),
+    cutoff,
+  })
 }
 
 // The cursor goes to the roundest number in a stretch, or to the start of a long one.

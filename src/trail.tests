@@ -1,4 +1,8 @@
+import random { Rng }
 import ./formula { parse }
+import ./interval { point }
+import ./samples
+import ./viewport { Viewport }
 
 // Jumps in each direction in turn, from x = 0, and lists where the cursor stops. The nth of the
 // differences is with curve n.
@@ -71,4 +75,102 @@ test "the cursor visits every crossing in order" (eighths: List<(i8, Bool)>, dir
       .map(word => word[..word.size - 1].to_float().map(x => x * direction.sign))
     == wanted.map(pair => pair.0).sorted_by(x => x).map(x => some(x))
   expect end is not none
+}
+
+test "a crossing inside another curve's blurred one isn't passed" {
+  blurred = "x^4 - 4x^3 + 6x^2 - 4x + 1"
+  expect stops([blurred, "x - 0.999"], rightward(2)) == "0.999a 0.999b"
+  expect stops(["x - 0.999", blurred], rightward(2)) == "0.999b 0.999a"
+  expect stops([blurred, "x - 1"], rightward(2)) == "1a 1b"
+}
+
+test "a step back to a crossing under the cursor doesn't bring a root up again" {
+  roots = Target { partner: :axis, difference: parse("(x - 1)(x - 1.00000001)") }
+  crossing = Target { partner: :curve(0), difference: parse("x - 1") }
+  var trail = Trail.new(), axis = Axis.new()
+  for target in [roots, roots, crossing] {
+    expect trail.jump([target], axis, :right) is :to(stop) and axis.move_anchor(stop.x)
+  }
+
+  expect axis.anchor == 1.0 and trail.jump([roots], axis, :right) is :none_until(_)
+}
+
+data KnownTarget { target: Target, roots: List<F64> }
+
+// The roots come in clusters around three places. Some only touch zero, and rounding blurs others.
+fn random_target(edit rng: Rng, partner: Partner, axis: Axis) -> KnownTarget {
+  var difference: Formula = :number(point(1.0)), roots = List<F64>()
+  for _ in 0..rng.between(1, 3) {
+    dots =
+      F64(8 * rng.between(-1, 1)) + F64(rng.between(-3, 3)).ldexp(-[0, 7, 12, 22][rng.below(4)])
+    root = axis.anchor + dots * axis.dot_width()
+    factor = parse(["x", "x", "x^2", "x + 1e13 - 1e13"][rng.below(4)])
+    difference = :combine(:multiply, difference, samples.moved_to(factor, root, axis.dot_width()))
+    roots.push(root)
+  }
+
+  KnownTarget { target: Target { partner, difference }, roots }
+}
+
+data Report { partner: Partner, stretch: Interval, dot_width: F64 }
+
+// A root that has been reported may be passed, unless a zoom has since set it apart.
+fn Report.excuses(self, root: F64, axis: Axis) -> Bool {
+  is_apart = axis.dot_width() < @dot_width and (root - axis.anchor).abs() > axis.dot_width() / 16.0
+  @stretch.has(root) and not is_apart
+}
+
+test "in any view, no root is passed, whatever is turned, hidden or zoomed between jumps" (
+  seed: Int,
+) {
+  var rng = random.new(seed), view = Viewport { x: samples.random_axis(edit rng) }
+  all = [Partner.axis, :curve(0), :curve(1)].map(
+    partner => random_target(edit rng, partner, view.x)
+  )
+  var trail = Trail.new(), direction = Direction.right, reports = List<Report>()
+  var visited = Set<(Partner, u64)>()  // since the last turn or zoom
+  for _ in 0..12 {
+    drawn = all.filter(_ => rng.chance(0.7))
+    if drawn.is_empty() { continue }
+
+    if rng.chance(0.3) {
+      (direction, visited) = (if direction is :right { :left } else { :right }, Set())
+      reports.retain(report => report.stretch.has(view.x.anchor))
+    }
+
+    if rng.chance(0.2) {
+      (view, visited) = (view.zoomed(rng.between(-8, 12), 0) else view, Set())
+    }
+
+    jump = trail.jump(drawn.map(known => known.target), view.x, direction)
+    passed_until = match jump {
+      :to(stop) => stop.x - direction.sign * view.x.dot_width() / 1e6
+      :none_until(x) => x
+    }
+
+    for known in drawn {
+      partner = known.target.partner
+      for root in known.roots {
+        if direction.is_before(view.x.anchor, root) and direction.is_before(root, passed_until) {
+          expect (jump is :to(stop)
+              and stop.partner == partner
+              and stop.candidate.stretch.has(root))
+            or reports.any(report => report.partner == partner and report.excuses(root, view.x))
+        }
+      }
+    }
+
+    :to(stop) = jump else continue
+    stretch = stop.candidate.stretch
+    known = drawn.first_where(each => each.target.partner == stop.partner) else panic("it's hidden")
+    if stop.candidate.verdict is :confirmed {
+      root = known.roots.first_where(x => stretch.has(x)) else panic("a false root is confirmed")
+      expect not visited.has((stop.partner, root.bits()))
+      visited.add((stop.partner, root.bits()))
+    }
+
+    reports.push(Report { partner: stop.partner, stretch, dot_width: view.x.dot_width() })
+    expect stretch.has(stop.x)
+    if not view.x.move_anchor(stop.x) { return }
+  }
 }

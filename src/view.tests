@@ -141,6 +141,14 @@ test "a root stays under the cursor until the cursor moves" {
   expect status_after("x - 1", "r" + right.repeat(20)).starts_with("x = 11 ")
 }
 
+test "two roots that were one stop are both visited once a zoom has set them apart" {
+  touches = "(x - 1)^2 (x - 1.005)^2"
+  expect status_after(touches, "r") == "Possible root between x ≈ 1 and 1.005 (no change of sign)"
+  expect status_after(touches, "r++++++++r") == "Possible root at x ≈ 1 (no change of sign)"
+  expect status_after(touches, "r++++++++rr") == "Possible root at x ≈ 1.005 (no change of sign)"
+  expect status_after("x^2 (x - 1)", "r++++++++r") == "Confirmed root at x ≈ 1"
+}
+
 test "? shows the keys, and Esc or ? closes them" {
   expect screen_after("x", "?").contains("stretch and squash")
   expect screen_after("x", "?r+" + each("?", "\x1b")) == screen_after("x", "")
