@@ -1,5 +1,7 @@
 // A Session runs the view with no terminal.
 import math
+import random
+import ./real { Real }
 import ./sheet
 
 const up = "\x1b[A"
@@ -189,4 +191,107 @@ test "another curve doesn't hide all of the shading" {
 test "nor does the cursor" {
   var explorer = Explorer.new("2\nx/x", (80, each(5, 23, 24)))
   expect explorer.press("").contains("░")
+}
+
+// Three curves whose meetings are known exactly. Curve n is (n + 1)(x - zeros[n]) times a factor
+// that they all share, which touches zero in one place, and changes sign across a pole in another.
+data Family { zeros: List<F64>, touch: F64, pole: F64 }
+
+fn Family.text(self, curve: Int) -> Text {
+  "{curve + 1}(x-{@zeros[curve]})(x-{@touch})^2/(x-{@pole})"
+}
+
+fn Family.height(self, curve: Int, x: F64) -> F64 {
+  F64(curve + 1) * (x - @zeros[curve]) * (x - @touch).powi(2) / (x - @pole)
+}
+
+// The one place where a curve passes through another, or through the axis if that's none.
+fn Family.meeting(self, curve: Int, partner: Int?) -> F64 {
+  other = partner else return @zeros[curve]
+  (F64(curve + 1) * @zeros[curve] - F64(other + 1) * @zeros[other]) / F64(curve - other)
+}
+
+fn number_after(line: Str, label: Str) -> F64? {
+  (try (try line.cut_text(label).1).words().first()).trim_suffix(",").trim_suffix(".").to_float()
+}
+
+// Checks a status line that reports a stop, and returns the curve that it names, if any.
+fn Family.check_stop(self, line: Str, traced: Int, cursor: F64) -> Int? {
+  partner: Int? = [0, 1, 2].find_where(curve => line.ends_with(" with {@text(curve)}"))
+  expect partner != traced and line.contains(if partner is none { " root " } else { " crossing " })
+
+  x = number_after(line, "at x ≈ ") else panic("there's no x in {line}")
+  expect x == cursor
+  if line.starts_with("Confirmed") {
+    expect x == @meeting(traced, partner)
+    expect (number_after(line, "y ≈ ") else 0.0).is_near(@height(traced, x), 1e-6)
+  } else {
+    expect x == @touch or (x == @pole and partner is not none)
+  }
+
+  partner
+}
+
+const jump_keys = ["r", "R", "c", "C"]
+const other_keys = ["\t", "\t", " ", "o", "++", "-", "0", ",", ">", left, right]
+
+test "after any keys, the status line is true of the traced curve, and nothing is passed" (
+  seed: Int,
+) {
+  var rng = random.new(seed)
+  family = Family {
+    zeros: List.filled_by(3, _ => F64(rng.between(-3, 3))),
+    touch: F64(rng.between(-3, 3)) + 0.25,
+    pole: F64(rng.between(-3, 3)) + 0.75,
+  }
+
+  var explorer = Explorer.new([0, 1, 2].map(curve => family.text(curve)).join("\n"), (100, 5))
+  var traced = 0, is_kept = [true; 3]
+  for _ in 0..16 {
+    key = if rng.chance(0.6) {
+      jump_keys[rng.below(jump_keys.size)]
+    } else {
+      other_keys[rng.below(other_keys.size)]
+    }
+
+    before = explorer.app.cursor()
+    line = explorer.press(key).lines()[3].trim()
+    others = [0, 1, 2].filter(curve => curve != traced and is_kept[curve])
+    if key == "\t" { traced = (traced + 1) % 3 }
+    if key == " " { is_kept[traced] = not is_kept[traced] }
+    if key == "o" { is_kept = [others.is_empty(); 3] }
+
+    is_stop = line.starts_with("Confirmed") or line.starts_with("Possible")
+    named = if is_stop { family.check_stop(line, traced, explorer.app.cursor()) } else { none }
+
+    partners: List<Int?> = match key {
+      "r" | "R" => [none]
+      "c" | "C" => others.map(curve => some(curve))
+      else => continue
+    }
+
+    sign = if key is "r" | "c" { 1.0 } else { -1.0 }
+    after = number_after(line, "as far as x ≈ ") else explorer.app.cursor()
+    expect before * sign <= after * sign and (partners.has(named) or not is_stop)
+    for partner in partners {
+      for x in [family.touch, family.meeting(traced, partner)] {
+        expect not before * sign < x * sign < after * sign
+      }
+    }
+  }
+}
+
+test "a confirmed root is written correctly, however far out it is, and at any zoom" (seed: Int) {
+  var rng = random.new(seed)
+  steps_out = rng.between(-40, 40)
+  cube = (1.0 + rng.float()).ldexp(3 * steps_out)
+  root = Real(cube).root(3.0).float()
+
+  var explorer = Explorer.new("x^3 - {cube}", (60, 5))
+  for (steps_in, keys) in [(-steps_out, "r"), (rng.below(36), ""), (0, ">R")] {
+    expect explorer.app.zoom(steps_in, 0)
+    line = explorer.press(keys).lines()[3].trim()
+    tolerance = min(root * 2e-10, explorer.app.view.x.dot_width() / 50.0)
+    expect number_after(line, "Confirmed root at x ≈ ") is some(x) and x.is_near(root, tolerance)
+  }
 }
