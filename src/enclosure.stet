@@ -2,7 +2,7 @@
 import ./formula { Formula }
 import ./functions { Function }
 import ./image { Break, Image }
-import ./interval { Interval, point }
+import ./interval { Interval, is_covered, point }
 import ./operators { Operator, Sloped }
 
 // What's known of a formula that's defined and continuous over the whole interval.
@@ -59,16 +59,23 @@ pub fn enclose(formula: Formula, xs: Interval) -> Enclosure {
   }
 }
 
-// Somewhere in the formula is a division by something whose enclosure has 0.
-fn has_zero_divisor(formula: Formula, xs: Interval) -> Bool {
+// Somewhere in the formula is a division, a power or a tangent whose operands may give it a pole.
+pub fn has_zero_divisor(formula: Formula, xs: Interval) -> Bool {
   match formula {
     :x | :number(_) => false
-    :negate(inner) | :call(_, inner) => has_zero_divisor(inner, xs)
+    :negate(inner) => has_zero_divisor(inner, xs)
+    :call(function, inner) =>
+      has_zero_divisor(inner, xs) or (function is :tan and enclose(inner, xs).may_be_right_angle())
     :combine(operator, a, b) => has_zero_divisor(a, xs)
       or has_zero_divisor(b, xs)
       or (operator is :divide and enclose(b, xs).may_be_zero())
+      or (operator is :power and enclose(a, xs).may_be_zero() and enclose(b, xs).may_be_negative())
   }
 }
+
+fn Enclosure.may_be_negative(self) -> Bool { @ranges().any(range => range.low < 0.0) }
+
+fn Enclosure.may_be_right_angle(self) -> Bool { @ranges().any(functions.has_right_angle) }
 
 fn negate(inner: Enclosure) -> Enclosure {
   match inner {
@@ -83,6 +90,7 @@ fn negate(inner: Enclosure) -> Enclosure {
 
 fn call(function: Function, argument: Enclosure) -> Enclosure {
   claim if argument.may_divide_by_zero() { result.may_divide_by_zero() }
+  claim if function is :tan and argument.may_be_right_angle() { result.may_divide_by_zero() }
 
   match argument {
     :broken(reason, ranges) => gather(reason, ranges.map(range => function.image(range)))
@@ -99,20 +107,48 @@ fn call(function: Function, argument: Enclosure) -> Enclosure {
 
 fn combine(operator: Operator, a: Enclosure, b: Enclosure, xs: Interval) -> Enclosure {
   claim if operator is :divide and b.may_be_zero() { result.may_divide_by_zero() }
+  claim if operator is :power and a.may_be_zero() and b.may_be_negative() {
+    result.may_divide_by_zero()
+  }
+
   claim if a.may_divide_by_zero() or b.may_divide_by_zero() { result.may_divide_by_zero() }
 
   if a is :unbroken(left) and b is :unbroken(right) {
     return combine_arcs(operator, left, right, xs)
   }
 
-  var images = List<Image>()
-  for left in a.ranges() {
-    for right in b.ranges() { images.push(operator.image(left, right)) }
-  }
+  images = images_of(operator, a.ranges(), b.ranges())
 
   // A division by zero counts even where the top is undefined, and so gives no image.
   if operator is :divide and b.may_be_zero() { return gather(:division, images) }
   gather(mildest_break(a).worse(mildest_break(b)), images)
+}
+
+fn images_of(operator: Operator, lefts: [Interval], rights: [Interval]) -> List<Image> {
+  claim if operator is :power and has_zero(lefts) and has_negative(rights) { has_division(result) }
+
+  var images = List<Image>()
+  for i, left in lefts {
+    invariant if operator is :power and has_zero(lefts[..i]) and has_negative(rights) {
+      has_division(images)
+    }
+
+    images.append(rights.map(right => operator.image(left, right)))
+  }
+
+  images
+}
+
+spec fn has_zero(ranges: [Interval]) -> Bool {
+  any range in ranges { range.has(0.0) }
+}
+
+spec fn has_negative(ranges: [Interval]) -> Bool {
+  any range in ranges { range.low < 0.0 }
+}
+
+spec fn has_division(images: [Image]) -> Bool {
+  any image in images { image is :broken(:division, _) }
 }
 
 fn mildest_break(part: Enclosure) -> Break {
@@ -146,7 +182,9 @@ fn common_part(a: Interval, b: Interval) -> Interval {
 
 // Puts together the images of the branches of something that's already broken.
 fn gather(reason: Break, images: [Image]) -> Enclosure {
-  claim if reason is :division { result.may_divide_by_zero() }
+  claim result.may_divide_by_zero() == (reason is :division or has_division(images))
+  claim result.may_be_undefined()
+    == (reason is not :jump or images.any(image => image is :broken(:gap | :division, _)))
 
   var worst = reason, ranges = List<Interval>()
   for image in images {
@@ -159,8 +197,12 @@ fn gather(reason: Break, images: [Image]) -> Enclosure {
 
 // Returns at most `max_ranges` separate ranges that cover these.
 fn merged(ranges: [Interval]) -> List<Interval> {
+  claim every range in ranges { is_covered(range, result) }
+
   var apart = ranges.sorted_by(range => range.low)
   while apart.size > 1 {
+    invariant every range in ranges { is_covered(range, apart) }
+
     gaps = List.filled_by(apart.size - 1, i => apart[i + 1].low - apart[i].high)
     at = gaps.find_where(gap => gap <= 0.0) else gaps.find_min_by(gap => gap) else break
     if gaps[at] > 0.0 and apart.size <= max_ranges { break }

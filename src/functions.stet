@@ -26,6 +26,8 @@ const unit = between(-1.0, 1.0)
 const library_error = 3.0
 
 pub fn Function.image(self, x: Interval) -> Image {
+  claim (result is :broken(:division, _)) == (self is :tan and has_right_angle(x))
+
   match self {
     :sin => :whole(wave(x, self, peak: 0.5))
     :cos => :whole(wave(x, self, peak: 0.0))
@@ -131,6 +133,12 @@ fn wave(x: Interval, function: Function, peak: F64) -> Interval {
   ends = cut_to(function.between_ends(x), unit)
   if first > last { return ends }
   ends.hull(point(if first.floor_mod(2.0) == 0.0 { 1.0 } else { -1.0 }))
+}
+
+// Whether x / pi - 1/2 may be a whole number, which makes the cosine zero. This is for claims.
+pub fn has_right_angle(x: Interval) -> Bool {
+  turns = x.over(interval.pi).minus(point(0.5))
+  turns.low.ceil() <= turns.high.floor()
 }
 
 // A pole of the tangent is a division by a cosine of zero.

@@ -37,6 +37,10 @@ pub fn Interval.has(self, value: F64) -> Bool { @low <= value <= @high }
 
 pub fn Interval.covers(self, other: Interval) -> Bool { @low <= other.low and other.high <= @high }
 
+pub spec fn is_covered(part: Interval, ranges: [Interval]) -> Bool {
+  any range in ranges { range.covers(part) }
+}
+
 pub fn Interval.is_point(self) -> Bool { @low == @high }
 
 // This is rounded to the nearest float, so it's for choosing what to do, and not for a bound.

@@ -6,6 +6,9 @@ import ./interval { Interval, all_reals, between, non_negative, non_positive, po
 pub type Operator = add | subtract | multiply | divide | power
 
 pub fn Operator.image(self, a: Interval, b: Interval) -> Image {
+  claim (result is :broken(:division, _))
+    == ((self is :divide and b.has(0.0)) or (self is :power and a.has(0.0) and b.low < 0.0))
+
   match self {
     :add => :whole(a.plus(b))
     :subtract => :whole(a.minus(b))
@@ -43,14 +46,20 @@ fn divide(a: Interval, b: Interval) -> Image {
 const max_whole = 1 << 53
 
 fn whole_number(exponent: Interval) -> Int? {
+  claim if result is some(n) { (n < 0) == (exponent.low < 0.0) }
+
   if not exponent.is_point() or exponent.low != exponent.low.floor() { return none }
+  prove if exponent.low < 0.0 { exponent.low.floor() <= -1.0 }
+  prove if exponent.low < 0.0 { exponent.low <= -1.0 }
   exponent.low.to_int(-max_whole, max_whole)
 }
 
 // Anything to the power 0 is 1, even 0.
 fn whole_power(base: Interval, exponent: Int) -> Image {
   if exponent >= 0 { return :whole(base.to_the(exponent)) }
-  if base.has(0.0) { return divide(point(1.0), base.to_the(-exponent)) }
+  if base.has(0.0) {
+    return :broken(:division, divide(point(1.0), base.to_the(-exponent)).ranges())
+  }
 
   // In the other order, a power that underflowed would look like a division by zero.
   :whole(point(1.0).over(base).to_the(-exponent))
