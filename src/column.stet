@@ -5,7 +5,8 @@
 // too narrow.
 import ./enclosure { Arc, Enclosure, enclose, value_at }
 import ./formula { Formula }
-import ./interval { Interval, between, infinity }
+import ./interval { Interval, between, infinity, is_covered }
+import ./truth { divides_by_zero_at, encloses, is_spot, is_undefined_at, takes }
 import ./viewport { Ruler }
 
 pub type Column =
@@ -28,13 +29,45 @@ const tolerance = 0.125
 data Piece { xs: Interval, enclosure: Enclosure }
 
 pub fn examine(formula: Formula, xs: Interval, ys: Ruler) -> Column {
-  summarize(formula, isolate_breaks(formula, xs), ys)
+  // A defined column has every value, and no place where the formula is undefined.
+  claim every x: Interval, y: Interval {
+    if xs.covers(x) and takes(formula, x, y) and result is :defined(ranges) {
+      is_covered(y, ranges)
+    }
+  }
+
+  claim every x: Interval {
+    if xs.covers(x) and is_undefined_at(formula, x) { result is not :defined(_) }
+  }
+
+  claim every x: Interval {
+    if xs.covers(x) and divides_by_zero_at(formula, x) { result is :divided(_, _) }
+  }
+
+  // A column isn't doubted for nothing.
+  claim if enclose(formula, xs) is :unbroken(_) { result is :defined(_) }
+
+  pieces = isolate_breaks(formula, xs)
+  prove every x: Interval {
+    if xs.covers(x) and is_spot(x) {
+      any piece in pieces { piece.xs.covers(x) }
+    }
+  } by {
+    spot_is_in_a_piece(pieces, xs.low, xs.high, x)
+  }
+
+  summarize(formula, pieces, ys)
 }
 
 fn summarize(formula: Formula, pieces: [Piece], ys: Ruler) -> Column {
   // One doubtful piece is enough to mark the column.
   claim (result is :divided(_, _)) == pieces.any(piece => piece.enclosure.may_divide_by_zero())
   claim (result is :defined(_)) == pieces.all(piece => not piece.enclosure.may_be_undefined())
+  claim every x: Interval, y: Interval {
+    if takes(formula, x, y) and pieces_have(pieces, x, y) and result is :defined(ranges) {
+      is_covered(y, ranges)
+    }
+  }
 
   if not pieces.any(piece => piece.enclosure.may_be_undefined()) {
     return :defined(stretches(formula, pieces, ys).map(stretch => stretch.range))
@@ -59,13 +92,25 @@ fn piece_over(formula: Formula, xs: Interval) -> Piece {
 fn isolate_breaks(formula: Formula, xs: Interval) -> List<Piece> {
   // No part of the column is left out.
   claim runs_between(result, xs.low, xs.high)
+  claim are_enclosed(formula, result)
+  claim if enclose(formula, xs) is :unbroken(_) {
+    result.size == 1 and result[0].enclosure is :unbroken(_)
+  }
 
   var pieces: List<Piece> = [piece_over(formula, xs)], budget = splits_for_breaks
   loop {
-    invariant runs_between(pieces, xs.low, xs.high)
+    invariant runs_between(pieces, xs.low, xs.high) and are_enclosed(formula, pieces)
+    invariant if enclose(formula, xs) is :unbroken(_) {
+      pieces.size == 1 and pieces[0].enclosure is :unbroken(_)
+    }
 
     var finer = List<Piece>()
     for at, piece in pieces {
+      invariant are_enclosed(formula, finer)
+      invariant if at == 1 and pieces[0].enclosure is :unbroken(_) {
+        finer.size == 1 and finer[0].enclosure is :unbroken(_)
+      }
+
       invariant if at == 0 {
         finer.is_empty()
       } else {
@@ -96,9 +141,33 @@ spec fn runs_between(pieces: [Piece], low: F64, high: F64) -> Bool {
     and every i in 1..pieces.size { pieces[i - 1].xs.high == pieces[i].xs.low }
 }
 
+spec fn are_enclosed(formula: Formula, pieces: [Piece]) -> Bool {
+  every piece in pieces {
+    enclose(formula, piece.xs) returns _ and identical(enclose(formula, piece.xs), piece.enclosure)
+  }
+}
+
+spec fn pieces_have(pieces: [Piece], x: Interval, y: Interval) -> Bool {
+  any piece in pieces { piece.xs.covers(x) and encloses(piece.enclosure, y) }
+}
+
+proof fn spot_is_in_a_piece(pieces: [Piece], low: F64, high: F64, x: Interval) {
+  require runs_between(pieces, low, high), is_spot(x), low <= x.low, x.high <= high
+  claim any piece in pieces { piece.xs.covers(x) }
+
+  last = pieces[pieces.size - 1]
+  if not last.xs.covers(x) {
+    spot_is_in_a_piece(pieces[..pieces.size - 1], low, last.xs.low, x)
+  }
+}
+
 // `range` encloses the values of a part of the column, and `known` is what's safe to draw beside an
 // undefined place. There a range may stay far too wide, as that of sin(x)/x does.
 data Stretch { range: Interval, known: Interval? }
+
+spec fn stretches_have(found: [Stretch], y: Interval) -> Bool {
+  any stretch in found { stretch.range.covers(y) }
+}
 
 fn known_values(formula: Formula, pieces: [Piece], ys: Ruler) -> List<Interval> {
   stretches(formula, pieces, ys).filter_map(stretch => stretch.known)
@@ -106,29 +175,41 @@ fn known_values(formula: Formula, pieces: [Piece], ys: Ruler) -> List<Interval> 
 
 // Each run of unbroken pieces is one stretch, and each branch of a broken piece is another.
 fn stretches(formula: Formula, pieces: [Piece], ys: Ruler) -> List<Stretch> {
+  claim every x: Interval, y: Interval {
+    if takes(formula, x, y) and pieces_have(pieces, x, y) { stretches_have(result, y) }
+  }
+
   var found = List<Stretch>(), runs = List<List<Span>>(), run = List<Span>()
-  for piece in pieces {
+  for at, piece in pieces {
+    invariant every x: Interval, y: Interval {
+      if pieces_have(pieces[..at], x, y) {
+        stretches_have(found, y)
+          or spans_have(run, x, y)
+          or any spans in runs { spans_have(spans, x, y) }
+      }
+    }
+
     match piece.enclosure {
       :unbroken(arc) => run.push(Span { xs: piece.xs, arc })
       :broken(reason, ranges) => {
         if not run.is_empty() { runs.push(replace(edit run, [])) }
-        for range in ranges {
+        found.append(ranges.map(range => {
           is_known = reason is :jump and range.width() <= ys.dot_width()
-          found.push(Stretch { range, known: if is_known { range } else { none } })
-        }
+          Stretch { range, known: if is_known { range } else { none } }
+        }))
       }
     }
   }
 
   if not run.is_empty() { runs.push(run) }
-  for spans in runs {
-    found.push(tighten(formula, spans, ys, splits_for_ranges(formula) / runs.size))
-  }
-
-  found
+  found + runs.map(spans => tighten(formula, spans, ys, splits_for_ranges(formula) / runs.size))
 }
 
 data Span { xs: Interval, arc: Arc }
+
+spec fn spans_have(spans: [Span], x: Interval, y: Interval) -> Bool {
+  any span in spans { span.xs.covers(x) and span.arc.range.covers(y) }
+}
 
 // An unbroken curve is known to go at least this low and this high, and so to pass all in between.
 data Reach { low: F64 = infinity, high: F64 = -infinity }
@@ -149,6 +230,10 @@ fn Reach.accounts_for(self, range: Interval, ys: Ruler) -> Bool {
 // Halves each span whose range is wider than the curve is known to reach. Either the range shrinks,
 // or it holds a spike, and a sample lands on that.
 fn tighten(formula: Formula, run: [Span], ys: Ruler, splits: Int) -> Stretch {
+  claim every x: Interval, y: Interval {
+    if takes(formula, x, y) and spans_have(run, x, y) { result.range.covers(y) }
+  }
+
   var reach = Reach {}
   for x in [run[0].xs.low, run[run.size - 1].xs.high] {
     if value_at(formula, x) is some(value) { reach.add(value) }
@@ -156,9 +241,24 @@ fn tighten(formula: Formula, run: [Span], ys: Ruler, splits: Int) -> Stretch {
 
   var range: Interval? = none, spans = copy run, budget = splits
   while not spans.is_empty() {
+    invariant every x: Interval, y: Interval {
+      if takes(formula, x, y) and spans_have(run, x, y) {
+        (range is some(so_far) and so_far.covers(y)) or spans_have(spans, x, y)
+      }
+    }
+
     for span in spans { reach.add(span.arc.middle) }
 
-    for span in replace(edit spans, []) {
+    round = replace(edit spans, [])
+    for at, span in round {
+      invariant every x: Interval, y: Interval {
+        if takes(formula, x, y) and spans_have(run, x, y) {
+          (range is some(so_far) and so_far.covers(y))
+            or spans_have(spans, x, y)
+            or spans_have(round[at..], x, y)
+        }
+      }
+
       is_loose = not reach.accounts_for(span.arc.range, ys) and not is_mostly_rounding(span.arc)
       if is_loose and budget > 0 and halve(formula, span.xs) is some((left, right)) {
         budget -= 1
@@ -185,6 +285,12 @@ fn is_mostly_rounding(arc: Arc) -> Bool { arc.range.width() / 2.0 < arc.middle.w
 
 // A half may seem broken though the whole isn't, since it's enclosed around another middle.
 fn halve(formula: Formula, xs: Interval) -> (Span, Span)? {
+  claim every x: Interval, y: Interval {
+    if takes(formula, x, y) and xs.covers(x) and result is some((left, right)) {
+      spans_have([left, right], x, y)
+    }
+  }
+
   (left, right) = try xs.split_at(xs.middle())
   :unbroken(left_arc) = enclose(formula, left) else return none
   :unbroken(right_arc) = enclose(formula, right) else return none

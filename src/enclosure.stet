@@ -60,7 +60,7 @@ pub fn enclose(formula: Formula, xs: Interval) -> Enclosure {
 }
 
 // Somewhere in the formula is a division, a power or a tangent whose operands may give it a pole.
-pub fn has_zero_divisor(formula: Formula, xs: Interval) -> Bool {
+fn has_zero_divisor(formula: Formula, xs: Interval) -> Bool {
   match formula {
     :x | :number(_) => false
     :negate(inner) => has_zero_divisor(inner, xs)

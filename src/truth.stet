@@ -1,0 +1,50 @@
+// The terms in which claims speak of a formula's true curve. None of this runs.
+//
+// The prover has no real numbers, so the curve is described by what every enclosure of it agrees
+// on. That the true curve fits the description is the one thing that's left to enclosure.tests.
+import ./enclosure { Enclosure, enclose }
+import ./formula { Formula }
+import ./interval { Interval, is_covered }
+
+// A spot stands for a real number. It's a float, or the gap between two neighboring floats, so a
+// claim about every spot also covers a spike or a pole that no float lands on.
+pub spec fn is_spot(x: Interval) -> Bool {
+  every cut: F64 { not x.low < cut < x.high }
+}
+
+// The formula's value at the spot `x` is the spot `y`.
+pub spec fn takes(formula: Formula, x: Interval, y: Interval) -> Bool {
+  is_spot(x) and every xs: Interval {
+    if xs.covers(x) and enclose(formula, xs) returns found { encloses(found, y) }
+  }
+}
+
+pub spec fn encloses(found: Enclosure, y: Interval) -> Bool {
+  match found {
+    :unbroken(arc) => arc.range.covers(y)
+    :broken(_, ranges) => is_covered(y, ranges)
+  }
+}
+
+pub spec fn is_undefined_at(formula: Formula, x: Interval) -> Bool {
+  is_spot(x) and every xs: Interval {
+    if xs.covers(x) and enclose(formula, xs) returns found { found is :broken(:gap | :division, _) }
+  }
+}
+
+// By `enclose`'s claim, that's so if anywhere in the formula a divisor is zero, zero has a negative
+// power, or a tangent is of a right angle.
+pub spec fn divides_by_zero_at(formula: Formula, x: Interval) -> Bool {
+  is_spot(x) and every xs: Interval {
+    if xs.covers(x) and enclose(formula, xs) returns found { found is :broken(:division, _) }
+  }
+}
+
+// These terms aren't empty. They hold where they should, of x and of x/x.
+pub proof fn terms_apply(x: Interval) {
+  require is_spot(x)
+
+  claim takes(:x, x, x)
+  claim if x.has(0.0) { is_undefined_at(:combine(:divide, :x, :x), x) }
+  claim if x.has(0.0) { divides_by_zero_at(:combine(:divide, :x, :x), x) }
+}
