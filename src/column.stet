@@ -44,6 +44,12 @@ pub fn examine(formula: Formula, xs: Interval, ys: Ruler) -> Column {
     if xs.covers(x) and divides_by_zero_at(formula, x) { result is :divided(_, _) }
   }
 
+  // The two sides of a pole aren't mixed up.
+  claim if result is :divided(before, after) {
+    identical(before, values_left_of_poles(formula, xs, ys))
+      and identical(after, values_right_of_poles(formula, xs, ys))
+  }
+
   // A column isn't doubted for nothing.
   claim if enclose(formula, xs) is :unbroken(_) { result is :defined(_) }
 
@@ -57,6 +63,19 @@ pub fn examine(formula: Formula, xs: Interval, ys: Ruler) -> Column {
   }
 
   summarize(formula, pieces, ys)
+}
+
+// These two are for claims.
+pub fn values_left_of_poles(formula: Formula, xs: Interval, ys: Ruler) -> List<Interval> {
+  pieces = isolate_breaks(formula, xs)
+  first = pieces.find_where(may_divide) else return []
+  known_values(formula, pieces[..first], ys)
+}
+
+pub fn values_right_of_poles(formula: Formula, xs: Interval, ys: Ruler) -> List<Interval> {
+  pieces = isolate_breaks(formula, xs)
+  last = pieces.find_last_where(may_divide) else return []
+  known_values(formula, pieces[last + 1..], ys)
 }
 
 fn summarize(formula: Formula, pieces: [Piece], ys: Ruler) -> Column {

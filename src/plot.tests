@@ -1,5 +1,4 @@
 import random
-import ./enclosure
 import ./formula { parse }
 import ./interval { between, infinity, point }
 import ./samples

@@ -128,3 +128,38 @@ pub proof fn zoom_is_undone(view: Viewport, x_steps: i16, y_steps: i16) {
     zoomed.zoomed(-Int(x_steps), -Int(y_steps)) is some(back) and identical(back, view)
   }
 }
+
+// A higher value is never drawn lower down.
+pub proof fn positions_rise(ruler: Ruler, low: F64, high: F64) {
+  require low <= high
+
+  claim ruler.position_of(low) <= ruler.position_of(high)
+
+  prove low.ldexp(-ruler.level) <= high.ldexp(-ruler.level)
+
+  rounding_keeps_order(low.ldexp(-ruler.level), high.ldexp(-ruler.level))
+}
+
+proof fn rounding_keeps_order(a: F64, b: F64) {
+  require a <= b
+
+  claim every low: Int, high: Int {
+    if low <= high {
+      a.round_half_ceiling().to_int_clamped(low, high)
+        <= b.round_half_ceiling().to_int_clamped(low, high)
+    }
+  }
+
+  // The prover follows rounding only between limits. Beyond these, a number is clamped anyway.
+  if a <= -1e19 {
+    prove a.ceil() <= (-1e19).ceil()
+    prove a.ceil() - 1.0 <= a.ceil()
+    prove a.round_half_ceiling() <= -9.9e18
+  } else if b >= 1e19 {
+    prove b.ceil() >= b
+    prove b.ceil() - 1.0 >= 1e19 - 1.0
+    prove b.round_half_ceiling() >= 9.9e18
+  } else {
+    prove a.round_half_ceiling() <= b.round_half_ceiling()
+  }
+}

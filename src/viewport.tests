@@ -1,3 +1,6 @@
+import random
+import ./samples
+
 fn axis_at(anchor: F64) -> Axis {
   var axis = Axis.new()
   expect axis.move_anchor(anchor)
@@ -54,4 +57,16 @@ test "the view stops at the edge of the world" {
   axis.center_on_anchor()
   before = axis
   expect not axis.pan(100, 160) and not axis.move_anchor(1e300) and axis == before
+}
+
+test "in any view, dots share their edges, and a value is inside the span of its dot" (seed: Int) {
+  var rng = random.new(seed)
+  ruler = samples.random_axis(edit rng).ruler(40)
+  for position in 0..ruler.size {
+    span = ruler.span_at(position)
+    expect span.high == ruler.span_at(position + 1).low and span.width() == ruler.dot_width()
+    for value in [span.low, span.middle(), interval.next_down(span.high)] {
+      expect ruler.position_of(value) == position
+    }
+  }
 }
