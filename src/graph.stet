@@ -82,6 +82,8 @@ fn Cell.paint(self, edit frame: Frame, column: Int, row: Int) {
 
 // A column of cells has two strips.
 fn Layer.is_shaded_at(self, column: Int) -> Bool {
+  claim result == any x in 0..@strips.size { x / 2 == column and @strips[x].is_shaded }
+
   @strips[2 * column].is_shaded or @strips[2 * column + 1].is_shaded
 }
 
@@ -110,17 +112,32 @@ fn cells_of(
   cursor: Cursor?,
   column: Int,
 ) -> List<Cell> {
-  var cells = List.filled(grid.rows(), Cell.blank)
-  for at, layer in reverse layers {
-    if layer.is_shaded_at(column) {
-      for row in shaded_rows[at] { cells[row] = :shade(layer.color) }
+  claim result.size == grid.rows() + 1
+
+  // Whatever is drawn over it, a column shows shading exactly if a layer is shaded there.
+  claim has_shade(result) == layers.any(layer => layer.is_shaded_at(column))
+
+  // It has every dot of every layer, and no other dot.
+  claim every side in 0..2 {
+    every y in 0..grid.ys.size {
+      is_dot_set(result, grid, side, y)
+        == any layer in layers { layer.draws(2 * column + side, y, grid) }
     }
   }
 
-  for layer in layers {
-    for side in 0..2 {
-      add_dots(edit cells, grid, side, layer.strips[2 * column + side].dots(grid.ys), layer.color)
+  var cells = shading_of(grid, layers, shaded_rows, column)
+  for at, layer in layers {
+    invariant cells.size == grid.rows()
+    invariant if has_shade(cells) { layers.any(each => each.is_shaded_at(column)) }
+    invariant every side in 0..2 {
+      every y in 0..grid.ys.size {
+        is_dot_set(cells, grid, side, y)
+          == any done in layers[..at] { done.draws(2 * column + side, y, grid) }
+      }
     }
+
+    add_dots(edit cells, grid, 0, layer.strips[2 * column].dots(grid.ys), layer.color)
+    add_dots(edit cells, grid, 1, layer.strips[2 * column + 1].dots(grid.ys), layer.color)
   }
 
   if cursor is some(place) and grid.xs.visible_position_of(place.x) is some(x) and x / 2 == column {
@@ -133,15 +150,76 @@ fn cells_of(
   cells
 }
 
-fn add_dots(edit cells: [Cell], grid: Grid, side: Int, dots: [Int], color: Color) {
-  for y in dots {
-    row = grid.row_of(y)
-    cells[row] = :dots(cells[row].pattern() | dot_bits[side][y % 4], Style { color })
+spec fn has_shade(cells: [Cell]) -> Bool {
+  any cell in cells { cell is :shade(_) }
+}
+
+spec fn is_dot_set(cells: [Cell], grid: Grid, side: Int, y: Int) -> Bool {
+  0 <= side < 2
+    and 0 <= y
+    and cells.get((grid.ys.size - 1 - y) / 4) is some(:dots(bits, _))
+    and (bits & dot_bits[side][y % 4]) != 0
+}
+
+spec fn Layer.draws(self, x: Int, y: Int, grid: Grid) -> Bool {
+  0 <= x < @strips.size
+    and @strips[x].dots(grid.ys) returns _
+    and any dot in @strips[x].dots(grid.ys) { dot == y }
+}
+
+fn shading_of(grid: Grid, layers: [Layer], shaded_rows: [List<Int>], column: Int) -> List<Cell> {
+  claim result.size == grid.rows() and every cell in result { cell is :blank | :shade(_) }
+  claim if has_shade(result) { layers.any(layer => layer.is_shaded_at(column)) }
+
+  var cells = List.filled(grid.rows(), Cell.blank)
+  for at, layer in reverse layers {
+    if layer.is_shaded_at(column) {
+      for row in shaded_rows[at] { cells[row] = :shade(layer.color) }
+    }
   }
+
+  cells
+}
+
+fn add_dots(edit cells: [Cell], grid: Grid, side: Int, dots: [Int], color: Color) {
+  proved require every y in dots { 0 <= y < grid.ys.size }
+  claim if has_shade(cells) { has_shade(old cells) }
+  claim gains_dots(old cells, cells, grid, side, dots)
+
+  for at, y in dots {
+    invariant if has_shade(cells) { has_shade(old cells) }
+    invariant gains_dots(old cells, cells, grid, side, dots[..at])
+
+    row = grid.row_of(y)
+    cells[row] = :dots(with_dot(cells[row].pattern(), side, y % 4), Style { color })
+  }
+}
+
+spec fn gains_dots(before: [Cell], after: [Cell], grid: Grid, side: Int, dots: [Int]) -> Bool {
+  every half in 0..2 {
+    every y in 0..grid.ys.size {
+      is_dot_set(after, grid, half, y)
+        == (is_dot_set(before, grid, half, y) or (half == side and dots.has(y)))
+    }
+  }
+}
+
+fn with_dot(bits: u8, side: Int, height: Int) -> u8 {
+  claim every i in 0..2 {
+    every j in 0..4 {
+      ((result & dot_bits[i][j]) != 0)
+        == ((bits & dot_bits[i][j]) != 0 or (i == side and j == height))
+    }
+  }
+
+  bits | dot_bits[side][height]
 }
 
 // The cursor highlights a cell and adds no dot, since a dot could close the gap at a hole.
 fn add_cursor(edit cells: [Cell], grid: Grid, height: F64?) {
+  claim if has_shade(cells) { has_shade(old cells) }
+  claim every row, cell in cells { cell.pattern() == (old cells)[row].pattern() }
+
   for row in 0..cells.size by 2 {
     if cells[row] is not :dots(_, _) { cells[row] = :cursor_line }
   }
