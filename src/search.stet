@@ -5,6 +5,7 @@
 import ./enclosure { Enclosure, enclose, value_at }
 import ./formula { Formula }
 import ./interval { Interval, between, point }
+import ./truth { is_root }
 import ./verdict { Candidate, judge, sign_at }
 
 pub table Direction | sign: F64 {
@@ -44,6 +45,18 @@ pub data Search {
 // candidate, unless it's a single point, which means that the search got nowhere.
 pub data Outcome { searched: Interval, candidate: Candidate? }
 
+pub spec fn Outcome.misses_no_root(self, formula: Formula) -> Bool {
+  every x: Interval {
+    if is_root(formula, x) and @searched.covers(x) and not @searched.is_point() {
+      @candidate is some(found) and found.stretch.covers(x)
+    }
+  }
+}
+
+pub spec fn Outcome.is_judged(self, formula: Formula) -> Bool {
+  if @candidate is some(found) { found.is_about(formula) and @searched.covers(found.stretch) }
+}
+
 // There's no root before this.
 pub fn Outcome.clear_until(self, direction: Direction) -> F64 {
   if @candidate is some(found) { direction.near(found.stretch) } else { direction.far(@searched) }
@@ -72,11 +85,24 @@ type Finding =
   | parts(Interval, Interval)
 
 pub fn next_root(formula: Formula, search: Search) -> Outcome {
+  claim search.direction.near(result.searched) == search.direction.near(search.xs)
+  claim result.misses_no_root(formula)
+  claim result.is_judged(formula)
+
   Search { direction, dot_width, .. } = search
   var ahead: List<Interval> = [search.xs], suspects: Interval? = none
   start = direction.near(search.xs)
   var reached = start, dot_start = start, steps_in_dot = 0
   for _ in 0..max_steps(formula) {
+    invariant start == start and reached == reached and not direction.is_before(reached, start)
+    invariant leads_on(ahead, reached, direction)
+    invariant if suspects is some(run) { lies_between(run, start, reached) }
+    invariant every x: Interval {
+      if is_root(formula, x) and lies_between(x, start, reached) and start != reached {
+        suspects is some(run) and run.covers(x)
+      }
+    }
+
     piece = ahead.pop() else break
     if suspects is some(run) {
       if (reached - direction.far(run)).abs() > blur * dot_width { break }
@@ -104,7 +130,31 @@ pub fn next_root(formula: Formula, search: Search) -> Outcome {
   Outcome { searched: between(start, reached), candidate: suspects.map(run => judge(formula, run)) }
 }
 
+spec fn lies_between(x: Interval, a: F64, b: F64) -> Bool {
+  (a <= x.low and x.high <= b) or (b <= x.low and x.high <= a)
+}
+
+// From the top of the stack down, the pieces follow on from `from` without a gap.
+spec fn leads_on(stack: [Interval], from: F64, direction: Direction) -> Bool {
+  (stack.size == 0 or direction.near(stack[stack.size - 1]) == from)
+    and every i in 1..stack.size { direction.near(stack[i - 1]) == direction.far(stack[i]) }
+}
+
 fn inspect(formula: Formula, piece: Interval, min_width: F64, dot_width: F64) -> Finding {
+  claim if result is :clear {
+    every x: Interval { not (piece.covers(x) and is_root(formula, x)) }
+  }
+
+  claim if result is :one_root {
+    truth.is_monotonic(formula, piece)
+      and truth.has_sign(formula, piece.low)
+      and truth.has_sign(formula, piece.high)
+  }
+
+  claim if result is :parts(left, right) {
+    left.low == piece.low and left.high == right.low and right.high == piece.high
+  }
+
   found = enclose(formula, piece)
   if not found.may_be_zero() or is_never_zero(formula, piece) { return :clear }
 
@@ -127,6 +177,10 @@ fn inspect(formula: Formula, piece: Interval, min_width: F64, dot_width: F64) ->
 
 // Sees what a range can't, where a value such as exp(-x^2) is too small for a float.
 fn is_never_zero(formula: Formula, xs: Interval) -> Bool {
+  claim if result {
+    every x: Interval { not (xs.covers(x) and truth.may_vanish(formula, x)) }
+  }
+
   match formula {
     :call(:exp, _) => true
     :negate(inner) | :call(:sqrt | :cbrt | :abs, inner) => is_never_zero(inner, xs)
@@ -138,14 +192,32 @@ fn is_never_zero(formula: Formula, xs: Interval) -> Bool {
 
 // Shrinks a piece that has exactly one root, as far as the signs are certain.
 fn pin_down(formula: Formula, piece: Interval) -> Candidate {
+  proved require truth.is_monotonic(formula, piece)
+    and truth.has_sign(formula, piece.low)
+    and truth.has_sign(formula, piece.high)
+  claim result.is_about(formula) and piece.covers(result.stretch)
+  claim every x: Interval {
+    if piece.covers(x) and is_root(formula, x) { result.stretch.covers(x) }
+  }
+
   low = last_with_same_sign(formula, piece.low, piece.high)
   judge(formula, between(low, last_with_same_sign(formula, piece.high, low)))
 }
 
 fn last_with_same_sign(formula: Formula, start: F64, end: F64) -> F64 {
+  claim start <= result <= end or end <= result <= start
+  claim if truth.has_sign(formula, start) { truth.has_same_sign(formula, start, result) }
+
   sign = sign_at(formula, start)
   var same = start, other = end
   loop {
+    invariant if end == end {
+      start <= same <= other <= end or end <= other <= same <= start
+    }
+
+    invariant (other == other) == (end == end)
+    invariant if truth.has_sign(formula, start) { truth.has_same_sign(formula, start, same) }
+
     middle = between(same, other).middle()
     if middle == same or middle == other { return same }
     if sign_at(formula, middle) == sign { same = middle } else { other = middle }

@@ -17,8 +17,14 @@ pub type Candidate { pub readonly stretch: Interval, pub readonly verdict: Verdi
 pub fn judge(formula: Formula, stretch: Interval) -> Candidate {
   claim identical(result.stretch, stretch)
   claim (result.verdict is :confirmed) == crosses_zero(formula, stretch)
+  claim result.is_about(formula)
 
   Candidate { stretch, verdict: verdict_on(formula, stretch) }
+}
+
+// It's confirmed exactly if this formula's sign changes over its stretch, without a break.
+pub spec fn Candidate.is_about(self, formula: Formula) -> Bool {
+  (@verdict is :confirmed) == crosses_zero(formula, @stretch)
 }
 
 // The sign changes over an unbroken stretch.
