@@ -3,6 +3,8 @@ import ./interval { Interval, between, point }
 
 // Returns a number in a bounded range that has as few digits as any, and is near its middle.
 pub fn simplest(range: Interval) -> F64 {
+  claim range.has(result)
+
   if range.has(0.0) { return 0.0 }
 
   middle = range.middle()

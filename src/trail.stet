@@ -4,6 +4,7 @@ import ./decimal
 import ./formula { Formula }
 import ./interval { Interval, between }
 import ./search { Direction, Outcome, Search }
+import ./truth { is_root }
 import ./verdict { Candidate }
 import ./viewport { Axis }
 
@@ -39,30 +40,209 @@ pub fn Trail.new() -> Trail { Trail {} }
 pub fn Trail.jump(edit self, targets: [Target], axis: Axis, direction: Direction) -> Jump {
   require not targets.is_empty()
 
+  // No root is passed, unless this stop or an earlier one reports it.
+  claim every target in targets {
+    if (old self).is_true_of(target.partner, target.difference) {
+      (old self).reports_passed_roots(target.partner, target.difference, result, axis, direction)
+    }
+  }
+
+  // A stop's verdict is about the partner that it names, and the cursor goes inside its stretch.
+  claim if result is :to(stop) {
+    stop.candidate.stretch.has(stop.x) and any target in targets {
+      target.partner == stop.partner and stop.candidate.is_about(target.difference)
+    }
+  }
+
+  // The trail learns only what's true, and counts no stop as visited but this one.
+  claim @learns_from(old self, targets)
+  claim every partner: Partner {
+    every done in @searches_for(partner) {
+      if done.outcome.candidate is some(candidate) and not (old self).remembers(partner, done) {
+        result is :to(stop) and stop.partner == partner and identical(stop.candidate, candidate)
+      }
+    }
+  }
+
   @set_out(axis, direction)
   outcomes = @look_at_all(targets, axis)
   nearest = nearest_of(outcomes, direction)
-  for at, outcome in outcomes {
-    if at == nearest or outcome.candidate is none { @record(targets[at].partner, outcome, axis) }
+  jump: Jump = match outcomes[nearest].candidate {
+    none => :none_until(outcomes[nearest].clear_until(direction))
+    some(candidate) => :to(Stop {
+      partner: targets[nearest].partner,
+      candidate,
+      x: landing(candidate.stretch, outcomes, nearest, axis, direction),
+    })
   }
 
-  candidate =
-    outcomes[nearest].candidate else return :none_until(outcomes[nearest].clear_until(direction))
+  prove every at, target in targets {
+    if (old self).is_true_of(target.partner, target.difference) {
+      (old self).reports_passed_roots(target.partner, target.difference, jump, axis, direction)
+    }
+  } by {
+    prove @is_true_of(target.partner, target.difference)
+    prove @accounts_for_roots(target, outcomes[at], axis)
+  }
 
-  // Another curve's meeting may be inside this one's stretch. The cursor then waits at its start.
-  var x = resting_place(candidate.stretch, direction, axis.dot_width())
+  @record(targets, outcomes, nearest, axis)
+  jump
+}
+
+spec fn Trail.searches_for(self, partner: Partner) -> [Searched] {
+  if @searched.get(partner) is some(searches) { searches } else { [] }
+}
+
+spec fn Trail.remembers(self, partner: Partner, done: Searched) -> Bool {
+  any kept in @searches_for(partner) { identical(kept, done) }
+}
+
+pub spec fn Trail.is_true_of(self, partner: Partner, difference: Formula) -> Bool {
+  every done in @searches_for(partner) { done.outcome.misses_no_root(difference) }
+}
+
+pub spec fn Trail.learns_from(self, before: Trail, targets: [Target]) -> Bool {
+  every partner: Partner {
+    every done in @searches_for(partner) {
+      before.remembers(partner, done) or any target in targets {
+        target.partner == partner and done.outcome.misses_no_root(target.difference)
+      }
+    }
+  }
+}
+
+// Each root that `jump` passes, or says isn't there, is in its own stop or in one that was visited.
+pub spec fn Trail.reports_passed_roots(
+  self,
+  partner: Partner,
+  difference: Formula,
+  jump: Jump,
+  axis: Axis,
+  direction: Direction,
+) -> Bool {
+  every x: Interval {
+    if is_root(difference, x) and jump.passes(x, axis, direction) {
+      (jump is :to(stop) and stop.partner == partner and stop.candidate.stretch.covers(x))
+        or any done in @searches_for(partner) {
+          done.excuses(x, axis, direction, direction != @direction)
+        }
+    }
+  }
+}
+
+spec fn Jump.passes(self, x: Interval, axis: Axis, direction: Direction) -> Bool {
+  not direction.is_before(direction.near(x), axis.anchor) and match self {
+    :to(stop) =>
+      direction.is_before(direction.far(x), stop.x + -1e-6 * direction.sign * axis.dot_width())
+    :none_until(end) => direction.is_before(direction.far(x), end)
+  }
+}
+
+spec fn Searched.found(self, x: Interval) -> Bool {
+  @outcome.candidate is some(stop) and stop.stretch.covers(x)
+}
+
+// The cursor stopped at `x`, hasn't left and turned back, and no zoom has set the two apart.
+spec fn Searched.excuses(
+  self,
+  x: Interval,
+  axis: Axis,
+  direction: Direction,
+  is_turning: Bool,
+) -> Bool {
+  is_apart =
+    direction.is_before(axis.anchor + 0.0625 * direction.sign * axis.dot_width(), direction.far(x))
+  @outcome.candidate is some(stop)
+    and stop.stretch.covers(x)
+    and (stop.stretch.has(axis.anchor) or not is_turning)
+    and not (is_apart and axis.dot_width() < @dot_width)
+}
+
+// Every root from the cursor to the end of the search is in its candidate, or was found earlier.
+spec fn Trail.accounts_for_roots(self, target: Target, outcome: Outcome, axis: Axis) -> Bool {
+  every x: Interval {
+    if is_root(target.difference, x)
+        and not @direction.is_before(@direction.near(x), axis.anchor)
+        and @direction.is_before(@direction.far(x), @direction.far(outcome.searched)) {
+      (outcome.candidate is some(stop) and stop.stretch.covers(x))
+        or any done in @searches_for(target.partner) { done.found(x) }
+    }
+  }
+}
+
+spec fn Trail.is_next_for(self, target: Target, outcome: Outcome, axis: Axis) -> Bool {
+  outcome.misses_no_root(target.difference)
+    and outcome.is_judged(target.difference)
+    and if @is_true_of(target.partner, target.difference) {
+      @accounts_for_roots(target, outcome, axis)
+    }
+}
+
+// Another curve's meeting may be inside the nearest stretch. The cursor then waits at its start.
+fn landing(
+  stretch: Interval,
+  outcomes: [Outcome],
+  nearest: Size,
+  axis: Axis,
+  direction: Direction,
+) -> F64 {
+  proved require every outcome in outcomes {
+    not direction.is_before(outcome.clear_until(direction), direction.near(stretch))
+  }
+
+  claim stretch.has(result)
+  claim every at, outcome in outcomes {
+    at == nearest
+      or not is_behind(
+        direction.further(axis.anchor, outcome.clear_until(direction)),
+        result,
+        axis,
+        direction,
+      )
+  }
+
+  var x = resting_place(stretch, direction, axis.dot_width())
   for at, outcome in outcomes {
+    invariant stretch.has(x)
+    invariant every i in 0..at {
+      i == nearest
+        or not is_behind(
+          direction.further(axis.anchor, outcomes[i].clear_until(direction)),
+          x,
+          axis,
+          direction,
+        )
+    }
+
     limit = direction.further(axis.anchor, outcome.clear_until(direction))
-    if at != nearest and is_behind(limit, x, axis, direction) { x = limit }
+    if at != nearest and is_behind(limit, x, axis, direction) {
+      proof step_back_is_behind(x, under_cursor, axis, direction)
+      proof step_back_is_behind(limit, under_cursor, axis, direction)
+      x = limit
+    }
   }
 
-  :to(Stop { partner: targets[nearest].partner, candidate, x })
+  x
 }
 
 fn Trail.set_out(edit self, axis: Axis, direction: Direction) {
+  claim @direction == direction
+  claim every partner: Partner {
+    every done in @searches_for(partner) {
+      (old self).remembers(partner, done)
+        and done.still_counts(axis, direction, direction != old @direction)
+    }
+  }
+
   is_turning = direction != @direction
   var kept = Map<Partner, List<Searched>>()
   for partner, searches in @searched {
+    invariant every other, so_far in kept {
+      every done in so_far {
+        @remembers(other, done) and done.still_counts(axis, direction, is_turning)
+      }
+    }
+
     kept[partner] = searches.filter(done => done.still_counts(axis, direction, is_turning))
   }
 
@@ -86,14 +266,48 @@ fn Searched.still_counts(self, axis: Axis, direction: Direction, is_turning: Boo
   not (is_wide and axis.dot_width() < @dot_width)
 }
 
-fn Trail.record(edit self, partner: Partner, outcome: Outcome, axis: Axis) {
-  @searched.get_or_insert(partner, []).push(Searched { outcome, dot_width: axis.dot_width() })
+// A search that found something other than the stop will have to be made again.
+fn Trail.record(edit self, targets: [Target], outcomes: [Outcome], nearest: Size, axis: Axis) {
+  claim @adds_to(old self, targets, outcomes, nearest)
+
+  for at, outcome in outcomes {
+    invariant @adds_to(old self, targets, outcomes, nearest)
+
+    if at == nearest or outcome.candidate is none {
+      @searched.get_or_insert(targets[at].partner, [])
+        .push(Searched { outcome, dot_width: axis.dot_width() })
+    }
+  }
+}
+
+spec fn Trail.adds_to(
+  self,
+  before: Trail,
+  targets: [Target],
+  outcomes: [Outcome],
+  nearest: Int,
+) -> Bool {
+  every partner: Partner {
+    every done in @searches_for(partner) {
+      before.remembers(partner, done) or any at in 0..min(targets.size, outcomes.size) {
+        targets[at].partner == partner
+          and identical(done.outcome, outcomes[at])
+          and (at == nearest or done.outcome.candidate is none)
+      }
+    }
+  }
 }
 
 // Each search goes only as far as the cursor would after the ones before it.
 fn Trail.look_at_all(self, targets: [Target], axis: Axis) -> List<Outcome> {
+  claim result.size == targets.size
+    and every at, target in targets { @is_next_for(target, result[at], axis) }
+
   var outcomes = List<Outcome>(), cutoff: F64? = none
-  for target in targets {
+  for at, target in targets {
+    invariant outcomes.size == at
+      and every i in 0..at { @is_next_for(targets[i], outcomes[i], axis) }
+
     outcome = @look_ahead(target, axis, cutoff)
     x = match outcome.candidate {
       some(candidate) => resting_place(candidate.stretch, @direction, axis.dot_width())
@@ -108,8 +322,24 @@ fn Trail.look_at_all(self, targets: [Target], axis: Axis) -> List<Outcome> {
 }
 
 fn nearest_of(outcomes: [Outcome], direction: Direction) -> Size {
+  claim every outcome in outcomes {
+    result < outcomes.size
+      and not direction.is_before(
+        outcome.clear_until(direction),
+        outcomes[result].clear_until(direction),
+      )
+  }
+
   var nearest: Size = 0
   for at, outcome in outcomes {
+    invariant every i in 0..at {
+      nearest < outcomes.size
+        and not direction.is_before(
+          outcomes[i].clear_until(direction),
+          outcomes[nearest].clear_until(direction),
+        )
+    }
+
     best = outcomes[nearest].clear_until(direction)
     if direction.is_before(outcome.clear_until(direction), best) { nearest = at }
   }
@@ -119,6 +349,8 @@ fn nearest_of(outcomes: [Outcome], direction: Direction) -> Size {
 
 // If the run-up has a root of its own, that one is behind the cursor, so this tries without.
 fn Trail.look_ahead(self, target: Target, axis: Axis, cutoff: F64?) -> Outcome {
+  claim @is_next_for(target, result, axis)
+
   outcome = @search_after(full_run_up, target, axis, cutoff)
   is_passed = outcome.candidate is some(candidate)
     and is_behind(@direction.far(candidate.stretch), axis.anchor, axis, @direction)
@@ -134,11 +366,32 @@ fn along(x: F64, dots: F64, axis: Axis, direction: Direction) -> F64 {
   x + dots * direction.sign * axis.dot_width()
 }
 
+proof fn step_back_is_behind(x: F64, dots: F64, axis: Axis, direction: Direction) {
+  require x == x, 0.0 <= dots <= 1.0
+
+  claim if direction is :right {
+    along(x, -dots, axis, direction) <= x
+  } else {
+    along(x, -dots, axis, direction) >= x
+  }
+
+  prove 0.0 < axis.dot_width() < F64.infinity()
+  prove -1.0 <= -dots * direction.sign <= 1.0
+  prove -axis.dot_width() <= -dots * direction.sign * axis.dot_width() <= axis.dot_width()
+}
+
 // Goes on from the end of any earlier searches that lead on from the cursor without a gap.
 fn Trail.start_for(self, partner: Partner, run_up: F64, axis: Axis) -> F64 {
+  proved require 0.0 <= run_up <= 1.0
+  claim result == result
+  claim @has_searched(partner, axis.anchor, result)
+
+  proof step_back_is_behind(axis.anchor, run_up, axis, @direction)
   var start = along(axis.anchor, -run_up, axis, @direction)
   searches = @searched.get(partner) else return start
   for done in searches {
+    invariant start == start and @has_searched(partner, axis.anchor, start)
+
     xs = done.outcome.searched
     if not @direction.is_before(@direction.further(start, axis.anchor), @direction.near(xs)) {
       start = @direction.further(start, @direction.far(xs))
@@ -148,7 +401,22 @@ fn Trail.start_for(self, partner: Partner, run_up: F64, axis: Axis) -> F64 {
   start
 }
 
+spec fn Trail.has_searched(self, partner: Partner, from: F64, until: F64) -> Bool {
+  every x: Interval {
+    if truth.is_spot(x)
+        and not @direction.is_before(@direction.near(x), from)
+        and @direction.is_before(@direction.near(x), until) {
+      any done in @searches_for(partner) {
+        done.outcome.searched.covers(x) and not done.outcome.searched.is_point()
+      }
+    }
+  }
+}
+
 fn Trail.search_after(self, run_up: F64, target: Target, axis: Axis, cutoff: F64?) -> Outcome {
+  proved require 0.0 <= run_up <= 1.0
+  claim @is_next_for(target, result, axis)
+
   start = @start_for(target.partner, run_up, axis)
   end = along(start, reach_in_dots, axis, @direction).clamp(axis.world().low, axis.world().high)
   xs = between(start, @direction.further(start, end))
@@ -162,8 +430,11 @@ fn Trail.search_after(self, run_up: F64, target: Target, axis: Axis, cutoff: F64
 
 // The cursor goes to the roundest number in a stretch, or to the start of a long one.
 fn resting_place(stretch: Interval, direction: Direction, dot_width: F64) -> F64 {
+  claim stretch.has(result)
+
   if stretch.width() <= dot_width { return decimal.simplest(stretch) }
 
   start = direction.near(stretch)
-  decimal.simplest(between(start, start + direction.sign * dot_width / 64.0))
+  end = (start + direction.sign * dot_width / 64.0).clamp(stretch.low, stretch.high)
+  decimal.simplest(between(start, end))
 }
