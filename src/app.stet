@@ -7,8 +7,8 @@ import ./formula { Formula }
 import ./graph { Dots, Grid }
 import ./plot { Strip }
 import ./search { Direction }
-import ./sheet { Curves }
-import ./trail { Stop, Target, Trail }
+import ./sheet { Curve, Curves }
+import ./trail { Partner, Stop, Target, Trail }
 import ./viewport { Viewport }
 
 // What came of the last action, for the status line.
@@ -33,6 +33,29 @@ pub type App {
   plots: Map<Size, Plot> = Map(),  // The last one of each curve.
 }
   claim @traced < @curves.size and @is_kept.size == @curves.size
+
+  // A stop is never stale. Its verdict is about the traced curve, and the cursor is inside it.
+  claim if @stop is some(stop) {
+    stop.candidate.stretch.has(@view.x.anchor)
+      and difference(@curves, @traced, stop.partner) is some(formula)
+      and stop.candidate.is_about(formula)
+  }
+
+  // Nor is the trail, whatever has been traced, hidden or zoomed since it was made.
+  claim every partner: Partner {
+    if difference(@curves, @traced, partner) is some(formula) {
+      @trail.is_true_of(partner, formula)
+    }
+  }
+
+// This is zero where the traced curve meets `partner`. It's none unless both are in the file.
+pub spec fn difference(curves: [Curve], traced: Size, partner: Partner) -> Formula? {
+  own = try curves.get(traced)
+  match partner {
+    :axis => own.formula
+    :curve(other) => :combine(:subtract, own.formula, (try curves.get(other)).formula)
+  }
+}
 
 pub fn App.new(take curves: Curves) -> App {
   is_kept = List.filled(curves.size, true)
@@ -75,10 +98,11 @@ pub fn App.resize(edit self, size: Dots) {
 
 // Moves the view by this many steps.
 pub fn App.pan(edit self, right: Int, up: Int) {
-  before = @cursor()
+  var view = @view
   has_moved =
-    @view.x.pan(right * dots_per_pan, @size.across) and @view.y.pan(up * dots_per_pan, @size.up)
-  if @cursor() != before { @leave_trail() }
+    view.x.pan(right * dots_per_pan, @size.across) and view.y.pan(up * dots_per_pan, @size.up)
+  if view.x.anchor != @cursor() { @leave_trail() }
+  @view = view
   @finish_move(has_moved)
 }
 
@@ -102,15 +126,15 @@ pub fn App.zoom(edit self, x_steps: Int, y_steps: Int) -> Bool {
 }
 
 pub fn App.go_home(edit self) {
-  @view = Viewport {}
   @leave_trail()
+  @view = Viewport {}
   @finish_move(true)
 }
 
 pub fn App.move_cursor(edit self, dots: Int) {
+  @leave_trail()
   has_moved = @view.x.step_anchor(dots)
   @view.x.scroll_to_anchor(@size.across)
-  @leave_trail()
   @finish_move(has_moved)
 }
 
@@ -121,8 +145,8 @@ pub fn App.center_on_cursor(edit self) {
 
 // Goes this many places down the file, and around from its end.
 pub fn App.trace_another(edit self, places: Int) {
-  @traced = (@traced + places).floor_mod(@curves.size)
   @leave_trail()
+  @traced = (@traced + places).floor_mod(@curves.size)
   @finish_move(true)
 }
 
@@ -147,6 +171,10 @@ pub fn App.jump(edit self, quarry: Quarry, direction: Direction) {
 }
 
 fn App.targets(self, quarry: Quarry) -> List<Target> {
+  claim every target in result {
+    identical(difference(@curves, @traced, target.partner), some(target.difference))
+  }
+
   match quarry {
     :root => [Target { partner: :axis, difference: @formula() }]
     :crossing => @others_drawn().map(other => Target {
@@ -158,6 +186,10 @@ fn App.targets(self, quarry: Quarry) -> List<Target> {
 
 // The view moves only if the stop is off the screen.
 fn App.go_to(edit self, stop: Stop) {
+  proved require stop.candidate.stretch.has(stop.x)
+    and difference(@curves, @traced, stop.partner) is some(formula)
+    and stop.candidate.is_about(formula)
+
   if not @view.x.move_anchor(stop.x) {
     @leave_trail()
     return @finish_move(false)
