@@ -8,7 +8,7 @@ import ./graph { Dots, Grid }
 import ./plot { Strip }
 import ./search { Direction }
 import ./sheet { Curve, Curves }
-import ./trail { Partner, Stop, Target, Trail }
+import ./trail { Jump, Partner, Stop, Target, Trail }
 import ./viewport { Viewport }
 
 // What came of the last action, for the status line.
@@ -158,6 +158,23 @@ pub fn App.toggle_others(edit self) {
 }
 
 pub fn App.jump(edit self, quarry: Quarry, direction: Direction) {
+  claim @traced == old @traced and identical(@curves, old @curves)
+  claim match @notice {
+    :nothing => @stop is some(stop)
+      and @cursor() == stop.x
+      and (old self).seeks(quarry, stop.partner)
+      and @passed_nothing(old self, :to(stop), quarry, direction)
+    :none_until(sought, x) => sought == quarry
+      and @cursor() == old @cursor()
+      and @passed_nothing(old self, :none_until(x), quarry, direction)
+    :no_other_curve => @cursor() == old @cursor()
+      and every partner: Partner { not (old self).seeks(quarry, partner) }
+
+    // A stop that the cursor couldn't go to doesn't count as visited.
+    :edge_of_world => @cursor() == old @cursor() and identical(@trail, Trail.new())
+    :zoom_limit => false
+  }
+
   targets = @targets(quarry)
   if targets.is_empty() {
     @notice = :no_other_curve
@@ -170,7 +187,34 @@ pub fn App.jump(edit self, quarry: Quarry, direction: Direction) {
   }
 }
 
+// A root is a meeting with the axis, and a crossing is one with any other curve that's drawn.
+spec fn App.seeks(self, quarry: Quarry, partner: Partner) -> Bool {
+  match partner {
+    :axis => quarry is :root
+    :curve(other) => quarry is :crossing and other != @traced and @is_kept.get(other) == true
+  }
+}
+
+// Each meeting that `jump` went past is in a stop that the cursor has been to.
+spec fn App.passed_nothing(
+  self,
+  before: App,
+  jump: Jump,
+  quarry: Quarry,
+  direction: Direction,
+) -> Bool {
+  @trail.adds_no_stop_but(jump, before.trail) and every partner: Partner {
+    if before.seeks(quarry, partner) and difference(@curves, @traced, partner) is some(formula) {
+      before.trail.reports_passed_roots(partner, formula, jump, before.view.x, direction)
+    }
+  }
+}
+
 fn App.targets(self, quarry: Quarry) -> List<Target> {
+  claim every partner: Partner {
+    @seeks(quarry, partner) == any target in result { target.partner == partner }
+  }
+
   claim every target in result {
     identical(difference(@curves, @traced, target.partner), some(target.difference))
   }
@@ -189,6 +233,14 @@ fn App.go_to(edit self, stop: Stop) {
   proved require stop.candidate.stretch.has(stop.x)
     and difference(@curves, @traced, stop.partner) is some(formula)
     and stop.candidate.is_about(formula)
+
+  claim @traced == old @traced and identical(@curves, old @curves)
+  claim match @notice {
+    :nothing =>
+      identical(@stop, some(stop)) and @cursor() == stop.x and identical(@trail, old @trail)
+    :edge_of_world => @cursor() == old @cursor() and identical(@trail, Trail.new())
+    else => false
+  }
 
   if not @view.x.move_anchor(stop.x) {
     @leave_trail()

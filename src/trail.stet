@@ -56,13 +56,7 @@ pub fn Trail.jump(edit self, targets: [Target], axis: Axis, direction: Direction
 
   // The trail learns only what's true, and counts no stop as visited but this one.
   claim @learns_from(old self, targets)
-  claim every partner: Partner {
-    every done in @searches_for(partner) {
-      if done.outcome.candidate is some(candidate) and not (old self).remembers(partner, done) {
-        result is :to(stop) and stop.partner == partner and identical(stop.candidate, candidate)
-      }
-    }
-  }
+  claim @adds_no_stop_but(result, old self)
 
   @set_out(axis, direction)
   outcomes = @look_at_all(targets, axis)
@@ -106,6 +100,16 @@ pub spec fn Trail.learns_from(self, before: Trail, targets: [Target]) -> Bool {
     every done in @searches_for(partner) {
       before.remembers(partner, done) or any target in targets {
         target.partner == partner and done.outcome.misses_no_root(target.difference)
+      }
+    }
+  }
+}
+
+pub spec fn Trail.adds_no_stop_but(self, jump: Jump, before: Trail) -> Bool {
+  every partner: Partner {
+    every done in @searches_for(partner) {
+      if done.outcome.candidate is some(candidate) and not before.remembers(partner, done) {
+        jump is :to(stop) and stop.partner == partner and identical(stop.candidate, candidate)
       }
     }
   }
