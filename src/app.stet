@@ -48,6 +48,15 @@ pub type App {
     }
   }
 
+  // A saved plot is that of its own curve, on the grid that's saved with it.
+  claim every curve, last in @plots {
+    curve < @curves.size
+      and identical(
+        last.strips[..],
+        plot.plot(@curves[curve].formula, last.grid.xs, last.grid.ys)[..],
+      )
+  }
+
 // This is zero where the traced curve meets `partner`. It's none unless both are in the file.
 pub spec fn difference(curves: [Curve], traced: Size, partner: Partner) -> Formula? {
   own = try curves.get(traced)
@@ -72,6 +81,9 @@ pub fn App.others_drawn(self) -> List<Size> {
 
 // Returns what to draw of a curve. It's worked out again only if the view has moved.
 pub fn App.strips_of(edit self, curve: Size) -> Frozen<List<Strip>> {
+  claim identical(result[..], plot.plot(@curves[curve].formula, @grid().xs, @grid().ys)[..])
+  claim identical(self, App { ..old self, plots: @plots })
+
   grid = @grid()
   if @plots.get(curve) is some(last) and last.grid == grid { return last.strips }
 
