@@ -32,6 +32,11 @@ pub fn write(value: F64) -> Text {
 
 // Rounds a bounded range to about ten digits, or more if a dot is narrow enough to show them.
 pub fn rounded(range: Interval, dot_width: F64) -> F64 {
+  // It's never off by more than a hundredth of a dot.
+  claim if 0.0 < dot_width < F64.infinity() {
+    range.low - dot_width / 100.0 <= result <= range.high + dot_width / 100.0
+  }
+
   slack = min(range.abs().low * 1e-10, dot_width / 100.0)
   simplest(
     between(max(range.low - slack, -F64.max_value()), min(range.high + slack, F64.max_value()))

@@ -1,13 +1,18 @@
 // Words the line under the graph.
 import extra/tui { Run, Style }
-import ./app { App }
+import ./app { App, difference }
 import ./decimal
 import ./enclosure { Enclosure, enclose }
 import ./interval { Interval, between, point }
 import ./trail { Stop }
-import ./verdict { Doubt, Verdict }
+import ./verdict { Doubt, Verdict, crosses_zero }
 
 pub fn line(app: App) -> List<Run> {
+  claim result.size > 0
+  claim (result[0].text == "Confirmed") == (app.notice is :nothing and is_on_sign_change(app))
+  claim (result[0].text == "Possible")
+    == (app.notice is :nothing and app.stop is not none and not is_on_sign_change(app))
+
   match app.notice {
     :nothing => if app.stop is some(stop) {
       describe_stop(app, stop)
@@ -22,6 +27,14 @@ pub fn line(app: App) -> List<Run> {
       warning("No {quarry.name} ahead, as far as x ≈ {end}. Press again to look further.")
     }
   }
+}
+
+// The cursor is in a stop, over which the traced curve passes through its partner without a break.
+spec fn is_on_sign_change(app: App) -> Bool {
+  app.stop is some(stop)
+    and stop.candidate.stretch.has(app.cursor())
+    and difference(app.curves, app.traced, stop.partner) is some(formula)
+    and crosses_zero(formula, stop.candidate.stretch)
 }
 
 fn warning(text: Str) -> List<Run> { [Run { text, style: Style { bold: true } }] }
