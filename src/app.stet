@@ -254,6 +254,8 @@ fn App.go_to(edit self, stop: Stop) {
     else => false
   }
 
+  claim (@notice is :nothing) == (old @view).x.world().has(stop.x)
+
   if not @view.x.move_anchor(stop.x) {
     @leave_trail()
     return @finish_move(false)
