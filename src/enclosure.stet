@@ -50,6 +50,9 @@ pub fn enclose(formula: Formula, xs: Interval) -> Enclosure {
   // Nothing that's done with a quotient afterward can hide that its divisor may be zero.
   claim if has_zero_divisor(formula, xs) { result.may_divide_by_zero() }
 
+  // Nor can anything hide that a part may be undefined.
+  claim if leaves_domain(formula, xs) { result.may_be_undefined() }
+
   match formula {
     :x => :unbroken(Arc { range: xs, slope: point(1.0), middle: point(xs.middle()) })
     :number(value) => :unbroken(Arc { range: value, slope: point(0.0), middle: value })
@@ -73,6 +76,27 @@ fn has_zero_divisor(formula: Formula, xs: Interval) -> Bool {
   }
 }
 
+// Somewhere in the formula is a function whose argument may be outside its domain, or a negative
+// number to a power that may not be whole.
+fn leaves_domain(formula: Formula, xs: Interval) -> Bool {
+  match formula {
+    :x | :number(_) => false
+    :negate(inner) => leaves_domain(inner, xs)
+    :call(function, inner) => leaves_domain(inner, xs) or enclose(inner, xs).may_leave(function)
+    :combine(operator, a, b) => leaves_domain(a, xs)
+      or leaves_domain(b, xs)
+      or (operator is :power
+        and enclose(a, xs).may_be_negative()
+        and enclose(b, xs).may_be_fraction())
+  }
+}
+
+fn Enclosure.may_leave(self, function: Function) -> Bool {
+  @ranges().any(range => function.leaves_domain(range))
+}
+
+fn Enclosure.may_be_fraction(self) -> Bool { @ranges().any(operators.has_fraction) }
+
 fn Enclosure.may_be_negative(self) -> Bool { @ranges().any(range => range.low < 0.0) }
 
 fn Enclosure.may_be_right_angle(self) -> Bool { @ranges().any(functions.has_right_angle) }
@@ -91,6 +115,7 @@ fn negate(inner: Enclosure) -> Enclosure {
 fn call(function: Function, argument: Enclosure) -> Enclosure {
   claim if argument.may_divide_by_zero() { result.may_divide_by_zero() }
   claim if function is :tan and argument.may_be_right_angle() { result.may_divide_by_zero() }
+  claim if argument.may_be_undefined() or argument.may_leave(function) { result.may_be_undefined() }
 
   match argument {
     :broken(reason, ranges) => gather(reason, ranges.map(range => function.image(range)))
@@ -112,6 +137,10 @@ fn combine(operator: Operator, a: Enclosure, b: Enclosure, xs: Interval) -> Encl
   }
 
   claim if a.may_divide_by_zero() or b.may_divide_by_zero() { result.may_divide_by_zero() }
+  claim if a.may_be_undefined() or b.may_be_undefined() { result.may_be_undefined() }
+  claim if operator is :power and a.may_be_negative() and b.may_be_fraction() {
+    result.may_be_undefined()
+  }
 
   if a is :unbroken(left) and b is :unbroken(right) {
     return combine_arcs(operator, left, right, xs)
@@ -126,11 +155,20 @@ fn combine(operator: Operator, a: Enclosure, b: Enclosure, xs: Interval) -> Encl
 
 fn images_of(operator: Operator, lefts: [Interval], rights: [Interval]) -> List<Image> {
   claim if operator is :power and has_zero(lefts) and has_negative(rights) { has_division(result) }
+  claim if operator is :power and has_negative(lefts) and rights.any(operators.has_fraction) {
+    has_undefined(result)
+  }
 
   var images = List<Image>()
   for i, left in lefts {
     invariant if operator is :power and has_zero(lefts[..i]) and has_negative(rights) {
       has_division(images)
+    }
+
+    invariant if operator is :power
+        and has_negative(lefts[..i])
+        and rights.any(operators.has_fraction) {
+      has_undefined(images)
     }
 
     images.append(rights.map(right => operator.image(left, right)))
@@ -149,6 +187,10 @@ spec fn has_negative(ranges: [Interval]) -> Bool {
 
 spec fn has_division(images: [Image]) -> Bool {
   any image in images { image is :broken(:division, _) }
+}
+
+spec fn has_undefined(images: [Image]) -> Bool {
+  any image in images { image is :broken(:gap | :division, _) }
 }
 
 fn mildest_break(part: Enclosure) -> Break {
@@ -183,8 +225,7 @@ fn common_part(a: Interval, b: Interval) -> Interval {
 // Puts together the images of the branches of something that's already broken.
 fn gather(reason: Break, images: [Image]) -> Enclosure {
   claim result.may_divide_by_zero() == (reason is :division or has_division(images))
-  claim result.may_be_undefined()
-    == (reason is not :jump or images.any(image => image is :broken(:gap | :division, _)))
+  claim result.may_be_undefined() == (reason is not :jump or has_undefined(images))
 
   var worst = reason, ranges = List<Interval>()
   for image in images {

@@ -27,6 +27,7 @@ const library_error = 3.0
 
 pub fn Function.image(self, x: Interval) -> Image {
   claim (result is :broken(:division, _)) == (self is :tan and has_right_angle(x))
+  claim (result is :broken(:gap, _)) == @leaves_domain(x)
 
   match self {
     :sin => :whole(wave(x, self, peak: 0.5))
@@ -41,6 +42,17 @@ pub fn Function.image(self, x: Interval) -> Image {
     :floor => steps(x.low.floor(), x.high.floor())
     :ceil => steps(x.low.ceil(), x.high.ceil())
     :sign => steps(x.low.sign(), x.high.sign())
+  }
+}
+
+// Whether `x` has a number for which the function has no value, apart from the poles of the
+// tangent. This is for claims.
+pub fn Function.leaves_domain(self, x: Interval) -> Bool {
+  match self {
+    :asin | :acos => x.low < -1.0 or x.high > 1.0
+    :ln | :log => x.low <= 0.0
+    :sqrt => x.low < 0.0
+    :sin | :cos | :tan | :atan | :exp | :cbrt | :abs | :floor | :ceil | :sign => false
   }
 }
 

@@ -8,6 +8,9 @@ pub type Operator = add | subtract | multiply | divide | power
 pub fn Operator.image(self, a: Interval, b: Interval) -> Image {
   claim (result is :broken(:division, _))
     == ((self is :divide and b.has(0.0)) or (self is :power and a.has(0.0) and b.low < 0.0))
+  claim if self is :power and a.low < 0.0 and has_fraction(b) {
+    result is :broken(:gap | :division, _)
+  }
 
   match self {
     :add => :whole(a.plus(b))
@@ -17,6 +20,9 @@ pub fn Operator.image(self, a: Interval, b: Interval) -> Image {
     :power => if whole_number(b) is some(n) { whole_power(a, n) } else { real_power(a, b) }
   }
 }
+
+// Whether some real number in `x` isn't whole. This is for claims.
+pub fn has_fraction(x: Interval) -> Bool { x.low < x.high or x.low != x.low.floor() }
 
 // A range of values, and a range for the slope of every chord between them.
 pub data Sloped { range: Interval, slope: Interval }

@@ -27,6 +27,7 @@ pub spec fn encloses(found: Enclosure, y: Interval) -> Bool {
   }
 }
 
+// By `enclose`'s claims, that's so if any part of the formula is outside its domain, or at a pole.
 pub spec fn is_undefined_at(formula: Formula, x: Interval) -> Bool {
   is_spot(x) and every xs: Interval {
     if xs.covers(x) and enclose(formula, xs) returns found { found is :broken(:gap | :division, _) }
