@@ -125,7 +125,6 @@ fn isolate_breaks(formula: Formula, xs: Interval) -> List<Piece> {
 
     var finer = List<Piece>()
     for at, piece in pieces {
-      invariant are_enclosed(formula, finer)
       invariant if at == 1 and pieces[0].enclosure is :unbroken(_) {
         finer.size == 1 and finer[0].enclosure is :unbroken(_)
       }
@@ -260,6 +259,7 @@ fn tighten(formula: Formula, run: [Span], ys: Ruler, splits: Int) -> Stretch {
 
   var range: Interval? = none, spans = copy run, budget = splits
   while not spans.is_empty() {
+    // Each value is either in the range already, or in a span that's still to be looked at.
     invariant every x: Interval, y: Interval {
       if takes(formula, x, y) and spans_have(run, x, y) {
         (range is some(so_far) and so_far.covers(y)) or spans_have(spans, x, y)

@@ -160,17 +160,7 @@ fn images_of(operator: Operator, lefts: [Interval], rights: [Interval]) -> List<
   }
 
   var images = List<Image>()
-  for i, left in lefts {
-    invariant if operator is :power and has_zero(lefts[..i]) and has_negative(rights) {
-      has_division(images)
-    }
-
-    invariant if operator is :power
-        and has_negative(lefts[..i])
-        and rights.any(operators.has_fraction) {
-      has_undefined(images)
-    }
-
+  for left in lefts {
     images.append(rights.map(right => operator.image(left, right)))
   }
 
@@ -242,8 +232,6 @@ fn merged(ranges: [Interval]) -> List<Interval> {
 
   var apart = ranges.sorted_by(range => range.low)
   while apart.size > 1 {
-    invariant every range in ranges { is_covered(range, apart) }
-
     gaps = List.filled_by(apart.size - 1, i => apart[i + 1].low - apart[i].high)
     at = gaps.find_where(gap => gap <= 0.0) else gaps.find_min_by(gap => gap) else break
     if gaps[at] > 0.0 and apart.size <= max_ranges { break }

@@ -56,7 +56,6 @@ fn whole_number(exponent: Interval) -> Int? {
 
   if not exponent.is_point() or exponent.low != exponent.low.floor() { return none }
   prove if exponent.low < 0.0 { exponent.low.floor() <= -1.0 }
-  prove if exponent.low < 0.0 { exponent.low <= -1.0 }
   exponent.low.to_int(-max_whole, max_whole)
 }
 

@@ -109,6 +109,8 @@ pub fn Strip.dots(self, ys: Ruler) -> List<Int> {
       if range.has(y) { bottom <= ys.position_of(y) <= ys.position_of(range.high) }
     } by {
       viewport.positions_rise(ys, range.low, y)
+
+      // The top is bounded in the same way as the bottom.
       viewport.positions_rise(ys, y, range.high)
     }
 

@@ -201,7 +201,18 @@ fn pin_down(formula: Formula, piece: Interval) -> Candidate {
   }
 
   low = last_with_same_sign(formula, piece.low, piece.high)
-  judge(formula, between(low, last_with_same_sign(formula, piece.high, low)))
+  high = last_with_same_sign(formula, piece.high, low)
+
+  // Each part that's cut off has the same sign at both ends, and so has no root.
+  prove every x: Interval {
+    if piece.covers(x) and is_root(formula, x) { low < x.high }
+  }
+
+  prove every x: Interval {
+    if piece.covers(x) and is_root(formula, x) { x.low < high }
+  }
+
+  judge(formula, between(low, high))
 }
 
 fn last_with_same_sign(formula: Formula, start: F64, end: F64) -> F64 {
@@ -216,7 +227,6 @@ fn last_with_same_sign(formula: Formula, start: F64, end: F64) -> F64 {
     }
 
     invariant (other == other) == (end == end)
-    invariant if truth.has_sign(formula, start) { truth.has_same_sign(formula, start, same) }
 
     middle = between(same, other).middle()
     if middle == same or middle == other { return same }

@@ -207,7 +207,6 @@ fn landing(
 
   var x = resting_place(stretch, direction, axis.dot_width())
   for at, outcome in outcomes {
-    invariant stretch.has(x)
     invariant every i in 0..at {
       i == nearest
         or not is_behind(
@@ -241,12 +240,6 @@ fn Trail.set_out(edit self, axis: Axis, direction: Direction) {
   is_turning = direction != @direction
   var kept = Map<Partner, List<Searched>>()
   for partner, searches in @searched {
-    invariant every other, so_far in kept {
-      every done in so_far {
-        @remembers(other, done) and done.still_counts(axis, direction, is_turning)
-      }
-    }
-
     kept[partner] = searches.filter(done => done.still_counts(axis, direction, is_turning))
   }
 
@@ -336,14 +329,6 @@ fn nearest_of(outcomes: [Outcome], direction: Direction) -> Size {
 
   var nearest: Size = 0
   for at, outcome in outcomes {
-    invariant every i in 0..at {
-      nearest < outcomes.size
-        and not direction.is_before(
-          outcomes[i].clear_until(direction),
-          outcomes[nearest].clear_until(direction),
-        )
-    }
-
     best = outcomes[nearest].clear_until(direction)
     if direction.is_before(outcome.clear_until(direction), best) { nearest = at }
   }
