@@ -55,6 +55,16 @@ test "it says when it can't zoom any further" {
   expect screen_after("x", "+".repeat(900)).contains("can't zoom any further")
 }
 
+test "at the edge of what a zoom can show, the cursor waits, and misses no root beyond it" {
+  var explorer = Explorer.new("x - 1.5")
+  _ = explorer.press(">")
+  expect explorer.app.zoom(47, 0)
+  expect explorer.press(".").contains("The view can't go any further.")
+  expect explorer.press("rr").contains("No root ahead, as far as x ≈ 1.")
+  expect explorer.app.cursor() == 1.0 and explorer.app.zoom(-47, 0)
+  expect explorer.press("r").contains("Confirmed root at x ≈ 1.5")
+}
+
 test "a screen of any size can be drawn" {
   var explorer = Explorer.new("1/x", (each(1, 8, 9, 30), each(1, 3, 4, 5, 9)))
   expect explorer.press(left + up + "+") succeeds
@@ -69,6 +79,11 @@ test "the cursor reads off the traced formula" {
   expect status_after("x^2\nsqrt(x)", ">>\t") == "x = 2   y ≈ 1.4142135624"
   expect status_after("x^2\nx\nsqrt(x)", ",\x1b[Z") == "x = -0.125   y is undefined"
   expect status_after("sin(x)/x", "") == "x = 0   y is undefined"
+}
+
+test "the cursor can be on a value that's undefined, or too large for a float" {
+  expect status_after("1/x", "\r") == "x = 0   y is undefined"
+  expect status_after("exp(1000x)", ">\r") == "x = 1   y is too large to work out"
 }
 
 test "the view follows the cursor off its edge" {
