@@ -35,17 +35,32 @@ There are `+ - * / ^`, `pi`, `e`, numbers such as `1.5e-3`, and the functions `s
 A root is **confirmed** where the sign changes over an unbroken stretch. Any other candidate is **possible**, and the status line says why: the curve may only touch zero, it may break there, or it's too close to tell.
 
 ## What's proved
-These are about calls that return. Those about formulas take the ranges that the interval arithmetic gives as true.
+These are about calls that return. The prover has no real numbers, so those about formulas take the ranges and slopes that the interval arithmetic gives as true. src/truth.stet says exactly what a value, a root and a pole then mean. They cover the numbers between two floats too.
+
+**Drawing**
+- Every value that a formula takes in a column gets its dot, unless it's off the screen or the column is shaded.
+- Wherever a part of a formula is outside its domain or at a pole, the column is shaded. A column that's found unbroken isn't.
+- A column gets no dot of a curve that has a pole there, whether from `/`, `tan` or a negative power. What's picked from each side of the pole goes to the neighbor on that side.
+- A column of cells has all the dots of its curves and no others. It shows ░ exactly when one of them is shaded there, whatever is drawn over it.
+- A saved plot is never out of date.
+
+**The cursor**
+- `r` passes no root, and `c` no crossing with any curve that's drawn, by more than a millionth of a dot, and nor do `R` and `C`. "No root ahead" or "No crossing ahead" overlooks none. That holds after any turns, zooms and changes of curve. The exceptions are those inside the stop that it goes to, or inside one that it has already been to. An earlier stop no longer counts if the cursor turns back outside it, and nor does a root in it that zooming in has put more than a sixteenth of a dot ahead.
+- The status line says "Confirmed" exactly when it reports a stop over which the traced formula, or its difference from the other curve, is found unbroken, with its two ends strictly on opposite sides of zero. It calls any other stop "Possible". The cursor is inside the stop.
+- Rounding a number for the status line moves it by at most a hundredth of a dot.
+
+**Zooming**
 - After any zoom, the opposite zoom is allowed and restores exactly the same position and scale. A zoom is refused only at the limit of what floats can show, and then the view stays as it was.
-- A stretch is called confirmed exactly when the formula is found unbroken over all of it, and its values at the two ends are strictly on opposite sides of zero.
-- If the range of what follows any `/` in a formula has 0, the whole formula is marked as possibly dividing by zero there.
-- The pieces that a column is cut into leave none of it out. If one has that mark, the column is given no curve to draw. The column is marked for shading exactly when one may be undefined.
 
 ## What's only tested
-- That the ranges enclose the true values, and that a stretch found unbroken is. Arithmetic is tested against exact big integers, and whole formulas against plain floats, on random inputs. This relies on the library's `sin`, `exp` and the rest being within two floats of the truth.
-- That the poles of `tan` and of negative powers count as divisions by zero, and that the proved steps are put together so that the gap lands in the right column.
-- That no spike is lost, and that the cursor passes no root or crossing.
-- Reading formulas, the keys, the wording of the status line, and painting the screen, including that it's the same after zooming in and out.
+- That the ranges and slopes enclose the true ones, and that a stretch found unbroken is. Arithmetic is tested against exact big integers, and whole formulas against a 160-bit reference that shares no arithmetic with the program, on random inputs in random views. This relies on the library's `sin`, `exp` and the rest being within two floats of the truth.
+- That a curve is no thicker than it has to be, and which values are picked to draw in a shaded column or beside a pole.
+- That a search gets anywhere, that its stops are narrow, and that the cursor doesn't stop twice at one root.
+- That neighboring columns share their edges, that the right curves are handed to the painter, and that its cells become the right characters. Also that the whole screen is the same after zooming in and out.
+- The rest of the status line: its numbers, and the name of the other curve.
+- Reading formulas, and the keys.
+
+As it runs, the program checks that each range has its ends in order, and that two ranges for the same value overlap. It isn't proved never to panic.
 
 ## The code
 | In src/ | |
@@ -57,3 +72,5 @@ These are about calls that return. Those about formulas take the ranges that the
 | verdict, search, trail | Confirming a root, finding the next one, and going from one to another |
 | viewport, app | The view, and the rest of the state |
 | view, status, decimal, main | The screen and its keys |
+| truth | The terms in which claims speak of a formula's true curve |
+| real.tests, samples.tests | The reference that tests judge by, and random formulas and views |
