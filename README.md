@@ -45,7 +45,8 @@ These are about calls that return. The prover has no real numbers, so those abou
 - A saved plot is never out of date.
 
 **The cursor**
-- `r` passes no root, and `c` no crossing with any curve that's drawn, by more than a millionth of a dot, and nor do `R` and `C`. "No root ahead" or "No crossing ahead" overlooks none. That holds after any turns, zooms and changes of curve. The exceptions are those inside the stop that it goes to, or inside one that it has already been to. An earlier stop no longer counts if the cursor turns back outside it, and nor does a root in it that zooming in has put more than a sixteenth of a dot ahead.
+- A jump to a root passes no root by more than a millionth of a dot. A jump to a crossing likewise passes none with any curve that's drawn. When a jump finds nothing, it has overlooked nothing as far as it searched. That holds after any turns, zooms and changes of curve.
+- The only exceptions are roots and crossings inside the stop that the cursor goes to, or inside one that it has already been to. An earlier stop no longer counts if the cursor turns back outside it, and nor does a root in it that zooming in has put more than a sixteenth of a dot ahead.
 - The status line says "Confirmed" exactly when it reports a stop over which the traced formula, or its difference from the other curve, is found unbroken, with its two ends strictly on opposite sides of zero. It calls any other stop "Possible". The cursor is inside the stop.
 - Rounding a number for the status line moves it by at most a hundredth of a dot.
 

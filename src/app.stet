@@ -215,11 +215,12 @@ spec fn App.passed_nothing(
   quarry: Quarry,
   direction: Direction,
 ) -> Bool {
-  @trail.adds_no_stop_but(jump, before.trail) and every partner: Partner {
-    if before.seeks(quarry, partner) and difference(@curves, @traced, partner) is some(formula) {
-      before.trail.reports_passed_roots(partner, formula, jump, before.view.x, direction)
+  @trail.counts_only_visits(before.trail, jump, before.view.x, direction)
+    and every partner: Partner {
+      if before.seeks(quarry, partner) and difference(@curves, @traced, partner) is some(formula) {
+        before.trail.reports_passed_roots(partner, formula, jump, before.view.x, direction)
+      }
     }
-  }
 }
 
 fn App.targets(self, quarry: Quarry) -> List<Target> {

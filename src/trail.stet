@@ -54,9 +54,9 @@ pub fn Trail.jump(edit self, targets: [Target], axis: Axis, direction: Direction
     }
   }
 
-  // The trail learns only what's true, and counts no stop as visited but this one.
+  // The trail learns only what's true, and counts no stop as visited that wasn't.
   claim @learns_from(old self, targets)
-  claim @adds_no_stop_but(result, old self)
+  claim @counts_only_visits(old self, result, axis, direction)
 
   @set_out(axis, direction)
   outcomes = @look_at_all(targets, axis)
@@ -105,11 +105,25 @@ pub spec fn Trail.learns_from(self, before: Trail, targets: [Target]) -> Bool {
   }
 }
 
-pub spec fn Trail.adds_no_stop_but(self, jump: Jump, before: Trail) -> Bool {
-  every partner: Partner {
+// The stops that count as visited are that of `jump`, at this zoom, and earlier ones that the
+// cursor hasn't left and turned back to.
+pub spec fn Trail.counts_only_visits(
+  self,
+  before: Trail,
+  jump: Jump,
+  axis: Axis,
+  direction: Direction,
+) -> Bool {
+  @direction == direction and every partner: Partner {
     every done in @searches_for(partner) {
-      if done.outcome.candidate is some(candidate) and not before.remembers(partner, done) {
-        jump is :to(stop) and stop.partner == partner and identical(stop.candidate, candidate)
+      if done.outcome.candidate is some(candidate) {
+        is_this_stop = jump is :to(stop)
+          and stop.partner == partner
+          and identical(stop.candidate, candidate)
+          and identical(done.dot_width, axis.dot_width())
+        is_this_stop
+          or (before.remembers(partner, done)
+            and (direction == before.direction or candidate.stretch.has(axis.anchor)))
       }
     }
   }
@@ -265,10 +279,10 @@ fn Searched.still_counts(self, axis: Axis, direction: Direction, is_turning: Boo
 
 // A search that found something other than the stop will have to be made again.
 fn Trail.record(edit self, targets: [Target], outcomes: [Outcome], nearest: Size, axis: Axis) {
-  claim @adds_to(old self, targets, outcomes, nearest)
+  claim @adds_to(old self, targets, outcomes, nearest, axis)
 
   for at, outcome in outcomes {
-    invariant @adds_to(old self, targets, outcomes, nearest)
+    invariant @adds_to(old self, targets, outcomes, nearest, axis)
 
     if at == nearest or outcome.candidate is none {
       @searched.get_or_insert(targets[at].partner, [])
@@ -283,12 +297,14 @@ spec fn Trail.adds_to(
   targets: [Target],
   outcomes: [Outcome],
   nearest: Int,
+  axis: Axis,
 ) -> Bool {
   every partner: Partner {
     every done in @searches_for(partner) {
       before.remembers(partner, done) or any at in 0..min(targets.size, outcomes.size) {
         targets[at].partner == partner
           and identical(done.outcome, outcomes[at])
+          and identical(done.dot_width, axis.dot_width())
           and (at == nearest or done.outcome.candidate is none)
       }
     }
