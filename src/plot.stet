@@ -94,6 +94,7 @@ pub fn Strip.dots(self, ys: Ruler) -> List<Int> {
 
   var dots = List<Int>()
   for at, range in @ranges {
+    // Adding dots takes none away from the ranges that are done.
     invariant every done in @ranges[..at] {
       every y: F64 {
         if done.has(y) { shows(dots, ys, y) }
