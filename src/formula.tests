@@ -35,6 +35,10 @@ test "a label is skipped" {
   expect problem_with(each("x = 3", "sin(x) = 0", "f( = x", "f(x = x", "y = x = 3")) != "none"
 }
 
+test "the left side of an equation isn't taken for a label" {
+  expect problem_with(each("xy = 1", "xsin(x) = 1", "sinx = 0.5", "X = 3")) != "none"
+}
+
 test "a number is exact only if it's a float" {
   expect parse(each("0.375", ".3750", "375e-3", "00.0375E+1")) == :number(point(0.375))
   expect parse("0.0") == :number(point(0.0))
