@@ -39,6 +39,21 @@ test "the left side of an equation isn't taken for a label" {
   expect problem_with(each("xy = 1", "xsin(x) = 1", "sinx = 0.5", "X = 3")) != "none"
 }
 
+test "nothing that's run together from x, y and functions is a label" (picks: List<u8>) {
+  names = ["x", "y", "X", "Y"]
+  left = picks.first_items(4).map(pick => {
+    if pick < 160 { names[pick % names.size] } else { Function.all[pick % Function.all.size].name }
+  })
+
+  if left is [] | ["y" | "Y"] { return }
+  for ending in ["", "2", "(x)"] { expect problem_with("{left.join("")}{ending} = 1") != "none" }
+}
+
+test "a word is a label, even if it has x or a function in it" {
+  label = each("Y1", "y(x)", "e", "ex1", "max", "approx(x)", "sine", "cost(x)", "Floor", "xbar")
+  expect means("{label} = x", "x")
+}
+
 test "a number is exact only if it's a float" {
   expect parse(each("0.375", ".3750", "375e-3", "00.0375E+1")) == :number(point(0.375))
   expect parse("0.0") == :number(point(0.0))
