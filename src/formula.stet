@@ -58,15 +58,31 @@ fn parse_all(edit input: Scanner) -> Formula {
   formula
 }
 
-// `x = 3` would be a vertical line, and not the formula 3, so x isn't a label.
 fn skip_label(edit input: Scanner) {
   var after = input
   name = after.eat_word(letters)
   after.skip_while(digits)
   is_call = after.eat_token("(") and after.eat_token("x") and after.eat_token(")")
-  is_name = not name.is_empty() and name != "x" and Function.from_name(name) is none
   has_stray_bracket = not is_call and after.text_since(0).has('(')
-  if is_name and not has_stray_bracket and after.eat_token("=") { input = after }
+  if can_be_label(name) and not has_stray_bracket and after.eat_token("=") { input = after }
+}
+
+// `x = 3` and `xy = 1` are equations, whose graphs aren't those of their right sides. So apart from
+// y, a label has to be more than x, y and functions run together.
+fn can_be_label(name: Str) -> Bool {
+  if name is "y" | "Y" { return true }
+
+  var input = scan.new(name)
+  while eat_any(edit input, ["x", "y", "X", "Y"]) or eat_function(edit input) is not none {}
+  not input.rest.is_empty()
+}
+
+fn eat_function(edit input: Scanner) -> Function? {
+  for function in Function.all {
+    if input.eat(function.name) { return function }
+  }
+
+  none
 }
 
 fn eat_any(edit input: Scanner, spellings: [Str]) -> Bool {
@@ -134,11 +150,9 @@ fn parse_atom(edit input: Scanner) -> Formula {
   if next is some('0'..='9' | '.') { return :number(parse_number(edit input)) }
 
   // Names may run together, as in xsin(x). Functions go first, so that exp isn't read as e, x, p.
-  for function in Function.all {
-    if input.eat(function.name) {
-      if not input.eat_token("(") { fail input.error("expected ( after {function.name}") }
-      return :call(function, parse_bracketed(edit input))
-    }
+  if eat_function(edit input) is some(function) {
+    if not input.eat_token("(") { fail input.error("expected ( after {function.name}") }
+    return :call(function, parse_bracketed(edit input))
   }
 
   if input.eat("x") { return :x }
