@@ -36,6 +36,10 @@ test "comments, blank lines and what Windows adds are skipped" {
   expect curves[0].formula == :x
 }
 
+test "lines that end in a lone carriage return aren't multiplied together" {
+  expect parse("x\rx^2\r").map(curve => curve.text) == ["x", "x^2"]
+}
+
 test "every line's mistake is reported" {
   expect parse("x +\nx\n\n  (x") fails :mistakes([
     Mistake { line: 1, column: 4, .. },
