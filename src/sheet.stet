@@ -40,6 +40,13 @@ test "lines that end in a lone carriage return aren't multiplied together" {
   expect parse("x\rx^2\r").map(curve => curve.text) == ["x", "x^2"]
 }
 
+test "each of Unicode's line ends finishes a formula or a comment, and counts as one line" {
+  end = each("\n", "\r\n", "\r", "\x0b", "\x0c", "\u{85}", "\u{2028}", "\u{2029}")
+  lines = ["x", "(x + 1)  # a comment", "", "-x"]
+  expect parse(lines.join(end)).map(curve => curve.text) == ["x", "(x + 1)", "-x"]
+  expect parse("{lines.join(end)}{end}x +") fails :mistakes([Mistake { line: 5, column: 4, .. }])
+}
+
 test "every line's mistake is reported" {
   expect parse("x +\nx\n\n  (x") fails :mistakes([
     Mistake { line: 1, column: 4, .. },
