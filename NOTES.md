@@ -24,6 +24,7 @@
 - A product with no sign binds like any other, so 1/2x is half of x. -x^2 is -(x^2), and 2e-1 is 0.2.
 - π, ², ³, ×, ·, ÷, − and ** can be used too. A label is only for show, and other formulas can't call it.
 - Equations aren't graphed. Apart from y, a label can't be just x, y and functions run together, so x = 3 and xy = 1 are mistakes. Any other word is a label, even ax in ax = 3.
+- A line may end in any of Unicode's ways, such as LF, CR LF or a lone CR.
 - A formula has at most 10,000 characters and 200 levels of nesting, which keeps it within the stack.
 - A root or a crossing right under the cursor is the first one found. Where three curves meet, the cursor stops once for each of the other two.
 - One key searches about 16,000 dots ahead, or less if that's hard. It then says how far it got, and the next goes on from there. A search also ends where floats couldn't tell the dots apart, and goes on only after a zoom out.

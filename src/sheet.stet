@@ -14,7 +14,7 @@ pub type Curves = List<Curve> where it.size > 0
 // Fails with the first mistake of every line that has one, so that they can be mended in one go.
 pub fn parse(contents: Str) -> Curves {
   var curves = List<Curve>(), mistakes = List<Mistake>()
-  for index, line in contents.trim_prefix("\u{feff}").lines() {
+  for index, line in with_plain_line_ends(contents).lines() {
     (text, _) = line.cut('#')
     if text.is_blank() { continue }
 
@@ -28,6 +28,17 @@ pub fn parse(contents: Str) -> Curves {
 
   if not mistakes.is_empty() { fail SheetError.mistakes(mistakes) }
   Curves.of(curves) else fail SheetError.no_formulas
+}
+
+// `lines` knows only LF and CR LF. A formula would take a lone CR for a space, and so for a
+// product.
+fn with_plain_line_ends(contents: Str) -> Text {
+  var text: Text = contents
+  for end in ["\r\n", "\r", "\x0b", "\x0c", "\u{85}", "\u{2028}", "\u{2029}"] {
+    text = text.replace(end, "\n")
+  }
+
+  text
 }
 
 test "comments, blank lines and what Windows adds are skipped" {
