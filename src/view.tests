@@ -144,6 +144,11 @@ test "c and C go to crossings with the curves that are drawn" {
   expect status_after(formulas, "oc") == "No other curve is drawn."
 }
 
+test "a message that there's no crossing goes when the other curves come back" {
+  expect status_after("x\nx^2 - 2", "oco") == "x = 0   y = 0"
+  expect status_after("x\nx + 1\n5 - x", "\t\t \tcoo") == "x = 0   y = 0"
+}
+
 test "the view goes to a crossing that's off the screen" {
   var explorer = Explorer.new("2x\nx + 100")
   _ = explorer.press("c")
