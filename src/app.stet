@@ -48,6 +48,16 @@ pub type App {
     }
   }
 
+  // A message that a jump found nothing lasts only while the curves, cursor and zoom are the same.
+  claim every method {
+    if @notice is :no_other_curve | :none_until(_, _) {
+      @traced == old @traced
+        and @is_kept == old @is_kept
+        and identical(@view.x.anchor, old @view.x.anchor)
+        and @view.x.level == old @view.x.level
+    }
+  }
+
   // A saved plot is that of its own curve, on the grid that's saved with it.
   claim every curve, last in @plots {
     curve < @curves.size
