@@ -172,10 +172,14 @@ pub fn App.trace_another(edit self, places: Int) {
   @finish_move(true)
 }
 
-pub fn App.toggle_kept(edit self) { @is_kept[@traced] = not @is_kept[@traced] }
+pub fn App.toggle_kept(edit self) {
+  @notice = :nothing
+  @is_kept[@traced] = not @is_kept[@traced]
+}
 
 // Leaves only the traced curve, or brings all of them back if it's already alone.
 pub fn App.toggle_others(edit self) {
+  @notice = :nothing
   @is_kept = List.filled(@curves.size, @others_drawn().is_empty())
 }
 
