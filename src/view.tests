@@ -65,6 +65,13 @@ test "at the edge of what a zoom can show, the cursor waits, and misses no root 
   expect explorer.press("r").contains("Confirmed root at x ≈ 1.5")
 }
 
+test "a search that has reached the edge of what a zoom can show says to zoom out" {
+  var explorer = Explorer.new(each("x - 1.5", "x - 1"))
+  _ = explorer.press(">")
+  expect explorer.app.zoom(47, 0)
+  expect explorer.press("<rr").contains("No root ahead, as far as x ≈ 1. Zoom out to look further.")
+}
+
 test "a screen of any size can be drawn" {
   var explorer = Explorer.new("1/x", (each(1, 8, 9, 30), each(1, 3, 4, 5, 9)))
   expect explorer.press(left + up + "+") succeeds
