@@ -72,6 +72,32 @@ test "a search that has reached the edge of what a zoom can show says to zoom ou
   expect explorer.press("<rr").contains("No root ahead, as far as x ≈ 1. Zoom out to look further.")
 }
 
+test "in a deep zoom, each jump gets further, until one says to zoom out" (seed: Int) {
+  var rng = random.new(seed)
+  (key, sign) = if rng.chance(0.5) { (["r", "c"][rng.below(2)], 1) } else { ("R", -1) }
+  formula = ["x", "x^2", "x - x", "1/x", "sqrt(x)", "floor(x)", "2"][rng.below(7)]
+  var explorer = Explorer.new("{formula.replace("x", "(x - {sign})")}\n0\n-(x - {sign})", (120, 5))
+
+  // The view can then go as far as 1 or -1.
+  explorer.app.move_cursor(8 * sign)
+  expect explorer.app.zoom(47, 0)
+  explorer.app.move_cursor(-sign * rng.below(1 << rng.below(16)))
+
+  var seen = Set<Text>()
+  for _ in 0..12 {
+    line = explorer.press(key).lines()[3].trim()
+    if line.ends_with("Zoom out to look further.") {
+      expect number_after(line, "as far as x ≈ ") == F64(sign)
+      return
+    }
+
+    expect not seen.has(line)
+    seen.add(line)
+  }
+
+  panic("it never reached the edge")
+}
+
 test "a screen of any size can be drawn" {
   var explorer = Explorer.new("1/x", (each(1, 8, 9, 30), each(1, 3, 4, 5, 9)))
   expect explorer.press(left + up + "+") succeeds
