@@ -27,7 +27,7 @@
 - A line may end in any of Unicode's ways, such as LF, CR LF or a lone CR.
 - A formula has at most 10,000 characters and 200 levels of nesting, which keeps it within the stack.
 - A root or a crossing right under the cursor is the first one found. Where three curves meet, the cursor stops once for each of the other two.
-- One key searches about 16,000 dots ahead, or less if that's hard. It then says how far it got, and the next goes on from there. A search also ends where floats couldn't tell the dots apart, and goes on only after a zoom out.
+- One key searches about 16,000 dots ahead, or less if that's hard. It then says how far it got, and the next goes on from there. A search also ends where floats couldn't tell the dots apart, and then says to zoom out.
 - A stretch of zeros is one stop. So are candidates within a sixteenth of a dot of each other, apart from simple roots, which are each a stop. A wide stop is reported with both of its ends.
 - If zooming in has spread a stop more than a sixteenth of a dot ahead of the cursor, the next jump searches it again, and so may stop there once more.
 - The cursor rests on the roundest number in a stop, unless that would take it past a crossing with another curve. Anything within a millionth of a dot is under the cursor, and hasn't been passed.

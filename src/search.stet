@@ -90,7 +90,10 @@ pub fn next_root(formula: Formula, search: Search) -> Outcome {
   claim result.is_judged(formula)
 
   Search { direction, dot_width, .. } = search
-  var ahead: List<Interval> = [search.xs], suspects: Interval? = none
+
+  // A search of one point can't get past what it finds, so the next one would find it again.
+  var ahead: List<Interval> = if search.xs.is_point() { [] } else { [search.xs] }
+  var suspects: Interval? = none
   start = direction.near(search.xs)
   var reached = start, dot_start = start, steps_in_dot = 0
   for _ in 0..max_steps(formula) {

@@ -24,7 +24,8 @@ pub fn line(app: App) -> List<Run> {
     :no_other_curve => warning("No other curve is drawn.")
     :none_until(quarry, x) => {
       end = decimal.write(roughly(x, app))
-      warning("No {quarry.name} ahead, as far as x ≈ {end}. Press again to look further.")
+      advice = if x.abs() < app.view.x.world().high { "Press again" } else { "Zoom out" }
+      warning("No {quarry.name} ahead, as far as x ≈ {end}. {advice} to look further.")
     }
   }
 }
