@@ -177,6 +177,12 @@ test "c and C go to crossings with the curves that are drawn" {
   expect status_after(formulas, "oc") == "No other curve is drawn."
 }
 
+test "a flat root or crossing is confirmed if the sign changes there" {
+  expect status_after("sin(x)\nx", ">>C") == "Confirmed crossing at x ≈ 0, y ≈ 0 with x"
+  expect status_after("tan(x) - x", "r") == "Confirmed root at x ≈ 0"
+  expect status_after("(x - 1)^31", "r") == "Confirmed root at x ≈ 1"
+}
+
 test "a message that there's no crossing goes when the other curves come back" {
   expect status_after("x\nx^2 - 2", "oco") == "x = 0   y = 0"
   expect status_after("x\nx + 1\n5 - x", "\t\t \tcoo") == "x = 0   y = 0"
