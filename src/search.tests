@@ -78,6 +78,23 @@ test "a repeated root that's multiplied out is found once" {
   expect roots_of(text, each(Direction.all)) == roots
 }
 
+test "a flat root is confirmed exactly if the sign changes, wherever it is" (
+  seed: Int,
+  direction: Direction,
+) {
+  var rng = random.new(seed)
+  root = if rng.chance(0.5) { F64(rng.between(-8, 8)) / 2.0 } else { rng.normal() }
+  odd: List<Str> = ["sin(x) - x", "tan(x) - x", "atan(x) - x", "exp(x) - exp(-x) - 2x", "x^31"]
+  even: List<Str> = ["1 - cos(x)", "exp(x) - 1 - x", "ln(1 + x) - x", "x^30"]
+  search = Search { xs: between(root - 0.5, root + 0.5), direction, dot_width: 0.125 }
+  for at, text in odd + even {
+    expect next_root(samples.moved_to(parse(text), root, 0.125), search).candidate is some(found)
+      and found.stretch.has(root)
+      and found.stretch.width() < 0.001
+      and found.verdict == if at < odd.size { :confirmed } else { :possible(:same_sign) }
+  }
+}
+
 test "a stretch of zeros is one candidate" {
   (text, zeros) =
     each(("floor(x)", between(0.0, 1.0)), ("sin(2x) - 2 sin(x) cos(x)", between(-5.0, 5.0)))
