@@ -29,6 +29,7 @@
 - A root or a crossing right under the cursor is the first one found. Where three curves meet, the cursor stops once for each of the other two.
 - One key searches about 16,000 dots ahead, or less if that's hard. It then says how far it got, and the next goes on from there. A search also ends where floats couldn't tell the dots apart, and then says to zoom out.
 - A stretch of zeros is one stop. So are candidates within a sixteenth of a dot of each other, apart from simple roots, which are each a stop. A wide stop is reported with both of its ends.
+- Where rounding hides the sign at the end of a stop, the stop is widened by up to a sixteenth of a dot to find it.
 - If zooming in has spread a stop more than a sixteenth of a dot ahead of the cursor, the next jump searches it again, and so may stop there once more.
 - The cursor rests on the roundest number in a stop, unless that would take it past a crossing with another curve. Anything within a millionth of a dot is under the cursor, and hasn't been passed.
 - A hole where the top is also zero, as in sin(x)/x, is a possible root.

@@ -130,7 +130,41 @@ pub fn next_root(formula: Formula, search: Search) -> Outcome {
     }
   }
 
-  Outcome { searched: between(start, reached), candidate: suspects.map(run => judge(formula, run)) }
+  searched = between(start, reached)
+  Outcome { searched, candidate: suspects.map(run => judge_run(formula, run, searched, dot_width)) }
+}
+
+// Rounding may hide the sign a little way past the last suspect piece, as it does for sin(x) - x.
+// The candidate then takes in some of the clear ground around it.
+fn judge_run(formula: Formula, run: Interval, searched: Interval, dot_width: F64) -> Candidate {
+  proved require searched.covers(run)
+  claim result.is_about(formula) and result.stretch.covers(run) and searched.covers(result.stretch)
+
+  narrowest = judge(formula, run)
+  if narrowest.verdict is not :possible(:unclear_sign) { return narrowest }
+
+  low = nearest_with_sign(formula, run.low, searched.low, dot_width)
+  high = nearest_with_sign(formula, run.high, searched.high, dot_width)
+  judge(formula, between(low, high))
+}
+
+// Looks from `start` toward `limit` for a place where the sign is certain. Returns `start` if
+// there's none within the blur.
+fn nearest_with_sign(formula: Formula, start: F64, limit: F64, dot_width: F64) -> F64 {
+  proved require start <= limit or limit <= start
+  claim start <= result <= limit or limit <= result <= start
+
+  var x = start, margin = finest
+  while sign_at(formula, x) is none {
+    invariant start <= x <= limit or limit <= x <= start
+
+    if margin > blur { return start }
+    further = start + (limit - start).sign() * margin * dot_width
+    x = if between(start, limit).has(further) { further } else { limit }
+    margin *= 2.0
+  }
+
+  x
 }
 
 spec fn lies_between(x: Interval, a: F64, b: F64) -> Bool {

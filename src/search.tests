@@ -90,7 +90,7 @@ test "a flat root is confirmed exactly if the sign changes, wherever it is" (
   for at, text in odd + even {
     expect next_root(samples.moved_to(parse(text), root, 0.125), search).candidate is some(found)
       and found.stretch.has(root)
-      and found.stretch.width() < 0.001
+      and found.stretch.width() < blur * search.dot_width
       and found.verdict == if at < odd.size { :confirmed } else { :possible(:same_sign) }
   }
 }
