@@ -5,6 +5,10 @@
 - "A crossing with another curve" doesn't say which curve. It's the nearest crossing with any other curve that's drawn.
 - A curve that touches zero without changing sign, as x^2 does, has only a *possible* root, even where its value is exactly 0. That follows the spec's words, though a teacher may expect "confirmed".
 - A column's range can't be drawn in full where it may divide by zero, since both branches of a pole would make one line. "Never joined" wins there: the column is shaded and left empty.
+- Must a spike survive in a shaded column too? Only certain values are drawn there, so it can be missing. One a millionth wide shows beside the hole of sin(x)/x, but with 20 more terms in the formula it takes two zooms. Drawing the whole range would instead give such holes a false spike.
+- Should a range that's known to be too wide look different from a true one? Today it doesn't. floor(2x) - 2floor(x) has stray dots at -1 and 2 where both parts step, and exp(x)/(1 + exp(x)) is a solid block beyond x = 710, where floats overflow. No zoom clears either.
+- How long may a key take? A sum of 100 step functions takes about 4 seconds for each move at 200 by 60. Less work would blur its steps.
+- Should a zoom key that's refused at the limit count? It doesn't, so 60 presses of + at x = 1 and then 60 of - end further out than they began.
 
 ## What must always hold
 1. No spike is lost. Every value that a formula takes in a column is drawn, unless the column is shaded.
@@ -18,6 +22,7 @@
 - A column is one Braille dot wide, which is half a cell. A cell is shaded if either of its columns is, unless a curve or the cursor is drawn over it. If they hide all of a column's shading, it's shown under the column, in the row of numbers, and a number that it would cut into is left out.
 - Shading also marks where a formula can't be shown to be defined, as where a divisor is too small for a float. The traced formula is shaded at full height, and each other one in a band along the top and the bottom.
 - In a shaded column, only values that are certain are drawn. Those on each side of a division by zero are drawn one dot to that side, and those between two divisions in one column aren't drawn until a zoom separates them.
+- A number on the y axis that has more than seven characters shows only its last six, after …, so -0.00015 loses its sign.
 - A step, as in floor(x), is neither joined nor shaded.
 - The work for a column is limited, and more so for a long formula. A curve may then look too thick until it's zoomed in on.
 - A negative number has only whole powers, so x^(1/3) is undefined below 0, and cbrt(x) isn't. Anything to the power 0 is 1.

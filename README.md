@@ -1,6 +1,6 @@
 # Function Graph Explorer
 
-A terminal graph viewer that works out a range of values for every column of dots, by interval arithmetic. A spike a millionth wide still shows, places where a formula is undefined are shaded ░, and a cursor jumps to roots and crossings.
+A terminal graph viewer that works out a range of values for every column of dots, by interval arithmetic. Places where a formula is undefined are shaded ░, a spike a millionth wide still shows anywhere else, and a cursor jumps to roots and crossings.
 
     stet build -o tmp/graphs
     tmp/graphs lesson.txt
@@ -48,6 +48,7 @@ These are about calls that return. The prover has no real numbers, so those abou
 - A jump to a root passes no root by more than a millionth of a dot. A jump to a crossing likewise passes none with any curve that's drawn. When a jump finds nothing, it has overlooked nothing as far as it searched. That holds after any turns, zooms and changes of curve.
 - The only exceptions are roots and crossings inside the stop that the cursor goes to, or inside one that it has already been to. An earlier stop no longer counts if the cursor turns back outside it, and nor does a root in it that zooming in has put more than a sixteenth of a dot ahead.
 - The status line says "Confirmed" exactly when it reports a stop over which the traced formula, or its difference from the other curve, is found unbroken, with its two ends strictly on opposite sides of zero. It calls any other stop "Possible". The cursor is inside the stop.
+- A message that a jump found nothing is gone once the cursor, the zoom along x or the choice of curves changes.
 - Rounding a number for the status line moves it by at most a hundredth of a dot.
 
 **Zooming**
@@ -56,9 +57,9 @@ These are about calls that return. The prover has no real numbers, so those abou
 ## What's only tested
 - That the ranges and slopes enclose the true ones, and that a stretch found unbroken is. Arithmetic is tested against exact big integers, and whole formulas against a 160-bit reference that shares no arithmetic with the program, on random inputs in random views. This relies on the library's `sin`, `exp` and the rest being within two floats of the truth.
 - That a curve is no thicker than it has to be, and which values are picked to draw in a shaded column or beside a pole.
-- That a search gets anywhere, that its stops are narrow, and that the cursor doesn't stop twice at one root.
+- That a search gets anywhere, that its stops are narrow, and that the cursor doesn't stop twice at one root. Also that a stop reaches far enough to show a change of sign, without which a true root is only called possible.
 - That neighboring columns share their edges, that the right curves are handed to the painter, and that its cells become the right characters. Also that the whole screen is the same after zooming in and out.
-- The rest of the status line: its numbers, and the name of the other curve.
+- The rest of the status line: its numbers, its advice, and the name of the other curve.
 - Reading formulas, and the keys.
 
 As it runs, the program checks that each range has its ends in order, and that two ranges for the same value overlap. It isn't proved never to panic.
