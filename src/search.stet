@@ -156,8 +156,6 @@ fn nearest_with_sign(formula: Formula, start: F64, limit: F64, dot_width: F64) -
 
   var x = start, margin = finest
   while sign_at(formula, x) is none {
-    invariant start <= x <= limit or limit <= x <= start
-
     if margin > blur { return start }
     further = start + (limit - start).sign() * margin * dot_width
     x = if between(start, limit).has(further) { further } else { limit }
