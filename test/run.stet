@@ -1,47 +1,95 @@
 // Types into the built program, PROGRAM, on a terminal of its own, and checks what it draws.
 //
-// Keep this to starting, a key or two and quitting. Test whole screens with a ui.Session.
+// Keep this to what needs the real program, such as its speed. Test whole screens with a
+// ui.Session.
 import exec
 import io
-import net
 import settings
 import tasks
 import extra/tui
 
-// Plays the program's output on `screen`, which is a terminal emulator, until that shows `text`.
-fn wait_for(terminal: net.Conn, edit screen: tui.Pane, text: Str) {
-  while not screen.frame(0).text().contains(text) {
-    output = tasks.limit_waits(60s, () => terminal.next()) catch _ { none }
-    _ = screen.push(output else panic("it didn't show {text}, but {screen.frame(0).text()}"))
-  }
-}
+// The running program. Its output is played on `screen`, which is a terminal emulator.
+type Program { child: exec.Child, screen: tui.Pane }
 
-// Runs the program on these formulas. Each step is some keys, and the text that they should bring
-// up.
-fn play(formulas: Str, steps: [(Str, Str)]) {
+fn Program.start(formulas: Str, columns: Size = 80, rows: Size = 24) -> Program {
   program = settings.program("PROGRAM") else panic("PROGRAM isn't set")
   options = exec.Start {
     input: :terminal,
     output: :terminal,
-    rows: 24,
-    columns: 80,
+    rows,
+    columns,
     input_permit: exec.any_input(),
   }
 
   io.save("lesson.txt", formulas)
   :started(child) = exec.start("{program} lesson.txt", options) else panic("it didn't start")
-  terminal = Exec.stream(child, :input) else panic("it has no terminal")
-  var screen = tui.Pane.new(80, 24, 0)
-  for (keys, text) in steps {
-    terminal.add(keys.bytes)
-    wait_for(terminal, edit screen, text)
+  Program { child, screen: tui.Pane.new(columns, rows, 0) }
+}
+
+fn Program.send(self, keys: Str) {
+  terminal = Exec.stream(@child, :input) else panic("it has no terminal")
+  terminal.add(keys.bytes)
+}
+
+// Returns none once the program has ended.
+fn Program.next_output(self) -> List<u8>? {
+  terminal = Exec.stream(@child, :input) else panic("it has no terminal")
+  tasks.limit_waits(60s, () => terminal.next())
+}
+
+// Types the keys, and returns how long it then took to show `text`.
+fn Program.press(edit self, keys: Str, text: Str) -> Duration {
+  start = Clock.monotonic()
+  @send(keys)
+  while not @screen.frame(0).text().contains(text) {
+    output = @next_output() catch _ { none }
+    _ = @screen.push(output else panic("it didn't show {text}, but {@screen.frame(0).text()}"))
   }
 
-  terminal.add("q".bytes)
+  Clock.monotonic() - start
+}
+
+// Returns how long it took to end.
+fn Program.quit(edit self) -> Duration {
+  start = Clock.monotonic()
+  @send("q")
 
   // Read to the end, since it can't end while the terminal's buffer is full.
-  while tasks.limit_waits(60s, () => terminal.next()) is not none {}
-  if not exec.wait_for_end(child) is :exited(0) { panic("it didn't end cleanly") }
+  while @next_output() is not none {}
+  if not exec.wait_for_end(@child) is :exited(0) { panic("it didn't end cleanly") }
+  Clock.monotonic() - start
+}
+
+// Runs the program on these formulas. Each step is some keys, and the text that they should bring
+// up.
+fn play(formulas: Str, steps: [(Str, Str)]) {
+  var program = Program.start(formulas)
+  for (keys, text) in steps { _ = program.press(keys, text) }
+  _ = program.quit()
+}
+
+const right = "\x1b[C"
+
+fn slow_series() -> Text {
+  List.filled_by(50, n => "sin({2 * n + 1}x)/{2 * n + 1}").join(" + ")
+}
+
+fn check_catches_up(wait: Duration, one_move: Duration) {
+  if wait > one_move * 5 {
+    panic("it took {wait} to catch up, and {one_move} for one move")
+  }
+}
+
+fn hold_right_and_quit() {
+  var program = Program.start(slow_series(), 200, 60)
+  _ = program.press("", "╵-8")
+  one_move = program.press(right, "╵24")
+  for _ in 0..30 {
+    program.send(right)
+    _ = tasks.sleep(30ms)
+  }
+
+  check_catches_up(program.quit(), one_move)
 }
 
 fn main() {
@@ -61,4 +109,6 @@ fn main() {
     ("r", "Confirmed root at x ≈ 1"),
     ("\tC", "crossing at x ≈ -0.99"),
   ])
+
+  hold_right_and_quit()
 }
