@@ -1,7 +1,9 @@
 // These tests run the real main on a fake terminal. Time is simulated, so waiting takes no time.
+import random
 import sockets { FakeSignals }
 import system { FakeDisk, FakeEnv, FakeLog, FakeStdin, FakeStdout }
 import unix { FakeTerminal }
+import extra/tui
 
 fn disk_with_formulas() -> FakeDisk {
   var disk = FakeDisk.new()
@@ -24,6 +26,42 @@ test "q quits, and the terminal is put back" {
   Stdin.after(2s, "q")
   expect main() == 0 and Terminal.mode is :normal
   expect Stdout.out.contains("y = sin(x)")
+}
+
+// Runs the program with this long between keys, and returns what it shows before it quits.
+fn last_screen(keys: [Str], gap: Duration) -> Text {
+  Stdout.out.clear()
+  for at, key in keys { Stdin.after(1s + gap * at, key) }
+  Stdin.after(2s + gap * keys.size, "q")
+  expect main() == 0
+
+  (drawn, _) = Stdout.out.cut_bytes("\x1b[?1049l")  // This leaves the alternate screen.
+  var screen = tui.Pane.new(Terminal.columns, Terminal.rows, 0)
+  _ = screen.push(drawn)
+  screen.frame(0).text()
+}
+
+test "keys that are sent all at once lead to the same screen" {
+  run_as_written()
+  io.save("lesson.txt", "x^2 - 2\nx")
+  keys: List<Str> = ["r", "+", "+", "\x1b[C", "c", "\t", "R"]
+  screen = last_screen(keys, 1s)
+  expect screen.contains("Confirmed root at x ≈ 0") and last_screen(keys, 0s) == screen
+}
+
+// Esc isn't followed by [, since a terminal sends those two at the start of an arrow.
+const key_runs: List<List<Text>> = [["?", "\x1b", "r"], ["?", "\x1b", "\x1b[C"], ["\x1b", "+"]]
+  + ["\x1b[A", "\x1b[B", "\x1b[C", "\x1b[D", "\x1b[Z"].map(key => [Text(key)])
+  + "+-][,.<>rRcC0o? \t\r".chars.map(key => ["{key}"])
+
+test "any keys lead to the same screen, however fast they're pressed" (seed: Int) {
+  run_as_written()
+  var rng = random.new(seed)
+  io.save("lesson.txt", "x^3 - 4x\n1/x\nsqrt(x)")
+  (Terminal.columns, Terminal.rows) = (40, 9)
+  runs = List.filled_by(rng.between(1, 10), _ => rng.below(key_runs.size))
+  keys = runs.flat_map(at => key_runs[at].map(key => key[..]))
+  expect last_screen(keys, [0ms, 1ms, 30ms][rng.below(3)]) == last_screen(keys, 1s)
 }
 
 test "Ctrl-C isn't a success" {

@@ -92,6 +92,15 @@ fn hold_right_and_quit() {
   check_catches_up(program.quit(), one_move)
 }
 
+fn hold_every_key_that_moves_the_view() {
+  var program = Program.start(slow_series())
+  one_move = program.press("", "╵-8")
+  held = ["\x1b[A", "\x1b[B", right, "\x1b[D", "+", "-", "]", "[", ">", "<", ">\r", "r\r", "R\r"]
+  keys = held.map(key => key.repeat(12)).join("") + "0" + right.repeat(40)
+  check_catches_up(program.press(keys, "╵44"), one_move)
+  _ = program.quit()
+}
+
 fn main() {
   play("y = x^2 - 2\ny = x\n", [
     ("", "╵-8"),
@@ -110,5 +119,6 @@ fn main() {
     ("\tC", "crossing at x ≈ -0.99"),
   ])
 
+  hold_every_key_that_moves_the_view()
   hold_right_and_quit()
 }
