@@ -7,7 +7,6 @@
 - A column's range can't be drawn in full where it may divide by zero, since both branches of a pole would make one line. "Never joined" wins there: the column is shaded and left empty.
 - Must a spike survive in a shaded column too? Only certain values are drawn there, so it can be missing. One a millionth wide shows beside the hole of sin(x)/x, but with 20 more terms in the formula it takes two zooms. Drawing the whole range would instead give such holes a false spike.
 - Should a range that's known to be too wide look different from a true one? Today it doesn't. floor(2x) - 2floor(x) has stray dots at -1 and 2 where both parts step, and exp(x)/(1 + exp(x)) is a solid block beyond x = 710, where floats overflow. No zoom clears either.
-- How long may a key take? A sum of 100 step functions takes about 4 seconds for each move at 200 by 60. Less work would blur its steps.
 - Should a zoom key that's refused at the limit count? It doesn't, so 60 presses of + at x = 1 and then 60 of - end further out than they began.
 
 ## What must always hold
@@ -17,6 +16,7 @@
 4. A root or a crossing is called confirmed only where the sign changes over an unbroken stretch. Any other candidate is called possible.
 5. The cursor never jumps past a root or a crossing.
 6. Zooming in and back out restores exactly the same view.
+7. The same keys lead to the same screen, however fast they're pressed.
 
 ## Other rules
 - A column is one Braille dot wide, which is half a cell. A cell is shaded if either of its columns is, unless a curve or the cursor is drawn over it. If they hide all of a column's shading, it's shown under the column, in the row of numbers, and a number that it would cut into is left out.
@@ -40,4 +40,6 @@
 - A hole where the top is also zero, as in sin(x)/x, is a possible root.
 - The arrows leave the cursor where it is, until the edge of the screen pushes it along.
 - Zooming stops where floats couldn't tell the dots apart. A key that's refused there does nothing, and needs no undoing.
+- Keys that pile up behind a slow move all count, in order, and only the screen after the last of them is drawn. Each r or c among them still makes its own search.
+- Alt with a key counts as Esc and then that key. Esc with [ right behind it can't be told from the start of an arrow key, and is taken for one.
 - The exit code is 1 if the file or the terminal can't be used, 2 for a wrong command line, and 130 after Ctrl-C.

@@ -27,9 +27,9 @@ pub type App {
   pub readonly view: Viewport = Viewport {},
   pub readonly notice: Notice = :nothing,
   pub readonly stop: Stop? = none,  // The root or crossing that the cursor is on.
+  pub readonly size: Dots = Dots { across: 2, up: 4 },
   pub shows_help: Bool = false,
   trail: Trail = Trail.new(),
-  size: Dots = Dots { across: 2, up: 4 },
   plots: Map<Size, Plot> = Map(),  // The last one of each curve.
 }
   claim @traced < @curves.size and @is_kept.size == @curves.size

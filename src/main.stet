@@ -9,7 +9,7 @@ import terminal
 import extra/term_ui as ui
 import ./app { App }
 import ./sheet { SheetError }
-import ./view
+import ./view { Display }
 
 // Explores the graphs of the formulas in FILE, which has one on each line, such as y = sin(x)/x.
 data Options { file: cli.File }
@@ -20,11 +20,12 @@ Options is cli.Cli { file as "FILE" }
 const time_to_stop = 5s
 
 // Takes over the terminal, runs the view until it ends, and then puts the terminal back.
-fn run_on_screen(edit app: App) -> ui.Ending {
+fn run_on_screen(edit display: Display) -> ui.Ending {
   (ending, received) = terminal.full_screen(time_to_stop, screen => with ScreenIo = screen.io() {
-    // With the mouse off, the user can select a number and copy it.
-    options = ui.Options { uses_mouse: false }
-    ui.run(edit app, options, (edit draft, edit provider) => with ui.View = edit provider {
+    // With the mouse off, the user can select a number and copy it. With Alt off, Esc and a key
+    // that's right behind it are still two keys.
+    options = ui.Options { uses_mouse: false, uses_alt: false }
+    ui.run(edit display, options, (edit draft, edit provider) => with ui.View = edit provider {
       view.show(edit draft)
     })
   })
@@ -53,8 +54,8 @@ fn main() -> u8 {
     return 1
   }
 
-  var app = App.new(curves)
-  ending = run_on_screen(edit app) catch e {
+  var display = Display.new(App.new(curves))
+  ending = run_on_screen(edit display) catch e {
     return io.report(1, "graphs: can't use the terminal: {e}")
   }
 

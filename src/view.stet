@@ -26,19 +26,44 @@ const help_rows: List<(Text, Text)> = [
   ("q", "quit"),
 ]
 
+// Keys act on `app` at once, but the screen is drawn from `shown`, which catches up when they
+// pause. So keys that pile up behind a slow plot don't each wait for a plot of their own.
+pub type Display { app: App, shown: App, keys_pressed: Int = 0 }
+
+// A timer can't go off among keys that were already waiting, so the shortest one will do.
+const pause = 1ms
+
+pub fn Display.new(app: App) -> Display { Display { app, shown: app } }
+
+fn Display.catch_up(edit self) {
+  // Plotting before the copy leaves the plots in `app` too, where the next screen can reuse them.
+  _ = layers_of(edit @app)
+  @shown = @app
+}
+
 // This runs several times for each key, so the state changes only inside a handler, or in a way
 // that can be repeated.
-pub fn show(edit app: App) {
-  legend(app)
-  ui.with_size((columns, rows) => {
-    app.resize(graph.dots_in(columns, rows))
-    ui.canvas((edit frame) => paint(edit frame, edit app))
+pub fn show(edit display: Display) {
+  ui.intercept_keys(_ => {
+    display.keys_pressed += 1
+    false
   })
 
-  ui.styled_text(status.line(app), wraps: false)
+  if display.keys_pressed > 0 and ui.after("key {display.keys_pressed}", pause) {
+    display.catch_up()
+  }
+
+  legend(display.shown)
+  ui.with_size((columns, rows) => {
+    display.app.resize(graph.dots_in(columns, rows))
+    if display.shown.size != display.app.size { display.catch_up() }
+    ui.canvas((edit frame) => paint(edit frame, edit display.shown))
+  })
+
+  ui.styled_text(status.line(display.shown), wraps: false)
   ui.label(key_summary, style: Style { dim: true })
-  handle_keys(edit app)
-  if app.shows_help { help(edit app) }
+  handle_keys(edit display.app)
+  if display.app.shows_help { help(edit display.app) }
 }
 
 fn handle_keys(edit app: App) {
@@ -77,9 +102,13 @@ fn is_typed(char: Char) -> Bool { ui.is_pressed(:char(char)) }
 
 fn color_of(curve: Size) -> Color { colors[curve % colors.size] }
 
-fn paint(edit frame: Frame, edit app: App) {
+fn layers_of(edit app: App) -> List<Layer> {
   drawn = app.others_drawn() + [app.traced]
-  layers = drawn.map(at => Layer { strips: app.strips_of(at), color: color_of(at) })
+  drawn.map(at => Layer { strips: app.strips_of(at), color: color_of(at) })
+}
+
+fn paint(edit frame: Frame, edit app: App) {
+  layers = layers_of(edit app)
   graph.paint(edit frame, app.grid(), layers, Cursor { x: app.cursor(), y: app.cursor_height() })
 }
 

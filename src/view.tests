@@ -9,19 +9,35 @@ const down = "\x1b[B"
 const right = "\x1b[C"
 const left = "\x1b[D"
 
-type Explorer { app: App, session: ui.Session }
+type Explorer { display: Display, session: ui.Session }
 
 fn Explorer.new(formulas: Str, size: (Int, Int) = (80, 24)) -> Explorer {
-  var explorer = Explorer { app: App.new(sheet.parse(formulas)), session: ui.Session.new(size) }
+  var explorer = Explorer {
+    display: Display.new(App.new(sheet.parse(formulas))),
+    session: ui.Session.new(size),
+  }
+
   _ = explorer.press("")
   explorer
 }
 
 // Returns the text on the screen after these keys.
 fn Explorer.press(edit self, keys: Str) -> Text {
-  @session.send_keys(keys)
-  edit app = @app
-  @session.render((edit provider) => with ui.View = edit provider { show(edit app) }).text()
+  @session.send_keys(keys, uses_alt: false)
+  _ = @render()
+  @session.advance(pause)
+  @render()
+}
+
+fn Explorer.render(edit self) -> Text {
+  edit display = @display
+  @session.render((edit provider) => with ui.View = edit provider { show(edit display) }).text()
+}
+
+// No key zooms along x alone.
+fn Explorer.zoom_x(edit self, steps: Int) {
+  expect @display.app.zoom(steps, 0)
+  @display.catch_up()
 }
 
 fn screen_after(formulas: Str, keys: Str) -> Text {
@@ -58,17 +74,18 @@ test "it says when it can't zoom any further" {
 test "at the edge of what a zoom can show, the cursor waits, and misses no root beyond it" {
   var explorer = Explorer.new("x - 1.5")
   _ = explorer.press(">")
-  expect explorer.app.zoom(47, 0)
+  explorer.zoom_x(47)
   expect explorer.press(".").contains("The view can't go any further.")
   expect explorer.press("rr").contains("No root ahead, as far as x ≈ 1.")
-  expect explorer.app.cursor() == 1.0 and explorer.app.zoom(-47, 0)
+  expect explorer.display.app.cursor() == 1.0
+  explorer.zoom_x(-47)
   expect explorer.press("r").contains("Confirmed root at x ≈ 1.5")
 }
 
 test "a search that has reached the edge of what a zoom can show says to zoom out" {
   var explorer = Explorer.new(each("x - 1.5", "x - 1"))
   _ = explorer.press(">")
-  expect explorer.app.zoom(47, 0)
+  explorer.zoom_x(47)
   expect explorer.press("<rr").contains("No root ahead, as far as x ≈ 1. Zoom out to look further.")
 }
 
@@ -79,9 +96,9 @@ test "in a deep zoom, each jump gets further, until one says to zoom out" (seed:
   var explorer = Explorer.new("{formula.replace("x", "(x - {sign})")}\n0\n-(x - {sign})", (120, 5))
 
   // The view can then go as far as 1 or -1.
-  explorer.app.move_cursor(8 * sign)
-  expect explorer.app.zoom(47, 0)
-  explorer.app.move_cursor(-sign * rng.below(1 << rng.below(16)))
+  explorer.display.app.move_cursor(8 * sign)
+  explorer.zoom_x(47)
+  explorer.display.app.move_cursor(-sign * rng.below(1 << rng.below(16)))
 
   var seen = Set<Text>()
   for _ in 0..12 {
@@ -126,14 +143,14 @@ test "the view follows the cursor off its edge" {
 test "a zoom closes in on the cursor's point" {
   var explorer = Explorer.new("sqrt(x)")
   _ = explorer.press(">>" + "+".repeat(30))
-  grid = explorer.app.grid()
+  grid = explorer.display.app.grid()
   expect grid.xs.position_of(2.0) == 72 + 16 and grid.ys.position_of(2.0.sqrt()) == 40 + 11
 }
 
 test "Enter brings the cursor's point to the middle" {
   var explorer = Explorer.new("x + 1000")
   _ = explorer.press(">\r")
-  grid = explorer.app.grid()
+  grid = explorer.display.app.grid()
   expect grid.xs.position_of(1.0) == 72 and grid.ys.position_of(1001.0) == 40
   expect status_after("1e300", "\r") == "The view can't go any further. Zoom out first."
 }
@@ -191,7 +208,7 @@ test "a message that there's no crossing goes when the other curves come back" {
 test "the view goes to a crossing that's off the screen" {
   var explorer = Explorer.new("2x\nx + 100")
   _ = explorer.press("c")
-  grid = explorer.app.grid()
+  grid = explorer.display.app.grid()
   expect grid.xs.position_of(100.0) == 72 and grid.ys.position_of(200.0) == 40
 }
 
@@ -221,7 +238,8 @@ test "after any keys, the cursor is on the screen and a zoom can be undone" (cho
     events = explorer.session.active_events()
     explorer.session.send_event(events[choice % events.size])
     before = explorer.press("")
-    expect explorer.app.grid().xs.visible_position_of(explorer.app.cursor()) is not none
+    expect explorer.display.app.grid().xs.visible_position_of(explorer.display.app.cursor())
+      is not none
     expect explorer.press("+-").lines()[..7] == before.lines()[..7]
   }
 }
@@ -313,7 +331,7 @@ test "after any keys, the status line is true of the traced curve, and nothing i
       other_keys[rng.below(other_keys.size)]
     }
 
-    before = explorer.app.cursor()
+    before = explorer.display.app.cursor()
     line = explorer.press(key).lines()[3].trim()
     others = [0, 1, 2].filter(curve => curve != traced and is_kept[curve])
     if key == "\t" { traced = (traced + 1) % 3 }
@@ -321,7 +339,11 @@ test "after any keys, the status line is true of the traced curve, and nothing i
     if key == "o" { is_kept = [others.is_empty(); 3] }
 
     is_stop = line.starts_with("Confirmed") or line.starts_with("Possible")
-    named = if is_stop { family.check_stop(line, traced, explorer.app.cursor()) } else { none }
+    named = if is_stop {
+      family.check_stop(line, traced, explorer.display.app.cursor())
+    } else {
+      none
+    }
 
     partners: List<Int?> = match key {
       "r" | "R" => [none]
@@ -330,7 +352,7 @@ test "after any keys, the status line is true of the traced curve, and nothing i
     }
 
     sign = if key is "r" | "c" { 1.0 } else { -1.0 }
-    after = number_after(line, "as far as x ≈ ") else explorer.app.cursor()
+    after = number_after(line, "as far as x ≈ ") else explorer.display.app.cursor()
     expect before * sign <= after * sign and (partners.has(named) or not is_stop)
     for partner in partners {
       for x in [family.touch, family.meeting(traced, partner)] {
@@ -348,9 +370,9 @@ test "a confirmed root is written correctly, however far out it is, and at any z
 
   var explorer = Explorer.new("x^3 - {cube}", (60, 5))
   for (steps_in, keys) in [(-steps_out, "r"), (rng.below(36), ""), (0, ">R")] {
-    expect explorer.app.zoom(steps_in, 0)
+    explorer.zoom_x(steps_in)
     line = explorer.press(keys).lines()[3].trim()
-    tolerance = min(root * 2e-10, explorer.app.view.x.dot_width() / 50.0)
+    tolerance = min(root * 2e-10, explorer.display.app.view.x.dot_width() / 50.0)
     expect number_after(line, "Confirmed root at x ≈ ") is some(x) and x.is_near(root, tolerance)
   }
 }
