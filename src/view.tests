@@ -376,3 +376,24 @@ test "a confirmed root is written correctly, however far out it is, and at any z
     expect number_after(line, "Confirmed root at x ≈ ") is some(x) and x.is_near(root, tolerance)
   }
 }
+
+// From the top down, without their marks.
+fn y_numbers(screen: Str) -> List<Text> {
+  rows = screen.lines().map(line => line.trim().replace("─", "_").replace("‾", "_"))
+  rows[1..rows.size - 3]
+    .filter(row => row.chars.first() is some('0'..='9' | '-' | '…'))
+    .map(row => Text(row.cut('_').0))
+}
+
+test "a small number on the y axis is whole, and goes again on zooming out" {
+  var explorer = Explorer.new("x")
+  first = explorer.press("")
+  expect y_numbers(explorer.press("+".repeat(15))).last() == "-0.00015"
+  expect explorer.press("-".repeat(15)) == first
+}
+
+test "the numbers on the y axis are whole after a zoom in on a crossing" {
+  numbers = y_numbers(screen_after("x^2-3\n-x", "c" + "+".repeat(20)))
+  expect numbers.size > 5
+  expect numbers.all(number => number.starts_with("-1.3027") and not number.contains("…"))
+}
