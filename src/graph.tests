@@ -79,10 +79,27 @@ fn has_dot(cell: Char, side: Int, depth: Int) -> Bool {
   cell is '\u{2800}'..='⣿' and ((Int(cell) >> (dot_numbers[depth][side] - 1)) & 1) == 1
 }
 
+fn random_view(edit rng: random.Rng) -> Viewport {
+  Viewport { x: samples.random_axis(edit rng), y: samples.random_axis(edit rng) }
+}
+
+test "a number on the y axis is whole up to a quarter of the width, and always signed" (seed: Int) {
+  var rng = random.new(seed), frame = Frame.new((rng.between(9, 110), rng.between(2, 12)))
+  grid = Grid.new(random_view(edit rng), dots_in(frame.columns, frame.rows))
+  strips = List.filled(grid.xs.size, Strip { ranges: [grid.ys.span()], is_shaded: false })
+  paint(edit frame, grid, [Layer { strips: Frozen.of(strips), color: :usual }], cursor: none)
+  for (y, number) in ticks_on(grid.ys, y_tick_gap) {
+    (shown, some(beside)) = frame.text().lines()[grid.row_of(y)].trim().cut_text(level_line(y))
+      else panic("{number} has no mark")
+    expect beside == "⣿".repeat(grid.xs.size / 2)
+    expect shown.starts_with("-") == number.starts_with("-")
+    expect shown == number or (shown.contains("…") and 4 * number.size > frame.columns)
+  }
+}
+
 test "the frame has just the strips' dots, and shading in just their shaded columns" (seed: Int) {
-  var rng = random.new(seed), frame = Frame.new((rng.between(9, 30), rng.between(2, 7)))
-  view = Viewport { x: samples.random_axis(edit rng), y: samples.random_axis(edit rng) }
-  grid = Grid.new(view, dots_in(frame.columns, frame.rows))
+  var rng = random.new(seed), frame = Frame.new((rng.between(9, 80), rng.between(2, 7)))
+  grid = Grid.new(random_view(edit rng), dots_in(frame.columns, frame.rows))
   Grid { xs, ys } = grid
   layers = List.filled_by(rng.between(1, 3), _ => Layer {
     strips: Frozen.of(List.filled_by(xs.size, _ => random_strip(edit rng, ys))),
@@ -93,7 +110,7 @@ test "the frame has just the strips' dots, and shading in just their shaded colu
   paint(edit frame, grid, layers, cursor)
   lines = frame.text().lines().map(line => line.pad_end(frame.columns).char_list())
   for x in 0..xs.size {
-    cells = lines.map(line => line[8 + x / 2])
+    cells = lines.map(line => line[grid.column_of(x)])
     expect cells.has('░')
       == layers.any(layer => layer.strips[x].is_shaded or layer.strips[x ^ 1].is_shaded)
 

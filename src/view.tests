@@ -397,3 +397,22 @@ test "the numbers on the y axis are whole after a zoom in on a crossing" {
   expect numbers.size > 5
   expect numbers.all(number => number.starts_with("-1.3027") and not number.contains("…"))
 }
+
+// Where the cursor's line is, if it's drawn.
+fn cursor_column(screen: Str) -> Int? {
+  screen.lines().filter_map(line => line.char_list().find('╎')).first()
+}
+
+test "however long the numbers get, the cursor shows and a zoom can be undone" (seed: Int) {
+  var rng = random.new(seed), explorer = Explorer.new("-1.2345678", (rng.between(30, 90), 12))
+  for _ in 0..6 {
+    key = ["+", "]", "-", "<", ">", ",", right, left, up, down, "\r"][rng.below(11)]
+    before = explorer.press(key.repeat(rng.between(1, 12)))
+    steps = rng.between(1, 16)
+    zoomed = explorer.press("+".repeat(steps))
+    if zoomed.contains("can't zoom") { return }
+
+    expect cursor_column(before) is not none and cursor_column(zoomed) is not none
+    expect explorer.press("-".repeat(steps)).lines()[..10] == before.lines()[..10]
+  }
+}
