@@ -120,9 +120,12 @@ pub fn App.resize(edit self, size: Dots) {
 
 // Moves the view by this many steps.
 pub fn App.pan(edit self, right: Int, up: Int) {
+  // A move across starts from the picture as it's shown, and one up or down leaves x alone.
+  cut = if right == 0 { 0 } else { @grid().cut }
   var view = @view
+  view.x.scroll_to_anchor(@size.across, cut)
   has_moved =
-    view.x.pan(right * dots_per_pan, @size.across) and view.y.pan(up * dots_per_pan, @size.up)
+    view.x.pan(right * dots_per_pan, @size.across, cut) and view.y.pan(up * dots_per_pan, @size.up)
   if view.x.anchor != @cursor() { @leave_trail() }
   @view = view
   @finish_move(has_moved)
@@ -155,8 +158,9 @@ pub fn App.go_home(edit self) {
 
 pub fn App.move_cursor(edit self, dots: Int) {
   @leave_trail()
+  @scroll_to_cursor()
   has_moved = @view.x.step_anchor(dots)
-  @view.x.scroll_to_anchor(@size.across)
+  @scroll_to_cursor()
   @finish_move(has_moved)
 }
 
@@ -271,13 +275,14 @@ fn App.go_to(edit self, stop: Stop) {
 
   claim (@notice is :nothing) == (old @view).x.world().has(stop.x)
 
+  grid = @grid()
+  @scroll_to_cursor()
   if not @view.x.move_anchor(stop.x) {
     @leave_trail()
     return @finish_move(false)
   }
 
   @stop = stop
-  grid = @grid()
   if grid.xs.visible_position_of(stop.x) is none { @view.x.center_on_anchor() }
 
   // A crossing that's too high to show at this zoom is still reported.
@@ -287,6 +292,9 @@ fn App.go_to(edit self, stop: Stop) {
 
   @finish_move(true)
 }
+
+// Before the cursor moves, this keeps any scroll that long numbers have forced on the picture.
+fn App.scroll_to_cursor(edit self) { @view.x.scroll_to_anchor(@size.across, @grid().cut) }
 
 fn App.leave_trail(edit self) { (@stop, @trail) = (none, Trail.new()) }
 

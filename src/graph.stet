@@ -4,8 +4,8 @@ import ./decimal
 import ./plot { Strip }
 import ./viewport { Ruler, Viewport }
 
-// The numbers along the axes take these columns on the left, and this row at the bottom.
-const left_margin = 8
+// The numbers along the axes take at least these columns on the left, and this row at the bottom.
+const least_margin = 8
 const bottom_margin = 1
 
 // The least distance between those numbers, in dots.
@@ -15,11 +15,11 @@ const y_tick_gap = 8.0
 const shading = "░"
 const muted = Style { dim: true }
 
-// How many dots the picture has each way.
+// How many dots the picture has each way, beside the least margin.
 pub data Dots { across: Size, up: Size }
 
 pub fn dots_in(columns: Size, rows: Size) -> Dots {
-  Dots { across: max(columns - left_margin, 1) * 2, up: max(rows - bottom_margin, 1) * 4 }
+  Dots { across: max(columns - least_margin, 1) * 2, up: max(rows - bottom_margin, 1) * 4 }
 }
 
 pub data Layer { strips: Frozen<List<Strip>>, color: Color }
@@ -27,16 +27,30 @@ pub data Layer { strips: Frozen<List<Strip>>, color: Color }
 // `y` is none where the traced formula has no value.
 pub data Cursor { x: F64, y: F64? }
 
-// The rulers of a picture, and where its dots are on the frame.
-pub data Grid { xs: Ruler, ys: Ruler }
+// The rulers of a picture, and where its dots are on the frame. `cut` is how many dots it has given
+// up on the left, to make room for long numbers.
+pub data Grid { xs: Ruler, ys: Ruler, cut: Size }
 
+// If the cursor would be cut off, the picture scrolls to it. The view isn't changed by that, so a
+// zoom that makes the numbers longer can still be undone exactly.
 pub fn Grid.new(view: Viewport, size: Dots) -> Grid {
-  Grid { xs: view.x.ruler(size.across), ys: view.y.ruler(size.up) }
+  ys = view.y.ruler(size.up)
+  cut = 2 * (margin_for(ys, least_margin + size.across / 2) - least_margin)
+  var x = view.x
+  x.scroll_to_anchor(size.across, cut)
+  Grid { xs: x.ruler(size.across).without_first(cut), ys, cut }
 }
+
+// There's room for a mark and the longest number, up to a quarter of the columns.
+fn margin_for(ys: Ruler, columns: Size) -> Size {
+  max(min(longest_number(ys, y_tick_gap), columns / 4) + 1, least_margin)
+}
+
+fn Grid.left_margin(self) -> Size { least_margin + @cut / 2 }
 
 fn Grid.rows(self) -> Size { @ys.size / 4 }
 
-fn Grid.column_of(self, x: Int) -> Int { left_margin + x / 2 }
+fn Grid.column_of(self, x: Int) -> Int { @left_margin() + x / 2 }
 
 fn Grid.row_of(self, y: Int) -> Int { (@ys.size - 1 - y) / 4 }
 
@@ -49,7 +63,7 @@ pub fn paint(edit frame: Frame, grid: Grid, layers: [Layer], cursor: Cursor?) {
   paint_axes(edit frame, grid)
   paint_numbers(edit frame, grid, columns.map(cells => cells[grid.rows()] is :shade(_)))
   for column, cells in columns {
-    for row, cell in cells { cell.paint(edit frame, left_margin + column, row) }
+    for row, cell in cells { cell.paint(edit frame, grid.left_margin() + column, row) }
   }
 }
 
@@ -232,7 +246,7 @@ fn add_cursor(edit cells: [Cell], grid: Grid, height: F64?) {
 // The axes are lines and not dots, so that they can't be taken for a curve that crosses a gap.
 fn paint_axes(edit frame: Frame, grid: Grid) {
   if grid.ys.visible_position_of(0.0) is some(y) {
-    frame.put(left_margin, grid.row_of(y), level_line(y).repeat(grid.xs.size / 2), muted)
+    frame.put(grid.left_margin(), grid.row_of(y), level_line(y).repeat(grid.xs.size / 2), muted)
   }
 
   if grid.xs.visible_position_of(0.0) is some(x) {
@@ -248,11 +262,12 @@ fn paint_numbers(edit frame: Frame, grid: Grid, is_margin_shaded: [Bool]) {
   y_ticks = ticks_on(grid.ys, y_tick_gap)
   places = y_ticks.map(((_, number)) => decimal_places(number)).max() else 0
   for (y, number) in y_ticks {
-    frame.put(0, grid.row_of(y), "{fitted(number, places)}{level_line(y)}", muted)
+    shown = fitted(number, places, room: grid.left_margin() - 1)
+    frame.put(0, grid.row_of(y), "{shown}{level_line(y)}", muted)
   }
 
   // Long numbers are spread further apart, with room for a mark and two spaces.
-  longest = ticks_on(grid.xs, x_tick_gap).map(((_, number)) => number.size).max() else 0
+  longest = longest_number(grid.xs, x_tick_gap)
   for (x, number) in ticks_on(grid.xs, max(x_tick_gap, F64((longest + 3) * 2))) {
     start = grid.column_of(x)
     is_hidden = is_margin_shaded[x / 2 + 1..].first_items(number.size).has(true)
@@ -265,13 +280,17 @@ fn paint_numbers(edit frame: Frame, grid: Grid, is_margin_shaded: [Bool]) {
 fn decimal_places(number: Str) -> Size { (number.cut('.').1 else "").size }
 
 // Fits a number into the left margin. After a deep zoom it's the last digits that differ, so those
-// are kept, with zeros to line them up at `places` decimal places.
-fn fitted(number: Str, places: Size) -> Text {
-  room = left_margin - 1
+// are kept, with the sign, and with zeros to line them up at `places` decimal places.
+fn fitted(number: Str, places: Size, room: Size) -> Text {
   if number.size <= room { return number.pad_start(room) }
 
   zeros = if number.has('e') or not number.has('.') { 0 } else { places - decimal_places(number) }
-  "…{(number + "0".repeat(zeros)).last_bytes(room - 1)}"
+  sign = if number.starts_with("-") { "-" } else { "" }
+  "{sign}…{(number + "0".repeat(zeros)).last_bytes(room - sign.size - 1)}"
+}
+
+fn longest_number(ruler: Ruler, gap: F64) -> Size {
+  ticks_on(ruler, gap).map(((_, number)) => number.size).max() else 0
 }
 
 fn ticks_on(ruler: Ruler, gap: F64) -> List<(Int, Text)> {

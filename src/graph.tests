@@ -43,11 +43,11 @@ test "the top layer is shaded at full height, and another along the edges" {
     """
 }
 
-test "after a deep zoom, the margin has the last digits of each number" {
+test "a number that's over a quarter of the width keeps its sign and its last digits" {
   var view = Viewport {}
-  expect view.x.move_anchor(0.33333333) and view.y.move_anchor(0.33333333)
+  expect view.x.move_anchor(0.33333333) and view.y.move_anchor(-0.33333333)
   drawn = picture(["x"], view.zoomed(30, 30) else panic("it can't zoom"))
-  expect drawn.contains("…333331") and drawn.contains("…333330") and drawn.contains("…333329")
+  expect ["-…3333331", "-…3333330", "-…3333329"].all(number => drawn.contains(number))
   expect drawn.contains("╵0.33333333")
 }
 
@@ -100,7 +100,7 @@ test "a number on the y axis is whole up to a quarter of the width, and always s
 test "the frame has just the strips' dots, and shading in just their shaded columns" (seed: Int) {
   var rng = random.new(seed), frame = Frame.new((rng.between(9, 80), rng.between(2, 7)))
   grid = Grid.new(random_view(edit rng), dots_in(frame.columns, frame.rows))
-  Grid { xs, ys } = grid
+  Grid { xs, ys, .. } = grid
   layers = List.filled_by(rng.between(1, 3), _ => Layer {
     strips: Frozen.of(List.filled_by(xs.size, _ => random_strip(edit rng, ys))),
     color: :usual,

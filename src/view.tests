@@ -144,7 +144,8 @@ test "a zoom closes in on the cursor's point" {
   var explorer = Explorer.new("sqrt(x)")
   _ = explorer.press(">>" + "+".repeat(30))
   grid = explorer.display.app.grid()
-  expect grid.xs.position_of(2.0) == 72 + 16 and grid.ys.position_of(2.0.sqrt()) == 40 + 11
+  expect grid.cut + grid.xs.position_of(2.0) == 72 + 16
+  expect grid.ys.position_of(2.0.sqrt()) == 40 + 11
 }
 
 test "Enter brings the cursor's point to the middle" {
@@ -415,4 +416,20 @@ test "however long the numbers get, the cursor shows and a zoom can be undone" (
     expect cursor_column(before) is not none and cursor_column(zoomed) is not none
     expect explorer.press("-".repeat(steps)).lines()[..10] == before.lines()[..10]
   }
+}
+
+test "longer numbers leave the cursor in its place, unless that's in the margin" {
+  expect cursor_column(screen_after("-1.2345678", "+".repeat(20))) == 44
+  expect cursor_column(screen_after("-1.2345678", right.repeat(10) + "+".repeat(20))) == 10
+}
+
+test "from a cursor that long numbers have pushed along, each key moves as far as usual" {
+  (key, dots, position) = each((left, -8, 8), (right, 8, 0), (".", 0, 1), (",", -1, 0), ("c", 0, 3))
+  var explorer = Explorer.new("-1.2345678\nx - 1 - 3/2^23 - 1.2345678")
+  _ = explorer.press(right.repeat(10) + "+".repeat(20))
+  before = explorer.display.app.grid()
+  _ = explorer.press(key)
+  xs = explorer.display.app.grid().xs
+  expect before.cut > 0 and xs.first == before.xs.first + dots
+  expect xs.position_of(explorer.display.app.cursor()) == position
 }

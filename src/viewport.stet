@@ -59,13 +59,15 @@ pub fn Axis.step_anchor(edit self, dots: Int) -> Bool {
 
 pub fn Axis.center_on_anchor(edit self) { @offset = 0 }
 
-// Scrolls just far enough.
-pub fn Axis.scroll_to_anchor(edit self, size: Size) { @offset = nearest_on_screen(@offset, size) }
+// Scrolls just far enough. Here and below, the lowest `cut` of the dots aren't on the screen.
+pub fn Axis.scroll_to_anchor(edit self, size: Size, cut: Size = 0) {
+  @offset = nearest_on_screen(@offset, size, cut)
+}
 
 // Moves the view, and drags the anchor along if it would leave the screen. Returns false at the
 // edge of the world.
-pub fn Axis.pan(edit self, dots: Int, size: Size) -> Bool {
-  offset = nearest_on_screen(@offset - dots, size)
+pub fn Axis.pan(edit self, dots: Int, size: Size, cut: Size = 0) -> Bool {
+  offset = nearest_on_screen(@offset - dots, size, cut)
   dragged = offset - (@offset - dots)
   anchor = if dragged == 0 { @anchor } else { F64(@anchor_dot() + dragged).ldexp(@level) }
   if not can_show(anchor, @level) { return false }
@@ -74,8 +76,8 @@ pub fn Axis.pan(edit self, dots: Int, size: Size) -> Bool {
   true
 }
 
-fn nearest_on_screen(offset: Int, size: Size) -> Int {
-  offset.clamp(-(size / 2), max(size - 1, 0) - size / 2)
+fn nearest_on_screen(offset: Int, size: Size, cut: Size) -> Int {
+  offset.clamp(cut - size / 2, max(size - 1, 0) - size / 2)
 }
 
 pub data Viewport { x: Axis = Axis.new(), y: Axis = Axis.new() }
@@ -99,6 +101,10 @@ fn Axis.zoomed(self, steps: Int) -> Axis? {
 
 // The dots that the screen has along one axis, at positions from 0 for the lowest value.
 pub data Ruler { first: Int, size: Size, level: Level }
+
+pub fn Ruler.without_first(self, dots: Size) -> Ruler {
+  Ruler { ..self, first: @first + dots, size: @size - dots }
+}
 
 pub fn Ruler.dot_width(self) -> F64 { 1.0.ldexp(@level) }
 
