@@ -433,3 +433,24 @@ test "from a cursor that long numbers have pushed along, each key moves as far a
   expect before.cut > 0 and xs.first == before.xs.first + dots
   expect xs.position_of(explorer.display.app.cursor()) == position
 }
+
+// The picture's rows, from x = 750 to the right edge, in a view that goes to about 1150.
+fn far_right_of(formula: Str) -> List<Text> {
+  screen_after(formula, "-".repeat(7) + "]".repeat(9))
+    .lines()[1..21]
+    .map(line => line.pad_end(80).char_list()[67..].map(char => "{char}").join(""))
+}
+
+test "a value that overflow has left with no bound is shaded, and not filled in" {
+  expect far_right_of("exp(x)/(1+exp(x))").all(row => row == "░".repeat(13))
+}
+
+test "overflow shades nothing that's still known, or known to be off the screen" {
+  screen = screen_after(each("1/(1+exp(x))", "exp(x)"), "-".repeat(7) + "]".repeat(9))
+  expect not screen.contains("░")
+}
+
+test "a stop that's only there because of overflow says so" {
+  expect status_after("2^x\n2^(x+1)", "c")
+    .starts_with("Possible crossing between x ≈ 1024 and 2048 (too large to work out)")
+}
