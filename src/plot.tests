@@ -130,3 +130,45 @@ test "in any view, each kind of pole has a gap, with each branch on its own side
       and not (left.ranges.is_empty() or right.ranges.is_empty())
   }
 }
+
+// Each of these passes the largest float somewhere between x = 5 and 1030.
+const huge_parts: List<Text> = ["exp(x)", "2^x", "x^400", "exp(x^2)", "floor(exp(x))"]
+
+// Any zoom along x from the first one out, with the middle a little way right of zero.
+fn random_wide_ruler(edit rng: random.Rng) -> Ruler {
+  var axis = (viewport.Viewport {}.zoomed(-rng.below(16), 0) else panic("it can't zoom")).x
+  expect axis.move_anchor(rng.float().ldexp(rng.below(12)))
+  axis.center_on_anchor()
+  axis.ruler(6)
+}
+
+test "a column with a value that overflow has lost is shaded, with no false dot" (seed: Int) {
+  var rng = random.new(seed)
+  (xs, ys) = (random_wide_ruler(edit rng), Axis.new().ruler(80))
+  (text, low, high) = [
+    ("H/(1 + H)", 0.0, 1.0),
+    ("-H/(1 + H)", -1.0, 0.0),
+    ("floor(H/(2 + H))", 0.0, 1.0),
+    ("sqrt(H/(1 + H))", 0.0, 1.0),
+    ("H * (1/(1 + H))", 0.0, 1.0),
+  ][rng.below(5)]
+
+  formula = parse(text.replace("H", "({huge_parts[rng.below(huge_parts.size)]})"))
+  for position, here in plot(formula, xs, ys) {
+    // Before the overflow, a range may be too wide, but it has a bound.
+    if enclose(formula, point(xs.value_at(position))).ranges().all(y => y.width() < infinity) {
+      continue
+    }
+
+    expect here.is_shaded
+    expect here.dots(ys).all(dot => between(low, high).has(ys.value_at(dot)))
+  }
+}
+
+test "a curve that overflows only once it's off the screen isn't shaded" (seed: Int) {
+  var rng = random.new(seed)
+  (xs, ys) = (random_wide_ruler(edit rng), Axis.new().ruler(80))
+  text = ["H", "-H", "H + x", "1/(1 + H)", "atan(H)", "H (x - 800)"][rng.below(6)]
+  formula = parse(text.replace("H", "({huge_parts[rng.below(huge_parts.size)]})"))
+  expect plot(formula, xs, ys).all(here => not here.is_shaded)
+}
