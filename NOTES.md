@@ -6,7 +6,6 @@
 - A curve that touches zero without changing sign, as x^2 does, has only a *possible* root, even where its value is exactly 0. That follows the spec's words, though a teacher may expect "confirmed".
 - A column's range can't be drawn in full where it may divide by zero, since both branches of a pole would make one line. "Never joined" wins there: the column is shaded and left empty.
 - Must a spike survive in a shaded column too? Only certain values are drawn there, so it can be missing. One a millionth wide shows beside the hole of sin(x)/x, but with 20 more terms in the formula it takes two zooms. Drawing the whole range would instead give such holes a false spike.
-- Should a range that's known to be too wide look different from a true one? Today it doesn't. floor(2x) - 2floor(x) has stray dots at -1 and 2 where both parts step, and exp(x)/(1 + exp(x)) is a solid block beyond x = 710, where floats overflow. No zoom clears either.
 
 ## What must always hold
 1. No spike is lost. Every value that a formula takes in a column is drawn, unless the column is shaded.
@@ -20,6 +19,7 @@
 ## Other rules
 - A column is one Braille dot wide, which is half a cell. A cell is shaded if either of its columns is, unless a curve or the cursor is drawn over it. If they hide all of a column's shading, it's shown under the column, in the row of numbers, and a number that it would cut into is left out.
 - Shading also marks where a formula can't be shown to be defined, as where a divisor is too small for a float. The traced formula is shaded at full height, and each other one in a band along the top and the bottom.
+- A column is also shaded where overflow leaves a value with no bound, and its range reaches the screen. It isn't if the curve is known to cover that much of the screen anyway, as exp(x) is in a column from 0 to 1000.
 - In a shaded column, only values that are certain are drawn. Those on each side of a division by zero are drawn one dot to that side, and those between two divisions in one column aren't drawn until a zoom separates them.
 - The margin widens to fit the longest number on the y axis, and the picture then starts further right. The rest of it stays in place, unless it has to scroll to keep the cursor in view.
 - Only a number with more than seven characters, that's also over a quarter of the screen's width, is shortened. It shows its sign, then …, then its last digits.

@@ -12,7 +12,8 @@ import ./viewport { Ruler }
 pub type Column =
   // The formula is defined throughout, and these ranges enclose all of its values.
   | defined(List<Interval>)
-  // It may be undefined in places. These are values that it's known to take.
+  // It may be undefined in places, or too large to work out. These are values that it's known to
+  // take.
   | patchy(List<Interval>)
   // It may divide by zero. These are values that it takes before the first such place, and after
   // the last.
@@ -51,7 +52,9 @@ pub fn examine(formula: Formula, xs: Interval, ys: Ruler) -> Column {
   }
 
   // A column isn't doubted for nothing.
-  claim if enclose(formula, xs) is :unbroken(_) { result is :defined(_) }
+  claim if enclose(formula, xs) is :unbroken(arc) and not is_unbounded_on(ys, arc.range) {
+    result is :defined(_)
+  }
 
   pieces = isolate_breaks(formula, xs)
   prove every x: Interval {
@@ -81,7 +84,11 @@ pub fn values_right_of_poles(formula: Formula, xs: Interval, ys: Ruler) -> List<
 fn summarize(formula: Formula, pieces: [Piece], ys: Ruler) -> Column {
   // One doubtful piece is enough to mark the column.
   claim (result is :divided(_, _)) == pieces.any(piece => piece.enclosure.may_divide_by_zero())
-  claim (result is :defined(_)) == pieces.all(piece => not piece.enclosure.may_be_undefined())
+  claim if pieces.any(piece => piece.enclosure.may_be_undefined()) { result is not :defined(_) }
+  claim if pieces.all(piece => not piece.enclosure.may_be_undefined() and not piece.overflows(ys)) {
+    result is :defined(_)
+  }
+
   claim every x: Interval, y: Interval {
     if takes(formula, x, y) and pieces_have(pieces, x, y) and result is :defined(ranges) {
       is_covered(y, ranges)
@@ -89,7 +96,12 @@ fn summarize(formula: Formula, pieces: [Piece], ys: Ruler) -> Column {
   }
 
   if not pieces.any(piece => piece.enclosure.may_be_undefined()) {
-    return :defined(stretches(formula, pieces, ys).map(stretch => stretch.range))
+    found = stretches(formula, pieces, ys)
+    if pieces.any(piece => piece.overflows(ys)) and found.any(stretch => stretch.is_lost) {
+      return :patchy(found.filter_map(stretch => stretch.known))
+    }
+
+    return :defined(found.map(stretch => stretch.range))
   }
 
   first = pieces.find_where(may_divide) else return :patchy(known_values(formula, pieces, ys))
@@ -101,6 +113,16 @@ fn summarize(formula: Formula, pieces: [Piece], ys: Ruler) -> Column {
 }
 
 fn may_divide(piece: Piece) -> Bool { piece.enclosure.may_divide_by_zero() }
+
+// Where a formula is defined, only overflow leaves a range without a bound.
+fn Piece.overflows(self, ys: Ruler) -> Bool {
+  @enclosure.ranges().any(range => is_unbounded_on(ys, range))
+}
+
+// Drawing this range would fill a column as far as the edge of the screen.
+pub fn is_unbounded_on(ys: Ruler, range: Interval) -> Bool {
+  not range.is_bounded() and range.overlap(ys.span()) is not none
+}
 
 fn piece_over(formula: Formula, xs: Interval) -> Piece {
   Piece { xs, enclosure: enclose(formula, xs) }
@@ -180,8 +202,9 @@ proof fn spot_is_in_a_piece(pieces: [Piece], low: F64, high: F64, x: Interval) {
 }
 
 // `range` encloses the values of a part of the column, and `known` is what's safe to draw beside an
-// undefined place. There a range may stay far too wide, as that of sin(x)/x does.
-data Stretch { range: Interval, known: Interval? }
+// undefined place. There a range may stay far too wide, as that of sin(x)/x does. It's lost if some
+// of it has no bound, and shows more than the curve is known to reach.
+data Stretch { range: Interval, known: Interval?, is_lost: Bool }
 
 spec fn stretches_have(found: [Stretch], y: Interval) -> Bool {
   any stretch in found { stretch.range.covers(y) }
@@ -213,7 +236,11 @@ fn stretches(formula: Formula, pieces: [Piece], ys: Ruler) -> List<Stretch> {
         if not run.is_empty() { runs.push(replace(edit run, [])) }
         found.append(ranges.map(range => {
           is_known = reason is :jump and range.width() <= ys.dot_width()
-          Stretch { range, known: if is_known { range } else { none } }
+          Stretch {
+            range,
+            known: if is_known { range } else { none },
+            is_lost: is_unbounded_on(ys, range),
+          }
         }))
       }
     }
@@ -258,6 +285,7 @@ fn tighten(formula: Formula, run: [Span], ys: Ruler, splits: Int) -> Stretch {
   }
 
   var range: Interval? = none, spans = copy run, budget = splits
+  var unbounded = List<Interval>()
   while not spans.is_empty() {
     // Each value is either in the range already, or in a span that's still to be looked at.
     invariant every x: Interval, y: Interval {
@@ -285,17 +313,21 @@ fn tighten(formula: Formula, run: [Span], ys: Ruler, splits: Int) -> Stretch {
         spans.push(right)
       } else {
         range = span.arc.range.hull(range else span.arc.range)
+        if is_unbounded_on(ys, span.arc.range) { unbounded.push(span.arc.range) }
       }
     }
   }
 
   whole = range else panic("a run has at least one span")
-  if reach.accounts_for(whole, ys) { return Stretch { range: whole, known: whole } }
+  if reach.accounts_for(whole, ys) {
+    return Stretch { range: whole, known: whole, is_lost: false }
+  }
 
   is_pinned_down = reach.low - reach.high <= ys.dot_width()
   Stretch {
     range: whole,
     known: if is_pinned_down { between(reach.low, reach.high) } else { none },
+    is_lost: unbounded.any(part => not reach.accounts_for(part, ys)),
   }
 }
 

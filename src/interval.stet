@@ -43,6 +43,8 @@ pub spec fn is_covered(part: Interval, ranges: [Interval]) -> Bool {
 
 pub fn Interval.is_point(self) -> Bool { @low == @high }
 
+pub fn Interval.is_bounded(self) -> Bool { @low > -infinity and @high < infinity }
+
 // This is rounded to the nearest float, so it's for choosing what to do, and not for a bound.
 pub fn Interval.width(self) -> F64 { @high - @low }
 

@@ -6,7 +6,8 @@ import ./interval { Interval, is_covered }
 import ./truth { divides_by_zero_at, is_undefined_at, takes }
 import ./viewport { Ruler }
 
-// The values to draw in one column, and whether the formula may be undefined there.
+// The values to draw in one column, and whether the formula may be undefined there, or too large to
+// work out.
 pub data Strip { ranges: List<Interval>, is_shaded: Bool }
 
 // Returns a strip for each position of `xs`.
@@ -22,7 +23,8 @@ pub fn plot(formula: Formula, xs: Ruler, ys: Ruler) -> List<Strip> {
     }
   }
 
-  // Each undefined place is shaded, and a column that's known to be unbroken isn't.
+  // Each undefined place is shaded, and a column that's known to be unbroken isn't, unless overflow
+  // leaves it no bound on the screen.
   claim every at, here in result {
     every x: Interval {
       if xs.span_at(at).covers(x) and is_undefined_at(formula, x) { here.is_shaded }
@@ -30,7 +32,10 @@ pub fn plot(formula: Formula, xs: Ruler, ys: Ruler) -> List<Strip> {
   }
 
   claim every at, here in result {
-    if enclose(formula, xs.span_at(at)) returns :unbroken(_) { not here.is_shaded }
+    if enclose(formula, xs.span_at(at)) returns :unbroken(arc)
+        and not column.is_unbounded_on(ys, arc.range) {
+      not here.is_shaded
+    }
   }
 
   // The curve is never joined across a division by zero.
