@@ -109,4 +109,5 @@ test "ranges are merged where they overlap, and then where they're nearest" {
 
 test "the longest formula fits on the stack" {
   expect value_at(parse("x".repeat(10_000)), 1.0) == point(1.0)
+  expect not sample_at(parse("x".repeat(10_000)), 1.0).is_blurred
 }

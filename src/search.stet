@@ -141,7 +141,7 @@ fn judge_run(formula: Formula, run: Interval, searched: Interval, dot_width: F64
   claim result.is_about(formula) and result.stretch.covers(run) and searched.covers(result.stretch)
 
   narrowest = judge(formula, run)
-  if narrowest.verdict is not :possible(:unclear_sign) { return narrowest }
+  if narrowest.verdict is not :possible(:unclear_sign | :too_large) { return narrowest }
 
   low = nearest_with_sign(formula, run.low, searched.low, dot_width)
   high = nearest_with_sign(formula, run.high, searched.high, dot_width)

@@ -167,3 +167,18 @@ test "in any view, the true sign changes at a confirmed root, and not before it"
     if enclose(sample, piece) is :unbroken(_) { expect true_sign(sample, piece.high) != -first }
   }
 }
+
+test "whatever overflows, and whatever is done with it, that's the reason for the stop" {
+  huge = each("exp(x + 700)", "2^(x + 1000)", "(x + 1)^400", "exp(720 - (x - 9)^2)")
+  text = each(
+    "H - 2H",
+    "H/(1 + H) - 2",
+    "1/(1 + H) - 0",
+    "atan(H/(1 + H)) - 1.5",
+    "floor(H/(2 + H)) - 3",
+    "sqrt(2H - H) - 1e-99",
+  )
+  search = Search { xs: between(0.0, 30.0), direction: :right, dot_width: 0.125 }
+  expect next_root(parse(text.replace("H", "({huge})")), search).candidate is some(found)
+    and found.verdict == :possible(:too_large)
+}

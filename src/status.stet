@@ -76,6 +76,7 @@ table explain(doubt: Doubt) -> Str {
   :may_break    => "the curve may break"
   :same_sign    => "no change of sign"
   :unclear_sign => "too close to tell"
+  :too_large    => "too large to work out"
 }
 
 fn describe_place(app: App, stop: Stop) -> Text {

@@ -9,6 +9,7 @@ pub type Doubt =
   | may_break     // The sign could change by a jump, or across an undefined place.
   | same_sign     // The curve may touch zero, dip through it twice or just miss it.
   | unclear_sign  // At an end of the stretch, the value is within rounding of zero.
+  | too_large     // Only overflow keeps the value from being told apart from zero.
 
 pub type Verdict = confirmed | possible(Doubt)
 
@@ -19,7 +20,9 @@ pub fn judge(formula: Formula, stretch: Interval) -> Candidate {
   claim (result.verdict is :confirmed) == crosses_zero(formula, stretch)
   claim result.is_about(formula)
 
-  Candidate { stretch, verdict: verdict_on(formula, stretch) }
+  verdict = verdict_on(formula, stretch)
+  is_too_large = verdict is :possible(_) and is_only_overflow(formula, stretch)
+  Candidate { stretch, verdict: if is_too_large { :possible(:too_large) } else { verdict } }
 }
 
 // It's confirmed exactly if this formula's sign changes over its stretch, without a break.
@@ -41,6 +44,22 @@ fn verdict_on(formula: Formula, stretch: Interval) -> Verdict {
   first = sign_at(formula, stretch.low) else return :possible(:unclear_sign)
   last = sign_at(formula, stretch.high) else return :possible(:unclear_sign)
   if first == last { :possible(:same_sign) } else { :confirmed }
+}
+
+// This only chooses the reason, so samples will do. They crowd toward the ends, where a long
+// stretch of overflow may run on from a short one that has another cause.
+fn is_only_overflow(formula: Formula, stretch: Interval) -> Bool {
+  near_low = List.filled_by(16, n => 0.5.powi(n + 1)) + [0.0]
+  var has_overflow = false
+  for fraction in near_low + near_low.map(part => 1.0 - part) {
+    sample = enclosure.sample_at(formula, stretch.at(fraction))
+    if sample.value.may_be_zero() {
+      if not sample.is_blurred { return false }
+      has_overflow = true
+    }
+  }
+
+  has_overflow
 }
 
 pub type Sign = negative | positive

@@ -455,24 +455,6 @@ test "a stop that's only there because of overflow says so" {
     .starts_with("Possible crossing between x ≈ 1024 and 2048 (too large to work out)")
 }
 
-test "whatever overflows, and whatever is done with it, that's the reason for the stop" {
-  set_time_limit(120s)
-  huge = each("exp(x + 700)", "2^(x + 1000)", "(x + 1)^400", "exp(720 - (x - 9)^2)")
-  (formulas, key) = each(
-    ("H\n2H", "c"),
-    ("H/(1 + H)\n2", "c"),
-    ("1/(1 + H)\n0", "c"),
-    ("atan(H/(1 + H)) - 1.5", "r"),
-    ("floor(H/(2 + H)) - 3", "r"),
-    ("sqrt(2H - H) - 1e-99", "r"),
-  )
-
-  // A short search will do.
-  var explorer = Explorer.new(formulas.replace("H", "({huge})"), (120, 5))
-  explorer.zoom_x(5)
-  expect explorer.press(key).contains("(too large to work out)")
-}
-
 test "a stop that would be there without overflow keeps its own reason" {
   (formulas, key, reason) = each(
     ("(x - 800.1)^2 exp(x)", "r", "no change of sign"),
