@@ -469,3 +469,21 @@ test "a change of sign is still confirmed where there's overflow" {
   formula = each("(x - 800) exp(x)", "exp(720 - (x - 9.1)^2) - exp(720 - (x - 8.9)^2)")
   expect status_after(formula, "r").starts_with("Confirmed root")
 }
+
+test "a curve doesn't cross its own shifted copy" {
+  var explorer = Explorer.new(
+    each("2^x\n2^x+1", "tan(x)\ntan(x)+1", "1/x\n1/x-3", "y = 2^x - 1\ng(x) = 1 + 2^x")
+  )
+  for _ in 0..5 { expect explorer.press("c").contains("No crossing ahead") }
+}
+
+test "a shifted copy doesn't get in the way of a real crossing" {
+  formulas = "2^x\n1+2^x\nx+3"
+  expect status_after(formulas, "c").starts_with("Confirmed crossing at x ≈ 2.4449075546, ")
+  expect status_after(formulas, "c").ends_with(" with x+3")
+  expect status_after(formulas, "cc").starts_with("No crossing ahead")
+}
+
+test "two ways of writing one curve still have a possible crossing" {
+  expect status_after("2^x+1\n1+2^x", "c").starts_with("Possible crossing")
+}
