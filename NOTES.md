@@ -38,6 +38,7 @@
 - If zooming in has spread a stop more than a sixteenth of a dot ahead of the cursor, the next jump searches it again, and so may stop there once more.
 - The cursor rests on the roundest number in a stop, unless that would take it past a crossing with another curve. Anything within a millionth of a dot is under the cursor, and hasn't been passed.
 - A stop is "too large to work out" if overflow is the only cause that's found in it. One that begins with rounding and runs on into overflow keeps its first reason, and a change of sign is still confirmed.
+- Two formulas have no crossing if they have the same terms in the same order, apart from plain numbers that are added or subtracted and total differently. pi and e count as plain numbers, but 1/2 doesn't. Totals that differ by less than rounding count as the same.
 - A hole where the top is also zero, as in sin(x)/x, is a possible root.
 - The arrows leave the cursor where it is, until the edge of the screen pushes it along.
 - Zooming stops where floats couldn't tell the dots apart. A key that's refused there does nothing, and needs no undoing.

@@ -8,6 +8,7 @@ import ./graph { Dots, Grid }
 import ./plot { Strip }
 import ./search { Direction }
 import ./sheet { Curve, Curves }
+import ./shift { gap_between }
 import ./trail { Jump, Partner, Stop, Target, Trail }
 import ./viewport { Viewport }
 
@@ -72,7 +73,7 @@ pub spec fn difference(curves: [Curve], traced: Size, partner: Partner) -> Formu
   own = try curves.get(traced)
   match partner {
     :axis => own.formula
-    :curve(other) => :combine(:subtract, own.formula, (try curves.get(other)).formula)
+    :curve(other) => gap_between(own.formula, (try curves.get(other)).formula)
   }
 }
 
@@ -254,7 +255,7 @@ fn App.targets(self, quarry: Quarry) -> List<Target> {
     :root => [Target { partner: :axis, difference: @formula() }]
     :crossing => @others_drawn().map(other => Target {
       partner: :curve(other),
-      difference: :combine(:subtract, @formula(), @curves[other].formula),
+      difference: gap_between(@formula(), @curves[other].formula),
     })
   }
 }

@@ -64,7 +64,7 @@ pub fn has_digits(value: F64, digits: Str) -> Bool {
   scaled == scaled.floor() and significant(value.to_fixed(100)) == significant(digits)
 }
 
-fn significant(digits: Str) -> Text { digits.replace(".", "").trim_chars("0") }
+pub fn significant(digits: Str) -> Text { digits.replace(".", "").trim_chars("0") }
 
 // Returns the multiples of 1, 2 or 5 times a power of ten in `span`, at least `min_step` apart.
 pub fn ticks(span: Interval, min_step: F64) -> List<F64> {

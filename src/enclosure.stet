@@ -55,7 +55,8 @@ pub fn enclose(formula: Formula, xs: Interval) -> Enclosure {
 
   match formula {
     :x => :unbroken(Arc { range: xs, slope: point(1.0), middle: point(xs.middle()) })
-    :number(value) => :unbroken(Arc { range: value, slope: point(0.0), middle: value })
+    :number(value) | :rounded(value, _) =>
+      :unbroken(Arc { range: value, slope: point(0.0), middle: value })
     :negate(inner) => negate(enclose(inner, xs))
     :call(function, argument) => call(function, enclose(argument, xs))
     :combine(operator, a, b) => combine(operator, enclose(a, xs), enclose(b, xs), xs)
@@ -68,7 +69,10 @@ pub data Sample { value: Enclosure, is_blurred: Bool }
 // Works out the value at x as `enclose` does, and follows what overflow does to it on the way.
 pub fn sample_at(formula: Formula, x: F64) -> Sample {
   match formula {
-    :x | :number(_) => Sample { value: enclose(formula, point(x)), is_blurred: false }
+    :x | :number(_) | :rounded(_, _) => Sample {
+      value: enclose(formula, point(x)),
+      is_blurred: false,
+    }
     :negate(inner) => {
       part = sample_at(inner, x)
       Sample { value: negate(part.value), is_blurred: part.is_blurred }
@@ -110,7 +114,7 @@ fn Enclosure.spread(self) -> F64 {
 // Somewhere in the formula is a division, a power or a tangent whose operands may give it a pole.
 fn has_zero_divisor(formula: Formula, xs: Interval) -> Bool {
   match formula {
-    :x | :number(_) => false
+    :x | :number(_) | :rounded(_, _) => false
     :negate(inner) => has_zero_divisor(inner, xs)
     :call(function, inner) =>
       has_zero_divisor(inner, xs) or (function is :tan and enclose(inner, xs).may_be_right_angle())
@@ -125,7 +129,7 @@ fn has_zero_divisor(formula: Formula, xs: Interval) -> Bool {
 // number to a power that may not be whole.
 fn leaves_domain(formula: Formula, xs: Interval) -> Bool {
   match formula {
-    :x | :number(_) => false
+    :x | :number(_) | :rounded(_, _) => false
     :negate(inner) => leaves_domain(inner, xs)
     :call(function, inner) => leaves_domain(inner, xs) or enclose(inner, xs).may_leave(function)
     :combine(operator, a, b) => leaves_domain(a, xs)

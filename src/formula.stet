@@ -7,7 +7,9 @@ import ./operators { Operator }
 
 pub type Formula =
   | x
-  | number(Interval)  // This encloses the number that was written, since 0.1 isn't a float.
+  | number(Interval)
+  // A number that isn't a float, such as 0.1. The text tells it from others in the same range.
+  | rounded(Interval, Text)
   | negate(Formula)
   | call(Function, Formula)
   | combine(Operator, Formula, Formula)
@@ -15,7 +17,7 @@ pub type Formula =
 // How many numbers, names and operators it has, which is about what it costs to evaluate.
 pub fn Formula.size(self) -> Int {
   match self {
-    :x | :number(_) => 1
+    :x | :number(_) | :rounded(_, _) => 1
     :negate(inner) | :call(_, inner) => 1 + inner.size()
     :combine(_, a, b) => 1 + a.size() + b.size()
   }
@@ -147,7 +149,7 @@ fn parse_factor(edit input: Scanner) -> Formula {
 fn parse_atom(edit input: Scanner) -> Formula {
   next = input.skip_to_token()
   if input.eat("(") { return parse_bracketed(edit input) }
-  if next is some('0'..='9' | '.') { return :number(parse_number(edit input)) }
+  if next is some('0'..='9' | '.') { return parse_number(edit input) }
 
   // Names may run together, as in xsin(x). Functions go first, so that exp isn't read as e, x, p.
   if eat_function(edit input) is some(function) {
@@ -156,8 +158,8 @@ fn parse_atom(edit input: Scanner) -> Formula {
   }
 
   if input.eat("x") { return :x }
-  if input.eat("pi") or input.eat("π") { return :number(interval.pi) }
-  if input.eat("e") { return :number(interval.around(1.0.exp())) }
+  if input.eat("pi") or input.eat("π") { return :rounded(interval.pi, "pi") }
+  if input.eat("e") { return :rounded(interval.around(1.0.exp()), "e") }
 
   start = input.offset()
   name = input.eat_while(letters)
@@ -172,7 +174,7 @@ fn parse_bracketed(edit input: Scanner) -> Formula {
   inner
 }
 
-fn parse_number(edit input: Scanner) -> Interval {
+fn parse_number(edit input: Scanner) -> Formula {
   start = input.offset()
   input.skip_while(digits)
   if input.eat(".") { input.skip_while(digits) }
@@ -187,5 +189,9 @@ fn parse_number(edit input: Scanner) -> Interval {
 
   nearest = input.text_since(start).to_float()
     else fail input.error_at(start, "this isn't a number, or is too large")
-  if decimal.has_digits(nearest, mantissa) { point(nearest) } else { interval.around(nearest) }
+  if decimal.has_digits(nearest, mantissa) { return :number(point(nearest)) }
+
+  // The range settles the exponent, unless the number is too small for a float.
+  text = if nearest == 0.0 { Text(input.text_since(start)) } else { decimal.significant(mantissa) }
+  :rounded(interval.around(nearest), text)
 }

@@ -58,15 +58,16 @@ test "a number is exact only if it's a float" {
   expect parse(each("0.375", ".3750", "375e-3", "00.0375E+1")) == :number(point(0.375))
   expect parse("0.0") == :number(point(0.0))
   expect parse("1e20") == :number(point(1e20))
-  expect parse("0.1") == :number(interval.around(0.1))
-  expect parse("1.00000000000000000001") == :number(interval.around(1.0))
-  expect parse("9007199254740993") == :number(interval.around(9007199254740992.0))
-  expect parse("1e-999") == :number(interval.around(0.0))
+  expect parse("0.1") == :rounded(interval.around(0.1), "1")
+  expect parse("1.00000000000000000001") == :rounded(interval.around(1.0), "100000000000000000001")
+  expect parse("9007199254740993")
+    == :rounded(interval.around(9007199254740992.0), "9007199254740993")
+  expect parse("1e-999") == :rounded(interval.around(0.0), "1e-999")
 }
 
 test "the constants are enclosed" {
-  expect parse("pi") is :number(range) and range.low == 3.141592653589793 < range.high
-  expect parse("e") is :number(range) and range.low < 2.718281828459045 < range.high
+  expect parse("pi") is :rounded(range, _) and range.low == 3.141592653589793 < range.high
+  expect parse("e") is :rounded(range, _) and range.low < 2.718281828459045 < range.high
 }
 
 test "a mistake is reported where it is" {

@@ -71,7 +71,7 @@ pub fn moved_to(formula: Formula, origin: F64, dot_width: F64) -> Formula {
 fn with_x_as(formula: Formula, x: Formula) -> Formula {
   match formula {
     :x => x
-    :number(_) => formula
+    :number(_) | :rounded(_, _) => formula
     :negate(inner) => :negate(with_x_as(inner, x))
     :call(function, inner) => :call(function, with_x_as(inner, x))
     :combine(operator, a, b) => :combine(operator, with_x_as(a, x), with_x_as(b, x))
@@ -88,7 +88,7 @@ pub fn may_hold(range: Interval, value: Real) -> Bool {
 pub fn evaluate(formula: Formula, x: F64) -> Truth {
   match formula {
     :x => :value(Real(x))
-    :number(range) => :value(Real(range.middle()))
+    :number(range) | :rounded(range, _) => :value(Real(range.middle()))
     :negate(inner) => evaluate(:combine(:subtract, :number(point(0.0)), inner), x)
     :call(function, inner) => {
       argument = evaluate(inner, x)
