@@ -73,7 +73,11 @@ pub spec fn difference(curves: [Curve], traced: Size, partner: Partner) -> Formu
   own = try curves.get(traced)
   match partner {
     :axis => own.formula
-    :curve(other) => gap_between(own.formula, (try curves.get(other)).formula)
+    :curve(other) => {
+      theirs = try curves.get(other)
+      if not (gap_between(own.formula, theirs.formula) returns _) { return none }
+      gap_between(own.formula, theirs.formula)
+    }
   }
 }
 
@@ -253,10 +257,18 @@ fn App.targets(self, quarry: Quarry) -> List<Target> {
 
   match quarry {
     :root => [Target { partner: :axis, difference: @formula() }]
-    :crossing => @others_drawn().map(other => Target {
-      partner: :curve(other),
-      difference: gap_between(@formula(), @curves[other].formula),
-    })
+    :crossing => {
+      others = @others_drawn()
+      found = others.map(other => Target {
+        partner: :curve(other),
+        difference: gap_between(@formula(), @curves[other].formula),
+      })
+
+      prove found.size == others.size
+        and every at, other in others { found[at].partner == :curve(other) }
+      prove every other: Size { @seeks(quarry, :curve(other)) == others.has(other) }
+      found
+    }
   }
 }
 

@@ -65,6 +65,10 @@ pub fn examine(formula: Formula, xs: Interval, ys: Ruler) -> Column {
     spot_is_in_a_piece(pieces, xs.low, xs.high, x)
   }
 
+  prove if enclose(formula, xs) is :unbroken(arc) and not is_unbounded_on(ys, arc.range) {
+    identical(pieces[0].enclosure, enclose(formula, xs)) and not pieces[0].overflows(ys)
+  }
+
   summarize(formula, pieces, ys)
 }
 
