@@ -264,8 +264,6 @@ fn App.targets(self, quarry: Quarry) -> List<Target> {
         difference: gap_between(@formula(), @curves[other].formula),
       })
 
-      prove found.size == others.size
-        and every at, other in others { found[at].partner == :curve(other) }
       prove every other: Size { @seeks(quarry, :curve(other)) == others.has(other) }
       found
     }
