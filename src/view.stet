@@ -144,9 +144,9 @@ fn help(edit app: App) {
   ui.dialog("help", "Keys", width: :fixed(68), () => {
     for (keys, meaning) in help_rows { ui.label(" {keys.pad_end(8)}{meaning}") }
     ui.label("")
-    ui.label(" ░ marks where a formula is undefined, or may be, or is too large")
-    ui.label(" to work out. That's at full height for the traced one, and along")
-    ui.label(" the edges for the others.")
+    ui.label(" ░ marks where a formula is undefined, or may be, or is too")
+    ui.label(" large to work out. That's at full height for the traced one,")
+    ui.label(" and along the edges for the others.")
     ui.label(" Esc closes this.", style: Style { dim: true })
     if ui.is_pressed(:escape) or is_typed('?') { app.shows_help = false }
     if is_typed('q') { ui.quit() }

@@ -230,6 +230,7 @@ test "two roots that were one stop are both visited once a zoom has set them apa
 
 test "? shows the keys, and Esc or ? closes them" {
   expect screen_after("x", "?").contains("stretch and squash")
+  expect not screen_after("x", "?").contains("…")
   expect screen_after("x", "?r+" + each("?", "\x1b")) == screen_after("x", "")
 }
 
