@@ -1,11 +1,7 @@
 # Notes
 
 ## Open questions about the spec
-- The spec doesn't say how a file of formulas is written. It's one formula in x on each line, as a teacher would write it on the board.
-- "A crossing with another curve" doesn't say which curve. It's the nearest crossing with any other curve that's drawn.
-- A curve that touches zero without changing sign, as x^2 does, has only a *possible* root, even where its value is exactly 0. That follows the spec's words, though a teacher may expect "confirmed".
-- A column's range can't be drawn in full where it may divide by zero, since both branches of a pole would make one line. "Never joined" wins there: the column is shaded and left empty.
-- Must a spike survive in a shaded column too? Only certain values are drawn there, so it can be missing. One a millionth wide shows beside the hole of sin(x)/x, but with 20 more terms in the formula it takes two zooms. Drawing the whole range would instead give such holes a false spike.
+- Should a held r or c catch up as quickly as a held arrow? Each press still makes its own search, since every key counts. That's usually instant, but 30 presses of c on 2^x and 2^(x+1) take about 4 seconds.
 
 ## What must always hold
 1. No spike is lost. Every value that a formula takes in a column is drawn, unless the column is shaded.
@@ -20,6 +16,7 @@
 - A column is one Braille dot wide, which is half a cell. A cell is shaded if either of its columns is, unless a curve or the cursor is drawn over it. If they hide all of a column's shading, it's shown under the column, in the row of numbers, and a number that it would cut into is left out.
 - Shading also marks where a formula can't be shown to be defined, as where a divisor is too small for a float. The traced formula is shaded at full height, and each other one in a band along the top and the bottom.
 - A column is also shaded where overflow leaves a value with no bound, and its range reaches the screen. It isn't if the curve is known to cover that much of the screen anyway, as exp(x) is in a column from 0 to 1000.
+- A column that may divide by zero is shaded and left empty, since both branches of a pole would make one line.
 - In a shaded column, only values that are certain are drawn. Those on each side of a division by zero are drawn one dot to that side, and those between two divisions in one column aren't drawn until a zoom separates them.
 - The margin widens to fit the longest number on the y axis, and the picture then starts further right. The rest of it stays in place, unless it has to scroll to keep the cursor in view.
 - Only a number with more than seven characters, that's also over a quarter of the screen's width, is shortened. It shows its sign, then …, then its last digits.
@@ -31,6 +28,8 @@
 - Equations aren't graphed. Apart from y, a label can't be just x, y and functions run together, so x = 3 and xy = 1 are mistakes. Any other word is a label, even ax in ax = 3.
 - A line may end in any of Unicode's ways, such as LF, CR LF or a lone CR.
 - A formula has at most 10,000 characters and 200 levels of nesting, which keeps it within the stack.
+- c goes to the nearest crossing with any other curve that's drawn.
+- A curve that touches zero without changing sign, as x^2 does, has only a possible root, even where its value is exactly 0.
 - A root or a crossing right under the cursor is the first one found. Where three curves meet, the cursor stops once for each of the other two.
 - One key searches about 16,000 dots ahead, or less if that's hard. It then says how far it got, and the next goes on from there. A search also ends where floats couldn't tell the dots apart, and then says to zoom out.
 - A stretch of zeros is one stop. So are candidates within a sixteenth of a dot of each other, apart from simple roots, which are each a stop. A wide stop is reported with both of its ends.
@@ -41,7 +40,7 @@
 - Two formulas have no crossing if they have the same terms in the same order, apart from plain numbers that are added or subtracted and total differently. pi and e count as plain numbers, but 1/2 doesn't. Totals that differ by less than rounding count as the same.
 - A hole where the top is also zero, as in sin(x)/x, is a possible root.
 - The arrows leave the cursor where it is, until the edge of the screen pushes it along.
-- Zooming stops where floats couldn't tell the dots apart. A key that's refused there does nothing, and needs no undoing.
-- Keys that pile up behind a slow move all count, in order, and only the screen after the last of them is drawn. Each r or c among them still makes its own search.
+- Zooming stops where floats couldn't tell the dots apart. A key that's refused there does nothing, and doesn't count, so it needs no undoing.
+- Keys that pile up behind a slow move all count, in order, and only the screen after the last of them is drawn.
 - Alt with a key counts as Esc and then that key. Esc with [ right behind it can't be told from the start of an arrow key, and is taken for one.
 - The exit code is 1 if the file or the terminal can't be used, 2 for a wrong command line, and 130 after Ctrl-C.

@@ -1,6 +1,6 @@
 # Function Graph Explorer
 
-A terminal graph viewer that works out a range of values for every column of dots, by interval arithmetic. Places where a formula is undefined are shaded ░, a spike a millionth wide still shows anywhere else, and a cursor jumps to roots and crossings.
+A terminal graph viewer that works out a range of values for every column of dots, by interval arithmetic. Places where a formula is undefined, or too large to work out, are shaded ░, a spike a millionth wide still shows anywhere else, and a cursor jumps to roots and crossings.
 
     stet build -o tmp/graphs
     tmp/graphs lesson.txt
@@ -32,20 +32,28 @@ There are `+ - * / ^`, `pi`, `e`, numbers such as `1.5e-3`, and the functions `s
 | `o` | Draw only this curve, or all of them again |
 | `?` `q` | Help, and quit |
 
-A root is **confirmed** where the sign changes over an unbroken stretch. Any other candidate is **possible**, and the status line says why: the curve may only touch zero, it may break there, or it's too close to tell.
+A root is **confirmed** where the sign changes over an unbroken stretch. Any other candidate is **possible**, and the status line says why: the curve may only touch zero, it may break there, it's too close to tell, or it's too large to work out.
+
+A curve doesn't cross a copy of itself that's been moved up or down, such as `2^x` and `2^x + 1`. The two have to be written alike, apart from plain numbers that are added or subtracted at the front or the end.
+
+## Limits
+- Other pairs of curves may still give possible crossings that aren't real, where they come very close, grow very large or share a pole. `1/x` and `2/x` get one at 0.
+- A narrow spike may be missing from a shaded column, where only values that are certain are drawn. Zoom in to move it clear of the shading.
+- A curve may be drawn with dots that aren't on it. `floor(2x) - 2floor(x)` is only ever 0 or 1, but has stray dots at -1 and 2, where both of its parts step.
+- A very long formula moves slowly. A sum of 100 step functions takes a few seconds for each move in a large window. Keys that you press meanwhile all count, and the screen then skips to where they lead.
 
 ## What's proved
 These are about calls that return. The prover has no real numbers, so those about formulas take the ranges and slopes that the interval arithmetic gives as true. src/truth.stet says exactly what a value, a root and a pole then mean. They cover the numbers between two floats too.
 
 **Drawing**
 - Every value that a formula takes in a column gets its dot, unless it's off the screen or the column is shaded.
-- Wherever a part of a formula is outside its domain or at a pole, the column is shaded. A column that's found unbroken isn't.
+- Wherever a part of a formula is outside its domain or at a pole, the column is shaded. A column that's found unbroken isn't, unless its range has overflowed and reaches the screen.
 - A column gets no dot of a curve that has a pole there, whether from `/`, `tan` or a negative power. What's picked from each side of the pole goes to the neighbor on that side.
 - A column of cells has all the dots of its curves and no others. It shows ░ exactly when one of them is shaded there, whatever is drawn over it.
 - A saved plot is never out of date.
 
 **The cursor**
-- A jump to a root passes no root by more than a millionth of a dot. A jump to a crossing likewise passes none with any curve that's drawn. When a jump finds nothing, it has overlooked nothing as far as it searched. That holds after any turns, zooms and changes of curve.
+- A jump to a root passes no root by more than a millionth of a dot. A jump to a crossing likewise passes none with any curve that's drawn, unless that curve was taken for a shifted copy. Recognizing those is only tested. When a jump finds nothing, it has overlooked nothing as far as it searched. That holds after any turns, zooms and changes of curve.
 - The only exceptions are roots and crossings inside the stop that the cursor goes to, or inside one that it has already been to. An earlier stop no longer counts if the cursor turns back outside it, and nor does a root in it that zooming in has put more than a sixteenth of a dot ahead.
 - The status line says "Confirmed" exactly when it reports a stop over which the traced formula, or its difference from the other curve, is found unbroken, with its two ends strictly on opposite sides of zero. It calls any other stop "Possible". The cursor is inside the stop.
 - A message that a jump found nothing is gone once the cursor, the zoom along x or the choice of curves changes.
@@ -57,10 +65,12 @@ These are about calls that return. The prover has no real numbers, so those abou
 ## What's only tested
 - That the ranges and slopes enclose the true ones, and that a stretch found unbroken is. Arithmetic is tested against exact big integers, and whole formulas against a 160-bit reference that shares no arithmetic with the program, on random inputs in random views. This relies on the library's `sin`, `exp` and the rest being within two floats of the truth.
 - That a curve is no thicker than it has to be, and which values are picked to draw in a shaded column or beside a pole.
+- That a value which overflow has left with no bound is shaded and not filled in, and that a curve which only overflows after leaving the screen isn't shaded.
+- That formulas which are taken for shifted copies never meet, and that those which are written as copies are taken for them.
 - That a search gets anywhere, that its stops are narrow, and that the cursor doesn't stop twice at one root. Also that a stop reaches far enough to show a change of sign, without which a true root is only called possible.
-- That neighboring columns share their edges, that the right curves are handed to the painter, and that its cells become the right characters. Also that the whole screen is the same after zooming in and out.
-- The rest of the status line: its numbers, its advice, and the name of the other curve.
-- Reading formulas, and the keys.
+- That neighboring columns share their edges, that the right curves are handed to the painter, and that its cells become the right characters. Also that the numbers on the y axis are whole and hide nothing, and that the whole screen is the same after zooming in and out.
+- The rest of the status line: its numbers, its advice, its reason for a doubt, and the name of the other curve.
+- Reading formulas, and the keys. Also that the screen catches up with the keys, soon after the last one, and is the same however fast they came.
 
 As it runs, the program checks that each range has its ends in order, and that two ranges for the same value overlap. It isn't proved never to panic.
 
@@ -71,6 +81,7 @@ As it runs, the program checks that each range has its ends in order, and that t
 | formula, sheet | Reading a formula, and a file of them |
 | enclosure | The ranges of a whole formula over an interval |
 | column, plot, graph | Subdividing a column, choosing what to draw, and painting it |
+| shift | Recognizing a curve that's only been moved up or down |
 | verdict, search, trail | Confirming a root, finding the next one, and going from one to another |
 | viewport, app | The view, and the rest of the state |
 | view, status, decimal, main | The screen and its keys |
