@@ -91,6 +91,7 @@ pub fn sample_at(formula: Formula, x: F64) -> Sample {
   }
 }
 
+// Whether it passes overflow on to what's made of it: its own, or that of a part.
 fn Sample.blurs(self) -> Bool {
   @is_blurred or (@value.spread() == infinity and not @value.may_be_undefined())
 }
