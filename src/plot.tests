@@ -79,11 +79,21 @@ test "every value is drawn, and every undefined place is shaded" (seed: Int) {
     for step in 0..=8 {
       x = xs.span_at(position).at(F64(step) / 8.0)
       if samples.evaluate(sample, x) is :undefined { expect here.is_shaded }
-      if enclosure.value_at(sample, x) is some(y) and ys.span().covers(y) and not here.is_shaded {
+
+      // A value on the screen's very edge may belong to the dot that's beyond it.
+      if enclosure.value_at(sample, x) is some(y)
+          and ys.span().low < y.low
+          and y.high < ys.span().high
+          and not here.is_shaded {
         expect here.dots(ys).any(dot => ys.span_at(dot).overlap(y) is not none)
       }
     }
   }
+}
+
+test "a line that leaves the screen at the corner of a dot is drawn up to there" {
+  (xs, ys) = (Axis.new().ruler(4), Axis.new().ruler(40))
+  expect plot(parse("2.5 + x"), xs, ys).map(here => here.dots(ys)) == [[38], [39], [], []]
 }
 
 test "in any view, every true value is drawn, and every undefined place is shaded" (seed: Int) {
