@@ -17,7 +17,7 @@
 - Shading also marks where a formula can't be shown to be defined, as where a divisor is too small for a float. The traced formula is shaded at full height, and each other one in a band along the top and the bottom.
 - A column is also shaded where overflow leaves a value with no bound, and its range reaches the screen. It isn't if the curve is known to cover that much of the screen anyway, as exp(x) is in a column from 0 to 1000.
 - A column that may divide by zero is shaded and left empty, since both branches of a pole would make one line.
-- In a shaded column, only values that are certain are drawn. Those on each side of a division by zero are drawn one dot to that side, and those between two divisions in one column aren't drawn until a zoom separates them.
+- In a shaded column, only values that are certain are drawn, apart from a step's stray dots. Those on each side of a division by zero are drawn one dot to that side, and those between two divisions in one column aren't drawn until a zoom separates them.
 - The margin widens to fit the longest number on the y axis, and the picture then starts further right. The rest of it stays in place, unless it has to scroll to keep the cursor in view.
 - Only a number with more than seven characters, that's also over a quarter of the screen's width, is shortened. It shows its sign, then …, then its last digits.
 - A step, as in floor(x), is neither joined nor shaded.

@@ -38,7 +38,7 @@ A curve doesn't cross a copy of itself that's been moved up or down, such as `2^
 
 ## Limits
 - Other pairs of curves may still give possible crossings that aren't real, where they come very close, grow very large or share a pole. `1/x` and `2/x` get one at 0.
-- A narrow spike may be missing from a shaded column, where only values that are certain are drawn. Zoom in to move it clear of the shading.
+- A narrow spike may be missing from a shaded column. Zoom in to move it clear of the shading.
 - A curve may be drawn with dots that aren't on it. `floor(2x) - 2floor(x)` is only ever 0 or 1, but has stray dots at -1 and 2, where both of its parts step.
 - A very long formula moves slowly. A sum of 100 step functions takes a few seconds for each move in a large window. Keys that you press meanwhile all count, and the screen then skips to where they lead.
 

@@ -152,6 +152,10 @@ fn random_wide_ruler(edit rng: random.Rng) -> Ruler {
   axis.ruler(6)
 }
 
+fn has_bound_at(formula: Formula, x: F64) -> Bool {
+  enclose(formula, point(x)).ranges().all(y => y.width() < infinity)
+}
+
 test "a column with a value that overflow has lost is shaded, with no false dot" (seed: Int) {
   var rng = random.new(seed)
   (xs, ys) = (random_wide_ruler(edit rng), Axis.new().ruler(80))
@@ -166,13 +170,24 @@ test "a column with a value that overflow has lost is shaded, with no false dot"
   formula = parse(text.replace("H", "({huge_parts[rng.below(huge_parts.size)]})"))
   for position, here in plot(formula, xs, ys) {
     // Before the overflow, a range may be too wide, but it has a bound.
-    if enclose(formula, point(xs.value_at(position))).ranges().all(y => y.width() < infinity) {
-      continue
-    }
+    if has_bound_at(formula, xs.value_at(position)) { continue }
 
+    // So a step may leave stray dots in the column where the overflow begins.
+    span = xs.span_at(position)
+    may_stray =
+      text.starts_with("floor") and [span.low, span.high].any(x => has_bound_at(formula, x))
     expect here.is_shaded
-    expect here.dots(ys).all(dot => between(low, high).has(ys.value_at(dot)))
+    for y in here.dots(ys).map(dot => ys.value_at(dot)) {
+      expect between(low, high).has(y) or (may_stray and y == y.floor())
+    }
   }
+}
+
+test "where overflow begins among steps, the column is shaded and isn't filled" {
+  axis = (viewport.Viewport {}.zoomed(-4, 0) else panic("it can't zoom")).x
+  (xs, ys) = (axis.ruler(7), Axis.new().ruler(80))
+  from_5_to_7 = plot(parse("floor(x^400/(2 + x^400))"), xs, ys)[6]
+  expect from_5_to_7.is_shaded and from_5_to_7.ranges.all(range => range.is_point())
 }
 
 test "a curve that overflows only once it's off the screen isn't shaded" (seed: Int) {
