@@ -1,7 +1,7 @@
 # Notes
 
 ## Open questions about the spec
-- Should a held r or c catch up as quickly as a held arrow? Each press still makes its own search, since every key counts. That's usually instant, but 30 presses of c on 2^x and 2^(x+1) take about 4 seconds.
+None.
 
 ## What must always hold
 1. No spike is lost. Every value that a formula takes in a column is drawn, unless the column is shaded.
@@ -11,6 +11,10 @@
 5. The cursor never jumps past a root or a crossing.
 6. Zooming in and back out restores exactly the same view, axis numbers included.
 7. The same keys lead to the same screen, however fast they're pressed.
+8. After any changes, each curve is drawn, shaded and searched exactly as if it had been in the file from the start, with each parameter's value written into it in brackets. Nothing of an earlier formula or value lingers.
+9. Stepping a parameter up and back down restores exactly its value and the picture.
+10. A saved file opens with the same formulas, values and steps, and a failed save loses nothing.
+11. Only s writes to the file, and not if the file has changed since it was read or last saved.
 
 ## Other rules
 - A column is one Braille dot wide, which is half a cell. A cell is shaded if either of its columns is, unless a curve or the cursor is drawn over it. If they hide all of a column's shading, it's shown under the column, in the row of numbers, and a number that it would cut into is left out.
@@ -26,8 +30,10 @@
 - A product with no sign binds like any other, so 1/2x is half of x. -x^2 is -(x^2), and 2e-1 is 0.2.
 - π, ², ³, ×, ·, ÷, − and ** can be used too. A label is only for show, and other formulas can't call it.
 - Equations aren't graphed. Apart from y, a label can't be just x, y and functions run together, so x = 3 and xy = 1 are mistakes. Any other word is a label, even ax in ax = 3.
+- The x in exp isn't a use of x, so a = exp(1) is a mistake. A parameter's line can have .5, 5. and −, but no + or exponent. Zeros count among its six digits.
+- A formula isn't faulted for using a parameter whose own line has a mistake. A file with only parameters has no formulas.
 - A line may end in any of Unicode's ways, such as LF, CR LF or a lone CR.
-- A formula has at most 10,000 characters and 200 levels of nesting, which keeps it within the stack.
+- A formula has at most 10,000 characters and 200 levels of nesting, which keeps it within the stack. Spaces around it don't count, and a parameter counts as its letter.
 - c goes to the nearest crossing with any other curve that's drawn.
 - A curve that touches zero without changing sign, as x^2 does, has only a possible root, even where its value is exactly 0.
 - A root or a crossing right under the cursor is the first one found. Where three curves meet, the cursor stops once for each of the other two.
@@ -43,4 +49,11 @@
 - Zooming stops where floats couldn't tell the dots apart. A key that's refused there does nothing, and doesn't count, so it needs no undoing.
 - Keys that pile up behind a slow move all count, in order, and only the screen after the last of them is drawn.
 - Alt with a key counts as Esc and then that key. Esc with [ right behind it can't be told from the start of an arrow key, and is taken for one.
+- With no parameters, p, P, u and d do nothing. A step that's refused changes nothing, and so needs no undoing.
+- After a change, the picture keeps its middle and its scale, the cursor keeps its x, and earlier stops and messages are forgotten. Esc, or an empty line after n, leaves those too.
+- The input line takes the status line's place, with any mistake under it until the text changes. It also stays open when the only formula can't be deleted.
+- A typed line may have a comment, which is saved after any that the line had. A comment alone is otherwise like an empty line. A line break in it is a mistake.
+- Colors go by place, so those after a deleted formula change.
+- A save changes only the numbers in a parameter's line, and none that's back at the value that was written there. A deleted formula's comment stays, on a line of its own. New lines end as the file's others do.
+- A file has changed if its bytes differ or it's gone. A save replaces the whole file at once, so it has to be able to write to the folder too.
 - The exit code is 1 if the file or the terminal can't be used, 2 for a wrong command line, and 130 after Ctrl-C.

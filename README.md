@@ -41,6 +41,7 @@ A curve doesn't cross a copy of itself that's been moved up or down, such as `2^
 - A narrow spike may be missing from a shaded column. Zoom in to move it clear of the shading.
 - A curve may be drawn with dots that aren't on it. `floor(2x) - 2floor(x)` is only ever 0 or 1, but has stray dots at -1 and 2, where both of its parts step.
 - A very long formula moves slowly. A sum of 100 step functions takes a few seconds for each move in a large window. Keys that you press meanwhile all count, and the screen then skips to where they lead.
+- A held `r` or `c` makes one search for each press. That's usually instant, but 30 presses of `c` on `2^x` and `2^(x+1)` take about 4 seconds.
 
 ## What's proved
 These are about calls that return. The prover has no real numbers, so those about formulas take the ranges and slopes that the interval arithmetic gives as true. src/truth.stet says exactly what a value, a root and a pole then mean. They cover the numbers between two floats too.
