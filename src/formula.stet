@@ -95,7 +95,7 @@ fn eat_any(edit input: Scanner, spellings: [Str]) -> Bool {
   false
 }
 
-fn eat_minus(edit input: Scanner) -> Bool { eat_any(edit input, ["-", "−"]) }
+pub fn eat_minus(edit input: Scanner) -> Bool { eat_any(edit input, ["-", "−"]) }
 
 fn parse_sum(edit input: Scanner) -> Formula {
   var sum = parse_product(edit input)

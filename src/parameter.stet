@@ -1,0 +1,79 @@
+// A letter that stands for a number, and the line that defines it, such as b = -1 step 0.25.
+import scan { Scanner }
+import ./formula { SyntaxError }
+
+pub type Letter = Char where it is 'a'..='z'
+
+// Decimals are exact, so that steps leave no rounding behind.
+type Amount = Decimal(6)
+
+pub type Value = Amount where -1_000_000 < it < 1_000_000
+type Step = Amount where 0 < it < 1_000_000
+
+const max_digits = 6
+const default_step: Step = 0.1
+
+pub data Parameter { letter: Letter, value: Value, step: Step = default_step }
+
+// What one line says, which may leave the step out.
+pub data Definition { letter: Letter, value: Value, step: Step? }
+
+pub fn Parameter.new(definition: Definition) -> Parameter {
+  Parameter {
+    letter: definition.letter,
+    value: definition.value,
+    step: definition.step else default_step,
+  }
+}
+
+pub fn Parameter.value_text(self) -> Text { @value.text().without_trailing_zeros() }
+
+// Returns the letter that a line is meant to define, whether or not the rest of it can be read.
+pub fn letter_defined_by(text: Str) -> Letter? {
+  (left, right) = text.cut('=')
+  [name] = left.trim().char_list() else return none
+  uses_x = (try right).replace("exp", " ").has('x')
+  if uses_x or name is 'x' | 'y' | 'e' { none } else { Letter.of(name) }
+}
+
+// Returns none if the line isn't meant to define a parameter.
+pub fn parse(text: Str) -> Definition? {
+  letter = try letter_defined_by(text)
+  var input = scan.new(text)
+  _ = input.eat_until('=')
+  _ = input.eat("=")
+
+  value = parse_value(edit input)
+  step: Step? = if input.eat_token("step") { parse_step(edit input) } else { none }
+  if input.skip_to_token() is not none {
+    fail mistake_at(input, "a parameter's line is like a = 2 or b = -1 step 0.25")
+  }
+
+  Definition { letter, value, step }
+}
+
+fn parse_step(edit input: Scanner) -> Step {
+  _ = input.skip_to_token()
+  start = input
+  Step.of(parse_value(edit input)) else fail mistake_at(start, "a step has to be more than 0")
+}
+
+const digits = ascii_set("0123456789")
+
+fn parse_value(edit input: Scanner) -> Value {
+  is_negative = formula.eat_minus(edit input)
+  start = input
+  whole = input.eat_while(digits)
+  fraction = if input.eat(".") { input.eat_while(digits) } else { "" }
+  if whole.size > max_digits or fraction.size > max_digits {
+    fail mistake_at(start, "this has more than {max_digits} digits on one side of the point")
+  }
+
+  size = Amount.read(input.text_since(start.offset()))
+    else fail mistake_at(start, "expected a parameter's number, such as 2 or -0.25")
+  if is_negative { -size } else { size }
+}
+
+fn mistake_at(place: Scanner, message: Str) -> SyntaxError {
+  SyntaxError { column: place.error(message).column, message }
+}
