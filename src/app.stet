@@ -7,7 +7,7 @@ import ./formula { Formula }
 import ./graph { Dots, Grid }
 import ./plot { Strip }
 import ./search { Direction }
-import ./sheet { Curve, Curves }
+import ./sheet { Curve, Sheet }
 import ./shift { gap_between }
 import ./trail { Jump, Partner, Stop, Target, Trail }
 import ./viewport { Viewport }
@@ -22,7 +22,7 @@ const dots_per_pan = 8
 data Plot { grid: Grid, strips: Frozen<List<Strip>> }
 
 pub type App {
-  pub readonly curves: Frozen<Curves>,
+  pub readonly sheet: Sheet,
   pub readonly traced: Size = 0,     // The cursor is on this curve, which is always drawn.
   pub readonly is_kept: List<Bool>,  // Whether each curve is drawn while another is traced.
   pub readonly view: Viewport = Viewport {},
@@ -33,18 +33,18 @@ pub type App {
   trail: Trail = Trail.new(),
   plots: Map<Size, Plot> = Map(),  // The last one of each curve.
 }
-  claim @traced < @curves.size and @is_kept.size == @curves.size
+  claim @traced < @sheet.curves.size and @is_kept.size == @sheet.curves.size
 
   // A stop is never stale. Its verdict is about the traced curve, and the cursor is inside it.
   claim if @stop is some(stop) {
     stop.candidate.stretch.has(@view.x.anchor)
-      and difference(@curves, @traced, stop.partner) is some(formula)
+      and difference(@sheet.curves, @traced, stop.partner) is some(formula)
       and stop.candidate.is_about(formula)
   }
 
   // Nor is the trail, whatever has been traced, hidden or zoomed since it was made.
   claim every partner: Partner {
-    if difference(@curves, @traced, partner) is some(formula) {
+    if difference(@sheet.curves, @traced, partner) is some(formula) {
       @trail.is_true_of(partner, formula)
     }
   }
@@ -61,10 +61,10 @@ pub type App {
 
   // A saved plot is that of its own curve, on the grid that's saved with it.
   claim every curve, last in @plots {
-    curve < @curves.size
+    curve < @sheet.curves.size
       and identical(
         last.strips[..],
-        plot.plot(@curves[curve].formula, last.grid.xs, last.grid.ys)[..],
+        plot.plot(@sheet.curves[curve].formula, last.grid.xs, last.grid.ys)[..],
       )
   }
 
@@ -81,28 +81,28 @@ pub spec fn difference(curves: [Curve], traced: Size, partner: Partner) -> Formu
   }
 }
 
-pub fn App.new(take curves: Curves) -> App {
-  is_kept = List.filled(curves.size, true)
-  App { curves: Frozen.of(curves), is_kept }
+pub fn App.new(take sheet: Sheet) -> App {
+  is_kept = List.filled(sheet.curves.size, true)
+  App { sheet, is_kept }
 }
 
 pub fn App.grid(self) -> Grid { Grid.new(@view, @size) }
 
-pub fn App.formula(self) -> read Formula { @curves[@traced].formula }
+pub fn App.formula(self) -> read Formula { @sheet.curves[@traced].formula }
 
 pub fn App.others_drawn(self) -> List<Size> {
-  List.filled_by(@curves.size, at => Size(at)).filter(at => at != @traced and @is_kept[at])
+  List.filled_by(@sheet.curves.size, at => Size(at)).filter(at => at != @traced and @is_kept[at])
 }
 
 // Returns what to draw of a curve. It's worked out again only if the view has moved.
 pub fn App.strips_of(edit self, curve: Size) -> Frozen<List<Strip>> {
-  claim identical(result[..], plot.plot(@curves[curve].formula, @grid().xs, @grid().ys)[..])
+  claim identical(result[..], plot.plot(@sheet.curves[curve].formula, @grid().xs, @grid().ys)[..])
   claim identical(self, App { ..old self, plots: @plots })
 
   grid = @grid()
   if @plots.get(curve) is some(last) and last.grid == grid { return last.strips }
 
-  strips = Frozen.of(plot.plot(@curves[curve].formula, grid.xs, grid.ys))
+  strips = Frozen.of(plot.plot(@sheet.curves[curve].formula, grid.xs, grid.ys))
   @plots[curve] = Plot { grid, strips }
   strips
 }
@@ -177,7 +177,7 @@ pub fn App.center_on_cursor(edit self) {
 // Goes this many places down the file, and around from its end.
 pub fn App.trace_another(edit self, places: Int) {
   @leave_trail()
-  @traced = (@traced + places).floor_mod(@curves.size)
+  @traced = (@traced + places).floor_mod(@sheet.curves.size)
   @finish_move(true)
 }
 
@@ -189,11 +189,11 @@ pub fn App.toggle_kept(edit self) {
 // Leaves only the traced curve, or brings all of them back if it's already alone.
 pub fn App.toggle_others(edit self) {
   @notice = :nothing
-  @is_kept = List.filled(@curves.size, @others_drawn().is_empty())
+  @is_kept = List.filled(@sheet.curves.size, @others_drawn().is_empty())
 }
 
 pub fn App.jump(edit self, quarry: Quarry, direction: Direction) {
-  claim @traced == old @traced and identical(@curves, old @curves)
+  claim @traced == old @traced and identical(@sheet.curves, old @sheet.curves)
   claim match @notice {
     :nothing => @stop is some(stop)
       and @cursor() == stop.x
@@ -240,7 +240,8 @@ spec fn App.passed_nothing(
 ) -> Bool {
   @trail.counts_only_visits(before.trail, jump, before.view.x, direction)
     and every partner: Partner {
-      if before.seeks(quarry, partner) and difference(@curves, @traced, partner) is some(formula) {
+      if before.seeks(quarry, partner)
+          and difference(@sheet.curves, @traced, partner) is some(formula) {
         before.trail.reports_passed_roots(partner, formula, jump, before.view.x, direction)
       }
     }
@@ -252,7 +253,7 @@ fn App.targets(self, quarry: Quarry) -> List<Target> {
   }
 
   claim every target in result {
-    identical(difference(@curves, @traced, target.partner), some(target.difference))
+    identical(difference(@sheet.curves, @traced, target.partner), some(target.difference))
   }
 
   match quarry {
@@ -261,7 +262,7 @@ fn App.targets(self, quarry: Quarry) -> List<Target> {
       others = @others_drawn()
       found = others.map(other => Target {
         partner: :curve(other),
-        difference: gap_between(@formula(), @curves[other].formula),
+        difference: gap_between(@formula(), @sheet.curves[other].formula),
       })
 
       prove every other: Size { @seeks(quarry, :curve(other)) == others.has(other) }
@@ -273,10 +274,10 @@ fn App.targets(self, quarry: Quarry) -> List<Target> {
 // The view moves only if the stop is off the screen.
 fn App.go_to(edit self, stop: Stop) {
   proved require stop.candidate.stretch.has(stop.x)
-    and difference(@curves, @traced, stop.partner) is some(formula)
+    and difference(@sheet.curves, @traced, stop.partner) is some(formula)
     and stop.candidate.is_about(formula)
 
-  claim @traced == old @traced and identical(@curves, old @curves)
+  claim @traced == old @traced and identical(@sheet.curves, old @sheet.curves)
   claim match @notice {
     :nothing =>
       identical(@stop, some(stop)) and @cursor() == stop.x and identical(@trail, old @trail)

@@ -23,6 +23,9 @@ pub fn Formula.size(self) -> Int {
   }
 }
 
+// What each parameter's letter stands for.
+pub type Values = Map<Char, Formula>
+
 // `column` counts characters from 1.
 pub data SyntaxError { column: Int, message: Text }
 
@@ -34,7 +37,7 @@ const digits = ascii_set("0123456789")
 const letters = ascii_set_where(c => c.is_letter())
 
 // Reads a formula, which may follow a label such as `y =` or `f(x) =`.
-pub fn parse(text: Str) -> Formula {
+pub fn parse(text: Str, values: Values = Map()) -> Formula {
   if text.char_count() > max_characters {
     fail SyntaxError {
       column: 1,
@@ -43,7 +46,7 @@ pub fn parse(text: Str) -> Formula {
   }
 
   var input = scan.new(text)
-  parse_all(edit input) catch e {
+  parse_all(edit input, values) catch e {
     problem = match e {
       scan.ParseError(found) => found
       TooDeep(_) => input.error("this is nested too deeply")
@@ -53,9 +56,9 @@ pub fn parse(text: Str) -> Formula {
   }
 }
 
-fn parse_all(edit input: Scanner) -> Formula {
+fn parse_all(edit input: Scanner, values: Values) -> Formula {
   skip_label(edit input)
-  formula = parse_sum(edit input)
+  formula = parse_sum(edit input, values)
   if input.skip_to_token() is not none { fail input.error("expected an operator, such as + or *") }
   formula
 }
@@ -79,6 +82,10 @@ fn can_be_label(name: Str) -> Bool {
   not input.rest.is_empty()
 }
 
+pub fn can_be_parameter(letter: Char) -> Bool {
+  letter is 'a'..='z' and letter is not 'x' | 'y' | 'e'
+}
+
 fn eat_function(edit input: Scanner) -> Function? {
   for function in Function.all {
     if input.eat(function.name) { return function }
@@ -97,8 +104,8 @@ fn eat_any(edit input: Scanner, spellings: [Str]) -> Bool {
 
 pub fn eat_minus(edit input: Scanner) -> Bool { eat_any(edit input, ["-", "−"]) }
 
-fn parse_sum(edit input: Scanner) -> Formula {
-  var sum = parse_product(edit input)
+fn parse_sum(edit input: Scanner, values: Values) -> Formula {
+  var sum = parse_product(edit input, values)
   loop {
     operator: Operator = if input.eat_token("+") {
       :add
@@ -108,12 +115,12 @@ fn parse_sum(edit input: Scanner) -> Formula {
       return sum
     }
 
-    sum = :combine(operator, sum, parse_product(edit input))
+    sum = :combine(operator, sum, parse_product(edit input, values))
   }
 }
 
-fn parse_product(edit input: Scanner) -> Formula {
-  var product = parse_factor(edit input)
+fn parse_product(edit input: Scanner, values: Values) -> Formula {
+  var product = parse_factor(edit input, values)
   loop {
     operator: Operator = if eat_any(edit input, ["/", "÷"]) {
       :divide
@@ -123,7 +130,7 @@ fn parse_product(edit input: Scanner) -> Formula {
       return product
     }
 
-    product = :combine(operator, product, parse_factor(edit input))
+    product = :combine(operator, product, parse_factor(edit input, values))
   }
 }
 
@@ -133,43 +140,56 @@ fn starts_implied_factor(input: Scanner) -> Bool {
 }
 
 // A power binds tighter than a sign, and groups from the right.
-fn parse_factor(edit input: Scanner) -> Formula {
+fn parse_factor(edit input: Scanner, values: Values) -> Formula {
   max_depth max_nesting
 
-  if eat_minus(edit input) { return :negate(parse_factor(edit input)) }
-  if input.eat_token("+") { return parse_factor(edit input) }
+  if eat_minus(edit input) { return :negate(parse_factor(edit input, values)) }
+  if input.eat_token("+") { return parse_factor(edit input, values) }
 
-  base = parse_atom(edit input)
-  if eat_any(edit input, ["^", "**"]) { return :combine(:power, base, parse_factor(edit input)) }
+  base = parse_atom(edit input, values)
+  if eat_any(edit input, ["^", "**"]) {
+    return :combine(:power, base, parse_factor(edit input, values))
+  }
+
   if input.eat("²") { return :combine(:power, base, :number(point(2.0))) }
   if input.eat("³") { return :combine(:power, base, :number(point(3.0))) }
   base
 }
 
-fn parse_atom(edit input: Scanner) -> Formula {
+fn parse_atom(edit input: Scanner, values: Values) -> Formula {
   next = input.skip_to_token()
-  if input.eat("(") { return parse_bracketed(edit input) }
+  if input.eat("(") { return parse_bracketed(edit input, values) }
   if next is some('0'..='9' | '.') { return parse_number(edit input) }
 
   // Names may run together, as in xsin(x). Functions go first, so that exp isn't read as e, x, p.
   if eat_function(edit input) is some(function) {
     if not input.eat_token("(") { fail input.error("expected ( after {function.name}") }
-    return :call(function, parse_bracketed(edit input))
+    return :call(function, parse_bracketed(edit input, values))
   }
 
   if input.eat("x") { return :x }
   if input.eat("pi") or input.eat("π") { return :rounded(interval.pi, "pi") }
   if input.eat("e") { return :rounded(interval.around(1.0.exp()), "e") }
 
+  // Parameters go last, so that defining one never changes what another formula means.
+  if input.peek() is some(letter) and values.get(letter) is some(value) {
+    _ = input.next()
+    return value
+  }
+
   start = input.offset()
   name = input.eat_while(letters)
   if name.is_empty() { fail input.error("expected a number, x, a function or (") }
+  if name.trim_suffix("x").char_list() is [letter] and can_be_parameter(letter) {
+    fail input.error_at(start, "{letter} isn't defined, as it would be by the line {letter} = 1")
+  }
+
   fail input.error_at(start, "{name} isn't x, pi, e or a known function")
 }
 
 // Reads what follows an opening bracket.
-fn parse_bracketed(edit input: Scanner) -> Formula {
-  inner = parse_sum(edit input)
+fn parse_bracketed(edit input: Scanner, values: Values) -> Formula {
+  inner = parse_sum(edit input, values)
   if not input.eat_token(")") { fail input.error("expected )") }
   inner
 }

@@ -49,12 +49,12 @@ fn main() -> u8 {
   options = cli.read<Options>("graphs") catch e { return cli.report(e) }
   path = options.file.path()
   contents = io.read_text(path) catch e { return io.report(1, "graphs: {e}") }
-  curves = sheet.parse(contents) catch problem {
+  lesson = sheet.parse(contents) catch problem {
     report_problems(path, problem)
     return 1
   }
 
-  var display = Display.new(App.new(curves))
+  var display = Display.new(App.new(lesson))
   ending = run_on_screen(edit display) catch e {
     return io.report(1, "graphs: can't use the terminal: {e}")
   }

@@ -91,6 +91,13 @@ test "each mistake in the file is reported with its place" {
   ]
 }
 
+test "mistakes in parameters keep the program from starting" {
+  io.save("lesson.txt", "a = 1\na = 2\nb = 1 step 0\nh = pi/2\nx + q\ny = 2\ng = x^2\n")
+  expect main() == 1 and Stdout.out.is_empty()
+  expect Log.lines.map(line => Text(line.first_bytes(12)))
+    == [2, 3, 4, 5].map(line => "lesson.txt:{line}")
+}
+
 test "it says so if the file is empty" {
   io.save("lesson.txt", "")
   expect main() == 1 and Log.lines == ["graphs: lesson.txt has no formulas"]

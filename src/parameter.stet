@@ -1,14 +1,14 @@
 // A letter that stands for a number, and the line that defines it, such as b = -1 step 0.25.
 import scan { Scanner }
-import ./formula { SyntaxError }
+import ./formula { SyntaxError, Values }
 
-pub type Letter = Char where it is 'a'..='z'
+pub type Letter = Char where formula.can_be_parameter(it)
 
 // Decimals are exact, so that steps leave no rounding behind.
-type Amount = Decimal(6)
+pub type Amount = Decimal(6)
 
 pub type Value = Amount where -1_000_000 < it < 1_000_000
-type Step = Amount where 0 < it < 1_000_000
+pub type Step = Amount where 0 < it < 1_000_000
 
 const max_digits = 6
 const default_step: Step = 0.1
@@ -28,12 +28,20 @@ pub fn Parameter.new(definition: Definition) -> Parameter {
 
 pub fn Parameter.value_text(self) -> Text { @value.text().without_trailing_zeros() }
 
+// Each value is read from its digits, so that it's exactly what those would be in a formula.
+pub fn values_of(parameters: [Parameter]) -> Values {
+  Map.of(parameters, parameter => {
+    value = formula.parse(parameter.value_text()) catch _ { panic("a decimal is a formula") }
+    (Char(parameter.letter), value)
+  })
+}
+
 // Returns the letter that a line is meant to define, whether or not the rest of it can be read.
 pub fn letter_defined_by(text: Str) -> Letter? {
   (left, right) = text.cut('=')
   [name] = left.trim().char_list() else return none
   uses_x = (try right).replace("exp", " ").has('x')
-  if uses_x or name is 'x' | 'y' | 'e' { none } else { Letter.of(name) }
+  if uses_x { none } else { Letter.of(name) }
 }
 
 // Returns none if the line isn't meant to define a parameter.

@@ -1,7 +1,8 @@
-// A file of formulas: one on each line, with # starting a comment.
-import ./formula { Formula }
+// A file of formulas and parameters: one on each line, with # starting a comment.
+import ./formula { Formula, Values }
+import ./parameter { Parameter }
 
-// `text` is the formula as it was written.
+// `text` is the formula as it was written. `formula` has the parameters' values in it.
 pub data Curve { text: Text, formula: Formula }
 
 // Lines and columns count from 1.
@@ -11,14 +12,52 @@ pub type SheetError = no_formulas | mistakes(List<Mistake>)
 
 pub type Curves = List<Curve> where it.size > 0
 
-// Fails with the first mistake of every line that has one, so that they can be mended in one go.
-pub fn parse(contents: Str) -> Curves {
-  var curves = List<Curve>(), mistakes = List<Mistake>()
-  for index, line in with_plain_line_ends(contents).lines() {
-    (text, _) = line.cut('#')
-    if text.is_blank() { continue }
+pub type Sheet { pub readonly curves: Frozen<Curves>, pub readonly parameters: List<Parameter> }
 
-    parsed = formula.parse(text) catch e {
+// Fails with the first mistake of every line that has one, so that they can be mended in one go.
+pub fn parse(contents: Str) -> Sheet {
+  texts = with_plain_line_ends(contents).lines().map(line => Text(line.cut('#').0))
+  var mistakes = List<Mistake>()
+  parameters = parameters_in(texts, edit mistakes)
+  found = curves_in(texts, parameter.values_of(parameters), edit mistakes)
+  if not mistakes.is_empty() {
+    fail SheetError.mistakes(mistakes.sorted_by(each => each.line))
+  }
+
+  curves = Curves.of(found) else fail SheetError.no_formulas
+  Sheet { curves: Frozen.of(curves), parameters }
+}
+
+fn parameters_in(texts: [Text], edit mistakes: List<Mistake>) -> List<Parameter> {
+  var parameters = List<Parameter>()
+  for index, text in texts {
+    letter = parameter.letter_defined_by(text) else continue
+    if parameters.any(earlier => earlier.letter == letter) {
+      column = text.size - text.trim_start().size + 1
+      mistakes.push(Mistake { line: index + 1, column, message: "{letter} is already defined" })
+      continue
+    }
+
+    definition = parameter.parse(text) catch e {
+      mistakes.push(Mistake { line: index + 1, column: e.column, message: e.message })
+
+      // The letter still counts as defined, so that its formulas aren't faulted too.
+      parameters.push(Parameter { letter, value: 0 })
+      continue
+    }
+
+    parameters.push(Parameter(definition else panic("the line defines {letter}")))
+  }
+
+  parameters
+}
+
+fn curves_in(texts: [Text], values: Values, edit mistakes: List<Mistake>) -> List<Curve> {
+  var curves = List<Curve>()
+  for index, text in texts {
+    if not is_formula(text) { continue }
+
+    parsed = formula.parse(text, values) catch e {
       mistakes.push(Mistake { line: index + 1, column: e.column, message: e.message })
       continue
     }
@@ -26,8 +65,11 @@ pub fn parse(contents: Str) -> Curves {
     curves.push(Curve { text: text.trim(), formula: parsed })
   }
 
-  if not mistakes.is_empty() { fail SheetError.mistakes(mistakes) }
-  Curves.of(curves) else fail SheetError.no_formulas
+  curves
+}
+
+fn is_formula(text: Str) -> Bool {
+  not text.is_blank() and parameter.letter_defined_by(text) is none
 }
 
 // `lines` knows only LF and CR LF. A formula would take a lone CR for a space, and so for a
@@ -40,29 +82,3 @@ fn with_plain_line_ends(contents: Str) -> Text {
 
   text
 }
-
-test "comments, blank lines and what Windows adds are skipped" {
-  curves = parse("\u{feff}y = x  # a line\r\n\r\n# a parabola\r\n  x^2")
-  expect curves.map(curve => curve.text) == ["y = x", "x^2"]
-  expect curves[0].formula == :x
-}
-
-test "lines that end in a lone carriage return aren't multiplied together" {
-  expect parse("x\rx^2\r").map(curve => curve.text) == ["x", "x^2"]
-}
-
-test "each of Unicode's line ends finishes a formula or a comment, and counts as one line" {
-  end = each("\n", "\r\n", "\r", "\x0b", "\x0c", "\u{85}", "\u{2028}", "\u{2029}")
-  lines = ["x", "(x + 1)  # a comment", "", "-x"]
-  expect parse(lines.join(end)).map(curve => curve.text) == ["x", "(x + 1)", "-x"]
-  expect parse("{lines.join(end)}{end}x +") fails :mistakes([Mistake { line: 5, column: 4, .. }])
-}
-
-test "every line's mistake is reported" {
-  expect parse("x +\nx\n\n  (x") fails :mistakes([
-    Mistake { line: 1, column: 4, .. },
-    Mistake { line: 4, column: 5, .. },
-  ])
-}
-
-expect parse("# nothing yet\n") fails :no_formulas

@@ -34,7 +34,7 @@ pub fn line(app: App) -> List<Run> {
 spec fn is_on_sign_change(app: App) -> Bool {
   app.stop is some(stop)
     and stop.candidate.stretch.has(app.cursor())
-    and difference(app.curves, app.traced, stop.partner) is some(formula)
+    and difference(app.sheet.curves, app.traced, stop.partner) is some(formula)
     and crosses_zero(formula, stop.candidate.stretch)
 }
 
@@ -61,7 +61,7 @@ fn describe_stop(app: App, stop: Stop) -> List<Run> {
   doubt = if verdict is :possible(reason) { " ({explain(reason)})" } else { "" }
   details = match stop.partner {
     :axis => " root {place}{doubt}"
-    :curve(other) => " crossing {place}{doubt} with {app.curves[other].text}"
+    :curve(other) => " crossing {place}{doubt} with {app.sheet.curves[other].text}"
   }
 
   [label(verdict), Run { text: details }]

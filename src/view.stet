@@ -123,7 +123,7 @@ fn legend(app: App) {
     }
 
     var runs: List<Run> = if first > 0 { [Run { text: "…" }] } else { [] }
-    for at in first..app.curves.size { runs.push(legend_entry(app, at)) }
+    for at in first..app.sheet.curves.size { runs.push(legend_entry(app, at)) }
     ui.styled_text(runs, wraps: false)
   })
 }
@@ -131,7 +131,7 @@ fn legend(app: App) {
 fn legend_entry(app: App, at: Size) -> Run {
   is_traced = at == app.traced
   Run {
-    text: " {if app.is_kept[at] { "●" } else { "○" }} {app.curves[at].text} ",
+    text: " {if app.is_kept[at] { "●" } else { "○" }} {app.sheet.curves[at].text} ",
     style: Style {
       color: color_of(at),
       reverse: is_traced,

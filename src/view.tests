@@ -529,3 +529,7 @@ test "the crossing of formulas that only look alike isn't passed" {
   line = explorer.press("c").lines()[3]
   expect (number_after(line, "as far as x ≈ ") else explorer.display.app.cursor()) <= crossing
 }
+
+test "a negative parameter keeps its sign under a power" {
+  expect status_after("a = -3\na^2", "") == "x = 0   y = 9"
+}

@@ -1,0 +1,74 @@
+test "comments, blank lines and what Windows adds are skipped" {
+  curves = parse("\u{feff}y = x  # a line\r\n\r\n# a parabola\r\n  x^2").curves
+  expect curves.map(curve => curve.text) == ["y = x", "x^2"]
+  expect curves[0].formula == :x
+}
+
+test "lines that end in a lone carriage return aren't multiplied together" {
+  expect parse("x\rx^2\r").curves.map(curve => curve.text) == ["x", "x^2"]
+}
+
+test "each of Unicode's line ends finishes a formula or a comment, and counts as one line" {
+  end = each("\n", "\r\n", "\r", "\x0b", "\x0c", "\u{85}", "\u{2028}", "\u{2029}")
+  lines = ["x", "(x + 1)  # a comment", "", "-x"]
+  expect parse(lines.join(end)).curves.map(curve => curve.text) == ["x", "(x + 1)", "-x"]
+  expect parse("{lines.join(end)}{end}x +") fails :mistakes([Mistake { line: 5, column: 4, .. }])
+}
+
+test "every line's mistake is reported" {
+  expect parse("x +\nx\n\n  (x") fails :mistakes([
+    Mistake { line: 1, column: 4, .. },
+    Mistake { line: 4, column: 5, .. },
+  ])
+}
+
+expect parse("# nothing yet\n") fails :no_formulas
+expect parse("a = 1") fails :no_formulas
+
+fn formulas_of(contents: Str) -> List<Formula> {
+  parse(contents).curves.map(curve => curve.formula)
+}
+
+test "a parameter is defined anywhere in the file, and isn't a curve" {
+  sheet = parse("a = 1\nax^2 + c\nc = -2 step 3  # x")
+  expect sheet.curves.map(curve => curve.text) == ["ax^2 + c"]
+  expect sheet.parameters
+    == [Parameter { letter: 'a', value: 1 }, Parameter { letter: 'c', value: -2, step: 3 }]
+}
+
+test "a parameter means its value in brackets, wherever pi could stand" {
+  value = each("2", "-3", "0.3", "-0.10", "0", "999999.999999")
+  text = each("@x^2 + @x + @", "@^2", "2@", "x^-@", "@(x + 1)", "@@", "@²", "@ sin(@x)", "2e+@")
+  expect formulas_of("a = {value}\n{text.replace("@", "a")}")
+    == formulas_of(text.replace("@", "({value})"))
+}
+
+expect formulas_of("a = -0\nax") == formulas_of("(0)x")
+
+test "function names and pi are read before parameters" {
+  definitions = "abcilnps".chars.map(letter => "{letter} = 2\n").join("")
+  formulas = "asin(x)\nabs(x)\npi\nln(x)\nexp(x)\n"
+  expect formulas_of(definitions + formulas + "bsin(x)\nip\na sin(x)")
+    == formulas_of(formulas + "2sin(x)\n2*2\n2sin(x)")
+}
+
+test "a line that uses x still has a label, even one that's a parameter" {
+  expect formulas_of("a = 2\na = ax\ne = 3\nax = 3") == formulas_of("2x\n3\n3")
+}
+
+test "a second definition, a wrong form and an undefined letter are mistakes" {
+  expect parse("a = 1\na = 2\nb = 1 step 0\nh = pi/2\nx + q\ny = 2\ng = x^2") fails :mistakes([
+    Mistake { line: 2, column: 1, message: "a is already defined" },
+    Mistake { line: 3, column: 12, .. },
+    Mistake { line: 4, column: 5, .. },
+    Mistake { line: 5, column: 5, message: "q isn't defined, as it would be by the line q = 1" },
+  ])
+}
+
+test "mistakes come in order, and a faulty parameter doesn't fault its formulas" {
+  expect parse("ax + bx\na = 1/2\nax\n  a = 1") fails :mistakes([
+    Mistake { line: 1, column: 6, message: "b isn't defined, as it would be by the line b = 1" },
+    Mistake { line: 2, column: 6, .. },
+    Mistake { line: 4, column: 3, .. },
+  ])
+}
