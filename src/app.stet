@@ -13,7 +13,13 @@ import ./trail { Jump, Partner, Stop, Target, Trail }
 import ./viewport { Viewport }
 
 // What came of the last action, for the status line.
-pub type Notice = nothing | zoom_limit | edge_of_world | no_other_curve | none_until(Quarry, F64)
+pub type Notice =
+  | nothing
+  | zoom_limit
+  | edge_of_world
+  | no_other_curve
+  | none_until(Quarry, F64)
+  | step_limit
 
 pub type Quarry = root | crossing
 
@@ -25,6 +31,7 @@ pub type App {
   pub readonly sheet: Sheet,
   pub readonly traced: Size = 0,     // The cursor is on this curve, which is always drawn.
   pub readonly is_kept: List<Bool>,  // Whether each curve is drawn while another is traced.
+  pub readonly chosen: Size = 0,     // The parameter that steps, if there are any.
   pub readonly view: Viewport = Viewport {},
   pub readonly notice: Notice = :nothing,
   pub readonly stop: Stop? = none,  // The root or crossing that the cursor is on.
@@ -192,6 +199,32 @@ pub fn App.toggle_others(edit self) {
   @is_kept = List.filled(@sheet.curves.size, @others_drawn().is_empty())
 }
 
+// Goes this many places along the parameters, and around from their end.
+pub fn App.choose_another(edit self, places: Int) {
+  if @sheet.parameters.is_empty() { return }
+
+  @notice = :nothing
+  @chosen = (@chosen + places).floor_mod(@sheet.parameters.size)
+}
+
+// Moves the chosen parameter this many steps up.
+pub fn App.step(edit self, steps: i8) {
+  if @sheet.parameters.is_empty() { return }
+
+  var changed = @sheet
+  if changed.step(@chosen, steps) {
+    @change_to(changed, @traced, @is_kept)
+  } else {
+    @notice = :step_limit
+  }
+}
+
+// Forgets all that was worked out from the old sheet. The picture and the cursor's x stay.
+fn App.change_to(edit self, take changed: Sheet, traced: Size, take is_kept: List<Bool>) {
+  self = App { sheet: changed, traced, is_kept, chosen: @chosen, view: @view, size: @size }
+  @anchor_height()
+}
+
 pub fn App.jump(edit self, quarry: Quarry, direction: Direction) {
   claim @traced == old @traced and identical(@sheet.curves, old @sheet.curves)
   claim match @notice {
@@ -207,7 +240,7 @@ pub fn App.jump(edit self, quarry: Quarry, direction: Direction) {
 
     // A stop that the cursor couldn't go to doesn't count as visited.
     :edge_of_world => @cursor() == old @cursor() and identical(@trail, Trail.new())
-    :zoom_limit => false
+    :zoom_limit | :step_limit => false
   }
 
   targets = @targets(quarry)

@@ -26,6 +26,11 @@ pub fn Parameter.new(definition: Definition) -> Parameter {
   }
 }
 
+// Moves it this many steps up. Returns none if the value would then have too many digits.
+pub fn Parameter.stepped(self, steps: i8) -> Parameter? {
+  Parameter { ..self, value: try Value.of(@value + @step * steps) }
+}
+
 pub fn Parameter.value_text(self) -> Text { @value.text().without_trailing_zeros() }
 
 // Each value is read from its digits, so that it's exactly what those would be in a formula.

@@ -47,3 +47,10 @@ test "any text is read, or refused at a place in it" (picks: List<u8>, tail: Tex
     return
   }
 }
+
+test "steps are exact, and stop at six digits" {
+  expect Parameter { letter: 'a', value: 0.3 }.stepped(-3)?.value == 0
+  top = Parameter { letter: 'a', value: 999_999.999998, step: 0.000001 }
+  expect top.stepped(1)?.value == 999_999.999999 and top.stepped(2) is none
+  expect Parameter { letter: 'a', value: -999_999.9 }.stepped(-1) is none
+}

@@ -72,6 +72,22 @@ fn is_formula(text: Str) -> Bool {
   not text.is_blank() and parameter.letter_defined_by(text) is none
 }
 
+// Returns false, and changes nothing, if the value would have too many digits.
+pub fn Sheet.step(edit self, at: Size, steps: i8) -> Bool {
+  @set_parameter(at, @parameters[at].stepped(steps) else return false)
+  true
+}
+
+// Every formula is read again, so nothing of the old value can be left in one.
+fn Sheet.set_parameter(edit self, at: Size, changed: Parameter) {
+  @parameters[at] = changed
+  values = parameter.values_of(@parameters)
+  @curves = Frozen.of(@curves.map(curve => Curve {
+    text: curve.text,
+    formula: formula.parse(curve.text, values) catch _ { panic("it has been read before") },
+  }))
+}
+
 // `lines` knows only LF and CR LF. A formula would take a lone CR for a space, and so for a
 // product.
 fn with_plain_line_ends(contents: Str) -> Text {

@@ -21,6 +21,7 @@ pub fn line(app: App) -> List<Run> {
     }
     :zoom_limit => warning("The view can't zoom any further.")
     :edge_of_world => warning("The view can't go any further. Zoom out first.")
+    :step_limit => warning("A parameter can't have more than six digits before the point.")
     :no_other_curve => warning("No other curve is drawn.")
     :none_until(quarry, x) => {
       end = decimal.write(roughly(x, app))

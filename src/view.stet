@@ -23,6 +23,8 @@ const help_rows: List<(Text, Text)> = [
   ("tab", "trace the next formula, or with shift the one before"),
   ("space", "keep this curve drawn ● while tracing others, or not ○"),
   ("o", "draw only this curve, or all of them again"),
+  ("p P", "choose the next parameter, or the one before"),
+  ("u d", "move the chosen parameter up or down a step"),
   ("q", "quit"),
 ]
 
@@ -54,6 +56,7 @@ pub fn show(edit display: Display) {
   }
 
   legend(display.shown)
+  if not display.shown.sheet.parameters.is_empty() { parameter_row(display.shown) }
   ui.with_size((columns, rows) => {
     display.app.resize(graph.dots_in(columns, rows))
     if display.shown.size != display.app.size { display.catch_up() }
@@ -94,6 +97,11 @@ fn handle_keys(edit app: App) {
   if is_typed(' ') { app.toggle_kept() }
   if is_typed('o') { app.toggle_others() }
 
+  if is_typed('p') { app.choose_another(1) }
+  if is_typed('P') { app.choose_another(-1) }
+  if is_typed('u') { app.step(1) }
+  if is_typed('d') { app.step(-1) }
+
   if is_typed('?') { app.shows_help = true }
   if is_typed('q') { ui.quit() }
 }
@@ -112,19 +120,33 @@ fn paint(edit frame: Frame, edit app: App) {
   graph.paint(edit frame, app.grid(), layers, Cursor { x: app.cursor(), y: app.cursor_height() })
 }
 
-// Lists the formulas on one row, which starts late enough to show the traced one.
-fn legend(app: App) {
-  ui.with_size(height: :fixed(1), (columns, _) => {
-    var first = app.traced, width = legend_entry(app, first).text.char_count() + 2
+// Lists entries on one row, which starts late enough to show the marked one.
+fn listing(name: Str, count: Size, marked: Size, entry: fn(Size) -> Run) {
+  ui.component(name, () => ui.with_size(height: :fixed(1), (columns, _) => {
+    var first = marked, width = entry(first).text.char_count() + 2
     while first > 0 {
-      width += legend_entry(app, first - 1).text.char_count()
+      width += entry(first - 1).text.char_count()
       if width > columns { break }
       first -= 1
     }
 
     var runs: List<Run> = if first > 0 { [Run { text: "…" }] } else { [] }
-    for at in first..app.sheet.curves.size { runs.push(legend_entry(app, at)) }
+    for at in first..count { runs.push(entry(at)) }
     ui.styled_text(runs, wraps: false)
+  }))
+}
+
+fn legend(app: App) {
+  listing("legend", app.sheet.curves.size, app.traced, at => legend_entry(app, at))
+}
+
+fn parameter_row(app: App) {
+  listing("parameters", app.sheet.parameters.size, app.chosen, at => {
+    (parameter, is_chosen) = (app.sheet.parameters[at], at == app.chosen)
+    Run {
+      text: " {if is_chosen { "▸" } else { " " }} {parameter.letter} = {parameter.value_text()} ",
+      style: Style { reverse: is_chosen },
+    }
   })
 }
 

@@ -116,7 +116,7 @@ test "in a deep zoom, each jump gets further, until one says to zoom out" (seed:
 }
 
 test "a screen of any size can be drawn" {
-  var explorer = Explorer.new("1/x", (each(1, 8, 9, 30), each(1, 3, 4, 5, 9)))
+  var explorer = Explorer.new(each("1/x", "a = 1\na/x"), (each(1, 8, 9, 30), each(1, 3, 4, 5, 9)))
   expect explorer.press(left + up + "+") succeeds
 }
 
@@ -532,4 +532,77 @@ test "the crossing of formulas that only look alike isn't passed" {
 
 test "a negative parameter keeps its sign under a power" {
   expect status_after("a = -3\na^2", "") == "x = 0   y = 9"
+}
+
+fn status_of(screen: Str) -> Text { screen.lines()[22].trim() }
+
+fn parameters_of(screen: Str) -> Text { screen.lines()[1].words().list().join(" ") }
+
+test "u changes the chosen parameter, and the search follows" {
+  var explorer = Explorer.new("a = 1\nax^2 + c\nc = -2")
+  expect explorer.press("").lines()[0].trim() == "● ax^2 + c"
+  expect status_of(explorer.press("r")) == "Confirmed root at x ≈ 1.4142135624"
+
+  screen = explorer.press("u".repeat(10))
+  expect parameters_of(screen) == "▸ a = 2 c = -2"
+  expect status_of(screen).starts_with("x ≈ 1.4142135624   y ≈ 2")
+  expect status_of(explorer.press("R")) == "Confirmed root at x ≈ 1"
+  expect parameters_of(explorer.press("p" + "u".repeat(30))) == "a = 2 ▸ c = 1"
+  for key in ["r", "R"] {
+    expect status_of(explorer.press(key)).starts_with("No root ahead")
+  }
+}
+
+test "a parameter steps to exactly 0, and back to the same screen" {
+  var explorer = Explorer.new("a = 0.3\nx/a")
+  first = explorer.press("")
+  screen = explorer.press("ddd")
+  expect parameters_of(screen) == "▸ a = 0" and status_of(screen) == "x = 0   y is undefined"
+  for dot in -72..72 { expect shows_shading_at(screen, F64(dot) / 8.0) }
+  expect explorer.press("uuu") == first
+}
+
+test "a power steps to exactly a whole number" {
+  var explorer = Explorer.new("n = 1.9\nx^n")
+  first = explorer.press("")
+  for dot in -72..0 { expect shows_shading_at(first, F64(dot) / 8.0) }
+  screen = explorer.press("u")
+  expect not screen.contains("░")
+    and screen.lines()[1..] == screen_after("n = 2\nx^2", "").lines()[1..]
+}
+
+test "a copy that's shifted by a parameter has a crossing only while that's 0" {
+  var explorer = Explorer.new("k = 1 step 1\n2^x\n2^x + k")
+  expect status_of(explorer.press("c")).starts_with("No crossing ahead")
+  expect status_of(explorer.press("d")) == "x = 0   y = 1"
+  expect status_of(explorer.press("c")).starts_with("Possible crossing")
+  expect status_of(explorer.press("dc")).starts_with("No crossing ahead")
+}
+
+test "p and P go around the parameters, and keep the chosen one in sight" {
+  letters = "zabcdfghijklmnopqrstuvw".char_list()
+  var explorer = Explorer.new(letters.map(letter => "{letter} = -999999.999999\n").join("") + "x")
+  (key, places) = each(("p", 1), ("P", -1))
+  for presses in 1..=24 {
+    letter = letters[(presses * places).floor_mod(letters.size)]
+    expect explorer.press(key).lines()[1].contains("▸ {letter} = -999999.999999")
+  }
+}
+
+test "a step beyond six digits is refused, and needs no undoing" {
+  var explorer = Explorer.new("a = 999999.8\nx + a")
+  first = explorer.press("")
+  screen = explorer.press("uu")
+  expect parameters_of(screen) == "▸ a = 999999.9" and status_of(screen).contains("six digits")
+  expect explorer.press("d") == first
+}
+
+test "with no parameters, their keys do nothing" {
+  expect screen_after("x - 1", "rrpPud") == screen_after("x - 1", "rr")
+}
+
+test "after a step, a zoom closes in on the cursor's new point" {
+  var explorer = Explorer.new("a = 1 step 2\nx + a")
+  _ = explorer.press("u" + "+".repeat(20))
+  expect explorer.display.app.grid().ys.visible_position_of(3.0) is not none
 }
