@@ -219,6 +219,26 @@ pub fn App.step(edit self, steps: i8) {
   }
 }
 
+// Takes a new formula, or a parameter's line. A mistake changes nothing.
+pub fn App.add_line(edit self, typed: Str) {
+  var changed = @sheet
+  match changed.add(typed) {
+    :nothing => @sheet = changed
+    :curve => @change_to(changed, @is_kept.size, @is_kept + [true])
+    :parameter(at) => {
+      @change_to(changed, @traced, @is_kept)
+      @chosen = at
+    }
+  }
+}
+
+// Replaces the traced formula, or deletes it if the line is empty. A mistake changes nothing.
+pub fn App.replace_traced(edit self, typed: Str) {
+  var changed = @sheet, is_kept = @is_kept
+  if not changed.replace(@traced, typed) { _ = is_kept.remove(@traced) }
+  @change_to(changed, min(@traced, is_kept.size - 1), is_kept)
+}
+
 // Forgets all that was worked out from the old sheet. The picture and the cursor's x stay.
 fn App.change_to(edit self, take changed: Sheet, traced: Size, take is_kept: List<Bool>) {
   self = App { sheet: changed, traced, is_kept, chosen: @chosen, view: @view, size: @size }

@@ -32,8 +32,10 @@ test "q quits, and the terminal is put back" {
 fn last_screen(keys: [Str], gap: Duration) -> Text {
   Stdout.out.clear()
   for at, key in keys { Stdin.after(1s + gap * at, key) }
-  Stdin.after(2s + gap * keys.size, "q")
-  expect main() == 0
+
+  // This ends the program even while a line is being typed.
+  Stdin.after(2s + gap * keys.size, "\x03")
+  expect main() == 130
 
   (drawn, _) = Stdout.out.cut_bytes("\x1b[?1049l")  // This leaves the alternate screen.
   var screen = tui.Pane.new(Terminal.columns, Terminal.rows, 0)
@@ -49,10 +51,14 @@ test "keys that are sent all at once lead to the same screen" {
   expect screen.contains("Confirmed root at x ≈ 0") and last_screen(keys, 0s) == screen
 }
 
+fn one_by_one(keys: Str) -> List<Text> { keys.chars.map(key => "{key}") }
+
 // Esc isn't followed by [, since a terminal sends those two at the start of an arrow.
 const key_runs: List<List<Text>> = [["?", "\x1b", "r"], ["?", "\x1b", "\x1b[C"], ["\x1b", "+"]]
   + ["\x1b[A", "\x1b[B", "\x1b[C", "\x1b[D", "\x1b[Z"].map(key => [Text(key)])
-  + "+-][,.<>rRcC0o? \t\r".chars.map(key => ["{key}"])
+  + ["nx^2\r", "na=1\r", "nax\r", "nb=2\r", "e+1\r", "e\x15\r", "n(\r"].map(one_by_one)
+  + ["n\x1bu", "e\x1bP", "n\x1b]", "e\x1be"].map(one_by_one)
+  + "+-][,.<>rRcC0o? \t\rpPudne".chars.map(key => ["{key}"])
 
 test "any keys lead to the same screen, however fast they're pressed" (seed: Int) {
   run_as_written()
@@ -62,6 +68,20 @@ test "any keys lead to the same screen, however fast they're pressed" (seed: Int
   runs = List.filled_by(rng.between(1, 10), _ => rng.below(key_runs.size))
   keys = runs.flat_map(at => key_runs[at].map(key => key[..]))
   expect last_screen(keys, [0ms, 1ms, 30ms][rng.below(3)]) == last_screen(keys, 1s)
+}
+
+test "Esc closes the input line, whatever key is right behind it" {
+  run_as_written()
+  io.save("lesson.txt", "a = 1\nb = 2\nax")
+  keys: List<Str> = ["n", "\x1b", each("P", "p", "]", "e", "n", "^", "_", "X"), "u", "\r", "."]
+  expect last_screen(keys, 0s) == last_screen(keys, 1s)
+}
+
+test "the first parameter's row moves the picture before the next key, however soon that is" {
+  run_as_written()
+  io.save("lesson.txt", "x + 4.8")
+  keys: List<Str> = ["n", "a", "=", "1", "\r", "+", "+", "+"]
+  expect last_screen(keys, 0s) == last_screen(keys, 1s)
 }
 
 test "Ctrl-C isn't a success" {

@@ -26,6 +26,11 @@ pub fn Parameter.new(definition: Definition) -> Parameter {
   }
 }
 
+// It keeps its step, unless the line gives one.
+pub fn Parameter.redefined(self, definition: Definition) -> Parameter {
+  Parameter { ..self, value: definition.value, step: definition.step else @step }
+}
+
 // Moves it this many steps up. Returns none if the value would then have too many digits.
 pub fn Parameter.stepped(self, steps: i8) -> Parameter? {
   Parameter { ..self, value: try Value.of(@value + @step * steps) }

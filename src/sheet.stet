@@ -1,6 +1,6 @@
 // A file of formulas and parameters: one on each line, with # starting a comment.
-import ./formula { Formula, Values }
-import ./parameter { Parameter }
+import ./formula { Formula, SyntaxError, Values }
+import ./parameter { Definition, Parameter }
 
 // `text` is the formula as it was written. `formula` has the parameters' values in it.
 pub data Curve { text: Text, formula: Formula }
@@ -33,7 +33,7 @@ fn parameters_in(texts: [Text], edit mistakes: List<Mistake>) -> List<Parameter>
   for index, text in texts {
     letter = parameter.letter_defined_by(text) else continue
     if parameters.any(earlier => earlier.letter == letter) {
-      column = text.size - text.trim_start().size + 1
+      column = first_column(text)
       mistakes.push(Mistake { line: index + 1, column, message: "{letter} is already defined" })
       continue
     }
@@ -70,6 +70,63 @@ fn curves_in(texts: [Text], values: Values, edit mistakes: List<Mistake>) -> Lis
 
 fn is_formula(text: Str) -> Bool {
   not text.is_blank() and parameter.letter_defined_by(text) is none
+}
+
+// What a typed line has added. A curve is the last one, and a parameter has this place.
+pub type Addition = nothing | curve | parameter(Size)
+
+pub fn Sheet.add(edit self, typed: Str) -> Addition {
+  text = typed_text(typed)
+  if text.is_blank() { return :nothing }
+  if parameter.parse(text) is some(definition) { return :parameter(@define(definition)) }
+
+  curve = @read_curve(text)
+  @curves.edit_value((edit curves) => curves.push(curve))
+  :curve
+}
+
+// Returns false if the line is empty, and so has deleted the curve.
+pub fn Sheet.replace(edit self, at: Size, typed: Str) -> Bool {
+  text = typed_text(typed)
+  if parameter.letter_defined_by(text) is not none {
+    fail SyntaxError {
+      column: first_column(text),
+      message: "a parameter can't replace a formula. Define it with n",
+    }
+  }
+
+  var curves: List<Curve> = @curves.value
+  if text.is_blank() { _ = curves.remove(at) } else { curves[at] = @read_curve(text) }
+  @curves = Frozen.of(Curves.of(curves)
+    else fail SyntaxError { column: 1, message: "the only formula can't be deleted" })
+  not text.is_blank()
+}
+
+// Leaves out any comment. A line break is refused, since the file would take it for two lines.
+fn typed_text(typed: Str) -> Text {
+  (line, rest) = with_plain_line_ends(typed).cut('\n')
+  if rest is not none {
+    fail SyntaxError { column: line.char_count() + 1, message: "a line can't have a line break" }
+  }
+
+  line.cut('#').0
+}
+
+fn first_column(text: Str) -> Int { text.size - text.trim_start().size + 1 }
+
+fn Sheet.read_curve(self, text: Str) -> Curve {
+  Curve { text: text.trim(), formula: formula.parse(text, parameter.values_of(@parameters)) }
+}
+
+// Returns the parameter's place.
+fn Sheet.define(edit self, definition: Definition) -> Size {
+  at = @parameters.find_where(known => known.letter == definition.letter) else {
+    @parameters.push(Parameter(definition))
+    return @parameters.size - 1
+  }
+
+  @set_parameter(at, @parameters[at].redefined(definition))
+  at
 }
 
 // Returns false, and changes nothing, if the value would have too many digits.

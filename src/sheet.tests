@@ -72,3 +72,38 @@ test "mistakes come in order, and a faulty parameter doesn't fault its formulas"
     Mistake { line: 4, column: 3, .. },
   ])
 }
+
+fn Sheet.texts(self) -> List<Text> { @curves.map(curve => curve.text) }
+
+test "a typed formula is added last, and can use the parameters" {
+  var sheet = parse("a = 2\nx")
+  expect sheet.add(" g = ax  # steep") == :curve and sheet.texts() == ["x", "g = ax"]
+  expect sheet.curves[1].formula == formula.parse("2x")
+  expect sheet.add(each("", "  ", "# a note")) == :nothing and sheet.curves.size == 2
+}
+
+test "a typed parameter is new, or replaces the value and any step given" {
+  var sheet = parse("a = 1 step 5\nax")
+  expect sheet.add("b = 3") == :parameter(1) and sheet.add("a = 2") == :parameter(0)
+  expect sheet.add("b = 4 step 2") == :parameter(1)
+  expect sheet.parameters
+    == [Parameter { letter: 'a', value: 2, step: 5 }, Parameter { letter: 'b', value: 4, step: 2 }]
+  expect sheet.curves[0].formula == formula.parse("2x")
+}
+
+test "a formula is replaced in its place, or deleted by an empty line, unless it's the only one" {
+  var sheet = parse("x\n2x")
+  expect sheet.replace(0, "3x") and sheet.texts() == ["3x", "2x"]
+  expect not sheet.replace(0, " ") and sheet.texts() == ["2x"]
+  expect sheet.replace(0, "") fails SyntaxError { message: "the only formula can't be deleted", .. }
+}
+
+test "a typed mistake has its column, and changes nothing" {
+  (typed, column) = each(("  sqrt(x", 9), ("π + q", 5), ("x # π\u{2028}2x", 6), ("x\x0c2", 2))
+  var sheet = parse("a = 1\nx")
+  expect sheet.add(typed) fails SyntaxError { column: found, .. } and found == column
+  expect sheet.replace(0, typed) fails SyntaxError { column: again, .. } and again == column
+  expect sheet.add("a = 2 step 0") fails SyntaxError { column: 12, .. }
+  expect sheet.replace(0, each(" a = 2", " b = pi")) fails SyntaxError { column: 2, .. }
+  expect sheet == parse("a = 1\nx")
+}

@@ -2,6 +2,7 @@
 import extra/term_ui as ui
 import extra/tui { Color, Frame, Run, Style }
 import ./app { App }
+import ./formula { SyntaxError }
 import ./graph { Cursor, Layer }
 import ./plot
 import ./status
@@ -25,12 +26,23 @@ const help_rows: List<(Text, Text)> = [
   ("o", "draw only this curve, or all of them again"),
   ("p P", "choose the next parameter, or the one before"),
   ("u d", "move the chosen parameter up or down a step"),
+  ("n", "type a new formula, or a parameter such as a = 1"),
+  ("e", "edit this formula, or empty its line to delete it"),
   ("q", "quit"),
 ]
 
 // Keys act on `app` at once, but the screen is drawn from `shown`, which catches up when they
 // pause. So keys that pile up behind a slow plot don't each wait for a plot of their own.
-pub type Display { app: App, shown: App, keys_pressed: Int = 0 }
+pub type Display { app: App, shown: App, keys_pressed: Int = 0, input: Input? = none }
+
+// The line that's being typed. Each one has a name of its own, so that it starts afresh even if no
+// screen was drawn since the last one closed.
+data Input { name: Text, purpose: Purpose, text: Text, mistake: SyntaxError? = none }
+
+table Purpose | prompt: Str | hint: Str {
+  add         | "New: "     | "Type a formula, or a parameter such as a = 1. Enter accepts, and Esc cancels."
+  replace     | "Edit: "    | "Enter accepts, and Esc cancels. An empty line deletes the formula."
+}
 
 // A timer can't go off among keys that were already waiting, so the shortest one will do.
 const pause = 1ms
@@ -56,17 +68,62 @@ pub fn show(edit display: Display) {
   }
 
   legend(display.shown)
-  if not display.shown.sheet.parameters.is_empty() { parameter_row(display.shown) }
+
+  // The row comes as soon as `app` needs it, so that later keys act on the smaller picture.
+  if not display.app.sheet.parameters.is_empty() { parameter_row(display.shown) }
   ui.with_size((columns, rows) => {
     display.app.resize(graph.dots_in(columns, rows))
     if display.shown.size != display.app.size { display.catch_up() }
     ui.canvas((edit frame) => paint(edit frame, edit display.shown))
   })
 
+  // This takes the same two rows, so that it doesn't move the picture.
+  if edit display.input is some(input) {
+    if input_line(edit input, edit display.app) { display.input = none }
+    return
+  }
+
   ui.styled_text(status.line(display.shown), wraps: false)
   ui.label(key_summary, style: Style { dim: true })
   handle_keys(edit display.app)
+  if is_typed('n') { display.open_input(:add, "") }
+  if is_typed('e') {
+    display.open_input(:replace, display.app.sheet.curves[display.app.traced].text)
+  }
+
   if display.app.shows_help { help(edit display.app) }
+}
+
+fn Display.open_input(edit self, purpose: Purpose, text: Str) {
+  @input = Input { name: "input {@keys_pressed}", purpose, text }
+}
+
+// Returns true when the line is done with.
+fn input_line(edit input: Input, edit app: App) -> Bool {
+  var is_entered = false
+  ui.row(height: :fixed(1), () => {
+    ui.label(input.purpose.prompt, style: Style { bold: true })
+    is_entered = ui.text_input(input.name, edit input.text)
+  })
+
+  if ui.has_changed(input.name, input.text) { input.mistake = none }
+  if input.mistake is some(mistake) {
+    ui.label("At column {mistake.column}: {mistake.message}", style: ui.theme().error)
+  } else {
+    ui.label(input.purpose.hint, style: Style { dim: true })
+  }
+
+  if not is_entered { return ui.is_pressed(:escape) }
+
+  match input.purpose {
+    :add => app.add_line(input.text)
+    :replace => app.replace_traced(input.text)
+  } catch mistake {
+    input.mistake = mistake
+    return false
+  }
+
+  true
 }
 
 fn handle_keys(edit app: App) {
@@ -123,6 +180,8 @@ fn paint(edit frame: Frame, edit app: App) {
 // Lists entries on one row, which starts late enough to show the marked one.
 fn listing(name: Str, count: Size, marked: Size, entry: fn(Size) -> Run) {
   ui.component(name, () => ui.with_size(height: :fixed(1), (columns, _) => {
+    if count == 0 { return }
+
     var first = marked, width = entry(first).text.char_count() + 2
     while first > 0 {
       width += entry(first - 1).text.char_count()

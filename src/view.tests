@@ -606,3 +606,72 @@ test "after a step, a zoom closes in on the cursor's new point" {
   _ = explorer.press("u" + "+".repeat(20))
   expect explorer.display.app.grid().ys.visible_position_of(3.0) is not none
 }
+
+const escape = "\x1b"
+const erase = "\x15"  // Ctrl-U
+
+test "a formula is typed, mended, searched and deleted" {
+  var explorer = Explorer.new("x^2 - 2")
+  var screen = explorer.press("nsqrt(x\r")
+  expect not explorer.session.has_quit() and status_of(screen) == "New: sqrt(x"
+  expect screen.lines()[23] == "At column 7: expected )"
+  expect not explorer.press(")").contains("expected")
+  expect explorer.press("\r") == screen_after("x^2 - 2\nsqrt(x)", "\t")
+  expect status_of(explorer.press("c")).starts_with("Confirmed crossing at x ≈ 1.8311772072, ")
+
+  expect status_of(explorer.press("e")) == "Edit: sqrt(x)"
+  screen = explorer.press("\x7f".repeat(7) + "\r")
+  expect screen.lines()[0].trim() == "● x^2 - 2" and not screen.contains("░")
+  refused = explorer.press("e{erase}\r")
+  expect refused.contains("the only formula can't be deleted")
+  expect explorer.press(escape) == screen
+
+  keys = "nsqrt(x\r)\rce{"\x7f".repeat(7)}\re{erase}\r"
+  expect screen_after("x^2 - 2", keys) == refused
+}
+
+test "an edit forgets the stop, and leaves the view alone" {
+  var explorer = Explorer.new("x - 1")
+  first = explorer.press("r")
+  expect status_of(first) == "Confirmed root at x ≈ 1"
+  screen = explorer.press("e{erase}1/(x - 1)\r")
+  expect status_of(screen) == "x = 1   y is undefined" and shows_shading_at(screen, 1.0)
+  expect y_numbers(screen) == y_numbers(first) and screen.lines()[21] == first.lines()[21]
+  expect explorer.press("n2x{escape}") == screen
+}
+
+test "Esc, or an empty new line, leaves even the stop or the message" {
+  search = each("r", "rr")
+  keys = each("n2x{escape}", "e{erase}{escape}", "n\r", "n  \r", "nx+\r{escape}")
+  expect screen_after("x - 1", search + keys) == screen_after("x - 1", search)
+}
+
+test "in the input line, keys only type and edit" {
+  var explorer = Explorer.new("a = 1\nax\nx^2")
+  first = explorer.press("")
+  screen = explorer.press("nq?+u sp{up}{down}\t{left}{left}ne")
+  expect status_of(screen) == "New: q?+u nesp" and not explorer.session.has_quit()
+  expect screen.lines()[..22] == first.lines()[..22]
+}
+
+test "a line starts afresh, however soon after the last one" {
+  expect status_after("x + 1", "e{left}{left}{escape}e0") == "Edit: x + 10"
+}
+
+test "an edited formula keeps its place, and whether it's kept" {
+  expect screen_after("x\n2x\n3x", "\t e{erase}x^2\r\t") == screen_after("x\nx^2\n3x", "\t \t")
+  expect screen_after("x\n2x", "onx^2\r") == screen_after("x\n2x\nx^2", " \t \t")
+}
+
+test "after a deletion, the next formula is traced, or else the last" {
+  expect screen_after("x\n2x\n3x\n4x", "\t\t \x1b[Ze{erase}\r") == screen_after("x\n3x\n4x", "\t ")
+  expect screen_after("x\n2x\n3x", "\t\te{erase}\r") == screen_after("x\n2x", "\t")
+}
+
+test "a typed parameter is chosen, and the first one makes room for its row" {
+  expect screen_after("x", "na = 2\re{erase}ax\r") == screen_after("a = 2\nax", "")
+  expect screen_after("a = 1\nax", "nb = 3\r") == screen_after("a = 1\nax\nb = 3", "p")
+  expect screen_after("a = 1 step 2\nb = 1\nax", "pna = 3\ru")
+    == screen_after("a = 5\nb = 1\nax", "")
+  expect screen_after("a = 1\nax", "e{erase}a = 2\r").contains("At column 1: a parameter can't")
+}
