@@ -38,7 +38,8 @@ const letters = ascii_set_where(c => c.is_letter())
 
 // Reads a formula, which may follow a label such as `y =` or `f(x) =`.
 pub fn parse(text: Str, values: Values = Map()) -> Formula {
-  if text.char_count() > max_characters {
+  // The spaces aren't counted, since a saved formula gets those of the one that it replaced.
+  if text.trim().char_count() > max_characters {
     fail SyntaxError {
       column: 1,
       message: "a formula can have {max_characters} characters at most",

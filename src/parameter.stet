@@ -1,6 +1,7 @@
 // A letter that stands for a number, and the line that defines it, such as b = -1 step 0.25.
 import scan { Scanner }
 import ./formula { SyntaxError, Values }
+import ./line { in_place_of }
 
 pub type Letter = Char where formula.can_be_parameter(it)
 
@@ -36,7 +37,24 @@ pub fn Parameter.stepped(self, steps: i8) -> Parameter? {
   Parameter { ..self, value: try Value.of(@value + @step * steps) }
 }
 
-pub fn Parameter.value_text(self) -> Text { @value.text().without_trailing_zeros() }
+pub fn Parameter.value_text(self) -> Text { write(@value) }
+
+fn write(amount: Amount) -> Text { amount.text().without_trailing_zeros() }
+
+// Brings the line that defined it up to date, and changes only the numbers that differ.
+pub fn Parameter.written_over(self, text: Str) -> Text {
+  written = (parse(text) catch _ { none }) else panic("it has been read before")
+  (label, some(numbers)) = text.cut('=') else panic("a definition has =")
+  (value_part, step_part) = numbers.cut_text("step")
+  value: Text = if written.value == @value { value_part.trim() } else { write(@value) }
+  step = step_part else {
+    ending = if @step == default_step { "" } else { " step {write(@step)}" }
+    return "{label}={in_place_of(value_part, value + ending)}"
+  }
+
+  new_step: Text = if written.step == @step { step } else { in_place_of(step, write(@step)) }
+  "{label}={in_place_of(value_part, value)}step{new_step}"
+}
 
 // Each value is read from its digits, so that it's exactly what those would be in a formula.
 pub fn values_of(parameters: [Parameter]) -> Values {

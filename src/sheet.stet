@@ -1,6 +1,7 @@
 // A file of formulas and parameters: one on each line, with # starting a comment.
 import ./formula { Formula, SyntaxError, Values }
-import ./parameter { Definition, Parameter }
+import ./line { Line }
+import ./parameter { Definition, Letter, Parameter }
 
 // `text` is the formula as it was written. `formula` has the parameters' values in it.
 pub data Curve { text: Text, formula: Formula }
@@ -12,11 +13,18 @@ pub type SheetError = no_formulas | mistakes(List<Mistake>)
 
 pub type Curves = List<Curve> where it.size > 0
 
-pub type Sheet { pub readonly curves: Frozen<Curves>, pub readonly parameters: List<Parameter> }
+pub type Sheet {
+  pub readonly curves: Frozen<Curves>,
+  pub readonly parameters: List<Parameter>,
+  mark: Text,                 // The byte order mark, if the file has one.
+  lines: Frozen<List<Line>>,  // A parameter's line has its first numbers, whatever they are now.
+}
 
 // Fails with the first mistake of every line that has one, so that they can be mended in one go.
 pub fn parse(contents: Str) -> Sheet {
-  texts = with_plain_line_ends(contents).lines().map(line => Text(line.cut('#').0))
+  mark = if contents.starts_with("\u{feff}") { "\u{feff}" } else { "" }
+  lines = line.split(contents[mark.size..])
+  texts = lines.map(each => each.text)
   var mistakes = List<Mistake>()
   parameters = parameters_in(texts, edit mistakes)
   found = curves_in(texts, parameter.values_of(parameters), edit mistakes)
@@ -25,7 +33,7 @@ pub fn parse(contents: Str) -> Sheet {
   }
 
   curves = Curves.of(found) else fail SheetError.no_formulas
-  Sheet { curves: Frozen.of(curves), parameters }
+  Sheet { curves: Frozen.of(curves), parameters, mark, lines: Frozen.of(lines) }
 }
 
 fn parameters_in(texts: [Text], edit mistakes: List<Mistake>) -> List<Parameter> {
@@ -76,18 +84,25 @@ fn is_formula(text: Str) -> Bool {
 pub type Addition = nothing | curve | parameter(Size)
 
 pub fn Sheet.add(edit self, typed: Str) -> Addition {
-  text = typed_text(typed)
-  if text.is_blank() { return :nothing }
-  if parameter.parse(text) is some(definition) { return :parameter(@define(definition)) }
+  added = typed_line(typed)
+  if parameter.parse(added.text) is some(definition) {
+    return :parameter(@define(definition, added))
+  }
 
-  curve = @read_curve(text)
+  if added.text.is_blank() {
+    if not added.comment.is_empty() { @append(added) }
+    return :nothing
+  }
+
+  curve = @read_curve(added.text)
   @curves.edit_value((edit curves) => curves.push(curve))
+  @append(added)
   :curve
 }
 
 // Returns false if the line is empty, and so has deleted the curve.
 pub fn Sheet.replace(edit self, at: Size, typed: Str) -> Bool {
-  text = typed_text(typed)
+  Line { text, comment, .. } = typed_line(typed)
   if parameter.letter_defined_by(text) is not none {
     fail SyntaxError {
       column: first_column(text),
@@ -99,17 +114,30 @@ pub fn Sheet.replace(edit self, at: Size, typed: Str) -> Bool {
   if text.is_blank() { _ = curves.remove(at) } else { curves[at] = @read_curve(text) }
   @curves = Frozen.of(Curves.of(curves)
     else fail SyntaxError { column: 1, message: "the only formula can't be deleted" })
+  @lines.edit_value((edit lines) => rewrite_formula(edit lines, at, text, comment))
   not text.is_blank()
 }
 
-// Leaves out any comment. A line break is refused, since the file would take it for two lines.
-fn typed_text(typed: Str) -> Text {
-  (line, rest) = with_plain_line_ends(typed).cut('\n')
-  if rest is not none {
-    fail SyntaxError { column: line.char_count() + 1, message: "a line can't have a line break" }
+// A deleted formula's line goes too, unless it has a comment.
+fn rewrite_formula(edit lines: List<Line>, curve: Size, text: Str, comment: Str) {
+  at = List.filled_by(lines.size, i => i).filter(i => is_formula(lines[i].text))[curve]
+  lines[at].text = if text.is_blank() { "" } else { line.in_place_of(lines[at].text, text.trim()) }
+  lines[at].add_comment(comment)
+  if text.is_blank() and lines[at].comment.is_empty() { _ = lines.remove(at) }
+}
+
+fn Sheet.append(edit self, added: Line) {
+  @lines.edit_value((edit lines) => line.append(edit lines, added))
+}
+
+// A line break is refused, since the file would take it for two lines.
+fn typed_line(typed: Str) -> Line {
+  if line.split(typed).first() is some(first) and not first.end.is_empty() {
+    column = (first.text + first.comment).char_count() + 1
+    fail SyntaxError { column, message: "a line can't have a line break" }
   }
 
-  line.cut('#').0
+  Line(typed)
 }
 
 fn first_column(text: Str) -> Int { text.size - text.trim_start().size + 1 }
@@ -119,13 +147,20 @@ fn Sheet.read_curve(self, text: Str) -> Curve {
 }
 
 // Returns the parameter's place.
-fn Sheet.define(edit self, definition: Definition) -> Size {
+fn Sheet.define(edit self, definition: Definition, added: Line) -> Size {
   at = @parameters.find_where(known => known.letter == definition.letter) else {
     @parameters.push(Parameter(definition))
+    @append(added)
     return @parameters.size - 1
   }
 
   @set_parameter(at, @parameters[at].redefined(definition))
+  @lines.edit_value((edit lines) => {
+    edit own = lines.first_where(each => defines(each, definition.letter))
+      else panic("every parameter has a line")
+    own.add_comment(added.comment)
+  })
+
   at
 }
 
@@ -145,13 +180,19 @@ fn Sheet.set_parameter(edit self, at: Size, changed: Parameter) {
   }))
 }
 
-// `lines` knows only LF and CR LF. A formula would take a lone CR for a space, and so for a
-// product.
-fn with_plain_line_ends(contents: Str) -> Text {
-  var text: Text = contents
-  for end in ["\r\n", "\r", "\x0b", "\x0c", "\u{85}", "\u{2028}", "\u{2029}"] {
-    text = text.replace(end, "\n")
+// Returns what to save, which differs from what was read only where something has been changed.
+pub fn Sheet.contents(self) -> Text {
+  var contents = @mark
+  for each in @lines {
+    text = match @parameters.first_where(known => defines(each, known.letter)) {
+      some(known) => known.written_over(each.text)
+      none => each.text
+    }
+
+    contents.add(Line { ..each, text }.written())
   }
 
-  text
+  contents
 }
+
+fn defines(each: Line, letter: Letter) -> Bool { parameter.letter_defined_by(each.text) == letter }

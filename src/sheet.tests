@@ -107,3 +107,48 @@ test "a typed mistake has its column, and changes nothing" {
   expect sheet.replace(0, each(" a = 2", " b = pi")) fails SyntaxError { column: 2, .. }
   expect sheet == parse("a = 1\nx")
 }
+
+test "an untouched sheet is written back byte for byte" {
+  contents = each("\u{feff}a=1.50\tstep .5 #c\r\n\r\n  ax  \r# end", "x\u{2028}\x0c b = −0\n\n")
+  expect parse(contents).contents() == contents
+}
+
+test "only the numbers that have changed are written over" {
+  (before, typed, after) = each(
+    (" a=1.50  step .50 # c", "a = -2", " a=-2  step .50 # c"),
+    (" a=1.50  step .50 # c", "a = 1.5 step 3", " a=1.50  step 3 # c"),
+    ("a = 1   # c", "a = 2 step 3", "a = 2 step 3   # c"),
+    ("a = 1 step 2", "a = 1 step 0.1", "a = 1 step 0.1"),
+    ("a = 1", "a = 2 # d", "a = 2  # d"),
+    ("a = 1 # c", "a = 2 # d", "a = 2 # c  # d"),
+  )
+  var sheet = parse("{before}\nax")
+  _ = sheet.add(typed)
+  expect sheet.contents() == "{after}\nax"
+}
+
+test "a parameter that has been stepped up and back keeps its spelling" {
+  var sheet = parse("a = 01.50\nax")
+  expect sheet.step(0, 1) and sheet.contents() == "a = 1.6\nax"
+  expect sheet.step(0, -1) and sheet.contents() == "a = 01.50\nax"
+}
+
+test "changed lines stay in place, deleted ones go, and their comments stay" {
+  var sheet = parse("\u{feff}x\n\n  2x   # two\na = 1\n3x  # three\n4x")
+  expect sheet.replace(1, "x^2 ") and not sheet.replace(2, "") and not sheet.replace(0, "")
+  expect sheet.contents() == "\u{feff}\n  x^2   # two\na = 1\n# three\n4x"
+}
+
+test "new lines come last, and end as the others do" {
+  end = each("\n", "\r\n", "\r")
+  var sheet = parse("x{end}# the end{each("", end)}")
+  for typed in ["b = 2", "", "bx # steep", "# a note"] { _ = sheet.add(typed) }
+  expect sheet.step(0, 1)
+  expect sheet.contents() == ["x", "# the end", "b = 2.1", "bx # steep", "# a note", ""].join(end)
+}
+
+test "the longest formula can be read back from an indented line with a comment" {
+  var sheet = parse("  x  # a line")
+  expect sheet.replace(0, "x".repeat(10_000))
+  expect parse(sheet.contents()).texts() == sheet.texts()
+}
