@@ -9,6 +9,7 @@ import ./plot { Strip }
 import ./search { Direction }
 import ./sheet { Curve, Sheet }
 import ./shift { gap_between }
+import ./source { Saving }
 import ./trail { Jump, Partner, Stop, Target, Trail }
 import ./viewport { Viewport }
 
@@ -20,6 +21,7 @@ pub type Notice =
   | no_other_curve
   | none_until(Quarry, F64)
   | step_limit
+  | saving(Saving)
 
 pub type Quarry = root | crossing
 
@@ -239,6 +241,8 @@ pub fn App.replace_traced(edit self, typed: Str) {
   @change_to(changed, min(@traced, is_kept.size - 1), is_kept)
 }
 
+pub fn App.report(edit self, saving: Saving) { @notice = :saving(saving) }
+
 // Forgets all that was worked out from the old sheet. The picture and the cursor's x stay.
 fn App.change_to(edit self, take changed: Sheet, traced: Size, take is_kept: List<Bool>) {
   self = App { sheet: changed, traced, is_kept, chosen: @chosen, view: @view, size: @size }
@@ -260,7 +264,7 @@ pub fn App.jump(edit self, quarry: Quarry, direction: Direction) {
 
     // A stop that the cursor couldn't go to doesn't count as visited.
     :edge_of_world => @cursor() == old @cursor() and identical(@trail, Trail.new())
-    :zoom_limit | :step_limit => false
+    :zoom_limit | :step_limit | :saving(_) => false
   }
 
   targets = @targets(quarry)

@@ -1,6 +1,6 @@
 // graphs FILE
 //
-// Shows the graphs of the formulas in FILE until the user quits.
+// Shows the graphs of the formulas in FILE until the user quits. It writes to FILE only at s.
 import cli
 import io
 import screen_io { ScreenIo }
@@ -9,6 +9,7 @@ import terminal
 import extra/term_ui as ui
 import ./app { App }
 import ./sheet { SheetError }
+import ./source { Source }
 import ./view { Display }
 
 // Explores the graphs of the formulas in FILE, which has one on each line, such as y = sin(x)/x.
@@ -54,7 +55,7 @@ fn main() -> u8 {
     return 1
   }
 
-  var display = Display.new(App.new(lesson))
+  var display = Display.new(App.new(lesson), Source(path, contents))
   ending = run_on_screen(edit display) catch e {
     return io.report(1, "graphs: can't use the terminal: {e}")
   }

@@ -12,7 +12,7 @@ fn disk_with_formulas() -> FakeDisk {
 }
 
 with Env = FakeEnv { vars: Map(), arguments: ["lesson.txt"] },
-  Fs, Disk = disk_with_formulas(),
+  Fs, Disk, FileInfo, FileControl = disk_with_formulas(),
   Log = FakeLog.new(),
   Signals = FakeSignals.new(),
   Stdin = FakeStdin { input: [], stays_open: true },
@@ -58,16 +58,20 @@ const key_runs: List<List<Text>> = [["?", "\x1b", "r"], ["?", "\x1b", "\x1b[C"],
   + ["\x1b[A", "\x1b[B", "\x1b[C", "\x1b[D", "\x1b[Z"].map(key => [Text(key)])
   + ["nx^2\r", "na=1\r", "nax\r", "nb=2\r", "e+1\r", "e\x15\r", "n(\r"].map(one_by_one)
   + ["n\x1bu", "e\x1bP", "n\x1b]", "e\x1be"].map(one_by_one)
-  + "+-][,.<>rRcC0o? \t\rpPudne".chars.map(key => ["{key}"])
+  + "+-][,.<>rRcC0o? \t\rpPudnes".chars.map(key => ["{key}"])
 
 test "any keys lead to the same screen, however fast they're pressed" (seed: Int) {
   run_as_written()
   var rng = random.new(seed)
-  io.save("lesson.txt", "x^3 - 4x\n1/x\nsqrt(x)")
   (Terminal.columns, Terminal.rows) = (40, 9)
   runs = List.filled_by(rng.between(1, 10), _ => rng.below(key_runs.size))
   keys = runs.flat_map(at => key_runs[at].map(key => key[..]))
-  expect last_screen(keys, [0ms, 1ms, 30ms][rng.below(3)]) == last_screen(keys, 1s)
+  endings = [[0ms, 1ms, 30ms][rng.below(3)], 1s].map(gap => {
+    io.save("lesson.txt", "x^3 - 4x\n1/x\nsqrt(x)")
+    (last_screen(keys, gap), io.read_text("lesson.txt"))
+  })
+
+  expect endings[0] == endings[1]
 }
 
 test "Esc closes the input line, whatever key is right behind it" {
@@ -82,6 +86,15 @@ test "the first parameter's row moves the picture before the next key, however s
   io.save("lesson.txt", "x + 4.8")
   keys: List<Str> = ["n", "a", "=", "1", "\r", "+", "+", "+"]
   expect last_screen(keys, 0s) == last_screen(keys, 1s)
+}
+
+test "only s writes to the file, and it does so even with q right behind it" {
+  run_as_written()
+  (keys, contents) =
+    each(("unx\rq", "a = 1\nax"), ("usuq", "a = 1.1\nax"), ("ususq", "a = 1.2\nax"))
+  io.save("lesson.txt", "a = 1\nax")
+  Stdin.after(1s, keys)
+  expect main() == 0 and io.read_text("lesson.txt") == contents
 }
 
 test "Ctrl-C isn't a success" {

@@ -22,6 +22,9 @@ pub fn line(app: App) -> List<Run> {
     :zoom_limit => warning("The view can't zoom any further.")
     :edge_of_world => warning("The view can't go any further. Zoom out first.")
     :step_limit => warning("A parameter can't have more than six digits before the point.")
+    :saving(:saved) => [Run { text: "Saved the formulas and values to the file." }]
+    :saving(:has_changed) => warning("The file has changed on disk, and wasn't saved.")
+    :saving(:failed(reason)) => warning("The file can't be written, and wasn't saved: {reason}.")
     :no_other_curve => warning("No other curve is drawn.")
     :none_until(quarry, x) => {
       end = decimal.write(roughly(x, app))

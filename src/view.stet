@@ -5,6 +5,7 @@ import ./app { App }
 import ./formula { SyntaxError }
 import ./graph { Cursor, Layer }
 import ./plot
+import ./source { Source }
 import ./status
 
 const colors: [Color; 6] = [:cyan, :yellow, :magenta, :green, :red, :blue]
@@ -28,12 +29,19 @@ const help_rows: List<(Text, Text)> = [
   ("u d", "move the chosen parameter up or down a step"),
   ("n", "type a new formula, or a parameter such as a = 1"),
   ("e", "edit this formula, or empty its line to delete it"),
-  ("q", "quit"),
+  ("s", "save the formulas and values to the file"),
+  ("q", "quit, without saving"),
 ]
 
 // Keys act on `app` at once, but the screen is drawn from `shown`, which catches up when they
 // pause. So keys that pile up behind a slow plot don't each wait for a plot of their own.
-pub type Display { app: App, shown: App, keys_pressed: Int = 0, input: Input? = none }
+pub type Display {
+  app: App,
+  shown: App,
+  source: Source,
+  keys_pressed: Int = 0,
+  input: Input? = none,
+}
 
 // The line that's being typed. Each one has a name of its own, so that it starts afresh even if no
 // screen was drawn since the last one closed.
@@ -47,7 +55,7 @@ table Purpose | prompt: Str | hint: Str {
 // A timer can't go off among keys that were already waiting, so the shortest one will do.
 const pause = 1ms
 
-pub fn Display.new(app: App) -> Display { Display { app, shown: app } }
+pub fn Display.new(app: App, source: Source) -> Display { Display { app, shown: app, source } }
 
 fn Display.catch_up(edit self) {
   // Plotting before the copy leaves the plots in `app` too, where the next screen can reuse them.
@@ -89,6 +97,10 @@ pub fn show(edit display: Display) {
   if is_typed('n') { display.open_input(:add, "") }
   if is_typed('e') {
     display.open_input(:replace, display.app.sheet.curves[display.app.traced].text)
+  }
+
+  if is_typed('s') {
+    display.app.report(display.source.save(display.app.sheet.contents()))
   }
 
   if display.app.shows_help { help(edit display.app) }

@@ -1,6 +1,8 @@
 // A Session runs the view with no terminal.
+import io
 import math
 import random
+import system { FakeDisk }
 import ./real { Real }
 import ./sheet
 
@@ -9,11 +11,14 @@ const down = "\x1b[B"
 const right = "\x1b[C"
 const left = "\x1b[D"
 
+with Fs, Disk, FileInfo, FileControl = FakeDisk.new()
+
 type Explorer { display: Display, session: ui.Session }
 
 fn Explorer.new(formulas: Str, size: (Int, Int) = (80, 24)) -> Explorer {
+  Fs.write_file("lesson.txt", formulas.bytes)
   var explorer = Explorer {
-    display: Display.new(App.new(sheet.parse(formulas))),
+    display: Display.new(App.new(sheet.parse(formulas)), Source("lesson.txt", formulas)),
     session: ui.Session.new(size),
   }
 
@@ -674,4 +679,34 @@ test "a typed parameter is chosen, and the first one makes room for its row" {
   expect screen_after("a = 1 step 2\nb = 1\nax", "pna = 3\ru")
     == screen_after("a = 5\nb = 1\nax", "")
   expect screen_after("a = 1\nax", "e{erase}a = 2\r").contains("At column 1: a parameter can't")
+}
+
+test "s saves the changes, but not over another program's" {
+  var explorer = Explorer.new("# waves\na = 1 step 0.5  # height\ny = a sin(x)  # main\n")
+  expect status_of(explorer.press("uncos(x)\rs")) == "Saved the formulas and values to the file."
+  saved = "# waves\na = 1.5 step 0.5  # height\ny = a sin(x)  # main\ncos(x)\n"
+  expect io.read_text("lesson.txt") == saved
+
+  io.save("lesson.txt", "{saved}x\n")
+  expect not explorer.press("u").contains("Saved")
+  expect status_of(explorer.press("s")) == "The file has changed on disk, and wasn't saved."
+  expect io.read_text("lesson.txt") == "{saved}x\n"
+}
+
+test "s says so if the file can't be written, and keeps the changes for another try" {
+  var explorer = Explorer.new("a = 1\nax")
+  Fs.free_bytes = 0
+  expect status_of(explorer.press("us"))
+    .starts_with("The file can't be written, and wasn't saved: ")
+  expect io.read_text("lesson.txt") == "a = 1\nax"
+  Fs.free_bytes = 1_000_000
+  expect explorer.press("s").contains("Saved") and io.read_text("lesson.txt") == "a = 1.1\nax"
+}
+
+test "the help lists the new keys, and all of it fits 80 by 24" {
+  screen = screen_after("a = 1\nax", "?")
+  for keys in ["p P", "u d", "n", "e", "s", "q"] { expect screen.contains("│  {keys.pad_end(8)}") }
+  expect screen.contains("arrows  roam") and screen.contains("Esc closes this.")
+  expect not screen.contains("…")
+  expect screen_after("a = 1\nax", "?unes\x1b") == screen_after("a = 1\nax", "")
 }
