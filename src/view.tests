@@ -710,3 +710,15 @@ test "the help lists the new keys, and all of it fits 80 by 24" {
   expect not screen.contains("…")
   expect screen_after("a = 1\nax", "?unes\x1b") == screen_after("a = 1\nax", "")
 }
+
+test "in any view, stepping up and back down restores the picture" (seed: Int) {
+  var rng = random.new(seed)
+  var explorer = Explorer.new("a = 0.3\nb = -1 step 250\na/(x - a) + b\nx^a", (40, 10))
+  for _ in 0..4 {
+    key = ["+", "]", "-", ">", "r", "c", "p", "\t", "\r", "u", right, up][rng.below(12)]
+    before = explorer.press(key.repeat(rng.between(1, 9)))
+    steps = rng.between(1, 12)
+    expect explorer.press("u".repeat(steps)) != before
+    expect explorer.press("d".repeat(steps)).lines()[..8] == before.lines()[..8]
+  }
+}
