@@ -101,6 +101,29 @@ fn hold_every_key_that_moves_the_view() {
   _ = program.quit()
 }
 
+fn hold_a_step() {
+  var program = Program.start("a = 1\na({slow_series()})")
+  one_move = program.press("", "╵-8")
+  check_catches_up(program.press("u".repeat(30) + "d".repeat(90), "a = -5"), one_move)
+  _ = program.quit()
+}
+
+// Every letter is a parameter, and the longest formula is typed in and saved.
+fn change_and_save_a_large_file() {
+  letters = "abcdfghijklmnopqrstuvwz".chars.map(letter => "{letter} = 1  # {letter}\n").join("")
+  many = List.filled_by(500, n => "a sin(x + {n}) + {n + 2}\n").join("")
+  longest = "b".repeat(9_997) + "x-a"
+  play(letters + many, [
+    ("", "x = 0"),
+    ("n\x1b[200~{longest}\x1b[201~\r", "y = -1"),
+    ("u".repeat(30) + "r", "Confirmed root at x ≈ 4"),
+    ("s", "Saved"),
+  ])
+
+  expected = letters.replace("a = 1", "a = 4") + many + longest + "\n"
+  if io.read_text("lesson.txt") != expected { panic("the saved file is wrong") }
+}
+
 fn main() {
   play("y = x^2 - 2\ny = x\n", [
     ("", "╵-8"),
@@ -119,6 +142,8 @@ fn main() {
     ("\tC", "crossing at x ≈ -0.99"),
   ])
 
+  change_and_save_a_large_file()
+  hold_a_step()
   hold_every_key_that_moves_the_view()
   hold_right_and_quit()
 }
