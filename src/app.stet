@@ -62,6 +62,7 @@ pub type App {
   claim every method {
     if @notice is :no_other_curve | :none_until(_, _) {
       @traced == old @traced
+        and identical(@sheet.curves, old @sheet.curves)
         and @is_kept == old @is_kept
         and identical(@view.x.anchor, old @view.x.anchor)
         and @view.x.level == old @view.x.level
@@ -211,6 +212,13 @@ pub fn App.choose_another(edit self, places: Int) {
 
 // Moves the chosen parameter this many steps up.
 pub fn App.step(edit self, steps: i8) {
+  claim if (old @sheet).parameters.get(old @chosen) is some(known) {
+    match known.stepped(steps) {
+      some(moved) => @sheet.has_set(old @sheet, @chosen, moved) and @starts_afresh(old self)
+      none => identical(self, App { ..old self, notice: :step_limit })
+    }
+  }
+
   if @sheet.parameters.is_empty() { return }
 
   var changed = @sheet
@@ -223,6 +231,14 @@ pub fn App.step(edit self, steps: i8) {
 
 // Takes a new formula, or a parameter's line. A mistake changes nothing.
 pub fn App.add_line(edit self, typed: Str) {
+  claim if fails {
+    identical(self, old self)
+  } else {
+    @starts_afresh(old self)
+      or (identical(@sheet.curves, old @sheet.curves)
+        and @sheet.parameters == old @sheet.parameters)
+  }
+
   var changed = @sheet
   match changed.add(typed) {
     :nothing => @sheet = changed
@@ -236,6 +252,8 @@ pub fn App.add_line(edit self, typed: Str) {
 
 // Replaces the traced formula, or deletes it if the line is empty. A mistake changes nothing.
 pub fn App.replace_traced(edit self, typed: Str) {
+  claim if fails { identical(self, old self) } else { @starts_afresh(old self) }
+
   var changed = @sheet, is_kept = @is_kept
   if not changed.replace(@traced, typed) { _ = is_kept.remove(@traced) }
   @change_to(changed, min(@traced, is_kept.size - 1), is_kept)
@@ -245,8 +263,19 @@ pub fn App.report(edit self, saving: Saving) { @notice = :saving(saving) }
 
 // Forgets all that was worked out from the old sheet. The picture and the cursor's x stay.
 fn App.change_to(edit self, take changed: Sheet, traced: Size, take is_kept: List<Bool>) {
+  proved require traced < changed.curves.size and is_kept.size == changed.curves.size
+
   self = App { sheet: changed, traced, is_kept, chosen: @chosen, view: @view, size: @size }
   @anchor_height()
+}
+
+spec fn App.starts_afresh(self, before: App) -> Bool {
+  @stop is none
+    and @notice is :nothing
+    and identical(@trail, Trail.new())
+    and @plots.is_empty()
+    and identical(@view.x, before.view.x)
+    and @view.y.ruler(@size.up) == before.view.y.ruler(before.size.up)
 }
 
 pub fn App.jump(edit self, quarry: Quarry, direction: Direction) {

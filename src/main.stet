@@ -17,6 +17,10 @@ data Options { file: cli.File }
 
 Options is cli.Cli { file as "FILE" }
 
+// A file is written only by a save, and only the view saves.
+claim never uses files except [io.read_text, Source.save]
+claim never uses Source.save except [view.show]
+
 // How long the program has to finish after a signal such as SIGTERM.
 const time_to_stop = 5s
 

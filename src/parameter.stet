@@ -34,7 +34,21 @@ pub fn Parameter.redefined(self, definition: Definition) -> Parameter {
 
 // Moves it this many steps up. Returns none if the value would then have too many digits.
 pub fn Parameter.stepped(self, steps: i8) -> Parameter? {
+  spec millionths = @value.units + @step.units * steps
+  claim match result {
+    some(moved) =>
+      moved.value.units == millionths and moved.letter == @letter and moved.step == @step
+    none => millionths <= -1_000_000_000_000 or millionths >= 1_000_000_000_000
+  }
+
   Parameter { ..self, value: try Value.of(@value + @step * steps) }
+}
+
+// Whatever a step does, the opposite one is allowed, and gives back the very same parameter.
+pub proof fn step_is_undone(parameter: Parameter, up: i8, down: i8) {
+  require Int(up) + down == 0
+
+  claim if parameter.stepped(up) is some(moved) { moved.stepped(down) == parameter }
 }
 
 pub fn Parameter.value_text(self) -> Text { write(@value) }

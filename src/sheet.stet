@@ -166,18 +166,38 @@ fn Sheet.define(edit self, definition: Definition, added: Line) -> Size {
 
 // Returns false, and changes nothing, if the value would have too many digits.
 pub fn Sheet.step(edit self, at: Size, steps: i8) -> Bool {
+  claim match (old @parameters)[at].stepped(steps) {
+    some(moved) => result and @has_set(old self, at, moved)
+    none => not result and identical(self, old self)
+  }
+
   @set_parameter(at, @parameters[at].stepped(steps) else return false)
   true
 }
 
 // Every formula is read again, so nothing of the old value can be left in one.
 fn Sheet.set_parameter(edit self, at: Size, changed: Parameter) {
+  claim @has_set(old self, at, changed)
+
   @parameters[at] = changed
   values = parameter.values_of(@parameters)
-  @curves = Frozen.of(@curves.map(curve => Curve {
-    text: curve.text,
-    formula: formula.parse(curve.text, values) catch _ { panic("it has been read before") },
-  }))
+  @curves = Frozen.of(@curves.map(curve => read_again(curve.text, values)))
+}
+
+fn read_again(text: Str, values: Values) -> Curve {
+  Curve { text, formula: formula.parse(text, values) catch _ { panic("it has been read before") } }
+}
+
+// Only this parameter differs, and each curve is what its text reads as with the values of now.
+pub spec fn Sheet.has_set(self, before: Sheet, at: Size, changed: Parameter) -> Bool {
+  @parameters.size == before.parameters.size
+    and @curves.size == before.curves.size
+    and (every i, known in @parameters {
+      known == if i == at { changed } else { before.parameters[i] }
+    })
+    and every i, curve in @curves {
+      identical(curve, read_again(before.curves[i].text, parameter.values_of(@parameters)))
+    }
 }
 
 // Returns what to save, which differs from what was read only where something has been changed.

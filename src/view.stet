@@ -66,6 +66,8 @@ fn Display.catch_up(edit self) {
 // This runs several times for each key, so the state changes only inside a handler, or in a way
 // that can be repeated.
 pub fn show(edit display: Display) {
+  claim before Source.save(_, _) { last is_typed('s') returned true }
+
   ui.intercept_keys(_ => {
     display.keys_pressed += 1
     false
