@@ -88,6 +88,14 @@ test "the first parameter's row moves the picture before the next key, however s
   expect last_screen(keys, 0s) == last_screen(keys, 1s)
 }
 
+test "a line that's wider than the screen scrolls the same, however fast it's edited" {
+  run_as_written()
+  (Terminal.columns, Terminal.rows) = (30, 9)
+  typed = one_by_one("n" + "0123456789".repeat(4))
+  keys = typed + List.filled(each(5, 30), Text(each("\x1b[D", "\x7f"))) + ["x"]
+  expect last_screen(keys.map(key => key[..]), 0s) == last_screen(keys.map(key => key[..]), 1s)
+}
+
 test "only s writes to the file, and it does so even with q right behind it" {
   run_as_written()
   (keys, contents) =
