@@ -16,6 +16,17 @@ The file has one formula in x on each line, and `#` starts a comment.
 
 There are `+ - * / ^`, `pi`, `e`, numbers such as `1.5e-3`, and the functions `sin cos tan asin acos atan exp ln log sqrt cbrt abs floor ceil sign`. Angles are in radians, and `log` is to base 10. A function needs its brackets. If the file has mistakes, the program lists them by line and column, and doesn't start.
 
+## Parameters
+A parameter is a letter that stands for a number, wherever `pi` could. It's defined once, anywhere in the file, and isn't drawn.
+
+    a = 2
+    b = -1 step 0.25
+    y = ax^2 + bx + 1
+
+Any lowercase letter but `x`, `y` and `e` will do. The numbers are plain decimals, with at most six digits on each side of the point, and the step is 0.1 unless it's given. A line that uses x, such as `g = x^2`, is a formula with a label.
+
+**Careful:** function names and `pi` are read first. So `asin(x)` is the arcsine even if `a` is a parameter, and you have to write `a sin(x)` for the product. The same goes for `acos` and `atan`.
+
 ## Keys
 | Key | What it does |
 |-|-|
@@ -30,7 +41,16 @@ There are `+ - * / ^`, `pi`, `e`, numbers such as `1.5e-3`, and the functions `s
 | Tab, Shift-Tab | Trace another formula |
 | Space | Keep this curve drawn ● while another is traced, or not ○ |
 | `o` | Draw only this curve, or all of them again |
-| `?` `q` | Help, and quit |
+| `p` `P` | Choose the next parameter ▸, or the one before |
+| `u` `d` | Move the chosen parameter up or down a step |
+| `n` | Type a new formula, or a parameter's line to define or set it |
+| `e` | Edit the traced formula, or empty the line to delete it |
+| `s` | Save the formulas and values to the file |
+| `?` `q` | Help, and quit without saving |
+
+While you type, Enter accepts the line and Esc cancels it. Ctrl-U erases back to its start.
+
+A save keeps every comment and every line that you haven't changed. If the file can't be written, or another program has changed it, `s` says so and leaves it as it is.
 
 A root is **confirmed** where the sign changes over an unbroken stretch. Any other candidate is **possible**, and the status line says why: the curve may only touch zero, it may break there, it's too close to tell, or it's too large to work out.
 
@@ -42,6 +62,7 @@ A curve doesn't cross a copy of itself that's been moved up or down, such as `2^
 - A curve may be drawn with dots that aren't on it. `floor(2x) - 2floor(x)` is only ever 0 or 1, but has stray dots at -1 and 2, where both of its parts step.
 - A very long formula moves slowly. A sum of 100 step functions takes a few seconds for each move in a large window. Keys that you press meanwhile all count, and the screen then skips to where they lead.
 - A held `r` or `c` makes one search for each press. That's usually instant, but 30 presses of `c` on `2^x` and `2^(x+1)` take about 4 seconds.
+- A save checks the file just before it replaces it. A change that another program makes in that very instant can be lost.
 
 ## What's proved
 These are about calls that return. The prover has no real numbers, so those about formulas take the ranges and slopes that the interval arithmetic gives as true. src/truth.stet says exactly what a value, a root and a pole then mean. They cover the numbers between two floats too.
@@ -51,7 +72,7 @@ These are about calls that return. The prover has no real numbers, so those abou
 - Wherever a part of a formula is outside its domain or at a pole, the column is shaded. A column that's found unbroken isn't, unless its range has overflowed and reaches the screen.
 - A column gets no dot of a curve that has a pole there, whether from `/`, `tan` or a negative power. What's picked from each side of the pole goes to the neighbor on that side.
 - A column of cells has all the dots of its curves and no others. It shows ░ exactly when one of them is shaded there, whatever is drawn over it.
-- A saved plot is never out of date.
+- A plot that's kept for reuse is never out of date.
 
 **The cursor**
 - A jump to a root passes no root by more than a millionth of a dot. A jump to a crossing likewise passes none with any curve that's drawn, unless that curve was taken for a shifted copy. Recognizing those is only tested. When a jump finds nothing, it has overlooked nothing as far as it searched. That holds after any turns, zooms and changes of curve.
@@ -63,6 +84,13 @@ These are about calls that return. The prover has no real numbers, so those abou
 **Zooming**
 - After any zoom, the opposite zoom is allowed and restores exactly the same position and scale. A zoom is refused only at the limit of what floats can show, and then the view stays as it was.
 
+**Changes**
+- A step moves the chosen parameter by exactly its step and leaves the others alone, and the opposite step restores it. It's refused only beyond six digits, and then changes nothing but the message.
+- After a step, each curve is what its text reads as with the values of now.
+- After any change to a formula or a value, no earlier plot, stop, search or message is left. The picture has the same position and scale, until it makes room for a first parameter's row, and the cursor has the same x.
+- A typed line that's refused changes nothing.
+- Nothing but `s` writes to a file.
+
 ## What's only tested
 - That the ranges and slopes enclose the true ones, and that a stretch found unbroken is. Arithmetic is tested against exact big integers, and whole formulas against a 160-bit reference that shares no arithmetic with the program, on random inputs in random views. This relies on the library's `sin`, `exp` and the rest being within two floats of the truth.
 - That a curve is no thicker than it has to be, and which values are picked to draw in a shaded column or beside a pole.
@@ -71,7 +99,9 @@ These are about calls that return. The prover has no real numbers, so those abou
 - That a search gets anywhere, that its stops are narrow, and that the cursor doesn't stop twice at one root. Also that a stop reaches far enough to show a change of sign, without which a true root is only called possible.
 - That neighboring columns share their edges, that the right curves are handed to the painter, and that its cells become the right characters. Also that the numbers on the y axis are whole and hide nothing, and that the whole screen is the same after zooming in and out.
 - The rest of the status line: its numbers, its advice, its reason for a doubt, and the name of the other curve.
-- Reading formulas, and the keys. Also that the screen catches up with the keys, soon after the last one, and is the same however fast they came.
+- That a parameter reads as its value in brackets, and that a typed line makes the right change. Random changes are compared with a file that has the values written in. Also that the whole picture is the same after a step up and back.
+- That a saved file opens with the same formulas, values and steps, and keeps its comments and untouched lines. Also that a save which meets a changed file, a failing disk or a power cut loses nothing.
+- Reading formulas and parameters, and the keys. Also that the screen catches up with the keys, soon after the last one, and is the same however fast they came.
 
 As it runs, the program checks that each range has its ends in order, and that two ranges for the same value overlap. It isn't proved never to panic.
 
@@ -79,7 +109,8 @@ As it runs, the program checks that each range has its ends in order, and that t
 | In src/ | |
 |-|-|
 | interval, image, functions, operators | Interval arithmetic, and where each operation may break |
-| formula, sheet | Reading a formula, and a file of them |
+| formula, parameter | Reading a formula, and a parameter's line |
+| sheet, line, source | A file of those, changing it, and saving it |
 | enclosure | The ranges of a whole formula over an interval |
 | column, plot, graph | Subdividing a column, choosing what to draw, and painting it |
 | shift | Recognizing a curve that's only been moved up or down |
