@@ -48,7 +48,7 @@ None.
 - The arrows leave the cursor where it is, until the edge of the screen pushes it along.
 - Zooming stops where floats couldn't tell the dots apart. A key that's refused there does nothing, and doesn't count, so it needs no undoing.
 - Keys that pile up behind a slow move all count, in order, and only the screen after the last of them is drawn.
-- Alt with a key counts as Esc and then that key. Esc with [ right behind it can't be told from the start of an arrow key, and is taken for one. Nor can Esc with P or ] and then a digit or >, which may be taken for a terminal's reply.
+- Alt with a key counts as Esc and then that key. Esc with [ or O right behind it can't be told from the start of an arrow key, and is taken for one.
 - With no parameters, p, P, u and d do nothing. A step that's refused changes nothing, and so needs no undoing.
 - After a change, the picture keeps its middle and its scale, the cursor keeps its x, and earlier stops and messages are forgotten. Esc, or an empty line after n, leaves those too.
 - The input line takes the status line's place, with any mistake under it until the text changes. It also stays open when the only formula can't be deleted.

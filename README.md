@@ -116,6 +116,6 @@ As it runs, the program checks that each range has its ends in order, and that t
 | shift | Recognizing a curve that's only been moved up or down |
 | verdict, search, trail | Confirming a root, finding the next one, and going from one to another |
 | viewport, app | The view, and the rest of the state |
-| view, status, decimal, main | The screen and its keys |
+| view, status, decimal, keyboard, main | The screen and its keys |
 | truth | The terms in which claims speak of a formula's true curve |
 | real.tests, samples.tests | The reference that tests judge by, and random formulas and views |

@@ -81,6 +81,13 @@ test "Esc closes the input line, whatever key is right behind it" {
   expect last_screen(keys, 0s) == last_screen(keys, 1s)
 }
 
+test "Esc with P or ] and more behind it isn't taken for a terminal's reply" {
+  run_as_written()
+  io.save("lesson.txt", "a = 1\nb = 2\nax")
+  keys: List<Str> = [each("n", "?", "."), "\x1b", each("P", "]"), each(">", "0", "1"), "u"]
+  expect last_screen(keys, each(0ms, 30ms)) == last_screen(keys, 1s)
+}
+
 test "the first parameter's row moves the picture before the next key, however soon that is" {
   run_as_written()
   io.save("lesson.txt", "x + 4.8")
