@@ -15,6 +15,7 @@ None.
 9. Stepping a parameter up and back down restores exactly its value and the picture.
 10. A saved file opens with the same formulas, values and steps, and a failed save loses nothing.
 11. Only s writes to the file, and not if the file has changed since it was read or last saved.
+12. Away from its bounds, a formula in pieces has the same values, roots and crossings as it would have with just the piece that applies there.
 
 ## Other rules
 - A column is one Braille dot wide, which is half a cell. A cell is shaded if either of its columns is, unless a curve or the cursor is drawn over it. If they hide all of a column's shading, it's shown under the column, in the row of numbers, and a number that it would cut into is left out.
@@ -25,7 +26,12 @@ None.
 - The margin widens to fit the longest number on the y axis, and the picture then starts further right. The rest of it stays in place, unless it has to scroll to keep the cursor in view.
 - Only a number with more than seven characters, that's also over a quarter of the screen's width, is shortened. It shows its sign, then …, then its last digits.
 - A step, as in floor(x), is neither joined nor shaded.
-- The work for a column is limited, and more so for a long formula. A curve may then look too thick until it's zoomed in on.
+- A bound between two pieces counts as a step, even where they meet. So a root or a crossing right on it is only possible.
+- Within rounding of a bound that isn't a float, such as 0.1 or pi, either piece may apply, and the status line says that y may step there.
+- Bounds that are written alike are the same number, so {x < pi: 1, x >= pi: 2} has no gap. Spaces and extra brackets don't matter, and a parameter counts as its value.
+- A bound that may have no value, such as sqrt(0.1 - 0.1), shades all that reaches its condition. A condition with two bounds needs both to have values, whichever side x is on.
+- {2} is the same as (2), and a condition that never holds, such as 3 < x < 1, isn't a mistake. 1 < x, 3 > x > 1 and (x) < 1 are.
+- The work for a column is limited, and more so for a long formula. Only the pieces that apply there count. A curve may then look too thick until it's zoomed in on.
 - A negative number has only whole powers, so x^(1/3) is undefined below 0, and cbrt(x) isn't. Anything to the power 0 is 1.
 - A product with no sign binds like any other, so 1/2x is half of x. -x^2 is -(x^2), and 2e-1 is 0.2.
 - π, ², ³, ×, ·, ÷, − and ** can be used too. A label is only for show, and other formulas can't call it.
@@ -33,7 +39,7 @@ None.
 - The x in exp isn't a use of x, so a = exp(1) is a mistake. A parameter's line can have .5, 5. and −, but no + or exponent. Zeros count among its six digits.
 - A formula isn't faulted for using a parameter whose own line has a mistake. A file with only parameters has no formulas.
 - A line may end in any of Unicode's ways, such as LF, CR LF or a lone CR.
-- A formula has at most 10,000 characters and 200 levels of nesting, which keeps it within the stack. Spaces around it don't count, and a parameter counts as its letter.
+- A formula has at most 10,000 characters and 200 levels of nesting, in brackets or braces, which keeps it within the stack. Spaces around it don't count, and a parameter counts as its letter.
 - c goes to the nearest crossing with any other curve that's drawn.
 - A curve that touches zero without changing sign, as x^2 does, has only a possible root, even where its value is exactly 0.
 - A root or a crossing right under the cursor is the first one found. Where three curves meet, the cursor stops once for each of the other two.
@@ -43,7 +49,7 @@ None.
 - If zooming in has spread a stop more than a sixteenth of a dot ahead of the cursor, the next jump searches it again, and so may stop there once more.
 - The cursor rests on the roundest number in a stop, unless that would take it past a crossing with another curve. Anything within a millionth of a dot is under the cursor, and hasn't been passed.
 - A stop is "too large to work out" if overflow is the only cause that's found in it. One that begins with rounding and runs on into overflow keeps its first reason, and a change of sign is still confirmed.
-- Two formulas have no crossing if they have the same terms in the same order, apart from plain numbers that are added or subtracted and total differently. pi and e count as plain numbers, but 1/2 doesn't. Totals that differ by less than rounding count as the same.
+- Two formulas have no crossing if they have the same terms in the same order, apart from plain numbers that are added or subtracted and total differently. pi and e count as plain numbers, but 1/2 doesn't. Totals that differ by less than rounding count as the same. With braces, that goes for each stretch between bounds, by the pieces that apply there.
 - A hole where the top is also zero, as in sin(x)/x, is a possible root.
 - The arrows leave the cursor where it is, until the edge of the screen pushes it along.
 - Zooming stops where floats couldn't tell the dots apart. A key that's refused there does nothing, and doesn't count, so it needs no undoing.
