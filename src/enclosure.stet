@@ -1,5 +1,5 @@
 // Works out ranges that enclose all of a formula's values over an interval of x.
-import ./formula { Formula }
+import ./formula { Formula, only_piece }
 import ./functions { Function }
 import ./image { Break, Image }
 import ./interval { Interval, infinity, is_covered, point }
@@ -60,6 +60,11 @@ pub fn enclose(formula: Formula, xs: Interval) -> Enclosure {
     :negate(inner) => negate(enclose(inner, xs))
     :call(function, argument) => call(function, enclose(argument, xs))
     :combine(operator, a, b) => combine(operator, enclose(a, xs), enclose(b, xs), xs)
+    :pieces(pieces) => match only_piece(pieces, xs) {
+      some(at) => enclose(pieces[at].formula, xs)
+      none => join(pieces.filter_map(piece => enclose(piece.formula, try piece.region.part_of(xs))))
+    }
+    :undefined => :broken(:gap, [])
   }
 }
 
@@ -69,7 +74,7 @@ pub data Sample { value: Enclosure, is_blurred: Bool }
 // Works out the value at x as `enclose` does, and follows what overflow does to it on the way.
 pub fn sample_at(formula: Formula, x: F64) -> Sample {
   match formula {
-    :x | :number(_) | :rounded(_, _) => Sample {
+    :x | :number(_) | :rounded(_, _) | :undefined => Sample {
       value: enclose(formula, point(x)),
       is_blurred: false,
     }
@@ -86,6 +91,16 @@ pub fn sample_at(formula: Formula, x: F64) -> Sample {
       Sample {
         value: combine(operator, a.value, b.value, point(x)),
         is_blurred: is_blurred_by(operator, a, b),
+      }
+    }
+    :pieces(pieces) => {
+      parts = pieces
+        .filter(piece => piece.region.may_meet(point(x)))
+        .map(piece => sample_at(piece.formula, x))
+      if parts is [only] { return only }
+      Sample {
+        value: join(parts.map(part => part.value)),
+        is_blurred: parts.any(part => part.is_blurred),
       }
     }
   }
@@ -115,7 +130,7 @@ fn Enclosure.spread(self) -> F64 {
 // Somewhere in the formula is a division, a power or a tangent whose operands may give it a pole.
 fn has_zero_divisor(formula: Formula, xs: Interval) -> Bool {
   match formula {
-    :x | :number(_) | :rounded(_, _) => false
+    :x | :number(_) | :rounded(_, _) | :undefined => false
     :negate(inner) => has_zero_divisor(inner, xs)
     :call(function, inner) =>
       has_zero_divisor(inner, xs) or (function is :tan and enclose(inner, xs).may_be_right_angle())
@@ -123,11 +138,17 @@ fn has_zero_divisor(formula: Formula, xs: Interval) -> Bool {
       or has_zero_divisor(b, xs)
       or (operator is :divide and enclose(b, xs).may_be_zero())
       or (operator is :power and enclose(a, xs).may_be_zero() and enclose(b, xs).may_be_negative())
+    :pieces(pieces) => match only_piece(pieces, xs) {
+      some(at) => has_zero_divisor(pieces[at].formula, xs)
+      none => pieces.any(
+        piece => piece.region.part_of(xs) is some(part) and has_zero_divisor(piece.formula, part)
+      )
+    }
   }
 }
 
-// Somewhere in the formula is a function whose argument may be outside its domain, or a negative
-// number to a power that may not be whole.
+// Somewhere in the formula is a function whose argument may be outside its domain, a negative
+// number to a power that may not be whole, or braces in which no piece may apply.
 fn leaves_domain(formula: Formula, xs: Interval) -> Bool {
   match formula {
     :x | :number(_) | :rounded(_, _) => false
@@ -138,6 +159,13 @@ fn leaves_domain(formula: Formula, xs: Interval) -> Bool {
       or (operator is :power
         and enclose(a, xs).may_be_negative()
         and enclose(b, xs).may_be_fraction())
+    :pieces(pieces) => match only_piece(pieces, xs) {
+      some(at) => leaves_domain(pieces[at].formula, xs)
+      none => pieces.any(
+        piece => piece.region.part_of(xs) is some(part) and leaves_domain(piece.formula, part)
+      )
+    }
+    :undefined => true
   }
 }
 
@@ -260,6 +288,15 @@ fn middle_within(range: Interval, middle: Image) -> Interval {
 
 fn common_part(a: Interval, b: Interval) -> Interval {
   a.overlap(b) else panic("two ranges that enclose the same value don't overlap")
+}
+
+// Puts together the pieces around a bound. There may be a step between them, even if each is whole.
+fn join(parts: [Enclosure]) -> Enclosure {
+  claim result is :broken(_, _)
+  claim result.may_divide_by_zero() == parts.any(part => part.may_divide_by_zero())
+  claim result.may_be_undefined() == parts.any(part => part.may_be_undefined())
+
+  gather(:jump, parts.map(part => Image.broken(mildest_break(part), part.ranges())))
 }
 
 // Puts together the images of the branches of something that's already broken.

@@ -4,6 +4,7 @@ import ./decimal
 import ./functions { Function }
 import ./interval { Interval, point }
 import ./operators { Operator }
+import ./region { Region }
 
 pub type Formula =
   | x
@@ -13,13 +14,26 @@ pub type Formula =
   | negate(Formula)
   | call(Function, Formula)
   | combine(Operator, Formula, Formula)
+  // Between them, their regions have every x at which this part of the formula is used.
+  | pieces(List<Piece>)
+  // The piece for wherever no other one applies.
+  | undefined
+
+pub data Piece { region: Region, formula: Formula }
+
+// Returns the piece that applies throughout `xs`, or none if that may take more than one.
+pub fn only_piece(pieces: [Piece], xs: Interval) -> Size? {
+  first = try pieces.find_where(piece => piece.region.may_meet(xs))
+  if pieces[first + 1..].any(piece => piece.region.may_meet(xs)) { none } else { first }
+}
 
 // How many numbers, names and operators it has, which is about what it costs to evaluate.
 pub fn Formula.size(self) -> Int {
   match self {
-    :x | :number(_) | :rounded(_, _) => 1
+    :x | :number(_) | :rounded(_, _) | :undefined => 1
     :negate(inner) | :call(_, inner) => 1 + inner.size()
     :combine(_, a, b) => 1 + a.size() + b.size()
+    :pieces(pieces) => pieces.sum(piece => piece.formula.size())
   }
 }
 

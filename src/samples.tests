@@ -1,11 +1,12 @@
 // Random formulas and views, and an evaluator to judge them by, which shares no arithmetic with the
 // program.
 import random { Rng }
-import ./formula { Formula }
+import ./formula { Formula, Piece }
 import ./functions { Function }
 import ./interval { Interval, point }
 import ./operators { Operator }
 import ./real { Real, one }
+import ./region { Cut, Region, Span }
 import ./viewport { Axis, Viewport }
 
 pub fn random_formula(edit rng: Rng, depth: Int) -> Formula {
@@ -14,15 +15,38 @@ pub fn random_formula(edit rng: Rng, depth: Int) -> Formula {
   }
 
   inner = random_formula(edit rng, depth - 1)
-  match rng.below(10) {
+  match rng.below(11) {
     0 => :negate(inner)
     1..=3 => :call(Function.all[rng.below(Function.all.size)], inner)
     4 => :combine(:power, inner, :number(point(F64(rng.between(-2, 4)))))
+    5 => {
+      cut = Cut(F64(rng.between(-8, 8)) / [2.0, 16.0][rng.below(2)], is_after: rng.chance(0.5))
+      other: Formula = if rng.chance(0.2) {
+        :undefined
+      } else {
+        random_formula(edit rng, depth - 1)
+      }
+
+      if rng.chance(0.5) { in_two(inner, cut, other) } else { in_two(other, cut, inner) }
+    }
     else => {
       operator = Operator.all[rng.below(Operator.all.size)]
       :combine(operator, inner, random_formula(edit rng, depth - 1))
     }
   }
+}
+
+fn in_two(left: Formula, cut: Cut, right: Formula) -> Formula {
+  :pieces([
+    Piece { region: Region { spans: [Span { end: cut }] }, formula: left },
+    Piece { region: Region { spans: [Span { start: cut }] }, formula: right },
+  ])
+}
+
+// Takes apart what `in_two` made. The reference knows no other pieces.
+fn halves(pieces: [Piece]) -> (Formula, Cut, Formula) {
+  [left, right] = pieces else panic("a sample has two pieces")
+  (left.formula, left.region.spans[0].end else panic("the first piece ends"), right.formula)
 }
 
 pub data Scene { formula: Formula, view: Viewport }
@@ -64,17 +88,21 @@ fn axis_at(anchor: F64, level: Int) -> Axis {
 
 // Returns a formula that does around `origin`, at this zoom, what this one does in the first view.
 pub fn moved_to(formula: Formula, origin: F64, dot_width: F64) -> Formula {
-  offset: Formula = :combine(:subtract, :x, :number(point(origin)))
-  with_x_as(formula, :combine(:divide, offset, :number(point(8.0 * dot_width))))
-}
-
-fn with_x_as(formula: Formula, x: Formula) -> Formula {
   match formula {
-    :x => x
-    :number(_) | :rounded(_, _) => formula
-    :negate(inner) => :negate(with_x_as(inner, x))
-    :call(function, inner) => :call(function, with_x_as(inner, x))
-    :combine(operator, a, b) => :combine(operator, with_x_as(a, x), with_x_as(b, x))
+    :x => {
+      offset: Formula = :combine(:subtract, :x, :number(point(origin)))
+      :combine(:divide, offset, :number(point(8.0 * dot_width)))
+    }
+    :number(_) | :rounded(_, _) | :undefined => formula
+    :negate(inner) => :negate(moved_to(inner, origin, dot_width))
+    :call(function, inner) => :call(function, moved_to(inner, origin, dot_width))
+    :combine(operator, a, b) =>
+      :combine(operator, moved_to(a, origin, dot_width), moved_to(b, origin, dot_width))
+    :pieces(pieces) => {
+      (left, cut, right) = halves(pieces)
+      moved = Cut(origin + cut.value.low * 8.0 * dot_width, cut.is_after)
+      in_two(moved_to(left, origin, dot_width), moved, moved_to(right, origin, dot_width))
+    }
   }
 }
 
@@ -99,6 +127,12 @@ pub fn evaluate(formula: Formula, x: F64) -> Truth {
       (:undefined, _) | (_, :undefined) => :undefined
       else => :unsure
     }
+    :pieces(pieces) => {
+      (left, cut, right) = halves(pieces)
+      is_left = if cut.is_after { x <= cut.value.low } else { x < cut.value.low }
+      evaluate(if is_left { left } else { right }, x)
+    }
+    :undefined => :undefined
   }
 }
 
