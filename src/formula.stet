@@ -1,5 +1,6 @@
 // Formulas in x, and how they're read from text.
 import scan { Scanner }
+import ./braces
 import ./decimal
 import ./functions { Function }
 import ./interval { Interval, point }
@@ -40,6 +41,9 @@ pub fn Formula.size(self) -> Int {
 // What each parameter's letter stands for.
 pub type Values = Map<Char, Formula>
 
+// What a part of a formula is read with. `region` is where the braces around it let it apply.
+pub data Scope { values: read Values, region: Region }
+
 // `column` counts characters from 1.
 pub data SyntaxError { column: Int, message: Text }
 
@@ -61,7 +65,7 @@ pub fn parse(text: Str, values: Values = Map()) -> Formula {
   }
 
   var input = scan.new(text)
-  parse_all(edit input, values) catch e {
+  parse_all(edit input, Scope { values, region: Region.everywhere() }) catch e {
     problem = match e {
       scan.ParseError(found) => found
       TooDeep(_) => input.error("this is nested too deeply")
@@ -71,9 +75,9 @@ pub fn parse(text: Str, values: Values = Map()) -> Formula {
   }
 }
 
-fn parse_all(edit input: Scanner, values: Values) -> Formula {
+fn parse_all(edit input: Scanner, scope: Scope) -> Formula {
   skip_label(edit input)
-  formula = parse_sum(edit input, values)
+  formula = parse_sum(edit input, scope)
   if input.skip_to_token() is not none { fail input.error("expected an operator, such as + or *") }
   formula
 }
@@ -119,8 +123,8 @@ fn eat_any(edit input: Scanner, spellings: [Str]) -> Bool {
 
 pub fn eat_minus(edit input: Scanner) -> Bool { eat_any(edit input, ["-", "−"]) }
 
-fn parse_sum(edit input: Scanner, values: Values) -> Formula {
-  var sum = parse_product(edit input, values)
+pub fn parse_sum(edit input: Scanner, scope: Scope) -> Formula {
+  var sum = parse_product(edit input, scope)
   loop {
     operator: Operator = if input.eat_token("+") {
       :add
@@ -130,12 +134,12 @@ fn parse_sum(edit input: Scanner, values: Values) -> Formula {
       return sum
     }
 
-    sum = :combine(operator, sum, parse_product(edit input, values))
+    sum = :combine(operator, sum, parse_product(edit input, scope))
   }
 }
 
-fn parse_product(edit input: Scanner, values: Values) -> Formula {
-  var product = parse_factor(edit input, values)
+fn parse_product(edit input: Scanner, scope: Scope) -> Formula {
+  var product = parse_factor(edit input, scope)
   loop {
     operator: Operator = if eat_any(edit input, ["/", "÷"]) {
       :divide
@@ -145,25 +149,25 @@ fn parse_product(edit input: Scanner, values: Values) -> Formula {
       return product
     }
 
-    product = :combine(operator, product, parse_factor(edit input, values))
+    product = :combine(operator, product, parse_factor(edit input, scope))
   }
 }
 
 // As in 2x or (x + 1)(x - 1). A number can't be one, since x2 is more likely a slip for x^2.
 fn starts_implied_factor(input: Scanner) -> Bool {
-  input.rest.trim_start().chars.first() is some('a'..='z' | 'A'..='Z' | 'π' | '(')
+  input.rest.trim_start().chars.first() is some('a'..='z' | 'A'..='Z' | 'π' | '(' | '{')
 }
 
 // A power binds tighter than a sign, and groups from the right.
-fn parse_factor(edit input: Scanner, values: Values) -> Formula {
+fn parse_factor(edit input: Scanner, scope: Scope) -> Formula {
   max_depth max_nesting
 
-  if eat_minus(edit input) { return :negate(parse_factor(edit input, values)) }
-  if input.eat_token("+") { return parse_factor(edit input, values) }
+  if eat_minus(edit input) { return :negate(parse_factor(edit input, scope)) }
+  if input.eat_token("+") { return parse_factor(edit input, scope) }
 
-  base = parse_atom(edit input, values)
+  base = parse_atom(edit input, scope)
   if eat_any(edit input, ["^", "**"]) {
-    return :combine(:power, base, parse_factor(edit input, values))
+    return :combine(:power, base, parse_factor(edit input, scope))
   }
 
   if input.eat("²") { return :combine(:power, base, :number(point(2.0))) }
@@ -171,15 +175,16 @@ fn parse_factor(edit input: Scanner, values: Values) -> Formula {
   base
 }
 
-fn parse_atom(edit input: Scanner, values: Values) -> Formula {
+fn parse_atom(edit input: Scanner, scope: Scope) -> Formula {
   next = input.skip_to_token()
-  if input.eat("(") { return parse_bracketed(edit input, values) }
+  if input.eat("(") { return parse_bracketed(edit input, scope) }
+  if input.eat("\{") { return braces.parse(edit input, scope) }
   if next is some('0'..='9' | '.') { return parse_number(edit input) }
 
   // Names may run together, as in xsin(x). Functions go first, so that exp isn't read as e, x, p.
   if eat_function(edit input) is some(function) {
     if not input.eat_token("(") { fail input.error("expected ( after {function.name}") }
-    return :call(function, parse_bracketed(edit input, values))
+    return :call(function, parse_bracketed(edit input, scope))
   }
 
   if input.eat("x") { return :x }
@@ -187,7 +192,7 @@ fn parse_atom(edit input: Scanner, values: Values) -> Formula {
   if input.eat("e") { return :rounded(interval.around(1.0.exp()), "e") }
 
   // Parameters go last, so that defining one never changes what another formula means.
-  if input.peek() is some(letter) and values.get(letter) is some(value) {
+  if input.peek() is some(letter) and scope.values.get(letter) is some(value) {
     _ = input.next()
     return value
   }
@@ -203,8 +208,8 @@ fn parse_atom(edit input: Scanner, values: Values) -> Formula {
 }
 
 // Reads what follows an opening bracket.
-fn parse_bracketed(edit input: Scanner, values: Values) -> Formula {
-  inner = parse_sum(edit input, values)
+fn parse_bracketed(edit input: Scanner, scope: Scope) -> Formula {
+  inner = parse_sum(edit input, scope)
   if not input.eat_token(")") { fail input.error("expected )") }
   inner
 }

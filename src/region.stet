@@ -74,6 +74,8 @@ pub data Region { spans: List<Span> }
 
 pub fn Region.everywhere() -> Region { Region { spans: [Span {}] } }
 
+pub fn Region.nowhere() -> Region { Region { spans: [] } }
+
 // The result never goes outside `condition`, even where the order of bounds is hidden.
 pub fn Region.inside(self, condition: Span) -> Region {
   Region {
