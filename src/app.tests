@@ -26,7 +26,18 @@ fn Model.new() -> Model {
   }
 }
 
-const patterns = ["Ax^2 + Bx - 1", "x/A", "x^B", "A^2", "2^x + K", "2^x", "g = 1/(x - K)", "x - A"]
+const patterns = [
+  "Ax^2 + Bx - 1",
+  "x/A",
+  "x^B",
+  "A^2",
+  "2^x + K",
+  "2^x",
+  "g = 1/(x - K)",
+  "x - A",
+  `{x < A: x - B, A <= x < 1/B: 1}`,
+]
+
 const values = [0, 100_000, -300_000, 1_900_000, -2_000_000, 1, 999_999_999_999, -999_999_900_000]
 const steps = [100_000, 1_000_000, 250_000, 1, 999_999_999_999]
 

@@ -146,6 +146,22 @@ test "mistakes in parameters keep the program from starting" {
     == [2, 3, 4, 5].map(line => "lesson.txt:{line}")
 }
 
+test "mistakes in braces keep the program from starting" {
+  lines = [
+    `{x < 1: 2`,
+    `{1, x < 2: 3}`,
+    `{x < 2x: 1}`,
+    `{x = 1: 2}`,
+    `{}`,
+    `sin{x > 0: x}`,
+    `sin({x > 0: x})`,
+  ]
+  io.save("lesson.txt", lines.join("\n"))
+  expect main() == 1 and Stdout.out.is_empty()
+  expect Log.lines.map(line => Text(line.cut(' ').0))
+    == ["1:10", "2:3", "3:7", "4:4", "5:2", "6:4"].map(place => "lesson.txt:{place}:")
+}
+
 test "it says so if the file is empty" {
   io.save("lesson.txt", "")
   expect main() == 1 and Log.lines == ["graphs: lesson.txt has no formulas"]

@@ -57,6 +57,20 @@ test "a spike, a hole and an undefined stretch" {
     """
 }
 
+test "pieces aren't joined, a piece of one number is drawn, and a gap of one is shaded" {
+  expect picture(`{x < -0.5: 0.25, 0 <= x <= 0: 0.5, x < 0.5: -0.25, x > 0.5: 0}`) == """
+    ........#...:....
+    ............:....
+    #####.......:....
+    ............:....
+    ............#####
+    ............:....
+    ....#########....
+    ............:....
+    ............:....
+    """
+}
+
 test "nothing is drawn in a column where a divisor is zero" (seed: Int) {
   var rng = random.new(seed)
   (xs, ys) = (Axis.new().ruler(5), Axis.new().ruler(40))

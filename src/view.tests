@@ -722,3 +722,87 @@ test "in any view, stepping up and back down restores the picture" (seed: Int) {
     expect explorer.press("d".repeat(steps)).lines()[..8] == before.lines()[..8]
   }
 }
+
+// What the status line says of y at each of these whole numbers.
+fn Explorer.heights_at(edit self, xs: [Int]) -> List<Text> {
+  xs.map(x => {
+    steps = x - @display.app.cursor().to_int_clamped()
+    line = status_of(@press((if steps < 0 { "<" } else { ">" }).repeat(steps.abs())))
+    Text(line.trim_prefix("x = {x}   y ").trim_prefix("= "))
+  })
+}
+
+fn heights_of(formulas: Str, xs: [Int]) -> List<Text> {
+  var explorer = Explorer.new(formulas)
+  explorer.heights_at(xs)
+}
+
+test "a formula in pieces is one curve, which is traced and searched" {
+  var explorer = Explorer.new(`f(x) = {x < 1: x^2, x <= 3: 2 - x, -1}`)
+  expect not explorer.press("").contains("░")
+  expect explorer.heights_at([0, 1, 2, 3, 4]) == ["0", "1", "0", "-1", "-1"]
+  expect status_of(explorer.press("R")) == "Confirmed root at x ≈ 2"
+}
+
+test "the first condition that holds gives the value, even on a bound" {
+  expect heights_of(`{x < 1: 2, 3}`, [1]) == ["3"] and heights_of(`{x ≤ 1: 2, 3}`, [1]) == ["2"]
+  expect heights_of(`{x > -1: 1, x > -2: 2, 3}`, [0, -1, -2]) == ["1", "2", "3"]
+}
+
+test "a piece's formula doesn't matter where it doesn't apply" {
+  expect not screen_after(`{x < 0: 1, sqrt(x) + 1}`, "").contains("░")
+  expect heights_of(`{x < 0: 1, sqrt(x) + 1}`, [-4, 4]) == ["1", "3"]
+  expect not screen_after(`{x < 1: 1/(x - 1.01), x < 2: ln(x), 1/(x - 1.99)}`, "").contains("░")
+}
+
+test "where no condition holds, there's no value and no root" {
+  var explorer = Explorer.new(`{-2 <= x < 3: x - 1}`)
+  screen = explorer.press("")
+  for x in [-3.0, -2.0, 0.0, 2.5, 3.0] {
+    expect shows_shading_at(screen, x) == (x.abs() != 2.5 and x != 0.0)
+  }
+
+  expect explorer.heights_at([-2, -3, 3, 0]) == ["-3", "is undefined", "is undefined", "-1"]
+  expect status_of(explorer.press("r")) == "Confirmed root at x ≈ 1"
+  expect status_of(explorer.press("r")).starts_with("No root ahead")
+}
+
+test "a bound moves with its parameter" {
+  var explorer = Explorer.new("a = 1 step 1\n2\{x < a: x + 3, a + 3}\ny = 7")
+  expect status_of(explorer.press("c")) == "Confirmed crossing at x ≈ 0.5, y ≈ 7 with y = 7"
+  expect status_of(explorer.press("dc")).starts_with("No crossing ahead")
+  expect status_of(explorer.press("C")).starts_with("No crossing ahead")
+}
+
+test "pieces that share a parameter as their bound have no gap, whatever its value" {
+  var explorer = Explorer.new("a = 0\n\{x < a: 1, a <= x < a + 1: 2, x >= a + 1: 3}")
+  for _ in 0..10 { expect not explorer.press("u").contains("░") }
+}
+
+test "there's no value where a bound with no value is reached" {
+  var explorer = Explorer.new("a = 0 step 1\n\{x < 0: 5, x < 1/a: 1, 2}")
+  expect explorer.heights_at([-1, 0, 2]) == ["5", "is undefined", "is undefined"]
+  _ = explorer.press("u")
+  expect explorer.heights_at([0, 2]) == ["1", "2"]
+}
+
+test "a formula in pieces is typed, saved and opened again" {
+  typed = `{x >= pi: 1, {x > 0: 2, 3}}`
+  var explorer = Explorer.new("x")
+  _ = explorer.press("n{typed}\r")
+  expect explorer.heights_at([0, 3, 4]) == ["3", "2", "1"]
+  expect explorer.press("s").contains("Saved") and io.read_text("lesson.txt") == "x\n{typed}\n"
+  expect sheet.parse(io.read_text("lesson.txt")).curves == explorer.display.app.sheet.curves
+}
+
+test "a mistake in typed braces has its column, and can be mended" {
+  var explorer = Explorer.new(`{x < 1: 2, 3}`)
+  expect explorer.press("e{erase}\{x ≥ 0: 4\r").lines()[23] == "At column 10: expected , or }"
+  expect explorer.press("}\r") == screen_after(`{x ≥ 0: 4}`, "")
+}
+
+test "a sign that changes on a bound is never a confirmed root" {
+  expect status_after(`{x < 0.3: -1, 1}`, "r").starts_with("No root ahead")
+  text = each(`{x < 1: x - 1, 1}`, `{x < 1: x - 1, x > 1: x - 1}`, `{x < 1: x - 1, 2x - 2}`)
+  expect status_after(text, "r") == "Possible root at x ≈ 1 (the curve may break)"
+}
