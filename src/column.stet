@@ -22,7 +22,9 @@ pub type Column =
 const splits_for_breaks = 96
 
 // A long formula, such as a Fourier series, gets fewer, so that it doesn't freeze the screen.
-fn splits_for_ranges(formula: Formula) -> Int { (25_000 / formula.size()).clamp(8, 256) }
+fn splits_for_ranges(formula: Formula, xs: Interval) -> Int {
+  (25_000 / formula.size_in(xs)).clamp(8, 256)
+}
 
 // A range is tight if it overshoots by less than this much of a dot.
 const tolerance = 0.125
@@ -251,7 +253,9 @@ fn stretches(formula: Formula, pieces: [Piece], ys: Ruler) -> List<Stretch> {
   }
 
   if not run.is_empty() { runs.push(run) }
-  found + runs.map(spans => tighten(formula, spans, ys, splits_for_ranges(formula) / runs.size))
+  found + runs.map(
+    spans => tighten(formula, spans, ys, splits_for_ranges(formula, spans[0].xs) / runs.size)
+  )
 }
 
 data Span { xs: Interval, arc: Arc }

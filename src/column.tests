@@ -101,3 +101,17 @@ test "a long formula has a smaller budget, and still keeps its spike" {
   expect column_at("{series} + 3 exp(-1e20 (x - 1.01)^2)", 1.0) is :defined([range])
     and range.covers(between(0.79, 3.78))
 }
+
+test "away from its bounds, a formula has the columns of the piece that applies" (seed: Int) {
+  var rng = random.new(seed)
+  for _ in 0..5 {
+    (plain, xs) = (samples.random_formula(edit rng, 4), screen().span_at(rng.between(24, 56)))
+    in_pieces = samples.among_pieces(edit rng, plain, xs.low - 0.001, xs.high + 0.001)
+    expect examine(in_pieces, xs, screen()) == examine(plain, xs, screen())
+  }
+}
+
+test "a long piece doesn't thicken another" {
+  plain = "1000 (sin(x)^2 + cos(x)^2) - 999"
+  expect column_at("\{x < 0: {"x".repeat(9_000)}, {plain}}", 1.0) == column_at(plain, 1.0)
+}

@@ -28,13 +28,14 @@ pub fn only_piece(pieces: [Piece], xs: Interval) -> Size? {
   if pieces[first + 1..].any(piece => piece.region.may_meet(xs)) { none } else { first }
 }
 
-// How many numbers, names and operators it has, which is about what it costs to evaluate.
-pub fn Formula.size(self) -> Int {
+// How many numbers, names and operators apply in `xs`, which is about what it costs to evaluate.
+pub fn Formula.size_in(self, xs: Interval) -> Int {
   match self {
     :x | :number(_) | :rounded(_, _) | :undefined => 1
-    :negate(inner) | :call(_, inner) => 1 + inner.size()
-    :combine(_, a, b) => 1 + a.size() + b.size()
-    :pieces(pieces) => pieces.sum(piece => piece.formula.size())
+    :negate(inner) | :call(_, inner) => 1 + inner.size_in(xs)
+    :combine(_, a, b) => 1 + a.size_in(xs) + b.size_in(xs)
+    :pieces(pieces) =>
+      pieces.sum(piece => if piece.region.may_meet(xs) { piece.formula.size_in(xs) } else { 0 })
   }
 }
 

@@ -49,6 +49,23 @@ fn halves(pieces: [Piece]) -> (Formula, Cut, Formula) {
   (left.formula, left.region.spans[0].end else panic("the first piece ends"), right.formula)
 }
 
+// Returns a formula that's the same between `low` and `high`, where it's among random other pieces.
+pub fn among_pieces(edit rng: Rng, formula: Formula, low: F64, high: F64) -> Formula {
+  inner: Formula = match formula {
+    :negate(part) => :negate(among_pieces(edit rng, part, low, high))
+    :call(function, part) => :call(function, among_pieces(edit rng, part, low, high))
+    :combine(operator, a, b) =>
+      :combine(operator, among_pieces(edit rng, a, low, high), among_pieces(edit rng, b, low, high))
+    else => formula
+  }
+
+  match rng.below(6) {
+    0 => in_two(random_formula(edit rng, 2), Cut(low, is_after: rng.chance(0.5)), inner)
+    1 => in_two(inner, Cut(high, is_after: rng.chance(0.5)), random_formula(edit rng, 2))
+    else => inner
+  }
+}
+
 pub data Scene { formula: Formula, view: Viewport }
 
 // Returns a formula, and a view at any zoom and any distance from the origin that has its curve in

@@ -75,8 +75,10 @@ const patience = 2_000
 // other are one candidate.
 pub const blur = 1.0 / 16.0
 
-// This keeps a key from taking more than a moment.
-fn max_steps(formula: Formula) -> Int { (1_000_000 / formula.size()).clamp(200, 40_000) }
+// These keep a key from taking more than a moment. A step's work is the size of what it evaluates.
+const min_steps = 200
+const max_steps = 40_000
+const max_work = 1_000_000
 
 type Finding =
   | clear     // It has no root.
@@ -95,8 +97,8 @@ pub fn next_root(formula: Formula, search: Search) -> Outcome {
   var ahead: List<Interval> = if search.xs.is_point() { [] } else { [search.xs] }
   var suspects: Interval? = none
   start = direction.near(search.xs)
-  var reached = start, dot_start = start, steps_in_dot = 0
-  for _ in 0..max_steps(formula) {
+  var reached = start, dot_start = start, steps_in_dot = 0, work = 0
+  for step in 0..max_steps {
     invariant start == start and reached == reached and not direction.is_before(reached, start)
     invariant leads_on(ahead, reached, direction)
     invariant if suspects is some(run) { lies_between(run, start, reached) }
@@ -107,6 +109,9 @@ pub fn next_root(formula: Formula, search: Search) -> Outcome {
     }
 
     piece = ahead.pop() else break
+    work += formula.size_in(piece)
+    if step >= min_steps and work > max_work { break }
+
     if suspects is some(run) {
       if (reached - direction.far(run)).abs() > blur * dot_width { break }
     } else if search.cutoff is some(cutoff) and direction.is_before(cutoff, reached) {
@@ -221,6 +226,8 @@ fn is_never_zero(formula: Formula, xs: Interval) -> Bool {
     :negate(inner) | :call(:sqrt | :cbrt | :abs, inner) => is_never_zero(inner, xs)
     :combine(:divide | :power, first, _) => is_never_zero(first, xs)
     :combine(:multiply, a, b) => is_never_zero(a, xs) and is_never_zero(b, xs)
+    :pieces(pieces) =>
+      pieces.all(piece => not piece.region.may_meet(xs) or is_never_zero(piece.formula, xs))
     else => not enclose(formula, xs).may_be_zero()
   }
 }

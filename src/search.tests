@@ -182,3 +182,30 @@ test "whatever overflows, and whatever is done with it, that's the reason for th
   expect next_root(parse(text.replace("H", "({huge})")), search).candidate is some(found)
     and found.verdict == :possible(:too_large)
 }
+
+test "away from its bounds, a formula is searched just as the piece that applies would be" (
+  seed: Int,
+  direction: Direction,
+) {
+  var rng = random.new(seed)
+  hard = ["exp(-1000 x^2)", "(x - 1) exp(-1000 x^2)", "exp(x + 710) - 2exp(x + 710)", "sin(x) - x"]
+  plain = if rng.chance(0.3) {
+    parse(hard[rng.below(hard.size)])
+  } else {
+    samples.random_formula(edit rng, 3)
+  }
+
+  search = Search { xs: between(-2.01, 2.01), direction, dot_width: 0.125 }
+  expect next_root(samples.among_pieces(edit rng, plain, -2.5, 2.5), search)
+    == next_root(plain, search)
+}
+
+test "a value that's too small for a float isn't a root, even on a bound" {
+  text = each(`{x < 5: exp(-100 x^2), 1}`, `2{x < -5: 1, x < 5.1: exp(-100 x^2), -exp(-100 x)}`)
+  expect roots_of(text, each(Direction.all)) == ""
+}
+
+test "a long piece doesn't cut short the search of another" {
+  (long, plain) = ("x".repeat(9_000), "x^5 - 5x^4 + 10x^3 - 10x^2 + 5x - 1")
+  expect roots_of("\{x < -9: {long} + 1, {plain}}", each(Direction.all)) == "1"
+}

@@ -59,6 +59,9 @@ pub spec fn may_vanish(formula: Formula, x: Interval) -> Bool {
     :negate(inner) | :call(:sqrt | :cbrt | :abs, inner) => may_vanish(inner, x)
     :combine(:divide | :power, first, _) => may_vanish(first, x)
     :combine(:multiply, a, b) => may_vanish(a, x) or may_vanish(b, x)
+    :pieces(pieces) => any piece in pieces {
+      piece.region.may_meet(x) and may_vanish(piece.formula, x)
+    }
     else => true
   }
 }
