@@ -39,6 +39,21 @@ pub fn Formula.size_in(self, xs: Interval) -> Int {
   }
 }
 
+// Puts the piece that applies in `xs` in the place of its braces, wherever there's only one.
+pub fn Formula.within(self, xs: Interval) -> Formula {
+  match self {
+    :x | :number(_) | :rounded(_, _) | :undefined => self
+    :negate(inner) => :negate(inner.within(xs))
+    :call(function, inner) => :call(function, inner.within(xs))
+    :combine(operator, a, b) => :combine(operator, a.within(xs), b.within(xs))
+    :pieces(pieces) => if only_piece(pieces, xs) is some(at) {
+      pieces[at].formula.within(xs)
+    } else {
+      self
+    }
+  }
+}
+
 // What each parameter's letter stands for.
 pub type Values = Map<Char, Formula>
 

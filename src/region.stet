@@ -87,6 +87,11 @@ pub fn Region.outside(self, condition: Span) -> Region {
   Region { spans: @spans.flat_map(span => span.without(condition)) }
 }
 
+// Returns the ranges of the bounds at which it starts and ends.
+pub fn Region.bounds(self) -> List<Interval> {
+  @spans.flat_map(span => [span.start, span.end].filter_map(cut => cut?.value))
+}
+
 pub fn Region.may_meet(self, xs: Interval) -> Bool { @spans.any(span => span.may_meet(xs)) }
 
 // Returns an interval that has all of the region that's in `xs`, or none if there isn't any.

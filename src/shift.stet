@@ -1,18 +1,76 @@
 // Recognizes a curve that has only been moved up or down. No range can show that the two never
 // meet, once rounding, overflow or a pole has swallowed the gap between them.
-import ./formula { Formula }
-import ./interval { Interval, point }
+import ./formula { Formula, Piece }
+import ./interval { Interval, infinity, point }
+import ./region { Cut, Region, Span }
 
 // Returns a formula that's zero wherever `a` and `b` meet.
 pub fn gap_between(a: Formula, b: Formula) -> Formula {
-  // It's their difference, or else a number that isn't zero.
-  claim identical(result, :combine(:subtract, a, b))
-    or (result is :number(gap) and not gap.has(0.0))
+  // It's their difference, or else a number that isn't zero, or it's in pieces that each are.
+  claim is_gap(result, a, b)
+    or (result is :pieces(parts) and every part in parts { is_gap(part.formula, a, b) })
 
+  if shift_between(a, b) is some(gap) { return :number(gap) }
+
+  // Formulas with braces may be copies in some stretches and not in others.
+  var pieces = List<Piece>(), rest = List<Span>(), start: Cut? = none
+  for stretch in stretches_between(bounds_of(a) + bounds_of(b)) {
+    gap = shift_between(a.within(stretch.sample), b.within(stretch.sample)) else continue
+    pieces.push(Piece { region: Region { spans: [stretch.span] }, formula: :number(gap) })
+    if stretch.span.start is some(end) { rest.push(Span { start, end }) }
+    start = stretch.span.end
+  }
+
+  difference: Formula = :combine(:subtract, a, b)
+  if pieces.is_empty() { return difference }
+
+  if start is not none { rest.push(Span { start }) }
+  :pieces(pieces + [Piece { region: Region { spans: rest }, formula: difference }])
+}
+
+spec fn is_gap(formula: Formula, a: Formula, b: Formula) -> Bool {
+  identical(formula, :combine(:subtract, a, b)) or (formula is :number(gap) and not gap.has(0.0))
+}
+
+// Returns how far `a` is above `b`, if it's a copy that has been moved.
+fn shift_between(a: Formula, b: Formula) -> Interval? {
   (first, second) = (Sum.of(a), Sum.of(b))
   gap = first.shift.minus(second.shift)
-  if first.terms == second.terms and not gap.has(0.0) { return :number(gap) }
-  :combine(:subtract, a, b)
+  if first.terms == second.terms and not gap.has(0.0) { gap } else { none }
+}
+
+fn bounds_of(formula: Formula) -> List<Interval> {
+  match formula {
+    :x | :number(_) | :rounded(_, _) | :undefined => []
+    :negate(inner) | :call(_, inner) => bounds_of(inner)
+    :combine(_, a, b) => bounds_of(a) + bounds_of(b)
+    :pieces(pieces) => pieces.flat_map(piece => piece.region.bounds() + bounds_of(piece.formula))
+  }
+}
+
+// A span with no bound in it, so that the pieces which apply at `sample` apply throughout.
+data Stretch { span: Span, sample: Interval }
+
+// Returns them from left to right, or none at all if there are no bounds.
+fn stretches_between(bounds: [Interval]) -> List<Stretch> {
+  var found = List<Stretch>(), start: Cut? = none, reached = -infinity
+  for bound in bounds.sorted_by(each => each.low) {
+    sample = interval.next_up(reached)
+    if sample < bound.low {
+      span = Span { start, end: Cut(bound.low, is_after: false) }
+      found.push(Stretch { span, sample: point(sample) })
+    }
+
+    reached = max(reached, bound.high)
+    if reached >= F64.max_value() { return found }
+    start = Cut(reached, is_after: true)
+  }
+
+  if start is not none {
+    found.push(Stretch { span: Span { start }, sample: point(interval.next_up(reached)) })
+  }
+
+  found
 }
 
 // A formula as the total of the plain numbers that it adds, and its other terms in order.

@@ -1,5 +1,7 @@
 import random { Rng }
 import ./formula { parse }
+import ./enclosure { enclose }
+import ./interval { between }
 import ./samples
 
 // Adds numbers and signs at random. The result is often, but not always, a shifted copy.
@@ -39,4 +41,54 @@ test "spaces, brackets and the way that a number is spelled don't matter" {
 test "the longest formulas can be compared" {
   body = each("x".repeat(9_998), "x+".repeat(4_998) + "x")
   expect gap_between(parse(body), parse("{body}+1")) == :number(point(-1.0))
+}
+
+test "away from their bounds, formulas have the gap that the pieces which apply would have" (
+  seed: Int,
+) {
+  var rng = random.new(seed)
+  xs = between(4.5, 5.0)  // The samples' own bounds are below this.
+  for _ in 0..30 {
+    sample = samples.random_formula(edit rng, 3).within(xs)
+    (a, b) = (altered(edit rng, sample), altered(edit rng, sample))
+    in_pieces = gap_between(
+      samples.among_pieces(edit rng, a, 4.25, 6.0),
+      samples.among_pieces(edit rng, b, 4.375, 5.5),
+    )
+    expect in_pieces.within(xs) == gap_between(a, b)
+  }
+}
+
+test "a gap that's in pieces has the true one, on the bounds and between them" (seed: Int) {
+  var rng = random.new(seed)
+  for _ in 0..10 {
+    sample = samples.random_formula(edit rng, 2)
+    [a, b] = List.filled_by(2, _ => {
+      copy_of_it = altered(edit rng, sample)
+      samples.among_pieces(edit rng, copy_of_it, F64(rng.between(-2, 1)), F64(rng.between(-1, 2)))
+    }) else panic("there are two")
+
+    gap = gap_between(a, b)
+    for half in -5..=5 {
+      x = F64(half) / 2.0
+      :value(truth) = samples.evaluate(:combine(:subtract, a, b), x) else continue
+      expect enclose(gap, point(x)).ranges().any(range => samples.may_hold(range, truth))
+    }
+  }
+}
+
+test "pieces whose bounds only round alike aren't taken for copies between them" {
+  (a, b) = (parse(`{x < 0.1: 0, 5}`), parse(`{x < 0.1000000000000000001: 0, 5} + 5`))
+  expect enclose(gap_between(a, b), point(0.1)).may_be_zero()
+}
+
+test "a bound may be too large for a float" {
+  gap = gap_between(parse(`{x < -exp(999): 1, x < exp(999): 2^x}`), parse("2^x + 1"))
+  expect gap.within(between(-1e300, 1e300)) == :number(point(-1.0))
+}
+
+test "the longest formula can be compared with one in pieces" {
+  body = each("x".repeat(9_990), "x+".repeat(4_990) + "x")
+  gap = gap_between(parse("\{x>0:{body}}"), parse("{body}+1"))
+  expect gap.within(point(1.0)) == :number(point(-1.0))
 }

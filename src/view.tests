@@ -806,3 +806,20 @@ test "a sign that changes on a bound is never a confirmed root" {
   text = each(`{x < 1: x - 1, 1}`, `{x < 1: x - 1, x > 1: x - 1}`, `{x < 1: x - 1, 2x - 2}`)
   expect status_after(text, "r") == "Possible root at x ≈ 1 (the curve may break)"
 }
+
+test "a piece doesn't cross its own shifted copy" {
+  formulas = each(
+    [`{x < -1: 0, 2^x}`, "2^x + 1"],
+    [`{x > 0: 1/x}`, `{x > 0: 1/x + 1}`],
+    [`{x < -1: 1, tan(x)} - 3`, `{x < -2: x, tan(x)}`],
+    [`{x < 1: 1, 2}`, `{x < 1: 2, 3}`],
+  )
+  var explorer = Explorer.new(formulas.join("\n"))
+  for _ in 0..3 { expect explorer.press("c").contains("No crossing ahead") }
+}
+
+test "another piece still crosses it" {
+  var explorer = Explorer.new("\{x < 1: 2^x, x < 3: x + 3, 2^x}\n2^x + 1")
+  expect status_of(explorer.press("c")).starts_with("Confirmed crossing at x ≈ 2, y ≈ 5")
+  expect status_of(explorer.press("c")).starts_with("No crossing ahead")
+}
