@@ -28,7 +28,7 @@ pub fn parse(edit input: Scanner, scope: Scope) -> Formula {
 }
 
 fn Braces.add(edit self, region: Region, take formula: Formula) {
-  if not region.spans.is_empty() { @pieces.push(Piece { region, formula }) }
+  if not region.spans.is_empty() { @pieces.push(Piece(region, formula)) }
 }
 
 fn Braces.read_piece(edit self, edit input: Scanner, scope: Scope) {

@@ -20,7 +20,12 @@ pub type Formula =
   // The piece for wherever no other one applies.
   | undefined
 
-pub data Piece { region: Region, formula: Formula }
+// A region may have hundreds of spans, so the copies of a formula share it.
+pub data Piece { region: Frozen<Region>, formula: Formula }
+
+pub fn Piece.new(take region: Region, take formula: Formula) -> Piece {
+  Piece { region: Frozen.of(region), formula }
+}
 
 // Returns the piece that applies throughout `xs`, or none if that may take more than one.
 pub fn only_piece(pieces: [Piece], xs: Interval) -> Size? {

@@ -38,8 +38,8 @@ pub fn random_formula(edit rng: Rng, depth: Int) -> Formula {
 
 fn in_two(left: Formula, cut: Cut, right: Formula) -> Formula {
   :pieces([
-    Piece { region: Region { spans: [Span { end: cut }] }, formula: left },
-    Piece { region: Region { spans: [Span { start: cut }] }, formula: right },
+    Piece(Region { spans: [Span { end: cut }] }, left),
+    Piece(Region { spans: [Span { start: cut }] }, right),
   ])
 }
 

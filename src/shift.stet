@@ -16,7 +16,7 @@ pub fn gap_between(a: Formula, b: Formula) -> Formula {
   var pieces = List<Piece>(), rest = List<Span>(), start: Cut? = none
   for stretch in stretches_between(bounds_of(a) + bounds_of(b)) {
     gap = shift_between(a.within(stretch.sample), b.within(stretch.sample)) else continue
-    pieces.push(Piece { region: Region { spans: [stretch.span] }, formula: :number(gap) })
+    pieces.push(Piece(Region { spans: [stretch.span] }, :number(gap)))
     if stretch.span.start is some(end) { rest.push(Span { start, end }) }
     start = stretch.span.end
   }
@@ -25,7 +25,7 @@ pub fn gap_between(a: Formula, b: Formula) -> Formula {
   if pieces.is_empty() { return difference }
 
   if start is not none { rest.push(Span { start }) }
-  :pieces(pieces + [Piece { region: Region { spans: rest }, formula: difference }])
+  :pieces(pieces + [Piece(Region { spans: rest }, difference)])
 }
 
 spec fn is_gap(formula: Formula, a: Formula, b: Formula) -> Bool {
