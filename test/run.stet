@@ -124,6 +124,20 @@ fn change_and_save_a_large_file() {
   if io.read_text("lesson.txt") != expected { panic("the saved file is wrong") }
 }
 
+// Each is about as long as a formula can be: the most pieces, the most braces, and the deepest.
+fn search_formulas_with_the_most_pieces() {
+  stairs = List.filled_by(1_000, n => "x<{n}:{n % 7 + 2},").join("")
+  islands = List.filled_by(750, n => "{n}<x<{n + 1}:9,").join("")
+  terms = List.filled_by(750, n => "\{x<{n}:0,1}+").join("")
+  deepest = `{x<9:`.repeat(199) + "x - 4.5" + "}".repeat(199)
+  many = List.filled_by(50, n => "{n + 2_000}").join("\n")
+  play("a = 1\n\{x<0.5:x+a,{stairs}3}\n\{{islands}9}\n{terms}20\n{deepest}\n{many}", [
+    ("", "x = 0   y = 1"),
+    ("uR", "Confirmed root at x ≈ -1.1"),
+    ("c", "Confirmed crossing at x ≈ 6.5, y = 2"),
+  ])
+}
+
 fn main() {
   play("y = x^2 - 2\ny = x\n", [
     ("", "╵-8"),
@@ -142,6 +156,7 @@ fn main() {
     ("\tC", "crossing at x ≈ -0.99"),
   ])
 
+  search_formulas_with_the_most_pieces()
   change_and_save_a_large_file()
   hold_a_step()
   hold_every_key_that_moves_the_view()
