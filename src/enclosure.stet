@@ -1,5 +1,5 @@
 // Works out ranges that enclose all of a formula's values over an interval of x.
-import ./formula { Formula, only_piece }
+import ./formula { Formula, Piece, only_piece }
 import ./functions { Function }
 import ./image { Break, Image }
 import ./interval { Interval, infinity, is_covered, point }
@@ -53,6 +53,9 @@ pub fn enclose(formula: Formula, xs: Interval) -> Enclosure {
   // Nor can anything hide that a part may be undefined.
   claim if leaves_domain(formula, xs) { result.may_be_undefined() }
 
+  // Two pieces are never taken for one unbroken curve.
+  claim if has_bound(formula, xs) { result is :broken(_, _) }
+
   match formula {
     :x => :unbroken(Arc { range: xs, slope: point(1.0), middle: point(xs.middle()) })
     :number(value) | :rounded(value, _) =>
@@ -62,9 +65,52 @@ pub fn enclose(formula: Formula, xs: Interval) -> Enclosure {
     :combine(operator, a, b) => combine(operator, enclose(a, xs), enclose(b, xs), xs)
     :pieces(pieces) => match only_piece(pieces, xs) {
       some(at) => enclose(pieces[at].formula, xs)
-      none => join(pieces.filter_map(piece => enclose(piece.formula, try piece.region.part_of(xs))))
+      none => join(enclose_each(pieces, xs))
     }
     :undefined => :broken(:gap, [])
+  }
+}
+
+// Encloses each piece over the part of `xs` where it applies.
+fn enclose_each(pieces: [Piece], xs: Interval) -> List<Enclosure> {
+  claim if any_has_zero_divisor(pieces, xs) { result.any(part => part.may_divide_by_zero()) }
+  claim if any_leaves_domain(pieces, xs) { result.any(part => part.may_be_undefined()) }
+
+  var found = List<Enclosure>()
+  for at, piece in pieces {
+    invariant if any_has_zero_divisor(pieces[..at], xs) returns true {
+      found.any(part => part.may_divide_by_zero())
+    }
+
+    invariant if any_leaves_domain(pieces[..at], xs) returns true {
+      found.any(part => part.may_be_undefined())
+    }
+
+    if piece.region.part_of(xs) is some(part) { found.push(enclose(piece.formula, part)) }
+  }
+
+  found
+}
+
+// Away from its bounds, a formula is enclosed exactly as it would be with just the pieces that
+// apply.
+pub proof fn other_pieces_do_not_matter(formula: Formula, xs: Interval) {
+  claim if enclose(formula, xs) returns found
+      and formula.within(xs) returns plain
+      and enclose(plain, xs) returns alone {
+    identical(found, alone)
+  }
+
+  match formula {
+    :negate(inner) | :call(_, inner) => other_pieces_do_not_matter(inner, xs)
+    :combine(_, a, b) => {
+      other_pieces_do_not_matter(a, xs)
+      other_pieces_do_not_matter(b, xs)
+    }
+    :pieces(pieces) => if only_piece(pieces, xs) is some(at) {
+      other_pieces_do_not_matter(pieces[at].formula, xs)
+    }
+    else => {}
   }
 }
 
@@ -140,9 +186,7 @@ fn has_zero_divisor(formula: Formula, xs: Interval) -> Bool {
       or (operator is :power and enclose(a, xs).may_be_zero() and enclose(b, xs).may_be_negative())
     :pieces(pieces) => match only_piece(pieces, xs) {
       some(at) => has_zero_divisor(pieces[at].formula, xs)
-      none => pieces.any(
-        piece => piece.region.part_of(xs) is some(part) and has_zero_divisor(piece.formula, part)
-      )
+      none => any_has_zero_divisor(pieces, xs)
     }
   }
 }
@@ -161,11 +205,34 @@ fn leaves_domain(formula: Formula, xs: Interval) -> Bool {
         and enclose(b, xs).may_be_fraction())
     :pieces(pieces) => match only_piece(pieces, xs) {
       some(at) => leaves_domain(pieces[at].formula, xs)
-      none => pieces.any(
-        piece => piece.region.part_of(xs) is some(part) and leaves_domain(piece.formula, part)
-      )
+      none => any_leaves_domain(pieces, xs)
     }
     :undefined => true
+  }
+}
+
+fn any_has_zero_divisor(pieces: [Piece], xs: Interval) -> Bool {
+  last = pieces.last() else return false
+  any_has_zero_divisor(pieces[..pieces.size - 1], xs)
+    or (last.region.part_of(xs) is some(part) and has_zero_divisor(last.formula, part))
+}
+
+fn any_leaves_domain(pieces: [Piece], xs: Interval) -> Bool {
+  last = pieces.last() else return false
+  any_leaves_domain(pieces[..pieces.size - 1], xs)
+    or (last.region.part_of(xs) is some(part) and leaves_domain(last.formula, part))
+}
+
+// Somewhere in the formula are braces in which two pieces may apply.
+spec fn has_bound(formula: Formula, xs: Interval) -> Bool {
+  match formula {
+    :x | :number(_) | :rounded(_, _) | :undefined => false
+    :negate(inner) | :call(_, inner) => has_bound(inner, xs)
+    :combine(_, a, b) => has_bound(a, xs) or has_bound(b, xs)
+    :pieces(pieces) => any i, piece in pieces {
+      piece.region.may_meet(xs)
+        and (has_bound(piece.formula, xs) or any j in 0..i { pieces[j].region.may_meet(xs) })
+    }
   }
 }
 
@@ -191,6 +258,7 @@ fn negate(inner: Enclosure) -> Enclosure {
 }
 
 fn call(function: Function, argument: Enclosure) -> Enclosure {
+  claim if argument is :broken(_, _) { result is :broken(_, _) }
   claim if argument.may_divide_by_zero() { result.may_divide_by_zero() }
   claim if function is :tan and argument.may_be_right_angle() { result.may_divide_by_zero() }
   claim if argument.may_be_undefined() or argument.may_leave(function) { result.may_be_undefined() }
@@ -214,6 +282,7 @@ fn combine(operator: Operator, a: Enclosure, b: Enclosure, xs: Interval) -> Encl
     result.may_divide_by_zero()
   }
 
+  claim if a is :broken(_, _) or b is :broken(_, _) { result is :broken(_, _) }
   claim if a.may_divide_by_zero() or b.may_divide_by_zero() { result.may_divide_by_zero() }
   claim if a.may_be_undefined() or b.may_be_undefined() { result.may_be_undefined() }
   claim if operator is :power and a.may_be_negative() and b.may_be_fraction() {
@@ -301,6 +370,7 @@ fn join(parts: [Enclosure]) -> Enclosure {
 
 // Puts together the images of the branches of something that's already broken.
 fn gather(reason: Break, images: [Image]) -> Enclosure {
+  claim result is :broken(_, _)
   claim result.may_divide_by_zero() == (reason is :division or has_division(images))
   claim result.may_be_undefined() == (reason is not :jump or has_undefined(images))
 

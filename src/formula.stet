@@ -29,6 +29,14 @@ pub fn Piece.new(take region: Region, take formula: Formula) -> Piece {
 
 // Returns the piece that applies throughout `xs`, or none if that may take more than one.
 pub fn only_piece(pieces: [Piece], xs: Interval) -> Size? {
+  claim every at, piece in pieces {
+    (result == at)
+      == (piece.region.may_meet(xs)
+        and every i, other in pieces { i == at or not other.region.may_meet(xs) })
+  }
+
+  claim if result is some(at) { at < pieces.size }
+
   first = try pieces.find_where(piece => piece.region.may_meet(xs))
   if pieces[first + 1..].any(piece => piece.region.may_meet(xs)) { none } else { first }
 }

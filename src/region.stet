@@ -28,6 +28,24 @@ fn Cut.may_be_after(self, x: F64) -> Bool { x < @value.high or (x == @value.high
 // The numbers between two cuts. With no cut, it goes on forever on that side.
 pub data Span { start: Cut? = none, end: Cut? = none }
 
+// Whether rounding leaves no doubt of which side of each cut `x` is on.
+spec fn Span.is_clear_at(self, x: F64) -> Bool {
+  (if @start is some(cut) { cut.is_clear_at(x) }) and (if @end is some(cut) { cut.is_clear_at(x) })
+}
+
+spec fn Cut.is_clear_at(self, x: F64) -> Bool {
+  x < @value.low or @value.high < x or (@value.low == x and x == @value.high)
+}
+
+spec fn Span.has(self, x: F64) -> Bool {
+  (if @start is some(cut) {
+    if cut.is_after { cut.value.low < x } else { cut.value.low <= x }
+  })
+    and (if @end is some(cut) {
+      if cut.is_after { x <= cut.value.high } else { x < cut.value.high }
+    })
+}
+
 fn Span.is_empty(self) -> Bool {
   @start is some(start) and @end is some(end) and end.is_up_to(start)
 }
@@ -48,6 +66,12 @@ fn Span.part_of(self, xs: Interval) -> Interval? {
 
 // It keeps its own cut, unless the other's is certain to be as tight.
 fn Span.narrowed_to(self, other: Span) -> Span {
+  claim every x: F64 {
+    if @is_clear_at(x) and other.is_clear_at(x) {
+      result.is_clear_at(x) and result.has(x) == (@has(x) and other.has(x))
+    }
+  }
+
   var span = self
   if other.start is some(cut) and (@start.map(own => own.is_up_to(cut)) else true) {
     span.start = cut
@@ -60,6 +84,13 @@ fn Span.narrowed_to(self, other: Span) -> Span {
 // A span stays whole unless it's clear what to take out. Otherwise each of a row of bounds that
 // are too close to put in order would double the number of spans.
 fn Span.without(self, other: Span) -> List<Span> {
+  claim every x: F64 {
+    if @is_clear_at(x) and other.is_clear_at(x) {
+      (every part in result { part.is_clear_at(x) })
+        and (any part in result { part.has(x) }) == (@has(x) and not other.has(x))
+    }
+  }
+
   if other.start is some(start) and other.end is some(end) and not start.is_up_to(end) {
     return [self]
   }
@@ -72,18 +103,39 @@ fn Span.without(self, other: Span) -> List<Span> {
 
 pub data Region { spans: List<Span> }
 
+spec fn Region.is_clear_at(self, x: F64) -> Bool {
+  every span in @spans { span.is_clear_at(x) }
+}
+
+spec fn Region.has(self, x: F64) -> Bool {
+  any span in @spans { span.has(x) }
+}
+
 pub fn Region.everywhere() -> Region { Region { spans: [Span {}] } }
 
 pub fn Region.nowhere() -> Region { Region { spans: [] } }
 
-// The result never goes outside `condition`, even where the order of bounds is hidden.
+// Returns the part of it where the condition holds. The result never goes outside `condition`, even
+// where the order of bounds is hidden.
 pub fn Region.inside(self, condition: Span) -> Region {
+  claim every x: F64 {
+    if @is_clear_at(x) and condition.is_clear_at(x) {
+      result.is_clear_at(x) and result.has(x) == (@has(x) and condition.has(x))
+    }
+  }
+
   Region {
     spans: @spans.map(span => condition.narrowed_to(span)).filter(span => not span.is_empty()),
   }
 }
 
 pub fn Region.outside(self, condition: Span) -> Region {
+  claim every x: F64 {
+    if @is_clear_at(x) and condition.is_clear_at(x) {
+      result.is_clear_at(x) and result.has(x) == (@has(x) and not condition.has(x))
+    }
+  }
+
   Region { spans: @spans.flat_map(span => span.without(condition)) }
 }
 
@@ -92,12 +144,28 @@ pub fn Region.bounds(self) -> List<Interval> {
   @spans.flat_map(span => [span.start, span.end].filter_map(cut => cut?.value))
 }
 
-pub fn Region.may_meet(self, xs: Interval) -> Bool { @spans.any(span => span.may_meet(xs)) }
+pub fn Region.may_meet(self, xs: Interval) -> Bool {
+  claim every x: F64 {
+    if xs.has(x) and @has(x) { result }
+  }
+
+  @spans.any(span => span.may_meet(xs))
+}
 
 // Returns an interval that has all of the region that's in `xs`, or none if there isn't any.
 pub fn Region.part_of(self, xs: Interval) -> Interval? {
+  claim every x: F64 {
+    if xs.has(x) and @has(x) { result is some(part) and part.has(x) }
+  }
+
   var whole: Interval? = none
-  for span in @spans {
+  for at, span in @spans {
+    invariant every x: F64 {
+      if xs.has(x) and any done in @spans[..at] { done.has(x) } {
+        whole is some(so_far) and so_far.has(x)
+      }
+    }
+
     if span.part_of(xs) is some(part) { whole = part.hull(whole else part) }
   }
 
