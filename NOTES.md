@@ -29,6 +29,7 @@ None.
 - A bound between two pieces counts as a step, even where they meet. So a root or a crossing right on it is only possible.
 - Within rounding of a bound that isn't a float, such as 0.1 or pi, either piece may apply, and the status line says that y may step there.
 - Bounds that are written alike are the same number, so {x < pi: 1, x >= pi: 2} has no gap. Spaces and extra brackets don't matter, and a parameter counts as its value.
+- A piece is worked out up to and including its bounds. So if it has no value on one, that column is shaded even where the bound belongs to another piece.
 - A bound that may have no value, such as sqrt(0.1 - 0.1), shades all that reaches its condition. A condition with two bounds needs both to have values, whichever side x is on.
 - {2} is the same as (2), and a condition that never holds, such as 3 < x < 1, isn't a mistake. 1 < x, 3 > x > 1 and (x) < 1 are.
 - The work for a column is limited, and more so for a long formula. Only the pieces that apply there count. A curve may then look too thick until it's zoomed in on.

@@ -16,6 +16,18 @@ The file has one formula in x on each line, and `#` starts a comment.
 
 There are `+ - * / ^`, `pi`, `e`, numbers such as `1.5e-3`, and the functions `sin cos tan asin acos atan exp ln log sqrt cbrt abs floor ceil sign`. Angles are in radians, and `log` is to base 10. A function needs its brackets. If the file has mistakes, the program lists them by line and column, and doesn't start.
 
+## Pieces
+Braces hold a function that's given in pieces, separated by commas. A piece is a condition, a colon and a formula. The last may be just a formula, which covers every other x.
+
+    f(x) = {x < 1: x^2, x <= 3: 2 - x, -1}
+    y = 2{0 <= x < pi/2: sin(x)}
+
+A condition is x, then `<`, `<=`, `>` or `>=`, then a bound. It may also put x between two bounds, with `<` or `<=` on each side. `≤` and `≥` work too. A bound is any formula without x or braces, such as `-2`, `pi/2` or `a + 1`.
+
+At each x, the first piece whose condition holds gives the value. There's no value if no condition holds, or if a condition that's reached has a bound with no value.
+
+Braces can stand wherever a formula in brackets can, even inside a piece. A function still needs its own brackets, as in `sin({x > 0: x})`.
+
 ## Parameters
 A parameter is a letter that stands for a number, wherever `pi` could. It's defined once, anywhere in the file, and isn't drawn.
 
@@ -54,14 +66,17 @@ A save keeps every comment and every line that you haven't changed. If the file 
 
 A root is **confirmed** where the sign changes over an unbroken stretch. Any other candidate is **possible**, and the status line says why: the curve may only touch zero, it may break there, it's too close to tell, or it's too large to work out.
 
-A curve doesn't cross a copy of itself that's been moved up or down, such as `2^x` and `2^x + 1`. The two have to be written alike, apart from plain numbers that are added or subtracted at the front or the end.
+A curve doesn't cross a copy of itself that's been moved up or down, such as `2^x` and `2^x + 1`. The two have to be written alike, apart from plain numbers that are added or subtracted at the front or the end. That goes for each piece too, where it applies.
 
 ## Limits
 - Other pairs of curves may still give possible crossings that aren't real, where they come very close, grow very large or share a pole. `1/x` and `2/x` get one at 0.
 - A narrow spike may be missing from a shaded column. Zoom in to move it clear of the shading.
 - A curve may be drawn with dots that aren't on it. `floor(2x) - 2floor(x)` is only ever 0 or 1, but has stray dots at -1 and 2, where both of its parts step.
+- A root or a crossing right on a bound between pieces is only possible, even where the pieces meet. Where two braces have the same bound, there may be stray dots, shading or a possible crossing there that isn't real.
+- A bound's column may be shaded though the formula is defined there. That happens if a piece has no value on its own bound, as in `{x > 0: ln(x), 0}`, or within rounding of it, as in `{x < 0.1: 0, sqrt(x - 0.1)}`. It also happens if a bound that isn't a float is written in two ways, as in `{x < pi/2: 1, x >= 0.5pi: 2}`.
 - A very long formula moves slowly. A sum of 100 step functions takes a few seconds for each move in a large window. Keys that you press meanwhile all count, and the screen then skips to where they lead.
 - A held `r` or `c` makes one search for each press. That's usually instant, but 30 presses of `c` on `2^x` and `2^(x+1)` take about 4 seconds.
+- Once another program has changed the file, `s` keeps refusing to save, unless the file is put back as it was.
 - A save checks the file just before it replaces it. A change that another program makes in that very instant can be lost.
 
 ## What's proved
@@ -69,13 +84,18 @@ These are about calls that return. The prover has no real numbers, so those abou
 
 **Drawing**
 - Every value that a formula takes in a column gets its dot, unless it's off the screen or the column is shaded.
-- Wherever a part of a formula is outside its domain or at a pole, the column is shaded. A column that's found unbroken isn't, unless its range has overflowed and reaches the screen.
+- Wherever a part of a formula is outside its domain or at a pole, the column is shaded. In braces, that goes for the pieces that apply there, and for what's been found to have no piece. A column that's found unbroken isn't, unless its range has overflowed and reaches the screen.
 - A column gets no dot of a curve that has a pole there, whether from `/`, `tan` or a negative power. What's picked from each side of the pole goes to the neighbor on that side.
 - A column of cells has all the dots of its curves and no others. It shows ░ exactly when one of them is shaded there, whatever is drawn over it.
 - A plot that's kept for reuse is never out of date.
 
+**Pieces**
+- Over a stretch where only one piece may apply, a formula has exactly the ranges and slopes that it would have with just that piece.
+- A stretch where two pieces of the same braces may apply is never found unbroken, so no root or crossing is confirmed across it.
+- Of the x that are still left, a condition gives its piece exactly those that meet it, and leaves exactly the others. This one is only about floats, and not those within rounding of a bound that isn't a float.
+
 **The cursor**
-- A jump to a root passes no root by more than a millionth of a dot. A jump to a crossing likewise passes none with any curve that's drawn, unless that curve was taken for a shifted copy. Recognizing those is only tested. When a jump finds nothing, it has overlooked nothing as far as it searched. That holds after any turns, zooms and changes of curve.
+- A jump to a root passes no root by more than a millionth of a dot. A jump to a crossing likewise passes none with any curve that's drawn, unless that curve was taken for a shifted copy there. Recognizing those is only tested. When a jump finds nothing, it has overlooked nothing as far as it searched. That holds after any turns, zooms and changes of curve.
 - The only exceptions are roots and crossings inside the stop that the cursor goes to, or inside one that it has already been to. An earlier stop no longer counts if the cursor turns back outside it, and nor does a root in it that zooming in has put more than a sixteenth of a dot ahead.
 - The status line says "Confirmed" exactly when it reports a stop over which the traced formula, or its difference from the other curve, is found unbroken, with its two ends strictly on opposite sides of zero. It calls any other stop "Possible". The cursor is inside the stop.
 - A message that a jump found nothing is gone once the cursor, the zoom along x or the choice of curves changes.
@@ -96,6 +116,7 @@ These are about calls that return. The prover has no real numbers, so those abou
 - That a curve is no thicker than it has to be, and which values are picked to draw in a shaded column or beside a pole.
 - That a value which overflow has left with no bound is shaded and not filled in, and that a curve which only overflows after leaving the screen isn't shaded.
 - That formulas which are taken for shifted copies never meet, and that those which are written as copies are taken for them.
+- That braces are read into the right conditions, in the right order, and what happens within rounding of a bound or where it has no value. Random braces are compared with a plain model. Also that away from the bounds, columns, roots and crossings are the same as with just the piece that applies.
 - That a search gets anywhere, that its stops are narrow, and that the cursor doesn't stop twice at one root. Also that a stop reaches far enough to show a change of sign, without which a true root is only called possible.
 - That neighboring columns share their edges, that the right curves are handed to the painter, and that its cells become the right characters. Also that the numbers on the y axis are whole and hide nothing, and that the whole screen is the same after zooming in and out.
 - The rest of the status line: its numbers, its advice, its reason for a doubt, and the name of the other curve.
@@ -110,6 +131,7 @@ As it runs, the program checks that each range has its ends in order, and that t
 |-|-|
 | interval, image, functions, operators | Interval arithmetic, and where each operation may break |
 | formula, parameter | Reading a formula, and a parameter's line |
+| braces, region | Reading pieces, and working out where each one applies |
 | sheet, line, source | A file of those, changing it, and saving it |
 | enclosure | The ranges of a whole formula over an interval |
 | column, plot, graph | Subdividing a column, choosing what to draw, and painting it |

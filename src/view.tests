@@ -823,3 +823,10 @@ test "another piece still crosses it" {
   expect status_of(explorer.press("c")).starts_with("Confirmed crossing at x ≈ 2, y ≈ 5")
   expect status_of(explorer.press("c")).starts_with("No crossing ahead")
 }
+
+test "a piece that has no value on its own bound shades only that column" {
+  text = each(`{x > 0: 1/x, 2}`, `{x > 0: ln(x), 2}`, `{x < 0: sin(x)/x, x > 0: sin(x)/x, 2}`)
+  screen = screen_after(text, "")
+  for x in -9..9 { expect shows_shading_at(screen, F64(x)) == (x == 0) }
+  expect status_of(screen) == "x = 0   y = 2"
+}
