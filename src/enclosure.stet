@@ -77,15 +77,7 @@ fn enclose_each(pieces: [Piece], xs: Interval) -> List<Enclosure> {
   claim if any_leaves_domain(pieces, xs) { result.any(part => part.may_be_undefined()) }
 
   var found = List<Enclosure>()
-  for at, piece in pieces {
-    invariant if any_has_zero_divisor(pieces[..at], xs) returns true {
-      found.any(part => part.may_divide_by_zero())
-    }
-
-    invariant if any_leaves_domain(pieces[..at], xs) returns true {
-      found.any(part => part.may_be_undefined())
-    }
-
+  for piece in pieces {
     if piece.region.part_of(xs) is some(part) { found.push(enclose(piece.formula, part)) }
   }
 
