@@ -125,5 +125,5 @@ fn parse_value(edit input: Scanner) -> Value {
 }
 
 fn mistake_at(place: Scanner, message: Str) -> SyntaxError {
-  SyntaxError { column: place.error(message).column, message }
+  SyntaxError { column: place.text_since(0).char_count() + 1, message }
 }

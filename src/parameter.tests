@@ -48,6 +48,10 @@ test "any text is read, or refused at a place in it" (picks: List<u8>, tail: Tex
   }
 }
 
+test "a line feed doesn't restart the count of columns" {
+  expect parse("a =\n") fails SyntaxError { column: 5, .. }
+}
+
 test "steps are exact, and stop at six digits" {
   expect Parameter { letter: 'a', value: 0.3 }.stepped(-3)?.value == 0
   top = Parameter { letter: 'a', value: 999_999.999998, step: 0.000001 }
