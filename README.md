@@ -80,26 +80,32 @@ A curve doesn't cross a copy of itself that's been moved up or down, such as `2^
 - A save checks the file just before it replaces it. A change that another program makes in that very instant can be lost.
 
 ## What's proved
-These are about calls that return. The prover has no real numbers, so those about formulas take the ranges and slopes that the interval arithmetic gives as true. src/truth.stet says exactly what a value, a root and a pole then mean. They cover the numbers between two floats too.
+These are about calls that return. The prover has no real numbers, so those about formulas take the ranges and slopes that the interval arithmetic gives as true. src/truth.stet says exactly what a value, a root and a pole then mean. They cover the numbers between two floats too. "Found unbroken" means that the arithmetic shows a stretch to have no gap, pole or step.
 
 **Drawing**
 - Every value that a formula takes in a column gets its dot, unless it's off the screen or the column is shaded.
-- Wherever a part of a formula is outside its domain or at a pole, the column is shaded. In braces, that goes for the pieces that apply there, and for what's been found to have no piece. A column that's found unbroken isn't, unless its range has overflowed and reaches the screen.
+- A column is shaded wherever a part of the formula is outside its domain or at a pole. In braces, only the pieces that may apply there count, and a place that's been found to have no piece is shaded too.
+- A column that's found unbroken isn't shaded, unless its range has overflowed and reaches the screen.
 - A column gets no dot of a curve that has a pole there, whether from `/`, `tan` or a negative power. What's picked from each side of the pole goes to the neighbor on that side.
 - A column of cells has all the dots of its curves and no others. It shows ░ exactly when one of them is shaded there, whatever is drawn over it.
 - A plot that's kept for reuse is never out of date.
 
 **Pieces**
+
+Each bound is worked out as a range, inside which the piece on either side may apply. It isn't proved that this range is narrow. It's usually just rounding, but with `a = 0.3`, that of `floor(10a)` is all of 2 to 3.
 - Over a stretch where only one piece may apply, a formula has exactly the ranges and slopes that it would have with just that piece.
 - A stretch where two pieces of the same braces may apply is never found unbroken, so no root or crossing is confirmed across it.
-- Of the x that are still left, a condition gives its piece exactly those that meet it, and leaves exactly the others. This one is only about floats, and not those within rounding of a bound that isn't a float.
+- A condition, as it's been read, takes exactly the x that meet it and that no earlier piece has taken. It leaves the rest to the later pieces. This one covers only floats, and not those inside the range of a bound that's in doubt.
 
 **The cursor**
-- A jump to a root passes no root by more than a millionth of a dot. A jump to a crossing likewise passes none with any curve that's drawn, unless that curve was taken for a shifted copy there. Recognizing those is only tested. When a jump finds nothing, it has overlooked nothing as far as it searched. That holds after any turns, zooms and changes of curve.
-- The only exceptions are roots and crossings inside the stop that the cursor goes to, or inside one that it has already been to. An earlier stop no longer counts if the cursor turns back outside it, and nor does a root in it that zooming in has put more than a sixteenth of a dot ahead.
+
+A stop is the stretch of x that a jump reports as one root or crossing. A wide one may hold several.
+- A jump to a root passes no root by more than a millionth of a dot, and a jump to a crossing likewise passes none with any curve that's drawn. When a jump finds nothing, it has overlooked nothing as far as it searched. That holds after any turns, zooms and changes of curve, with two exceptions:
+  - Crossings aren't looked for where the other curve is taken for a shifted copy. Recognizing those is only tested.
+  - The cursor may pass what's inside the stop that it goes to, or inside one that it has already been to. An earlier stop no longer counts if the cursor turns back outside it, and nor does a root in it that zooming in has put more than a sixteenth of a dot ahead.
 - The status line says "Confirmed" exactly when it reports a stop over which the traced formula, or its difference from the other curve, is found unbroken, with its two ends strictly on opposite sides of zero. It calls any other stop "Possible". The cursor is inside the stop.
 - A message that a jump found nothing is gone once the cursor, the zoom along x or the choice of curves changes.
-- Rounding a number for the status line moves it by at most a hundredth of a dot.
+- An x or y that's rounded for the status line is within a hundredth of a dot of the range that was worked out for it. That range may be many dots wide in a deep zoom, so the number can be further than that from the truth.
 
 **Zooming**
 - After any zoom, the opposite zoom is allowed and restores exactly the same position and scale. A zoom is refused only at the limit of what floats can show, and then the view stays as it was.
