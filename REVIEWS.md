@@ -37,3 +37,52 @@ All of it was in the built program, on a terminal, and found nothing more.
 - Saving through a symbolic link, to a pipe, with mixed line ends or a byte order mark, and after the file was changed, emptied, deleted or put back.
 
 Saving without permission to write wasn't tried, since the review ran as root.
+
+## 2027-01-07, at 8d922b5
+The code hasn't changed since the review above, so its two bugs are still open.
+
+### Bugs
+**1. A number with − in its exponent is read as another number, with no warning.**
+
+    x - 1.5e−3
+
+The second minus is − (U+2212), as in a number that's copied from a document.
+
+- Right: `r` confirms a root at 0.0015, as it does with `-`. README.md allows numbers such as `1.5e-3`, and NOTES.md says that − can be used too. Showing a mistake would also be safe.
+- Seen: "Confirmed root at x ≈ 7.077422743", which is the root of x - 1.5·e - 3. Likewise `2e−1` is 4.436563657, though NOTES.md says that `2e-1` is 0.2.
+
+**2. Simple roots that are a whole unit apart are made into one stop, and the cursor passes one of them.**
+
+    x^6 - 315x^5 + 41335x^4 - 2892225x^3 + 113809024x^2 - 2387965020x + 20872566000
+
+That's (x - 50)(x - 51)…(x - 55), multiplied out. Press `r` six times in the first view.
+
+- Right: six confirmed stops, one for each root. NOTES.md says that simple roots are each a stop, and these are eight dots apart. Rounding doesn't hide them: the status line gives y as exactly -3.515625, 4.921875 and -14.765625 at 52.5, 53.5 and 54.5.
+- Seen: the fourth stop is "Possible root between x ≈ 52.928 and 54.246 (no change of sign)", where the sign changes twice. The fifth is a possible root at 54.33, where there's none, and the sixth is 55. So 53 and 54 are never confirmed, and the cursor doesn't stop at 54.
+- Likewise, after `--`, the quintic with roots 100 to 104, `x^5 - 510x^4 + 104035x^3 - 10610550x^2 + 541060024x - 11035502400`, has all five in one "Confirmed root". The Chebyshev polynomial of degree 20, written out, has its last four roots in one possible stop.
+
+**3. A flat root or crossing isn't confirmed if the cursor starts on it, and is then stopped at twice.**
+
+    sin(x)
+    x - x^3/6
+
+Press `c` and then `C` in the first view.
+
+- Right: `c` confirms the crossing at 0, and `C` finds no other, as with `exp(x)` and `1+x+x^2/2`. NOTES.md says that a stop is widened by up to a sixteenth of a dot to find the sign, and at that distance the program gives the difference as -2.4253e-13 and 2.4253e-13.
+- Seen: "Possible crossing between x ≈ 0 and 0.0256 (too close to tell)", and then "Possible crossing between x ≈ -0.0276 and 0". From x = 1, x = -1 or just one dot to the left, the same crossing is confirmed.
+- The cursor starts at 0, so this is the first thing that a lesson on Taylor polynomials sees. Zooming in makes it worse: after `++++`, `exp(x)` and `1+x+x^2/2` are only possible too. So is the root of `x^3-3x^2+3x-1` after `>++++r`.
+
+### For the owner to decide
+README.md or NOTES.md allows for each of these, but they could hurt a lesson.
+- Once `a`, `r` and `c` are parameters, `arctan(x)` and `arcsin(x)` are no longer mistakes, and are drawn as products such as a·r·c·tan(x). So is `sec(x)`, with `s` and `c`. README.md's warning covers only the opposite case, `asin(x)`.
+- `e = 0.5` and `A = 2` look like parameters, but are drawn as level lines, with no mistake shown.
+- A curve can be far more than "too thick". Around x = 53, the polynomial in bug 2 is a solid block, 25 cells wide and as high as the screen, with no shading or message to say that it's in doubt.
+- Curves can get possible crossings long before they're too close or too large for floats. `e^x` and `exp(x)+1` are always 1 apart, but `c` stops at 18.95, 19.05 and 19.15.
+
+### What else was tried
+All of it was in the built program, on a terminal, and found nothing more.
+- About 1,200 random formulas without braces against 60-digit arithmetic: their roots at five zooms, and their dots and shading in the first view.
+- About 500 random files with numbers at the limits of floats, under random keys and zooms of up to 1,000 steps. Nothing panicked.
+- Textbook curves with holes, poles and steps, the same curve twice, and about 80 odd ways of writing a line. Files in UTF-16 and Latin-1.
+- Saving to a read-only file or folder, past a limit on size, under odd and very long names, from two copies of the program, and after the folder was moved or the file became a folder or a pipe.
+- Signals, a closed terminal, suspending and resuming, redirected input and output, keys behind the help, and the input line's editing keys.
