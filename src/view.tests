@@ -830,3 +830,9 @@ test "a piece that has no value on its own bound shades only that column" {
   for x in -9..9 { expect shows_shading_at(screen, F64(x)) == (x == 0) }
   expect status_of(screen) == "x = 0   y = 2"
 }
+
+test "− in a number's exponent is read as - is" {
+  expect status_after("x - 1.5e−3", "r") == "Confirmed root at x ≈ 0.0015"
+  expect status_after(each("2e−1", "2E−1"), "") == "x = 0   y ≈ 0.2"
+  expect status_after("2e − 1", "") == "x = 0   y ≈ 4.436563657"
+}
