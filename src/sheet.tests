@@ -1,3 +1,5 @@
+import random
+
 test "comments, blank lines and what Windows adds are skipped" {
   curves = parse("\u{feff}y = x  # a line\r\n\r\n# a parabola\r\n  x^2").curves
   expect curves.map(curve => curve.text) == ["y = x", "x^2"]
@@ -151,4 +153,36 @@ test "the longest formula can be read back from an indented line with a comment"
   var sheet = parse("  x  # a line")
   expect sheet.replace(0, "x".repeat(10_000))
   expect parse(sheet.contents()).texts() == sheet.texts()
+}
+
+// The formulas and parameters of a file, or the places of its mistakes.
+fn reading_of(contents: Str) -> (List<Formula>, List<Parameter>, List<(Int, Int)>) {
+  sheet = parse(contents) catch problem {
+    :mistakes(mistakes) = problem else return ([], [], [])
+    return ([], [], mistakes.map(each => (each.line, each.column)))
+  }
+
+  (sheet.curves.map(curve => curve.formula), sheet.parameters, [])
+}
+
+test "a symbol from a document means what the keyboard's does, wherever it stands" (seed: Int) {
+  var rng = random.new(seed)
+  symbols = [("-", "−"), ("/", "÷"), ("* ", "× "), ("* ", "· ")]
+  others = ["2", "1.5", "999", "2e", "1E", "e", "x", "a", " ", "+", "^", "(x)", " step "]
+  for _ in 0..100 {
+    var typed: Text = ["", "y = ", "b = "][rng.below(3)], copied = copy typed
+    for _ in 0..rng.between(1, 6) {
+      other = others[rng.below(others.size)]
+      (key, symbol) = if rng.chance(0.3) {
+        symbols[rng.below(symbols.size)]
+      } else {
+        (other, other)
+      }
+
+      typed.add(key)
+      copied.add(symbol)
+    }
+
+    expect reading_of("a = 3\n{copied}") == reading_of("a = 3\n{typed}")
+  }
 }
