@@ -35,7 +35,7 @@ None.
 - The work for a column is limited, and more so for a long formula. Only the pieces that apply there count. A curve may then look too thick until it's zoomed in on.
 - A negative number has only whole powers, so x^(1/3) is undefined below 0, and cbrt(x) isn't. Anything to the power 0 is 1.
 - A product with no sign binds like any other, so 1/2x is half of x. -x^2 is -(x^2), and 2e-1 is 0.2.
-- π, ², ³, ×, ·, ÷, − and ** can be used too. A label is only for show, and other formulas can't call it.
+- π, ², ³, ×, ·, ÷, − and ** can be used too, and − even in an exponent, as in 2e−1. A label is only for show, and other formulas can't call it.
 - Equations aren't graphed. Apart from y, a label can't be just x, y and functions run together, so x = 3 and xy = 1 are mistakes. Any other word is a label, even ax in ax = 3.
 - The x in exp isn't a use of x, so a = exp(1) is a mistake. A parameter's line can have .5, 5. and −, but no + or exponent. Zeros count among its six digits.
 - A formula isn't faulted for using a parameter whose own line has a mistake. A file with only parameters has no formulas.

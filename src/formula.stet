@@ -150,7 +150,9 @@ fn eat_any(edit input: Scanner, spellings: [Str]) -> Bool {
   false
 }
 
-pub fn eat_minus(edit input: Scanner) -> Bool { eat_any(edit input, ["-", "−"]) }
+const minus = "−"
+
+pub fn eat_minus(edit input: Scanner) -> Bool { eat_any(edit input, ["-", minus]) }
 
 pub fn parse_sum(edit input: Scanner, scope: Scope) -> Formula {
   var sum = parse_product(edit input, scope)
@@ -252,15 +254,16 @@ fn parse_number(edit input: Scanner) -> Formula {
   // The e in 2e^x or 2e-x is the constant.
   var after = input
   if after.eat("e") or after.eat("E") {
-    _ = after.eat("-") or after.eat("+")
+    _ = after.eat("-") or after.eat(minus) or after.eat("+")
     if not after.eat_while(digits).is_empty() { input = after }
   }
 
-  nearest = input.text_since(start).to_float()
-    else fail input.error_at(start, "this isn't a number, or is too large")
+  written = input.text_since(start).replace(minus, "-")
+  nearest =
+    written.to_float() else fail input.error_at(start, "this isn't a number, or is too large")
   if decimal.has_digits(nearest, mantissa) { return :number(point(nearest)) }
 
   // The range settles the exponent, unless the number is too small for a float.
-  text = if nearest == 0.0 { Text(input.text_since(start)) } else { decimal.significant(mantissa) }
+  text = if nearest == 0.0 { written } else { decimal.significant(mantissa) }
   :rounded(interval.around(nearest), text)
 }
