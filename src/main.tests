@@ -112,6 +112,26 @@ test "only s writes to the file, and it does so even with q right behind it" {
   expect main() == 0 and io.read_text("lesson.txt") == contents
 }
 
+fn pasted(text: Str) -> Text { "\x1b[200~{text}\x1b[201~" }
+
+test "two pasted lines are refused" {
+  run_as_written()
+  (opening, first, second) = each(("n", "sin(x)", "cos(x)"), ("e\x15", "x + 1 # up", "x - 1"))
+  keys = opening + pasted(first + each("\n", "\r", "\r\n") + second) + "\r"
+  io.save("lesson.txt", "x")
+  expect last_screen([keys], 1s)
+    .contains("At column {first.size + 1}: a line can't have a line break")
+  expect last_screen([keys, "\x1b", "s"], 1s).contains("Saved")
+    and io.read_text("lesson.txt") == "x"
+}
+
+test "one line that's pasted with its line end is accepted" {
+  run_as_written()
+  io.save("lesson.txt", "x")
+  _ = last_screen(["n", pasted("sin(x)" + each("\n", "\r", "\r\n")), "\r", "s"], 1s)
+  expect io.read_text("lesson.txt") == "x\nsin(x)\n"
+}
+
 test "Ctrl-C isn't a success" {
   run_as_written()
   Stdin.after(1s, "\x03")
