@@ -132,6 +132,47 @@ test "one line that's pasted with its line end is accepted" {
   expect io.read_text("lesson.txt") == "x\nsin(x)\n"
 }
 
+// Cuts it up as a slow connection might, but not so slowly that Esc is taken for a key.
+fn in_random_reads(edit rng: random.Rng, keys: Str) -> List<Text> {
+  var reads = List<Text>()
+  for key in keys.chars {
+    if reads.is_empty() or rng.chance(0.3) { reads.push("") }
+    reads[reads.size - 1].push_char(key)
+  }
+
+  reads
+}
+
+test "a paste is saved as it was written if it's one line, and is refused if it's more" (
+  seed: Int,
+) {
+  run_as_written()
+  var rng = random.new(seed)
+  (Terminal.columns, Terminal.rows) = (60, 5)
+
+  // A terminal that doesn't mark its pastes sends CR as it does Enter.
+  is_marked = rng.chance(0.7)
+  ends: List<Str> = if is_marked { ["\n", "\r", "\r\n", "\n\n"] } else { ["\n"] }
+  breaks = ends + ["\u{2028}"]
+  texts = ["x", " sin(x)", "-x", "2x # π"]
+  lines = List.filled_by(rng.between(1, 3), _ => texts[rng.below(texts.size)])
+  ending = if rng.chance(0.5) { ends[rng.below(ends.size)] } else { "" }
+  text = lines.join(breaks[rng.below(breaks.size)]) + ending
+
+  // It goes in front of the +1.
+  (opening, kept) = if rng.chance(0.5) { ("n", "x\n") } else { ("e\x15", "") }
+  keys = "{opening}1++1\x1b[D\x1b[D{if is_marked { pasted(text) } else { text }}\r"
+  io.save("lesson.txt", "x\n")
+  screen = last_screen(in_random_reads(edit rng, keys + "s").map(each => each[..]), 1ms)
+  if lines is [only] {
+    expect io.read_text("lesson.txt").replace("  #", " #") == "{kept}1+{only}+1\n"
+  } else {
+    expect io.read_text("lesson.txt") == "x\n" and screen.contains("1+{lines[0]}")
+    expect last_screen([keys], 1s)
+      .contains("At column {lines[0].char_count() + 3}: a line can't have a line break")
+  }
+}
+
 test "Ctrl-C isn't a success" {
   run_as_written()
   Stdin.after(1s, "\x03")
