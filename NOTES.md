@@ -60,6 +60,8 @@ None.
 - After a change, the picture keeps its middle and its scale, the cursor keeps its x, and earlier stops and messages are forgotten. Esc, or an empty line after n, leaves those too.
 - The input line takes the status line's place, with any mistake under it until the text changes. It also stays open when the only formula can't be deleted.
 - A typed line may have a comment, which is saved after any that the line had. A comment alone is otherwise like an empty line. A line break in it is a mistake.
+- Line ends between pasted lines show as one ?, which can be deleted. Any LF or CR at the very end of a paste is dropped, so a second paste goes on in the same line.
+- Where a terminal doesn't mark its pastes, a pasted CR can't be told from Enter, and is taken for it. An LF, or Ctrl-J, is a line break unless Enter, Esc or an arrow comes next.
 - Colors go by place, so those after a deleted formula change.
 - A save changes only the numbers in a parameter's line, and none that's back at the value that was written there. A deleted formula's comment stays, on a line of its own. New lines end as the file's others do.
 - A file has changed if its bytes differ or it's gone. A save replaces the whole file at once, so it has to be able to write to the folder too.
