@@ -30,10 +30,11 @@ None.
 - Within rounding of a bound that isn't a float, such as 0.1 or pi, either piece may apply, and the status line says that y may step there.
 - Bounds that are written alike are the same number, so {x < pi: 1, x >= pi: 2} has no gap. Spaces and extra brackets don't matter, and a parameter counts as its value.
 - A piece is worked out up to and including its bounds. So if it has no value on one, that column is shaded even where the bound belongs to another piece.
-- A bound that may have no value, such as sqrt(0.1 - 0.1), shades all that reaches its condition. A condition with two bounds needs both to have values, whichever side x is on.
+- A bound that may have no value, such as sqrt(pi - pi), shades all that reaches its condition. A condition with two bounds needs both to have values, whichever side x is on.
 - {2} is the same as (2), and a condition that never holds, such as 3 < x < 1, isn't a mistake. 1 < x, 3 > x > 1 and (x) < 1 are.
 - The work for a column is limited, and more so for a long formula. Only the pieces that apply there count. A curve may then look too thick until it's zoomed in on.
 - A negative number has only whole powers, so x^(1/3) is undefined below 0, and cbrt(x) isn't. Anything to the power 0 is 1.
+- Sums and products are read from the left, which settles what's a part of a formula. So 10a is a part of 10a x, but a - 0.3 is a part of x + a - 0.3 only if it's put in brackets.
 - A product with no sign binds like any other, so 1/2x is half of x. -x^2 is -(x^2), and 2e-1 is 0.2.
 - π, ², ³, ×, ·, ÷, − and ** can be used too, and − even in an exponent, as in 2e−1. A label is only for show, and other formulas can't call it.
 - Equations aren't graphed. Apart from y, a label can't be just x, y and functions run together, so x = 3 and xy = 1 are mistakes. Any other word is a label, even ax in ax = 3.
@@ -50,7 +51,7 @@ None.
 - If zooming in has spread a stop more than a sixteenth of a dot ahead of the cursor, the next jump searches it again, and so may stop there once more.
 - The cursor rests on the roundest number in a stop, unless that would take it past a crossing with another curve. Anything within a millionth of a dot is under the cursor, and hasn't been passed.
 - A stop is "too large to work out" if overflow is the only cause that's found in it. One that begins with rounding and runs on into overflow keeps its first reason, and a change of sign is still confirmed.
-- Two formulas have no crossing if they have the same terms in the same order, apart from plain numbers that are added or subtracted and total differently. pi and e count as plain numbers, but 1/2 doesn't. Totals that differ by less than rounding count as the same. With braces, that goes for each stretch between bounds, by the pieces that apply there.
+- Two formulas have no crossing if they have the same terms in the same order, apart from plain numbers that are added or subtracted and total differently. pi, e and arithmetic on decimals, such as 1/2, count as plain numbers, but pi/2 doesn't. Totals that differ by less than rounding count as the same. With braces, that goes for each stretch between bounds, by the pieces that apply there.
 - A hole where the top is also zero, as in sin(x)/x, is a possible root.
 - The arrows leave the cursor where it is, until the edge of the screen pushes it along.
 - Zooming stops where floats couldn't tell the dots apart. A key that's refused there does nothing, and doesn't count, so it needs no undoing.

@@ -16,6 +16,8 @@ The file has one formula in x on each line, and `#` starts a comment.
 
 There are `+ - * / ^`, `pi`, `e`, numbers such as `1.5e-3`, and the functions `sin cos tan asin acos atan exp ln log sqrt cbrt abs floor ceil sign`. Angles are in radians, and `log` is to base 10. A function needs its brackets. If the file has mistakes, the program lists them by line and column, and doesn't start.
 
+A part of a formula that has only decimal numbers, parameters, brackets, sums, differences, products and quotients, and comes to exactly a whole number, counts as that number. So with `a = 0.3`, `floor(10a)` is 3, and `x^(10a)` is `x^3`.
+
 ## Pieces
 Braces hold a function that's given in pieces, separated by commas. A piece is a condition, a colon and a formula. The last may be just a formula, which covers every other x.
 
@@ -72,6 +74,7 @@ A curve doesn't cross a copy of itself that's been moved up or down, such as `2^
 - Other pairs of curves may still give possible crossings that aren't real, where they come very close, grow very large or share a pole. `1/x` and `2/x` get one at 0.
 - A narrow spike may be missing from a shaded column. Zoom in to move it clear of the shading.
 - A curve may be drawn with dots that aren't on it. `floor(2x) - 2floor(x)` is only ever 0 or 1, but has stray dots at -1 and 2, where both of its parts step.
+- Only arithmetic on decimals is known to come to a whole number. Anything with a function, a power, `pi` or `e` may stay in doubt, so `floor(log(1000))` is drawn as two lines, at 2 and 3. So may numbers of extreme length or size, which take more than about 100 digits to write out or as a fraction, and whole numbers above 2^53.
 - A root or a crossing right on a bound between pieces is only possible, even where the pieces meet. Where two braces have the same bound, there may be stray dots, shading or a possible crossing there that isn't real.
 - A bound's column may be shaded though the formula is defined there. That happens if a piece has no value on its own bound, as in `{x > 0: ln(x), 0}`, or within rounding of it, as in `{x < 0.1: 0, sqrt(x - 0.1)}`. It also happens if a bound that isn't a float is written in two ways, as in `{x < pi/2: 1, x >= 0.5pi: 2}`.
 - A very long formula moves slowly. A sum of 100 step functions takes a few seconds for each move in a large window. Keys that you press meanwhile all count, and the screen then skips to where they lead.
@@ -92,7 +95,7 @@ These are about calls that return. The prover has no real numbers, so those abou
 
 **Pieces**
 
-Each bound is worked out as a range, inside which the piece on either side may apply. It isn't proved that this range is narrow. It's usually just rounding, but with `a = 0.3`, that of `floor(10a)` is all of 2 to 3.
+Each bound is worked out as a range, inside which the piece on either side may apply. It isn't proved that this range is narrow. It's usually just rounding, but that of `floor(log(1000))` is all of 2 to 3.
 - Over a stretch where only one piece may apply, a formula has exactly the ranges and slopes that it would have with just that piece.
 - A stretch where two pieces of the same braces may apply is never found unbroken, so no root or crossing is confirmed across it.
 - A condition, as it's been read, takes exactly the x that meet it and that no earlier piece has taken. It leaves the rest to the later pieces. This one covers only floats, and not those inside the range of a bound that's in doubt.
@@ -126,6 +129,7 @@ A stop is the stretch of x that a jump reports as one root or crossing. A wide o
 - That a search gets anywhere, that its stops are narrow, and that the cursor doesn't stop twice at one root. Also that a stop reaches far enough to show a change of sign, without which a true root is only called possible.
 - That neighboring columns share their edges, that the right curves are handed to the painter, and that its cells become the right characters. Also that the numbers on the y axis are whole and hide nothing, and that the whole screen is the same after zooming in and out.
 - The rest of the status line: its numbers, its advice, its reason for a doubt, and the name of the other curve.
+- That arithmetic on decimals which comes to a whole number counts as that number, and that nothing else is taken for one. Random arithmetic is compared with plain fractions.
 - That a parameter reads as its value in brackets, and that a typed line makes the right change. Random changes are compared with a file that has the values written in. Also that the whole picture is the same after a step up and back.
 - That a saved file opens with the same formulas, values and steps, and keeps its comments and untouched lines. Also that a save which meets a changed file, a failing disk or a power cut loses nothing.
 - Reading formulas and parameters, and the keys. Also that the screen catches up with the keys, soon after the last one, and is the same however fast they came.
@@ -137,6 +141,7 @@ As it runs, the program checks that each range has its ends in order, and that t
 |-|-|
 | interval, image, functions, operators | Interval arithmetic, and where each operation may break |
 | formula, parameter | Reading a formula, and a parameter's line |
+| fraction, whole | Exact arithmetic on decimals, and the parts that come to whole numbers |
 | braces, region | Reading pieces, and working out where each one applies |
 | sheet, line, source | A file of those, changing it, and saving it |
 | enclosure | The ranges of a whole formula over an interval |

@@ -7,6 +7,7 @@ import ./enclosure { enclose }
 import ./formula { Formula, Piece, Scope, parse_sum }
 import ./interval { all_reals, point }
 import ./region { Cut, Region, Span }
+import ./whole
 
 data Braces {
   pieces: List<Piece> = [],
@@ -132,5 +133,5 @@ fn Operand.as_bound(self, input: Scanner) -> Formula {
     fail input.error_at(@start + at, "a bound can't have x or braces")
   }
 
-  @formula
+  whole.written_in(@formula)
 }

@@ -89,8 +89,8 @@ test "a bound that's never reached is no break" {
 }
 
 test "a bound that's in doubt leaves the value in doubt" {
-  expect over(`{x < sqrt(0.1 - 0.1): 1, 2}`, 3.0, 4.0) == :broken(:gap, [point(2.0)])
-  expect over(`{x < floor(0.1 * 10): 1, 2}`, 0.5, 0.5) == :broken(:jump, [point(1.0), point(2.0)])
+  expect over(`{x < sqrt(pi - pi): 1, 2}`, 3.0, 4.0) == :broken(:gap, [point(2.0)])
+  expect over(`{x < floor(log(10)): 1, 2}`, 0.5, 0.5) == :broken(:jump, [point(1.0), point(2.0)])
 }
 
 // A model that follows the ticket's words. It tries the conditions in order, at x = n/20 for each n

@@ -2,16 +2,18 @@
 import scan { Scanner }
 import ./braces
 import ./decimal
+import ./fraction { Fraction }
 import ./functions { Function }
 import ./interval { Interval, point }
 import ./operators { Operator }
 import ./region { Region }
+import ./whole
 
 pub type Formula =
   | x
   | number(Interval)
-  // A number that isn't a float, such as 0.1. The text tells it from others in the same range.
-  | rounded(Interval, Text)
+  // A number that isn't a float, such as 0.1.
+  | rounded(Interval, Exact)
   | negate(Formula)
   | call(Function, Formula)
   | combine(Operator, Formula, Formula)
@@ -19,6 +21,10 @@ pub type Formula =
   | pieces(List<Piece>)
   // The piece for wherever no other one applies.
   | undefined
+
+// Tells a number from others in the same range. Only pi, e and a decimal of extreme length or size
+// go by a name.
+pub type Exact = fraction(Frozen<Fraction>) | name(Text)
 
 // A region may have hundreds of spans, so the copies of a formula share it.
 pub data Piece { region: Frozen<Region>, formula: Formula }
@@ -108,7 +114,7 @@ fn parse_all(edit input: Scanner, scope: Scope) -> Formula {
   skip_label(edit input)
   formula = parse_sum(edit input, scope)
   if input.skip_to_token() is not none { fail input.error("expected an operator, such as + or *") }
-  formula
+  whole.written_in(formula)
 }
 
 fn skip_label(edit input: Scanner) {
@@ -219,8 +225,8 @@ fn parse_atom(edit input: Scanner, scope: Scope) -> Formula {
   }
 
   if input.eat("x") { return :x }
-  if input.eat("pi") or input.eat("π") { return :rounded(interval.pi, "pi") }
-  if input.eat("e") { return :rounded(interval.around(1.0.exp()), "e") }
+  if input.eat("pi") or input.eat("π") { return :rounded(interval.pi, :name("pi")) }
+  if input.eat("e") { return :rounded(interval.around(1.0.exp()), :name("e")) }
 
   // Parameters go last, so that defining one never changes what another formula means.
   if input.peek() is some(letter) and scope.values.get(letter) is some(value) {
@@ -263,7 +269,10 @@ fn parse_number(edit input: Scanner) -> Formula {
     written.to_float() else fail input.error_at(start, "this isn't a number, or is too large")
   if decimal.has_digits(nearest, mantissa) { return :number(point(nearest)) }
 
+  range = interval.around(nearest)
+  if Fraction.read(written) is some(exact) { return :rounded(range, :fraction(Frozen.of(exact))) }
+
   // The range settles the exponent, unless the number is too small for a float.
   text = if nearest == 0.0 { written } else { decimal.significant(mantissa) }
-  :rounded(interval.around(nearest), text)
+  :rounded(range, :name(text))
 }

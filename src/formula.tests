@@ -58,11 +58,13 @@ test "a number is exact only if it's a float" {
   expect parse(each("0.375", ".3750", "375e-3", "00.0375E+1")) == :number(point(0.375))
   expect parse("0.0") == :number(point(0.0))
   expect parse("1e20") == :number(point(1e20))
-  expect parse("0.1") == :rounded(interval.around(0.1), "1")
-  expect parse("1.00000000000000000001") == :rounded(interval.around(1.0), "100000000000000000001")
-  expect parse("9007199254740993")
-    == :rounded(interval.around(9007199254740992.0), "9007199254740993")
-  expect parse("1e-999") == :rounded(interval.around(0.0), "1e-999")
+  (text, nearest) =
+    each(("0.1", 0.1), ("1.00000000000000000001", 1.0), ("9007199254740993", 9007199254740992.0))
+  expect parse(text) is :rounded(range, :fraction(exact))
+    and range == interval.around(nearest)
+    and Fraction.read(text) == exact.value
+  expect parse(each("1e-999", "1e−999")) == :rounded(interval.around(0.0), :name("1e-999"))
+  expect parse("1.50e-200") == :rounded(interval.around(1.5e-200), :name("15"))
 }
 
 test "the constants are enclosed" {

@@ -1,5 +1,6 @@
 // Recognizes a curve that has only been moved up or down. No range can show that the two never
 // meet, once rounding, overflow or a pole has swallowed the gap between them.
+import ./enclosure { value_at }
 import ./formula { Formula, Piece }
 import ./interval { Interval, infinity, point }
 import ./region { Cut, Region, Span }
@@ -86,17 +87,31 @@ fn Sum.of(formula: Formula) -> Sum {
 
 fn Sum.add(edit self, formula: Formula, is_negative: Bool) {
   match formula {
-    :number(value) | :rounded(value, _) => @shift = if is_negative {
-      @shift.minus(value)
-    } else {
-      @shift.plus(value)
-    }
+    :number(value) | :rounded(value, _) => @add_number(value, is_negative)
     :negate(inner) => @add(inner, not is_negative)
     :combine(operator, a, b) if operator is :add | :subtract => {
       @add(a, is_negative)
       @add(b, is_negative != (operator is :subtract))
     }
-    else => @terms.push(term_of(formula, is_negative))
+    else => if is_arithmetic(formula) and value_at(formula, 0.0) is some(value) {
+      @add_number(value, is_negative)
+    } else {
+      @terms.push(term_of(formula, is_negative))
+    }
+  }
+}
+
+fn Sum.add_number(edit self, value: Interval, is_negative: Bool) {
+  @shift = if is_negative { @shift.minus(value) } else { @shift.plus(value) }
+}
+
+// 1/2 has to count as a plain number, since it's no longer a term once 0.5 + 1/2 is read as 1.
+fn is_arithmetic(formula: Formula) -> Bool {
+  match formula {
+    :number(_) | :rounded(_, :fraction(_)) => true
+    :negate(inner) => is_arithmetic(inner)
+    :combine(operator, a, b) => operator is not :power and is_arithmetic(a) and is_arithmetic(b)
+    :x | :rounded(_, :name(_)) | :call(_, _) | :pieces(_) | :undefined => false
   }
 }
 
@@ -108,6 +123,8 @@ fn term_of(formula: Formula, is_negative: Bool) -> Term {
       first = term_of(a, is_negative)
       Term { is_negative: first.is_negative, formula: :combine(operator, take first.formula, b) }
     }
+    // -0 is read as 0.
+    :number(value) if value == point(0.0) => Term { is_negative: false, formula }
     else => Term { is_negative, formula }
   }
 }

@@ -92,3 +92,13 @@ test "the longest formula can be compared with one in pieces" {
   gap = gap_between(parse("\{x>0:{body}}"), parse("{body}+1"))
   expect gap.within(point(1.0)) == :number(point(-1.0))
 }
+
+test "a part that comes to a whole number doesn't hide a copy" {
+  (a, b, shift) = each(
+    ("1 - 10 * 0.3/x", "-10 * 0.3/x", 1.0),
+    ("1 - 0x + 2^x", "-0x + 2^x", 1.0),
+    ("0.5 + 1/2 + 2^x", "1/2 + 2^x", 0.5),
+    ("2^(3x) + 2 * 0.5", "2^(10 * 0.3x)", 1.0),
+  )
+  expect gap_between(parse(a), parse(b)) == :number(point(shift))
+}

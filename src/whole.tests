@@ -1,5 +1,4 @@
 import random { Rng }
-import ./formula { Formula }
 import ./enclosure
 import ./sheet
 
@@ -69,4 +68,19 @@ test "a part that comes to a whole number counts as that number, wherever it sta
     (sum, place) = (random_sum(edit rng, 3), places[rng.below(places.size)])
     expect formula_of(place.replace("@", sum.text)) == formula_of(place.replace("@", sum.plain))
   }
+}
+
+test "a part that's only near a whole number isn't taken for it" {
+  text = each("10 * 0.30000000000000000001", "3 - 1e-90", "3 + 1e-999", "3.{"0".repeat(200)}1")
+  expect enclosure.value_at(formula_of(text), 0.0) is some(value) and not value.is_point()
+}
+
+test "a whole number that isn't a float is still worked with exactly" {
+  expect formula_of("(1e30 + 1) - 1e30") == formula_of("1")
+  expect enclosure.value_at(formula_of("1e20 + 1"), 0.0) is some(value) and not value.is_point()
+}
+
+test "the longest arithmetic fits on the stack" {
+  expect formula_of("0.1+".repeat(2_499) + "0.1") == formula_of("250")
+  expect formula_of("a".repeat(10_000)) is :combine(:multiply, _, _)
 }
