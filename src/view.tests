@@ -3,6 +3,7 @@ import io
 import math
 import random
 import system { FakeDisk }
+import ./interval
 import ./real { Real }
 import ./sheet
 
@@ -855,4 +856,23 @@ test "arithmetic on decimals that comes to a whole number leaves no doubt" {
 
   expect screen_after("a = 0.3\nfloor(10a)", "").lines()[1..]
     == screen_after("a = 0.3\n3", "").lines()[1..]
+}
+
+fn Explorer.stretch(self) -> interval.Interval {
+  (@display.app.stop else panic("the cursor isn't on a stop")).candidate.stretch
+}
+
+test "each root of a polynomial that's multiplied out is a confirmed stop of its own" {
+  (text, zoom, first, last) = each(
+    ("x^6 - 315x^5 + 41335x^4 - 2892225x^3 + 113809024x^2 - 2387965020x + 20872566000", "", 50, 55),
+    ("x^5 - 510x^4 + 104035x^3 - 10610550x^2 + 541060024x - 11035502400", "--", 100, 104),
+  )
+  var explorer = Explorer.new(text)
+  _ = explorer.press(zoom)
+  for root in first..=last {
+    expect status_of(explorer.press("r")) == "Confirmed root at x ≈ {root}"
+    expect explorer.stretch().has(F64(root)) and explorer.stretch().width() < 0.01
+  }
+
+  expect status_of(explorer.press("r")).starts_with("No root ahead")
 }
