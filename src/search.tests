@@ -121,6 +121,53 @@ test "a product of factors has just their roots" (eighths: List<i8>, direction: 
   }
 }
 
+// From the constant term up.
+fn coefficients_of(roots: [Int]) -> List<Int> {
+  var coefficients: List<Int> = [1]
+  for root in roots {
+    (raised, kept) = ([0] + coefficients, coefficients + [0])
+    coefficients = List.filled_by(raised.size, i => raised[i] - root * kept[i])
+  }
+
+  coefficients
+}
+
+// Writes it term by term, in Horner's way, or as the gap between its even and its odd terms.
+fn multiplied_out(edit rng: random.Rng, roots: [Int]) -> Text {
+  coefficients = coefficients_of(roots)
+  terms = List.filled_by(coefficients.size, n => (n, "{coefficients[n]}x^{n}")).reversed()
+  match rng.below(3) {
+    0 => terms.map(term => term.1).join(" + ")
+    1 => "(".repeat(roots.size) + coefficients.reversed().map(n => "{n}").join(")x + ")
+    else => [0, 1]
+      .map(side => "({terms.filter(term => term.0 % 2 == side).map(term => term.1).join(" + ")})")
+      .join(" - -")
+  }
+}
+
+test "a polynomial has just its roots, however it's written and whatever is done with it" (
+  seed: Int,
+  direction: Direction,
+) {
+  var rng = random.new(seed)
+
+  // Any further out, rounding would hide the sign between the roots.
+  (count, furthest) = [(3, 5_000), (4, 600), (5, 150), (6, 60), (8, 15)][rng.below(5)]
+  var roots: List<Int> = [rng.between(-furthest, furthest)]
+  while roots.size < count { roots.push(roots[roots.size - 1] + rng.between(1, 2)) }
+
+  uses = ["@", "@", "0.001(@)", "-(@)/7", "(@)/(2 + sin(x))", "atan(@)", `{x < -6000: 1, @}`]
+  text = uses[rng.below(uses.size)].replace("@", multiplied_out(edit rng, roots))
+  xs = between(F64(roots[0]) - 10.01, F64(roots[count - 1]) + 10.01)
+  found = candidates_in(parse(text), xs, direction)
+  if direction is :left { roots.reverse() }
+  expect found.size == count
+  for at, candidate in found {
+    expect candidate.verdict is :confirmed and candidate.stretch.has(F64(roots[at]))
+    expect candidate.stretch.width() < 0.125
+  }
+}
+
 test "no root of a random formula is passed" (seed: Int, direction: Direction) {
   var rng = random.new(seed)
   sample = samples.random_formula(edit rng, 3)
