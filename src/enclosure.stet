@@ -249,7 +249,7 @@ fn negate(inner: Enclosure) -> Enclosure {
   }
 }
 
-fn call(function: Function, argument: Enclosure) -> Enclosure {
+pub fn call(function: Function, argument: Enclosure) -> Enclosure {
   claim if argument is :broken(_, _) { result is :broken(_, _) }
   claim if argument.may_divide_by_zero() { result.may_divide_by_zero() }
   claim if function is :tan and argument.may_be_right_angle() { result.may_divide_by_zero() }
@@ -268,7 +268,7 @@ fn call(function: Function, argument: Enclosure) -> Enclosure {
   }
 }
 
-fn combine(operator: Operator, a: Enclosure, b: Enclosure, xs: Interval) -> Enclosure {
+pub fn combine(operator: Operator, a: Enclosure, b: Enclosure, xs: Interval) -> Enclosure {
   claim if operator is :divide and b.may_be_zero() { result.may_divide_by_zero() }
   claim if operator is :power and a.may_be_zero() and b.may_be_negative() {
     result.may_divide_by_zero()
