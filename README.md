@@ -72,6 +72,7 @@ A curve doesn't cross a copy of itself that's been moved up or down, such as `2^
 
 ## Limits
 - Other pairs of curves may still give possible crossings that aren't real, where they come very close, grow very large or share a pole. `1/x` and `2/x` get one at 0.
+- Some polynomials are too hard when they're multiplied out, since their terms nearly cancel. (x - 50)…(x - 55) is searched well, but (x - 1)…(x - 20) and (x - 4000)…(x - 4003) aren't. Several roots may then share a stop, and there may be possible roots that aren't real. Even one that's searched well may be drawn as a solid block around its roots. Write it in factors to avoid all that.
 - A narrow spike may be missing from a shaded column. Zoom in to move it clear of the shading.
 - A curve may be drawn with dots that aren't on it. `floor(2x) - 2floor(x)` is only ever 0 or 1, but has stray dots at -1 and 2, where both of its parts step.
 - Only arithmetic on decimals is known to come to a whole number. Anything with a function, a power, `pi` or `e` may stay in doubt, so `floor(log(1000))` is drawn as two lines, at 2 and 3. So may numbers of extreme length or size, which take more than about 100 digits to write out or as a fraction, and whole numbers above 2^53.
@@ -126,7 +127,7 @@ A stop is the stretch of x that a jump reports as one root or crossing. A wide o
 - That a value which overflow has left with no bound is shaded and not filled in, and that a curve which only overflows after leaving the screen isn't shaded.
 - That formulas which are taken for shifted copies never meet, and that those which are written as copies are taken for them.
 - That braces are read into the right conditions, in the right order, and what happens within rounding of a bound or where it has no value. Random braces are compared with a plain model. Also that away from the bounds, columns, roots and crossings are the same as with just the piece that applies.
-- That a search gets anywhere, that its stops are narrow, and that the cursor doesn't stop twice at one root. Also that a stop reaches far enough to show a change of sign, without which a true root is only called possible.
+- That a search gets anywhere, that its stops are narrow, even for a polynomial that's multiplied out, and that the cursor doesn't stop twice at one root. Also that a stop reaches far enough to show a change of sign, without which a true root is only called possible.
 - That neighboring columns share their edges, that the right curves are handed to the painter, and that its cells become the right characters. Also that the numbers on the y axis are whole and hide nothing, and that the whole screen is the same after zooming in and out.
 - The rest of the status line: its numbers, its advice, its reason for a doubt, and the name of the other curve.
 - That arithmetic on decimals which comes to a whole number counts as that number, and that nothing else is taken for one. Random arithmetic is compared with plain fractions.
@@ -145,6 +146,7 @@ As it runs, the program checks that each range has its ends in order, and that t
 | braces, region | Reading pieces, and working out where each one applies |
 | sheet, line, source | A file of those, changing it, and saving it |
 | enclosure | The ranges of a whole formula over an interval |
+| expansion | Tighter slopes for the search, where a polynomial's terms nearly cancel |
 | column, plot, graph | Subdividing a column, choosing what to draw, and painting it |
 | shift | Recognizing a curve that's only been moved up or down |
 | verdict, search, trail | Confirming a root, finding the next one, and going from one to another |

@@ -3,6 +3,7 @@
 // The way ahead is cut into pieces, which are taken in order. A piece is passed only when it's
 // certain to have no root, so the search may stop where there's none, but can't miss one.
 import ./enclosure { Enclosure, enclose, value_at }
+import ./expansion
 import ./formula { Formula }
 import ./interval { Interval, between, point }
 import ./truth { is_root }
@@ -80,6 +81,11 @@ const min_steps = 200
 const max_steps = 40_000
 const max_work = 1_000_000
 
+// Expanding a formula's polynomials costs more than a step, and few need it. So it's tried once in
+// this many steps, and each time that it helps earns it more tries.
+const steps_between_expansions = 64
+const tries_earned = 32
+
 type Finding =
   | clear     // It has no root.
   | one_root  // It has exactly one.
@@ -97,7 +103,7 @@ pub fn next_root(formula: Formula, search: Search) -> Outcome {
   var ahead: List<Interval> = if search.xs.is_point() { [] } else { [search.xs] }
   var suspects: Interval? = none
   start = direction.near(search.xs)
-  var reached = start, dot_start = start, steps_in_dot = 0, work = 0
+  var reached = start, dot_start = start, steps_in_dot = 0, work = 0, expansions = 0
   for step in 0..max_steps {
     invariant start == start and reached == reached and not direction.is_before(reached, start)
     invariant leads_on(ahead, reached, direction)
@@ -122,7 +128,8 @@ pub fn next_root(formula: Formula, search: Search) -> Outcome {
 
     steps_in_dot += 1
     min_width = dot_width * if steps_in_dot > patience { coarsest } else { finest }
-    match inspect(formula, piece, min_width, dot_width) {
+    if (step + 1) % steps_between_expansions == 0 { expansions += 1 }
+    match inspect(formula, piece, min_width, dot_width, edit expansions) {
       :clear => reached = direction.far(piece)
       :suspect => (suspects, reached) = (piece.hull(suspects else piece), direction.far(piece))
       :one_root if suspects is not none => break
@@ -180,7 +187,13 @@ spec fn leads_on(stack: [Interval], from: F64, direction: Direction) -> Bool {
     and every i in 1..stack.size { direction.near(stack[i - 1]) == direction.far(stack[i]) }
 }
 
-fn inspect(formula: Formula, piece: Interval, min_width: F64, dot_width: F64) -> Finding {
+fn inspect(
+  formula: Formula,
+  piece: Interval,
+  min_width: F64,
+  dot_width: F64,
+  edit expansions: Int,
+) -> Finding {
   claim if result is :clear {
     every x: Interval { not (piece.covers(x) and is_root(formula, x)) }
   }
@@ -201,8 +214,14 @@ fn inspect(formula: Formula, piece: Interval, min_width: F64, dot_width: F64) ->
   if found is :unbroken(arc) {
     if arc.range.is_point() { return :suspect }
 
+    var slope = arc.slope
+    if expansions > 0 and slope.has(0.0) {
+      slope = expansion.slope_over(formula, piece)
+      expansions = if slope.has(0.0) { expansions - 1 } else { tries_earned }
+    }
+
     // A curve that only rises or only falls is settled by its ends.
-    if not arc.slope.has(0.0)
+    if not slope.has(0.0)
         and sign_at(formula, piece.low) is some(first)
         and sign_at(formula, piece.high) is some(last) {
       return if first == last { :clear } else { :one_root }

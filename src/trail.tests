@@ -78,7 +78,7 @@ test "the cursor visits every crossing in order" (eighths: List<(i8, Bool)>, dir
 }
 
 test "a crossing inside another curve's blurred one isn't passed" {
-  blurred = "x^4 - 4x^3 + 6x^2 - 4x + 1"
+  blurred = "x^6 - 6x^5 + 15x^4 - 20x^3 + 15x^2 - 6x + 1"
   expect stops([blurred, "x - 0.999"], rightward(2)) == "0.999a 0.999b"
   expect stops(["x - 0.999", blurred], rightward(2)) == "0.999b 0.999a"
   expect stops([blurred, "x - 1"], rightward(2)) == "1a 1b"

@@ -1,8 +1,10 @@
 // The terms in which claims speak of a formula's true curve. None of this runs.
 //
 // The prover has no real numbers, so the curve is described by what every enclosure of it agrees
-// on. That the true curve fits the description is the one thing that's left to enclosure.tests.
+// on. That the true curve fits the description is the one thing that's left to enclosure.tests
+// and expansion.tests.
 import ./enclosure { Enclosure, enclose }
+import ./expansion { slope_over }
 import ./formula { Formula }
 import ./interval { Interval, is_covered }
 import ./verdict { sign_at }
@@ -75,7 +77,8 @@ spec fn always_has_zero(formula: Formula, x: Interval) -> Bool {
 pub spec fn is_monotonic(formula: Formula, xs: Interval) -> Bool {
   enclose(formula, xs) returns _
     and enclose(formula, xs) is :unbroken(arc)
-    and not arc.slope.has(0.0)
+    and (not arc.slope.has(0.0)
+      or (slope_over(formula, xs) returns _ and not slope_over(formula, xs).has(0.0)))
 }
 
 pub spec fn has_sign(formula: Formula, x: F64) -> Bool {
