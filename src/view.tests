@@ -876,3 +876,18 @@ test "each root of a polynomial that's multiplied out is a confirmed stop of its
 
   expect status_of(explorer.press("r")).starts_with("No root ahead")
 }
+
+test "a flat root or crossing that the cursor starts on is one stop" {
+  (formulas, keys, key, verdict, x) = each(
+    ("sin(x)\nx - x^3/6", "", "c", "Confirmed crossing", 0.0),
+    ("sin(x)\nx - x^3/6 + x^5/120", "", "c", "Confirmed crossing", 0.0),
+    ("cos(x)\n1 - x^2/2", "", "c", "Possible crossing", 0.0),
+    ("exp(x)\n1+x+x^2/2", "++++", "c", "Confirmed crossing", 0.0),
+    ("x^3-3x^2+3x-1", ">++++", "r", "Confirmed root", 1.0),
+  )
+  (there, back) = each((Text(key), key.upper_ascii()), (key.upper_ascii(), Text(key)))
+  var explorer = Explorer.new(formulas)
+  expect status_of(explorer.press(keys + there)).starts_with(verdict)
+  expect explorer.stretch().has(x) and explorer.display.app.cursor() == x
+  for next in [back, there] { expect status_of(explorer.press(next)).starts_with("No ") }
+}
