@@ -174,3 +174,42 @@ test "in any view, no root is passed, whatever is turned, hidden or zoomed betwe
     if not view.x.move_anchor(stop.x) { return }
   }
 }
+
+// Each has one root, at 0, where its sign changes unless it only touches.
+const odd_shapes = [
+  "x",
+  "x + 1e6 - 1e6",
+  "sin(x) - x",
+  "sin(x) - (x - x^3/6)",
+  "sin(x) - (x - x^3/6 + x^5/120)",
+  "exp(x) - (1 + x + x^2/2)",
+  "atan(x) - (x - x^3/3)",
+  "(x + 1)^3 - 3(x + 1)^2 + 3(x + 1) - 1",
+]
+
+const even_shapes = ["x^2", "cos(x) - (1 - x^2/2)", "exp(x) - 1 - x", "sin(x)/x - (1 - x^2/6)"]
+
+test "a root that the cursor starts on is one stop, with the right verdict, at any zoom" (
+  seed: Int,
+  direction: Direction,
+) {
+  var rng = random.new(seed), view = Viewport {}
+  root = if rng.chance(0.5) { 0.0 } else { rng.normal().clamp(-3.0, 3.0) }
+  is_crossing = rng.chance(0.7)
+  text = if is_crossing {
+    odd_shapes[rng.below(odd_shapes.size)]
+  } else {
+    even_shapes[rng.below(even_shapes.size)]
+  }
+
+  target = Target { partner: :axis, difference: samples.moved_to(parse(text), root, 0.125) }
+  expect view.x.move_anchor(root)
+  var axis = (view.zoomed(rng.between(-4, [8, 40][rng.below(2)]), 0) else panic("it's too deep")).x
+  var trail = Trail.new()
+  :to(stop) = trail.jump([target], axis, direction) else panic("it found nothing")
+  expect stop.candidate.stretch.has(root) and (stop.candidate.verdict is :confirmed) == is_crossing
+  expect (stop.x - root).abs() < axis.dot_width() and axis.move_anchor(stop.x)
+  for _ in 0..2 {
+    expect trail.jump([target], axis, Direction.all[rng.below(2)]) is :none_until(_)
+  }
+}
