@@ -127,7 +127,7 @@ A stop is the stretch of x that a jump reports as one root or crossing. A wide o
 - That a value which overflow has left with no bound is shaded and not filled in, and that a curve which only overflows after leaving the screen isn't shaded.
 - That formulas which are taken for shifted copies never meet, and that those which are written as copies are taken for them.
 - That braces are read into the right conditions, in the right order, and what happens within rounding of a bound or where it has no value. Random braces are compared with a plain model. Also that away from the bounds, columns, roots and crossings are the same as with just the piece that applies.
-- That a search gets anywhere, that its stops are narrow, even for a polynomial that's multiplied out, and that the cursor doesn't stop twice at one root. Also that a stop reaches far enough to show a change of sign, without which a true root is only called possible.
+- That a search gets anywhere, that its stops are narrow, even for a polynomial that's multiplied out, and that the cursor doesn't stop twice at one root. Also that a stop reaches far enough to show a change of sign, without which a true root is only called possible, and that a flat root which the cursor starts on is one stop at any zoom.
 - That neighboring columns share their edges, that the right curves are handed to the painter, and that its cells become the right characters. Also that the numbers on the y axis are whole and hide nothing, and that the whole screen is the same after zooming in and out.
 - The rest of the status line: its numbers, its advice, its reason for a doubt, and the name of the other curve.
 - That arithmetic on decimals which comes to a whole number counts as that number, and that nothing else is taken for one. Random arithmetic is compared with plain fractions.
@@ -149,7 +149,7 @@ As it runs, the program checks that each range has its ends in order, and that t
 | expansion | Tighter slopes for the search, where a polynomial's terms nearly cancel |
 | column, plot, graph | Subdividing a column, choosing what to draw, and painting it |
 | shift | Recognizing a curve that's only been moved up or down |
-| verdict, search, trail | Confirming a root, finding the next one, and going from one to another |
+| verdict, search, extent, trail | Confirming a root, finding the next one, finding all of one that's under the cursor, and going from one to another |
 | viewport, app | The view, and the rest of the state |
 | view, status, decimal, keyboard, main | The screen and its keys |
 | truth | The terms in which claims speak of a formula's true curve |

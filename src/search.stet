@@ -43,8 +43,9 @@ pub data Search {
 }
 
 // `searched` goes from the start of the search to where it stopped. It has no root outside the
-// candidate, unless it's a single point, which means that the search got nowhere.
-pub data Outcome { searched: Interval, candidate: Candidate? }
+// candidate, unless it's a single point, which means that the search got nowhere. `is_simple`
+// means that the candidate is known to be exactly one root.
+pub data Outcome { searched: Interval, candidate: Candidate?, is_simple: Bool = false }
 
 pub spec fn Outcome.misses_no_root(self, formula: Formula) -> Bool {
   every x: Interval {
@@ -58,6 +59,13 @@ pub spec fn Outcome.is_judged(self, formula: Formula) -> Bool {
   if @candidate is some(found) { found.is_about(formula) and @searched.covers(found.stretch) }
 }
 
+pub spec fn Outcome.includes(self, other: Outcome) -> Bool {
+  @searched.covers(other.searched) and match other.candidate {
+    some(part) => @candidate is some(whole) and whole.stretch.covers(part.stretch)
+    none => @candidate is none
+  }
+}
+
 // There's no root before this.
 pub fn Outcome.clear_until(self, direction: Direction) -> F64 {
   if @candidate is some(found) { direction.near(found.stretch) } else { direction.far(@searched) }
@@ -69,7 +77,7 @@ const cut = 0.4871
 // These are parts of a dot. A piece that can't be cleared is cut down to `finest`. Near a repeated
 // root that would take too long, so after `patience` steps in one dot, `coarsest` will do.
 const finest = 1e-12
-const coarsest = 1.0 / 1024.0
+pub const coarsest = 1.0 / 1024.0
 const patience = 2_000
 
 // Rounding scatters suspect pieces around a repeated root. Those within this much of a dot of each
@@ -136,6 +144,7 @@ pub fn next_root(formula: Formula, search: Search) -> Outcome {
       :one_root => return Outcome {
         searched: between(start, direction.far(piece)),
         candidate: pin_down(formula, piece),
+        is_simple: true,
       }
       :parts(left, right) =>
         ahead.extend(if direction is :right { [right, left] } else { [left, right] })
@@ -148,7 +157,7 @@ pub fn next_root(formula: Formula, search: Search) -> Outcome {
 
 // Rounding may hide the sign a little way past the last suspect piece, as it does for sin(x) - x.
 // The candidate then takes in some of the clear ground around it.
-fn judge_run(formula: Formula, run: Interval, searched: Interval, dot_width: F64) -> Candidate {
+pub fn judge_run(formula: Formula, run: Interval, searched: Interval, dot_width: F64) -> Candidate {
   proved require searched.covers(run)
   claim result.is_about(formula) and result.stretch.covers(run) and searched.covers(result.stretch)
 

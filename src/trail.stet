@@ -1,6 +1,7 @@
 // Takes the cursor from one root or crossing to the next, and remembers where it has been, so that
 // it neither stops twice at one place nor passes one.
 import ./decimal
+import ./extent
 import ./formula { Formula }
 import ./interval { Interval, between }
 import ./search { Direction, Outcome, Search }
@@ -59,14 +60,16 @@ pub fn Trail.jump(edit self, targets: [Target], axis: Axis, direction: Direction
   claim @counts_only_visits(old self, result, axis, direction)
 
   @set_out(axis, direction)
-  outcomes = @look_at_all(targets, axis)
+  var outcomes = @look_at_all(targets, axis)
   nearest = nearest_of(outcomes, direction)
+  whole = extent.widened(targets[nearest].difference, outcomes[nearest], axis)
   jump: Jump = match outcomes[nearest].candidate {
     none => :none_until(outcomes[nearest].clear_until(direction))
-    some(candidate) => :to(Stop {
+    some(ahead) => :to(Stop {
       partner: targets[nearest].partner,
-      candidate,
-      x: landing(candidate.stretch, outcomes, nearest, axis, direction),
+      candidate: whole.candidate else panic("a stop is only made wider"),
+      // The cursor doesn't go back to where the whole stop begins.
+      x: landing(ahead.stretch, outcomes, nearest, axis, direction),
     })
   }
 
@@ -79,6 +82,7 @@ pub fn Trail.jump(edit self, targets: [Target], axis: Axis, direction: Direction
     prove @accounts_for_roots(target, outcomes[at], axis)
   }
 
+  outcomes[nearest] = whole
   @record(targets, outcomes, nearest, axis)
   jump
 }

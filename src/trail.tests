@@ -213,3 +213,17 @@ test "a root that the cursor starts on is one stop, with the right verdict, at a
     expect trail.jump([target], axis, Direction.all[rng.below(2)]) is :none_until(_)
   }
 }
+
+test "the stop that the cursor starts in takes in no root that's apart from it" {
+  (text, visited) = each(
+    ("(sin(x) - (x - x^3/6))(x + 0.05)(x - 1)", "0a -0.05a"),
+    (`{x < -100: (x + 103)^2, x < 1: 0, 1}`, "0a -103a"),
+    (`{x < -9: 1, x < -3: 0, x < -2.5: 1, x < 1: 0, 1}`, "0a -3a"),
+    // This is x^2 (x + 2)^2, in terms that nearly cancel.
+    (
+      "(x + 502)^4 - 2004(x + 502)^3 + 1506004(x + 502)^2 - 503004000(x + 502) + 63001000000",
+      "0a -2a",
+    ),
+  )
+  expect stops([text], [:right, :left]) == visited
+}

@@ -884,10 +884,19 @@ test "a flat root or crossing that the cursor starts on is one stop" {
     ("cos(x)\n1 - x^2/2", "", "c", "Possible crossing", 0.0),
     ("exp(x)\n1+x+x^2/2", "++++", "c", "Confirmed crossing", 0.0),
     ("x^3-3x^2+3x-1", ">++++", "r", "Confirmed root", 1.0),
+    ("x^3-9x^2+27x-27", ">>>+++++++++++", "r", "Confirmed root", 3.0),
   )
   (there, back) = each((Text(key), key.upper_ascii()), (key.upper_ascii(), Text(key)))
   var explorer = Explorer.new(formulas)
   expect status_of(explorer.press(keys + there)).starts_with(verdict)
   expect explorer.stretch().has(x) and explorer.display.app.cursor() == x
   for next in [back, there] { expect status_of(explorer.press(next)).starts_with("No ") }
+}
+
+test "a stretch of zeros that the cursor starts in is one stop, and the cursor doesn't go back" {
+  var explorer = Explorer.new("floor(x/4)")
+  expect status_of(explorer.press(">r"))
+    == "Possible root between x ≈ 0 and 4 (the curve may break)"
+  expect explorer.display.app.cursor() == 1.0
+  expect status_of(explorer.press("R")).starts_with("No root ahead")
 }
