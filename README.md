@@ -73,6 +73,7 @@ A curve doesn't cross a copy of itself that's been moved up or down, such as `2^
 ## Limits
 - Other pairs of curves may still give possible crossings that aren't real, where they come very close, grow very large or share a pole. `1/x` and `2/x` get one at 0.
 - Some polynomials are too hard when they're multiplied out, since their terms nearly cancel. (x - 50)…(x - 55) is searched well, but (x - 1)…(x - 20) and (x - 4000)…(x - 4003) aren't. Several roots may then share a stop, and there may be possible roots that aren't real. Even one that's searched well may be drawn as a solid block around its roots. Write it in factors to avoid all that.
+- A flat root or crossing has a stop as wide as the doubt around it, which can be several dots for a Taylor polynomial, or the whole screen in a deep zoom. In a formula with hundreds of terms, it may be only possible, and take several stops.
 - A narrow spike may be missing from a shaded column. Zoom in to move it clear of the shading.
 - A curve may be drawn with dots that aren't on it. `floor(2x) - 2floor(x)` is only ever 0 or 1, but has stray dots at -1 and 2, where both of its parts step.
 - Only arithmetic on decimals is known to come to a whole number. Anything with a function, a power, `pi` or `e` may stay in doubt, so `floor(log(1000))` is drawn as two lines, at 2 and 3. So may numbers of extreme length or size, which take more than about 100 digits to write out or as a fraction, and whole numbers above 2^53.

@@ -14,9 +14,6 @@ import ./viewport { Axis }
 const growth = 1.9
 const halvings = 12
 
-// A search ends at a gap of `search.blur`, so about this many of them get to any end.
-const max_searches = 16
-
 // The cursor is at the anchor of `axis`. A stop that doesn't end on both sides, as that of two
 // curves which are the same, is left as it is.
 pub fn widened(formula: Formula, outcome: Outcome, axis: Axis) -> Outcome {
@@ -51,7 +48,7 @@ fn extended(
   // However deep the zoom is, this looks no more finely than if the rest of the way were one dot.
   dot_width = max(axis.dot_width(), (end - direction.far(outcome.searched)).abs())
   var whole = outcome
-  for _ in 0..max_searches {
+  loop {
     invariant whole.misses_no_root(formula) and whole.is_judged(formula) and whole.includes(outcome)
 
     start = direction.far(whole.searched)
@@ -65,6 +62,11 @@ fn extended(
 
     run = own.stretch.hull(rest.candidate?.stretch else own.stretch)
     whole = Outcome { searched: whole.searched.hull(rest.searched), candidate: judge(formula, run) }
+
+    // Only a gap is worth another search. One that ran out of steps has had its moment.
+    more = rest.candidate else break
+    clear = (direction.far(rest.searched) - direction.far(more.stretch)).abs()
+    if clear <= search.blur * dot_width { break }
   }
 
   whole
