@@ -138,6 +138,35 @@ fn search_formulas_with_the_most_pieces() {
   ])
 }
 
+// Each is about as long as a formula can be: arithmetic on decimals, a polynomial whose terms
+// cancel, and a flat root under the cursor.
+fn search_the_longest_arithmetic_and_polynomials() {
+  decimals = "x - floor(" + "a+".repeat(4_989) + "a)/499"
+  play("a = 0.3\n{decimals}", [("", "x = 0"), ("ur", "Confirmed root at x ≈ 4")])
+
+  sextic = "x^6-315x^5+41335x^4-2892225x^3+113809024x^2-2387965020x+20872566000"
+  play(List.filled(140, "({sextic})").join("+"), [
+    ("", "x = 0"),
+    ("r".repeat(12), "No root ahead"),
+    ("R", "Confirmed root at x ≈ 54"),
+  ])
+
+  var program = Program.start(List.filled(550, "(sin(x)-x+x^3/6)").join("+"))
+  _ = program.press("", "x = 0")
+  under_cursor = program.press("r", "root at x ≈ 0")
+  check_catches_up(under_cursor, program.press("r", "root at x ≈ 0.") * 2)
+  _ = program.quit()
+}
+
+fn paste_two_long_lines() {
+  line = "x+".repeat(4_999) + "x"
+  play("x", [
+    ("", "x = 0"),
+    ("n\x1b[200~{line}\r{line}\r\x1b[201~\r", "At column 10000: a line can't have a line break"),
+    ("\x1b", "x = 0"),
+  ])
+}
+
 fn main() {
   play("y = x^2 - 2\ny = x\n", [
     ("", "╵-8"),
@@ -157,6 +186,8 @@ fn main() {
   ])
 
   search_formulas_with_the_most_pieces()
+  search_the_longest_arithmetic_and_polynomials()
+  paste_two_long_lines()
   change_and_save_a_large_file()
   hold_a_step()
   hold_every_key_that_moves_the_view()
