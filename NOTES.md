@@ -16,6 +16,7 @@ None.
 10. A saved file opens with the same formulas, values and steps, and a failed save loses nothing.
 11. Only s writes to the file, and not if the file has changed since it was read or last saved.
 12. Away from its bounds, a formula in pieces has the same values, roots and crossings as it would have with just the piece that applies there.
+13. A line is drawn as it was written, or is refused.
 
 ## Other rules
 - A column is one Braille dot wide, which is half a cell. A cell is shaded if either of its columns is, unless a curve or the cursor is drawn over it. If they hide all of a column's shading, it's shown under the column, in the row of numbers, and a number that it would cut into is left out.

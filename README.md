@@ -62,7 +62,7 @@ Any lowercase letter but `x`, `y` and `e` will do. The numbers are plain decimal
 | `s` | Save the formulas and values to the file |
 | `?` `q` | Help, and quit without saving |
 
-While you type, Enter accepts the line and Esc cancels it. Ctrl-U erases back to its start.
+While you type, Enter accepts the line and Esc cancels it. Ctrl-U erases back to its start. You can paste a line, but two at once are refused.
 
 A save keeps every comment and every line that you haven't changed. If the file can't be written, or another program has changed it, `s` says so and leaves it as it is.
 
@@ -81,6 +81,7 @@ A curve doesn't cross a copy of itself that's been moved up or down, such as `2^
 - A bound's column may be shaded though the formula is defined there. That happens if a piece has no value on its own bound, as in `{x > 0: ln(x), 0}`, or within rounding of it, as in `{x < 0.1: 0, sqrt(x - 0.1)}`. It also happens if a bound that isn't a float is written in two ways, as in `{x < pi/2: 1, x >= 0.5pi: 2}`.
 - A very long formula moves slowly. A sum of 100 step functions takes a few seconds for each move in a large window. Keys that you press meanwhile all count, and the screen then skips to where they lead.
 - A held `r` or `c` makes one search for each press. That's usually instant, but 30 presses of `c` on `2^x` and `2^(x+1)` take about 4 seconds.
+- A few terminals don't mark what's pasted. There a pasted CR counts as Enter, and what follows it counts as keys.
 - Once another program has changed the file, `s` keeps refusing to save, unless the file is put back as it was.
 - A save checks the file just before it replaces it. A change that another program makes in that very instant can be lost.
 
@@ -98,7 +99,7 @@ These are about calls that return. The prover has no real numbers, so those abou
 **Pieces**
 
 Each bound is worked out as a range, inside which the piece on either side may apply. It isn't proved that this range is narrow. It's usually just rounding, but that of `floor(log(1000))` is all of 2 to 3.
-- Over a stretch where only one piece may apply, a formula has exactly the ranges and slopes that it would have with just that piece.
+- Over a stretch where only one piece may apply, a formula has exactly the ranges and slopes that it would have with just that piece. That's only tested of the tighter slopes that a search works out for polynomials.
 - A stretch where two pieces of the same braces may apply is never found unbroken, so no root or crossing is confirmed across it.
 - A condition, as it's been read, takes exactly the x that meet it and that no earlier piece has taken. It leaves the rest to the later pieces. This one covers only floats, and not those inside the range of a bound that's in doubt.
 
@@ -134,7 +135,7 @@ A stop is the stretch of x that a jump reports as one root or crossing. A wide o
 - That arithmetic on decimals which comes to a whole number counts as that number, and that nothing else is taken for one. Random arithmetic is compared with plain fractions.
 - That a parameter reads as its value in brackets, and that a typed line makes the right change. Random changes are compared with a file that has the values written in. Also that the whole picture is the same after a step up and back.
 - That a saved file opens with the same formulas, values and steps, and keeps its comments and untouched lines. Also that a save which meets a changed file, a failing disk or a power cut loses nothing.
-- Reading formulas and parameters, and the keys. Also that the screen catches up with the keys, soon after the last one, and is the same however fast they came.
+- Reading formulas and parameters, the keys and pastes. Also that the screen catches up with the keys, soon after the last one, and is the same however fast they came.
 
 As it runs, the program checks that each range has its ends in order, and that two ranges for the same value overlap. It isn't proved never to panic.
 
