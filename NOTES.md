@@ -49,7 +49,7 @@ None.
 - One key searches about 16,000 dots ahead, or less if that's hard. It then says how far it got, and the next goes on from there. A search also ends where floats couldn't tell the dots apart, and then says to zoom out.
 - A stretch of zeros is one stop. So are candidates within a sixteenth of a dot of each other, apart from simple roots, which are each a stop. A wide stop is reported with both of its ends.
 - Where rounding hides the sign at the end of a stop, the stop is widened by up to a sixteenth of a dot to find it.
-- A stop that the cursor starts in reaches behind it too, and as far on each side as its doubt goes, however many dots that is. The cursor doesn't go back to its start. If the doubt never ends on one side, as for two curves that are the same, the stop begins at the cursor.
+- The first stop from the cursor reaches as far on each side as its doubt goes, however many dots that is, and even behind the cursor, which doesn't go back to its start. If the doubt never ends on one side, as for two curves that are the same, the stop is only what one search finds ahead.
 - If zooming in has spread a stop more than a sixteenth of a dot ahead of the cursor, the next jump searches it again, and so may stop there once more.
 - The cursor rests on the roundest number in a stop, unless that would take it past a crossing with another curve. Anything within a millionth of a dot is under the cursor, and hasn't been passed.
 - A stop is "too large to work out" if overflow is the only cause that's found in it. One that begins with rounding and runs on into overflow keeps its first reason, and a change of sign is still confirmed.

@@ -1,7 +1,7 @@
-// Finds the whole of a stop that the cursor starts in.
+// Finds the whole of the first stop from the cursor.
 //
-// A search begins just behind the cursor, so it sees only half of the suspect ground around a flat
-// root there. In a deep zoom, it may not get to the end of that half either.
+// A search begins just behind the cursor, so it sees only a part of the suspect ground around a
+// flat root that's under it or beside it. It may run out of steps before the far end too.
 import ./enclosure { enclose, value_at }
 import ./expansion
 import ./formula { Formula }
@@ -14,14 +14,15 @@ import ./viewport { Axis }
 const growth = 1.9
 const halvings = 12
 
-// The cursor is at the anchor of `axis`. A stop that doesn't end on both sides, as that of two
-// curves which are the same, is left as it is.
+// The cursor is at the anchor of `axis`. A stop is left as it is if its search went on from an
+// earlier one, whose stop it might take in. So is one that doesn't end on both sides, as that of
+// two curves which are the same.
 pub fn widened(formula: Formula, outcome: Outcome, axis: Axis) -> Outcome {
   proved require outcome.misses_no_root(formula) and outcome.is_judged(formula)
   claim result.misses_no_root(formula) and result.is_judged(formula) and result.includes(outcome)
 
   found = outcome.candidate else return outcome
-  if outcome.is_simple or not found.stretch.has(axis.anchor) { return outcome }
+  if outcome.is_simple or not outcome.searched.has(axis.anchor) { return outcome }
 
   low = easy_ground(formula, found.stretch.low, :left, axis) else return outcome
   high = easy_ground(formula, found.stretch.high, :right, axis) else return outcome

@@ -900,3 +900,12 @@ test "a stretch of zeros that the cursor starts in is one stop, and the cursor d
   expect explorer.display.app.cursor() == 1.0
   expect status_of(explorer.press("R")).starts_with("No root ahead")
 }
+
+test "a flat crossing is one stop from beside it too" {
+  var explorer = Explorer.new("sin(x)\nx - x^3/6 + x^5/120")
+  expect status_of(explorer.press(each(",c", ".C", ">++++C"))).starts_with("Confirmed crossing")
+  expect explorer.stretch().has(0.0)
+  for key in ["C", "c"] {
+    expect status_of(explorer.press(key)).starts_with("No crossing")
+  }
+}
