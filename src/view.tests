@@ -11,6 +11,8 @@ const up = "\x1b[A"
 const down = "\x1b[B"
 const right = "\x1b[C"
 const left = "\x1b[D"
+const escape = "\x1b"
+const erase = "\x15"  // Ctrl-U
 
 with Fs, Disk, FileInfo, FileControl = FakeDisk.new()
 
@@ -27,12 +29,14 @@ fn Explorer.new(formulas: Str, size: (Int, Int) = (80, 24)) -> Explorer {
   explorer
 }
 
-// Returns the text on the screen after these keys.
-fn Explorer.press(edit self, keys: Str) -> Text {
+fn Explorer.app(self) -> edit App { @display.app }
+
+// Returns the screen after these keys.
+fn Explorer.press(edit self, keys: Str) -> Screen {
   @session.send_keys(keys, uses_alt: false)
   _ = @render()
   @session.advance(pause)
-  @render()
+  Screen { text: @render() }
 }
 
 fn Explorer.render(edit self) -> Text {
@@ -46,9 +50,59 @@ fn Explorer.zoom_x(edit self, steps: Int) {
   @display.catch_up()
 }
 
-fn screen_after(formulas: Str, keys: Str) -> Text {
+// What the status line says of y at each of these whole numbers.
+fn Explorer.heights_at(edit self, xs: [Int]) -> List<Text> {
+  xs.map(x => {
+    steps = x - @app().cursor().to_int_clamped()
+    line = @press((if steps < 0 { "<" } else { ">" }).repeat(steps.abs())).status()
+    Text(line.trim_prefix("x = {x}   y ").trim_prefix("= "))
+  })
+}
+
+fn Explorer.stretch(self) -> interval.Interval {
+  (@app().stop else panic("the cursor isn't on a stop")).candidate.stretch
+}
+
+fn screen_after(formulas: Str, keys: Str) -> Screen {
   var explorer = Explorer.new(formulas)
   explorer.press(keys)
+}
+
+data Screen { text: Text }
+
+fn Screen.contains(self, text: Str) -> Bool { @text.contains(text) }
+
+fn Screen.lines(self) -> List<Str> { @text.lines() }
+
+// The status line, or the input line that takes its place, is the last row but one.
+fn Screen.status(self) -> Text {
+  lines = @lines()
+  lines[lines.size - 2].trim_end()
+}
+
+fn Screen.parameters(self) -> Text { @lines()[1].words().list().join(" ") }
+
+// Whether the column of cells that has `x` shows any shading, on a screen of 80 by 24.
+fn Screen.shows_shading_at(self, x: F64) -> Bool {
+  column = 8 + (72 + (x * 8.0).round().to_int_clamped()) / 2
+  @lines()[1..22].any(line => line.chars.get(column) == '░')
+}
+
+// From the top down, without their marks.
+fn Screen.y_numbers(self) -> List<Text> {
+  rows = @lines().map(line => line.trim().replace("─", "_").replace("‾", "_"))
+  rows[1..rows.size - 3]
+    .filter(row => row.chars.first() is some('0'..='9' | '-' | '…'))
+    .map(row => Text(row.cut('_').0))
+}
+
+// Where the cursor's line is, if it's drawn.
+fn Screen.cursor_column(self) -> Int? {
+  @lines().filter_map(line => line.char_list().find('╎')).first()
+}
+
+fn number_after(line: Str, label: Str) -> F64? {
+  (try (try line.cut_text(label).1).words().first()).trim_suffix(",").trim_suffix(".").to_float()
 }
 
 test "the screen shows the formulas, the axes and the keys" {
@@ -83,7 +137,7 @@ test "at the edge of what a zoom can show, the cursor waits, and misses no root 
   explorer.zoom_x(47)
   expect explorer.press(".").contains("The view can't go any further.")
   expect explorer.press("rr").contains("No root ahead, as far as x ≈ 1.")
-  expect explorer.display.app.cursor() == 1.0
+  expect explorer.app().cursor() == 1.0
   explorer.zoom_x(-47)
   expect explorer.press("r").contains("Confirmed root at x ≈ 1.5")
 }
@@ -102,13 +156,13 @@ test "in a deep zoom, each jump gets further, until one says to zoom out" (seed:
   var explorer = Explorer.new("{formula.replace("x", "(x - {sign})")}\n0\n-(x - {sign})", (120, 5))
 
   // The view can then go as far as 1 or -1.
-  explorer.display.app.move_cursor(8 * sign)
+  explorer.app().move_cursor(8 * sign)
   explorer.zoom_x(47)
-  explorer.display.app.move_cursor(-sign * rng.below(1 << rng.below(16)))
+  explorer.app().move_cursor(-sign * rng.below(1 << rng.below(16)))
 
   var seen = Set<Text>()
   for _ in 0..12 {
-    line = explorer.press(key).lines()[3].trim()
+    line = explorer.press(key).status()
     if line.ends_with("Zoom out to look further.") {
       expect number_after(line, "as far as x ≈ ") == F64(sign)
       return
@@ -126,20 +180,16 @@ test "a screen of any size can be drawn" {
   expect explorer.press(left + up + "+") succeeds
 }
 
-fn status_after(formulas: Str, keys: Str) -> Text {
-  screen_after(formulas, keys).lines()[22].trim()
-}
-
 test "the cursor reads off the traced formula" {
-  expect status_after("x^2\nsqrt(x)", ">>.") == "x = 2.125   y = 4.515625"
-  expect status_after("x^2\nsqrt(x)", ">>\t") == "x = 2   y ≈ 1.4142135624"
-  expect status_after("x^2\nx\nsqrt(x)", ",\x1b[Z") == "x = -0.125   y is undefined"
-  expect status_after("sin(x)/x", "") == "x = 0   y is undefined"
+  expect screen_after("x^2\nsqrt(x)", ">>.").status() == "x = 2.125   y = 4.515625"
+  expect screen_after("x^2\nsqrt(x)", ">>\t").status() == "x = 2   y ≈ 1.4142135624"
+  expect screen_after("x^2\nx\nsqrt(x)", ",\x1b[Z").status() == "x = -0.125   y is undefined"
+  expect screen_after("sin(x)/x", "").status() == "x = 0   y is undefined"
 }
 
 test "the cursor can be on a value that's undefined, or too large for a float" {
-  expect status_after("1/x", "\r") == "x = 0   y is undefined"
-  expect status_after("exp(1000x)", ">\r") == "x = 1   y is too large to work out"
+  expect screen_after("1/x", "\r").status() == "x = 0   y is undefined"
+  expect screen_after("exp(1000x)", ">\r").status() == "x = 1   y is too large to work out"
 }
 
 test "the view follows the cursor off its edge" {
@@ -149,7 +199,7 @@ test "the view follows the cursor off its edge" {
 test "a zoom closes in on the cursor's point" {
   var explorer = Explorer.new("sqrt(x)")
   _ = explorer.press(">>" + "+".repeat(30))
-  grid = explorer.display.app.grid()
+  grid = explorer.app().grid()
   expect grid.cut + grid.xs.position_of(2.0) == 72 + 16
   expect grid.ys.position_of(2.0.sqrt()) == 40 + 11
 }
@@ -157,9 +207,9 @@ test "a zoom closes in on the cursor's point" {
 test "Enter brings the cursor's point to the middle" {
   var explorer = Explorer.new("x + 1000")
   _ = explorer.press(">\r")
-  grid = explorer.display.app.grid()
+  grid = explorer.app().grid()
   expect grid.xs.position_of(1.0) == 72 and grid.ys.position_of(1001.0) == 40
-  expect status_after("1e300", "\r") == "The view can't go any further. Zoom out first."
+  expect screen_after("1e300", "\r").status() == "The view can't go any further. Zoom out first."
 }
 
 test "a curve that isn't kept is drawn only while it's traced" {
@@ -181,57 +231,61 @@ test "the legend scrolls to the traced formula" {
 
 test "r and R go from root to root, and say how sure each is" {
   cubic = "(x + 2)(x - 1)^2 (x^2 - 5)"
-  expect status_after(cubic, "r") == "Possible root at x ≈ 1 (no change of sign)"
-  expect status_after(cubic, "rr") == "Confirmed root at x ≈ 2.2360679775"
-  expect status_after(cubic, "rrRR") == "Confirmed root at x ≈ -2"
-  expect status_after(cubic, "rrr").starts_with("No root ahead, as far as x ≈ ")
-  expect status_after("x^2/x", "r") == "Possible root at x ≈ 0 (the curve may break)"
-  expect status_after("floor(x - 2)", "r")
+  expect screen_after(cubic, "r").status() == "Possible root at x ≈ 1 (no change of sign)"
+  expect screen_after(cubic, "rr").status() == "Confirmed root at x ≈ 2.2360679775"
+  expect screen_after(cubic, "rrRR").status() == "Confirmed root at x ≈ -2"
+  expect screen_after(cubic, "rrr").status().starts_with("No root ahead, as far as x ≈ ")
+  expect screen_after("x^2/x", "r").status() == "Possible root at x ≈ 0 (the curve may break)"
+  expect screen_after("floor(x - 2)", "r").status()
     == "Possible root between x ≈ 2 and 3 (the curve may break)"
-  expect status_after("1/(x - 1)", "r")
+  expect screen_after("1/(x - 1)", "r").status()
     == "No root ahead, as far as x ≈ 2048. Press again to look further."
 }
 
 test "c and C go to crossings with the curves that are drawn" {
   formulas = "x^2\ny = x + 2\n1"
-  expect status_after(formulas, "c") == "Confirmed crossing at x ≈ 1, y ≈ 1 with 1"
-  expect status_after(formulas, "cc") == "Confirmed crossing at x ≈ 2, y ≈ 4 with y = x + 2"
-  expect status_after(formulas, "\t\t \tc").ends_with("with y = x + 2")
-  expect status_after(formulas, "C").starts_with("Confirmed crossing at x ≈ -1, ")
-  expect status_after(formulas, "oc") == "No other curve is drawn."
+  expect screen_after(formulas, "c").status() == "Confirmed crossing at x ≈ 1, y ≈ 1 with 1"
+  expect screen_after(formulas, "cc").status()
+    == "Confirmed crossing at x ≈ 2, y ≈ 4 with y = x + 2"
+  expect screen_after(formulas, "\t\t \tc").status().ends_with("with y = x + 2")
+  expect screen_after(formulas, "C").status().starts_with("Confirmed crossing at x ≈ -1, ")
+  expect screen_after(formulas, "oc").status() == "No other curve is drawn."
 }
 
 test "a flat root or crossing is confirmed if the sign changes there" {
-  expect status_after("sin(x)\nx", ">>C") == "Confirmed crossing at x ≈ 0, y ≈ 0 with x"
-  expect status_after("tan(x) - x", "r") == "Confirmed root at x ≈ 0"
-  expect status_after("(x - 1)^31", "r") == "Confirmed root at x ≈ 1"
+  expect screen_after("sin(x)\nx", ">>C").status() == "Confirmed crossing at x ≈ 0, y ≈ 0 with x"
+  expect screen_after("tan(x) - x", "r").status() == "Confirmed root at x ≈ 0"
+  expect screen_after("(x - 1)^31", "r").status() == "Confirmed root at x ≈ 1"
 }
 
 test "a message that there's no crossing goes when the other curves come back" {
-  expect status_after("x\nx^2 - 2", "oco") == "x = 0   y = 0"
-  expect status_after("x\nx + 1\n5 - x", "\t\t \tcoo") == "x = 0   y = 0"
+  expect screen_after("x\nx^2 - 2", "oco").status() == "x = 0   y = 0"
+  expect screen_after("x\nx + 1\n5 - x", "\t\t \tcoo").status() == "x = 0   y = 0"
 }
 
 test "the view goes to a crossing that's off the screen" {
   var explorer = Explorer.new("2x\nx + 100")
   _ = explorer.press("c")
-  grid = explorer.display.app.grid()
+  grid = explorer.app().grid()
   expect grid.xs.position_of(100.0) == 72 and grid.ys.position_of(200.0) == 40
 }
 
 test "a root stays under the cursor until the cursor moves" {
-  expect status_after("x - 1", "r++" + left + up) == "Confirmed root at x ≈ 1"
-  expect status_after("x - 1", "r.") == "x = 1.125   y = 0.125"
-  expect status_after("x - 1", "r,r") == "Confirmed root at x ≈ 1"
-  expect status_after("x - 1", "r" + right.repeat(20)).starts_with("x = 11 ")
+  expect screen_after("x - 1", "r++" + left + up).status() == "Confirmed root at x ≈ 1"
+  expect screen_after("x - 1", "r.").status() == "x = 1.125   y = 0.125"
+  expect screen_after("x - 1", "r,r").status() == "Confirmed root at x ≈ 1"
+  expect screen_after("x - 1", "r" + right.repeat(20)).status().starts_with("x = 11 ")
 }
 
 test "two roots that were one stop are both visited once a zoom has set them apart" {
   touches = "(x - 1)^2 (x - 1.005)^2"
-  expect status_after(touches, "r") == "Possible root between x ≈ 1 and 1.005 (no change of sign)"
-  expect status_after(touches, "r++++++++r") == "Possible root at x ≈ 1 (no change of sign)"
-  expect status_after(touches, "r++++++++rr") == "Possible root at x ≈ 1.005 (no change of sign)"
-  expect status_after("x^2 (x - 1)", "r++++++++r") == "Confirmed root at x ≈ 1"
+  expect screen_after(touches, "r").status()
+    == "Possible root between x ≈ 1 and 1.005 (no change of sign)"
+  expect screen_after(touches, "r++++++++r").status()
+    == "Possible root at x ≈ 1 (no change of sign)"
+  expect screen_after(touches, "r++++++++rr").status()
+    == "Possible root at x ≈ 1.005 (no change of sign)"
+  expect screen_after("x^2 (x - 1)", "r++++++++r").status() == "Confirmed root at x ≈ 1"
 }
 
 test "? shows the keys, and Esc or ? closes them" {
@@ -246,31 +300,24 @@ test "after any keys, the cursor is on the screen and a zoom can be undone" (cho
     events = explorer.session.active_events()
     explorer.session.send_event(events[choice % events.size])
     before = explorer.press("")
-    expect explorer.display.app.grid().xs.visible_position_of(explorer.display.app.cursor())
-      is not none
+    expect explorer.app().grid().xs.visible_position_of(explorer.app().cursor()) is not none
     expect explorer.press("+-").lines()[..7] == before.lines()[..7]
   }
 }
 
-// Whether the column of cells that has `x` shows any shading, on a screen of 80 by 24.
-fn shows_shading_at(screen: Str, x: F64) -> Bool {
-  column = 8 + (72 + (x * 8.0).round().to_int_clamped()) / 2
-  screen.lines()[1..22].any(line => line.chars.get(column) == '░')
-}
-
 test "a pole is shaded even where its own branch fills the other half of each cell" {
-  expect shows_shading_at(screen_after("1/x - 15", ""), 0.0)
+  expect screen_after("1/x - 15", "").shows_shading_at(0.0)
 
   screen = screen_after("tan(x^2)", "")
   for turn in 0..25 {
     pole = ((F64(turn) + 0.5) * math.pi).sqrt()
-    expect shows_shading_at(screen, pole) and shows_shading_at(screen, -pole)
+    expect screen.shows_shading_at(pole) and screen.shows_shading_at(-pole)
   }
 }
 
 test "another curve doesn't hide all of the shading" {
   formulas = each("sqrt(x)\n9 sin(1e6 x)", "9 sin(1e6 x)\nsqrt(x)", "4.75\n-4.75\nsqrt(x)")
-  expect shows_shading_at(screen_after(formulas, ""), -3.0)
+  expect screen_after(formulas, "").shows_shading_at(-3.0)
 }
 
 test "nor does the cursor" {
@@ -294,10 +341,6 @@ fn Family.height(self, curve: Int, x: F64) -> F64 {
 fn Family.meeting(self, curve: Int, partner: Int?) -> F64 {
   other = partner else return @zeros[curve]
   (F64(curve + 1) * @zeros[curve] - F64(other + 1) * @zeros[other]) / F64(curve - other)
-}
-
-fn number_after(line: Str, label: Str) -> F64? {
-  (try (try line.cut_text(label).1).words().first()).trim_suffix(",").trim_suffix(".").to_float()
 }
 
 // Checks a status line that reports a stop, and returns the curve that it names, if any.
@@ -339,19 +382,15 @@ test "after any keys, the status line is true of the traced curve, and nothing i
       other_keys[rng.below(other_keys.size)]
     }
 
-    before = explorer.display.app.cursor()
-    line = explorer.press(key).lines()[3].trim()
+    before = explorer.app().cursor()
+    line = explorer.press(key).status()
     others = [0, 1, 2].filter(curve => curve != traced and is_kept[curve])
     if key == "\t" { traced = (traced + 1) % 3 }
     if key == " " { is_kept[traced] = not is_kept[traced] }
     if key == "o" { is_kept = [others.is_empty(); 3] }
 
     is_stop = line.starts_with("Confirmed") or line.starts_with("Possible")
-    named = if is_stop {
-      family.check_stop(line, traced, explorer.display.app.cursor())
-    } else {
-      none
-    }
+    named = if is_stop { family.check_stop(line, traced, explorer.app().cursor()) } else { none }
 
     partners: List<Int?> = match key {
       "r" | "R" => [none]
@@ -360,7 +399,7 @@ test "after any keys, the status line is true of the traced curve, and nothing i
     }
 
     sign = if key is "r" | "c" { 1.0 } else { -1.0 }
-    after = number_after(line, "as far as x ≈ ") else explorer.display.app.cursor()
+    after = number_after(line, "as far as x ≈ ") else explorer.app().cursor()
     expect before * sign <= after * sign and (partners.has(named) or not is_stop)
     for partner in partners {
       for x in [family.touch, family.meeting(traced, partner)] {
@@ -379,36 +418,23 @@ test "a confirmed root is written correctly, however far out it is, and at any z
   var explorer = Explorer.new("x^3 - {cube}", (60, 5))
   for (steps_in, keys) in [(-steps_out, "r"), (rng.below(36), ""), (0, ">R")] {
     explorer.zoom_x(steps_in)
-    line = explorer.press(keys).lines()[3].trim()
-    tolerance = min(root * 2e-10, explorer.display.app.view.x.dot_width() / 50.0)
+    line = explorer.press(keys).status()
+    tolerance = min(root * 2e-10, explorer.app().view.x.dot_width() / 50.0)
     expect number_after(line, "Confirmed root at x ≈ ") is some(x) and x.is_near(root, tolerance)
   }
-}
-
-// From the top down, without their marks.
-fn y_numbers(screen: Str) -> List<Text> {
-  rows = screen.lines().map(line => line.trim().replace("─", "_").replace("‾", "_"))
-  rows[1..rows.size - 3]
-    .filter(row => row.chars.first() is some('0'..='9' | '-' | '…'))
-    .map(row => Text(row.cut('_').0))
 }
 
 test "a small number on the y axis is whole, and goes again on zooming out" {
   var explorer = Explorer.new("x")
   first = explorer.press("")
-  expect y_numbers(explorer.press("+".repeat(15))).last() == "-0.00015"
+  expect explorer.press("+".repeat(15)).y_numbers().last() == "-0.00015"
   expect explorer.press("-".repeat(15)) == first
 }
 
 test "the numbers on the y axis are whole after a zoom in on a crossing" {
-  numbers = y_numbers(screen_after("x^2-3\n-x", "c" + "+".repeat(20)))
+  numbers = screen_after("x^2-3\n-x", "c" + "+".repeat(20)).y_numbers()
   expect numbers.size > 5
   expect numbers.all(number => number.starts_with("-1.3027") and not number.contains("…"))
-}
-
-// Where the cursor's line is, if it's drawn.
-fn cursor_column(screen: Str) -> Int? {
-  screen.lines().filter_map(line => line.char_list().find('╎')).first()
 }
 
 test "however long the numbers get, the cursor shows and a zoom can be undone" (seed: Int) {
@@ -420,25 +446,25 @@ test "however long the numbers get, the cursor shows and a zoom can be undone" (
     zoomed = explorer.press("+".repeat(steps))
     if zoomed.contains("can't zoom") { return }
 
-    expect cursor_column(before) is not none and cursor_column(zoomed) is not none
+    expect before.cursor_column() is not none and zoomed.cursor_column() is not none
     expect explorer.press("-".repeat(steps)).lines()[..10] == before.lines()[..10]
   }
 }
 
 test "longer numbers leave the cursor in its place, unless that's in the margin" {
-  expect cursor_column(screen_after("-1.2345678", "+".repeat(20))) == 44
-  expect cursor_column(screen_after("-1.2345678", right.repeat(10) + "+".repeat(20))) == 10
+  expect screen_after("-1.2345678", "+".repeat(20)).cursor_column() == 44
+  expect screen_after("-1.2345678", right.repeat(10) + "+".repeat(20)).cursor_column() == 10
 }
 
 test "from a cursor that long numbers have pushed along, each key moves as far as usual" {
   (key, dots, position) = each((left, -8, 8), (right, 8, 0), (".", 0, 1), (",", -1, 0), ("c", 0, 3))
   var explorer = Explorer.new("-1.2345678\nx - 1 - 3/2^23 - 1.2345678")
   _ = explorer.press(right.repeat(10) + "+".repeat(20))
-  before = explorer.display.app.grid()
+  before = explorer.app().grid()
   _ = explorer.press(key)
-  xs = explorer.display.app.grid().xs
+  xs = explorer.app().grid().xs
   expect before.cut > 0 and xs.first == before.xs.first + dots
-  expect xs.position_of(explorer.display.app.cursor()) == position
+  expect xs.position_of(explorer.app().cursor()) == position
 }
 
 // The picture's rows, from x = 750 to the right edge, in a view that goes to about 1150.
@@ -458,7 +484,8 @@ test "overflow shades nothing that's still known, or known to be off the screen"
 }
 
 test "a stop that's only there because of overflow says so" {
-  expect status_after("2^x\n2^(x+1)", "c")
+  expect screen_after("2^x\n2^(x+1)", "c")
+    .status()
     .starts_with("Possible crossing between x ≈ 1024 and 2048 (too large to work out)")
 }
 
@@ -474,7 +501,7 @@ test "a stop that would be there without overflow keeps its own reason" {
 
 test "a change of sign is still confirmed where there's overflow" {
   formula = each("(x - 800) exp(x)", "exp(720 - (x - 9.1)^2) - exp(720 - (x - 8.9)^2)")
-  expect status_after(formula, "r").starts_with("Confirmed root")
+  expect screen_after(formula, "r").status().starts_with("Confirmed root")
 }
 
 test "a curve doesn't cross its own shifted copy" {
@@ -486,13 +513,15 @@ test "a curve doesn't cross its own shifted copy" {
 
 test "a shifted copy doesn't get in the way of a real crossing" {
   formulas = "2^x\n1+2^x\nx+3"
-  expect status_after(formulas, "c").starts_with("Confirmed crossing at x ≈ 2.4449075546, ")
-  expect status_after(formulas, "c").ends_with(" with x+3")
-  expect status_after(formulas, "cc").starts_with("No crossing ahead")
+  expect screen_after(formulas, "c")
+    .status()
+    .starts_with("Confirmed crossing at x ≈ 2.4449075546, ")
+  expect screen_after(formulas, "c").status().ends_with(" with x+3")
+  expect screen_after(formulas, "cc").status().starts_with("No crossing ahead")
 }
 
 test "two ways of writing one curve still have a possible crossing" {
-  expect status_after("2^x+1\n1+2^x", "c").starts_with("Possible crossing")
+  expect screen_after("2^x+1\n1+2^x", "c").status().starts_with("Possible crossing")
 }
 
 // Writes up to two numbers before the body and two after it. Returns their total in tenths too.
@@ -515,7 +544,7 @@ test "copies of a formula have a stop exactly if their shifts total the same" (s
 
   var explorer = Explorer.new("{first}\n{second}", (80, 5))
   _ = explorer.press(">".repeat(rng.below(2) * 64))
-  line = explorer.press(["c", "C"][rng.below(2)]).lines()[3]
+  line = explorer.press(["c", "C"][rng.below(2)]).status()
   expect line.starts_with(if first_total == second_total { "Possible" } else { "No crossing" })
 }
 
@@ -532,30 +561,26 @@ test "the crossing of formulas that only look alike isn't passed" {
     ("1e-998 exp(x + 2000)\n1e-999 exp(x + 2000) + 1", 298.1),
   )
   var explorer = Explorer.new(formulas, (80, 5))
-  line = explorer.press("c").lines()[3]
-  expect (number_after(line, "as far as x ≈ ") else explorer.display.app.cursor()) <= crossing
+  line = explorer.press("c").status()
+  expect (number_after(line, "as far as x ≈ ") else explorer.app().cursor()) <= crossing
 }
 
 test "a negative parameter keeps its sign under a power" {
-  expect status_after("a = -3\na^2", "") == "x = 0   y = 9"
+  expect screen_after("a = -3\na^2", "").status() == "x = 0   y = 9"
 }
-
-fn status_of(screen: Str) -> Text { screen.lines()[22].trim() }
-
-fn parameters_of(screen: Str) -> Text { screen.lines()[1].words().list().join(" ") }
 
 test "u changes the chosen parameter, and the search follows" {
   var explorer = Explorer.new("a = 1\nax^2 + c\nc = -2")
   expect explorer.press("").lines()[0].trim() == "● ax^2 + c"
-  expect status_of(explorer.press("r")) == "Confirmed root at x ≈ 1.4142135624"
+  expect explorer.press("r").status() == "Confirmed root at x ≈ 1.4142135624"
 
   screen = explorer.press("u".repeat(10))
-  expect parameters_of(screen) == "▸ a = 2 c = -2"
-  expect status_of(screen).starts_with("x ≈ 1.4142135624   y ≈ 2")
-  expect status_of(explorer.press("R")) == "Confirmed root at x ≈ 1"
-  expect parameters_of(explorer.press("p" + "u".repeat(30))) == "a = 2 ▸ c = 1"
+  expect screen.parameters() == "▸ a = 2 c = -2"
+  expect screen.status().starts_with("x ≈ 1.4142135624   y ≈ 2")
+  expect explorer.press("R").status() == "Confirmed root at x ≈ 1"
+  expect explorer.press("p" + "u".repeat(30)).parameters() == "a = 2 ▸ c = 1"
   for key in ["r", "R"] {
-    expect status_of(explorer.press(key)).starts_with("No root ahead")
+    expect explorer.press(key).status().starts_with("No root ahead")
   }
 }
 
@@ -563,15 +588,15 @@ test "a parameter steps to exactly 0, and back to the same screen" {
   var explorer = Explorer.new("a = 0.3\nx/a")
   first = explorer.press("")
   screen = explorer.press("ddd")
-  expect parameters_of(screen) == "▸ a = 0" and status_of(screen) == "x = 0   y is undefined"
-  for dot in -72..72 { expect shows_shading_at(screen, F64(dot) / 8.0) }
+  expect screen.parameters() == "▸ a = 0" and screen.status() == "x = 0   y is undefined"
+  for dot in -72..72 { expect screen.shows_shading_at(F64(dot) / 8.0) }
   expect explorer.press("uuu") == first
 }
 
 test "a power steps to exactly a whole number" {
   var explorer = Explorer.new("n = 1.9\nx^n")
   first = explorer.press("")
-  for dot in -72..0 { expect shows_shading_at(first, F64(dot) / 8.0) }
+  for dot in -72..0 { expect first.shows_shading_at(F64(dot) / 8.0) }
   screen = explorer.press("u")
   expect not screen.contains("░")
     and screen.lines()[1..] == screen_after("n = 2\nx^2", "").lines()[1..]
@@ -579,10 +604,10 @@ test "a power steps to exactly a whole number" {
 
 test "a copy that's shifted by a parameter has a crossing only while that's 0" {
   var explorer = Explorer.new("k = 1 step 1\n2^x\n2^x + k")
-  expect status_of(explorer.press("c")).starts_with("No crossing ahead")
-  expect status_of(explorer.press("d")) == "x = 0   y = 1"
-  expect status_of(explorer.press("c")).starts_with("Possible crossing")
-  expect status_of(explorer.press("dc")).starts_with("No crossing ahead")
+  expect explorer.press("c").status().starts_with("No crossing ahead")
+  expect explorer.press("d").status() == "x = 0   y = 1"
+  expect explorer.press("c").status().starts_with("Possible crossing")
+  expect explorer.press("dc").status().starts_with("No crossing ahead")
 }
 
 test "p and P go around the parameters, and keep the chosen one in sight" {
@@ -599,7 +624,7 @@ test "a step beyond six digits is refused, and needs no undoing" {
   var explorer = Explorer.new("a = 999999.8\nx + a")
   first = explorer.press("")
   screen = explorer.press("uu")
-  expect parameters_of(screen) == "▸ a = 999999.9" and status_of(screen).contains("six digits")
+  expect screen.parameters() == "▸ a = 999999.9" and screen.status().contains("six digits")
   expect explorer.press("d") == first
 }
 
@@ -610,22 +635,19 @@ test "with no parameters, their keys do nothing" {
 test "after a step, a zoom closes in on the cursor's new point" {
   var explorer = Explorer.new("a = 1 step 2\nx + a")
   _ = explorer.press("u" + "+".repeat(20))
-  expect explorer.display.app.grid().ys.visible_position_of(3.0) is not none
+  expect explorer.app().grid().ys.visible_position_of(3.0) is not none
 }
-
-const escape = "\x1b"
-const erase = "\x15"  // Ctrl-U
 
 test "a formula is typed, mended, searched and deleted" {
   var explorer = Explorer.new("x^2 - 2")
   var screen = explorer.press("nsqrt(x\r")
-  expect not explorer.session.has_quit() and status_of(screen) == "New: sqrt(x"
+  expect not explorer.session.has_quit() and screen.status() == "New: sqrt(x"
   expect screen.lines()[23] == "At column 7: expected )"
   expect not explorer.press(")").contains("expected")
   expect explorer.press("\r") == screen_after("x^2 - 2\nsqrt(x)", "\t")
-  expect status_of(explorer.press("c")).starts_with("Confirmed crossing at x ≈ 1.8311772072, ")
+  expect explorer.press("c").status().starts_with("Confirmed crossing at x ≈ 1.8311772072, ")
 
-  expect status_of(explorer.press("e")) == "Edit: sqrt(x)"
+  expect explorer.press("e").status() == "Edit: sqrt(x)"
   screen = explorer.press("\x7f".repeat(7) + "\r")
   expect screen.lines()[0].trim() == "● x^2 - 2" and not screen.contains("░")
   refused = explorer.press("e{erase}\r")
@@ -639,10 +661,10 @@ test "a formula is typed, mended, searched and deleted" {
 test "an edit forgets the stop, and leaves the view alone" {
   var explorer = Explorer.new("x - 1")
   first = explorer.press("r")
-  expect status_of(first) == "Confirmed root at x ≈ 1"
+  expect first.status() == "Confirmed root at x ≈ 1"
   screen = explorer.press("e{erase}1/(x - 1)\r")
-  expect status_of(screen) == "x = 1   y is undefined" and shows_shading_at(screen, 1.0)
-  expect y_numbers(screen) == y_numbers(first) and screen.lines()[21] == first.lines()[21]
+  expect screen.status() == "x = 1   y is undefined" and screen.shows_shading_at(1.0)
+  expect screen.y_numbers() == first.y_numbers() and screen.lines()[21] == first.lines()[21]
   expect explorer.press("n2x{escape}") == screen
 }
 
@@ -656,12 +678,12 @@ test "in the input line, keys only type and edit" {
   var explorer = Explorer.new("a = 1\nax\nx^2")
   first = explorer.press("")
   screen = explorer.press("nq?+u sp{up}{down}\t{left}{left}ne")
-  expect status_of(screen) == "New: q?+u nesp" and not explorer.session.has_quit()
+  expect screen.status() == "New: q?+u nesp" and not explorer.session.has_quit()
   expect screen.lines()[..22] == first.lines()[..22]
 }
 
 test "a line starts afresh, however soon after the last one" {
-  expect status_after("x + 1", "e{left}{left}{escape}e0") == "Edit: x + 10"
+  expect screen_after("x + 1", "e{left}{left}{escape}e0").status() == "Edit: x + 10"
 }
 
 test "an edited formula keeps its place, and whether it's kept" {
@@ -684,21 +706,20 @@ test "a typed parameter is chosen, and the first one makes room for its row" {
 
 test "s saves the changes, but not over another program's" {
   var explorer = Explorer.new("# waves\na = 1 step 0.5  # height\ny = a sin(x)  # main\n")
-  expect status_of(explorer.press("uncos(x)\rs")) == "Saved the formulas and values to the file."
+  expect explorer.press("uncos(x)\rs").status() == "Saved the formulas and values to the file."
   saved = "# waves\na = 1.5 step 0.5  # height\ny = a sin(x)  # main\ncos(x)\n"
   expect io.read_text("lesson.txt") == saved
 
   io.save("lesson.txt", "{saved}x\n")
   expect not explorer.press("u").contains("Saved")
-  expect status_of(explorer.press("s")) == "The file has changed on disk, and wasn't saved."
+  expect explorer.press("s").status() == "The file has changed on disk, and wasn't saved."
   expect io.read_text("lesson.txt") == "{saved}x\n"
 }
 
 test "s says so if the file can't be written, and keeps the changes for another try" {
   var explorer = Explorer.new("a = 1\nax")
   Fs.free_bytes = 0
-  expect status_of(explorer.press("us"))
-    .starts_with("The file can't be written, and wasn't saved: ")
+  expect explorer.press("us").status().starts_with("The file can't be written, and wasn't saved: ")
   expect io.read_text("lesson.txt") == "a = 1\nax"
   Fs.free_bytes = 1_000_000
   expect explorer.press("s").contains("Saved") and io.read_text("lesson.txt") == "a = 1.1\nax"
@@ -724,15 +745,6 @@ test "in any view, stepping up and back down restores the picture" (seed: Int) {
   }
 }
 
-// What the status line says of y at each of these whole numbers.
-fn Explorer.heights_at(edit self, xs: [Int]) -> List<Text> {
-  xs.map(x => {
-    steps = x - @display.app.cursor().to_int_clamped()
-    line = status_of(@press((if steps < 0 { "<" } else { ">" }).repeat(steps.abs())))
-    Text(line.trim_prefix("x = {x}   y ").trim_prefix("= "))
-  })
-}
-
 fn heights_of(formulas: Str, xs: [Int]) -> List<Text> {
   var explorer = Explorer.new(formulas)
   explorer.heights_at(xs)
@@ -742,7 +754,7 @@ test "a formula in pieces is one curve, which is traced and searched" {
   var explorer = Explorer.new(`f(x) = {x < 1: x^2, x <= 3: 2 - x, -1}`)
   expect not explorer.press("").contains("░")
   expect explorer.heights_at([0, 1, 2, 3, 4]) == ["0", "1", "0", "-1", "-1"]
-  expect status_of(explorer.press("R")) == "Confirmed root at x ≈ 2"
+  expect explorer.press("R").status() == "Confirmed root at x ≈ 2"
 }
 
 test "the first condition that holds gives the value, even on a bound" {
@@ -760,19 +772,19 @@ test "where no condition holds, there's no value and no root" {
   var explorer = Explorer.new(`{-2 <= x < 3: x - 1}`)
   screen = explorer.press("")
   for x in [-3.0, -2.0, 0.0, 2.5, 3.0] {
-    expect shows_shading_at(screen, x) == (x.abs() != 2.5 and x != 0.0)
+    expect screen.shows_shading_at(x) == (x.abs() != 2.5 and x != 0.0)
   }
 
   expect explorer.heights_at([-2, -3, 3, 0]) == ["-3", "is undefined", "is undefined", "-1"]
-  expect status_of(explorer.press("r")) == "Confirmed root at x ≈ 1"
-  expect status_of(explorer.press("r")).starts_with("No root ahead")
+  expect explorer.press("r").status() == "Confirmed root at x ≈ 1"
+  expect explorer.press("r").status().starts_with("No root ahead")
 }
 
 test "a bound moves with its parameter" {
   var explorer = Explorer.new("a = 1 step 1\n2\{x < a: x + 3, a + 3}\ny = 7")
-  expect status_of(explorer.press("c")) == "Confirmed crossing at x ≈ 0.5, y ≈ 7 with y = 7"
-  expect status_of(explorer.press("dc")).starts_with("No crossing ahead")
-  expect status_of(explorer.press("C")).starts_with("No crossing ahead")
+  expect explorer.press("c").status() == "Confirmed crossing at x ≈ 0.5, y ≈ 7 with y = 7"
+  expect explorer.press("dc").status().starts_with("No crossing ahead")
+  expect explorer.press("C").status().starts_with("No crossing ahead")
 }
 
 test "pieces that share a parameter as their bound have no gap, whatever its value" {
@@ -793,7 +805,7 @@ test "a formula in pieces is typed, saved and opened again" {
   _ = explorer.press("n{typed}\r")
   expect explorer.heights_at([0, 3, 4]) == ["3", "2", "1"]
   expect explorer.press("s").contains("Saved") and io.read_text("lesson.txt") == "x\n{typed}\n"
-  expect sheet.parse(io.read_text("lesson.txt")).curves == explorer.display.app.sheet.curves
+  expect sheet.parse(io.read_text("lesson.txt")).curves == explorer.app().sheet.curves
 }
 
 test "a mistake in typed braces has its column, and can be mended" {
@@ -803,9 +815,9 @@ test "a mistake in typed braces has its column, and can be mended" {
 }
 
 test "a sign that changes on a bound is never a confirmed root" {
-  expect status_after(`{x < 0.3: -1, 1}`, "r").starts_with("No root ahead")
+  expect screen_after(`{x < 0.3: -1, 1}`, "r").status().starts_with("No root ahead")
   text = each(`{x < 1: x - 1, 1}`, `{x < 1: x - 1, x > 1: x - 1}`, `{x < 1: x - 1, 2x - 2}`)
-  expect status_after(text, "r") == "Possible root at x ≈ 1 (the curve may break)"
+  expect screen_after(text, "r").status() == "Possible root at x ≈ 1 (the curve may break)"
 }
 
 test "a piece doesn't cross its own shifted copy" {
@@ -821,28 +833,28 @@ test "a piece doesn't cross its own shifted copy" {
 
 test "another piece still crosses it" {
   var explorer = Explorer.new("\{x < 1: 2^x, x < 3: x + 3, 2^x}\n2^x + 1")
-  expect status_of(explorer.press("c")).starts_with("Confirmed crossing at x ≈ 2, y ≈ 5")
-  expect status_of(explorer.press("c")).starts_with("No crossing ahead")
+  expect explorer.press("c").status().starts_with("Confirmed crossing at x ≈ 2, y ≈ 5")
+  expect explorer.press("c").status().starts_with("No crossing ahead")
 }
 
 test "a piece that has no value on its own bound shades only that column" {
   text = each(`{x > 0: 1/x, 2}`, `{x > 0: ln(x), 2}`, `{x < 0: sin(x)/x, x > 0: sin(x)/x, 2}`)
   screen = screen_after(text, "")
-  for x in -9..9 { expect shows_shading_at(screen, F64(x)) == (x == 0) }
-  expect status_of(screen) == "x = 0   y = 2"
+  for x in -9..9 { expect screen.shows_shading_at(F64(x)) == (x == 0) }
+  expect screen.status() == "x = 0   y = 2"
 }
 
 test "− in a number's exponent is read as - is" {
-  expect status_after("x - 1.5e−3", "r") == "Confirmed root at x ≈ 0.0015"
-  expect status_after(each("2e−1", "2E−1"), "") == "x = 0   y ≈ 0.2"
-  expect status_after("2e − 1", "") == "x = 0   y ≈ 4.436563657"
+  expect screen_after("x - 1.5e−3", "r").status() == "Confirmed root at x ≈ 0.0015"
+  expect screen_after(each("2e−1", "2E−1"), "").status() == "x = 0   y ≈ 0.2"
+  expect screen_after("2e − 1", "").status() == "x = 0   y ≈ 4.436563657"
 }
 
 test "a bound that comes to a whole number is that number" {
   var explorer = Explorer.new("a = 0.3\n\{x < floor(10a): x - 2.5, 4}")
   expect explorer.heights_at([2, 3, 0]) == ["-0.5", "4", "-2.5"]
-  expect status_of(explorer.press("r")) == "Confirmed root at x ≈ 2.5"
-  expect status_of(explorer.press("u....")) == "x = 3   y = 0.5"
+  expect explorer.press("r").status() == "Confirmed root at x ≈ 2.5"
+  expect explorer.press("u....").status() == "x = 3   y = 0.5"
 }
 
 test "arithmetic on decimals that comes to a whole number leaves no doubt" {
@@ -850,16 +862,12 @@ test "arithmetic on decimals that comes to a whole number leaves no doubt" {
   var explorer = Explorer.new("a = 0.3\nfloor(10a)\nceil(a/0.1)\nsign(a - 0.3)\nx^(10a)")
   var screen = explorer.press("<<{step}")
   for y in heights {
-    expect status_of(screen) == "x = -2   y = {y}" and not screen.contains("░")
+    expect screen.status() == "x = -2   y = {y}" and not screen.contains("░")
     screen = explorer.press("\t")
   }
 
   expect screen_after("a = 0.3\nfloor(10a)", "").lines()[1..]
     == screen_after("a = 0.3\n3", "").lines()[1..]
-}
-
-fn Explorer.stretch(self) -> interval.Interval {
-  (@display.app.stop else panic("the cursor isn't on a stop")).candidate.stretch
 }
 
 test "each root of a polynomial that's multiplied out is a confirmed stop of its own" {
@@ -870,11 +878,11 @@ test "each root of a polynomial that's multiplied out is a confirmed stop of its
   var explorer = Explorer.new(text)
   _ = explorer.press(zoom)
   for root in first..=last {
-    expect status_of(explorer.press("r")) == "Confirmed root at x ≈ {root}"
+    expect explorer.press("r").status() == "Confirmed root at x ≈ {root}"
     expect explorer.stretch().has(F64(root)) and explorer.stretch().width() < 0.01
   }
 
-  expect status_of(explorer.press("r")).starts_with("No root ahead")
+  expect explorer.press("r").status().starts_with("No root ahead")
 }
 
 test "a flat root or crossing that the cursor starts on is one stop" {
@@ -888,24 +896,23 @@ test "a flat root or crossing that the cursor starts on is one stop" {
   )
   (there, back) = each((Text(key), key.upper_ascii()), (key.upper_ascii(), Text(key)))
   var explorer = Explorer.new(formulas)
-  expect status_of(explorer.press(keys + there)).starts_with(verdict)
-  expect explorer.stretch().has(x) and explorer.display.app.cursor() == x
-  for next in [back, there] { expect status_of(explorer.press(next)).starts_with("No ") }
+  expect explorer.press(keys + there).status().starts_with(verdict)
+  expect explorer.stretch().has(x) and explorer.app().cursor() == x
+  for next in [back, there] { expect explorer.press(next).status().starts_with("No ") }
 }
 
 test "a stretch of zeros that the cursor starts in is one stop, and the cursor doesn't go back" {
   var explorer = Explorer.new("floor(x/4)")
-  expect status_of(explorer.press(">r"))
-    == "Possible root between x ≈ 0 and 4 (the curve may break)"
-  expect explorer.display.app.cursor() == 1.0
-  expect status_of(explorer.press("R")).starts_with("No root ahead")
+  expect explorer.press(">r").status() == "Possible root between x ≈ 0 and 4 (the curve may break)"
+  expect explorer.app().cursor() == 1.0
+  expect explorer.press("R").status().starts_with("No root ahead")
 }
 
 test "a flat crossing is one stop from beside it too" {
   var explorer = Explorer.new("sin(x)\nx - x^3/6 + x^5/120")
-  expect status_of(explorer.press(each(",c", ".C", ">++++C"))).starts_with("Confirmed crossing")
+  expect explorer.press(each(",c", ".C", ">++++C")).status().starts_with("Confirmed crossing")
   expect explorer.stretch().has(0.0)
   for key in ["C", "c"] {
-    expect status_of(explorer.press(key)).starts_with("No crossing")
+    expect explorer.press(key).status().starts_with("No crossing")
   }
 }
