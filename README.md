@@ -156,3 +156,4 @@ As it runs, the program checks that each range has its ends in order, and that t
 | view, status, decimal, keyboard, main | The screen and its keys |
 | truth | The terms in which claims speak of a formula's true curve |
 | real.tests, samples.tests | The reference that tests judge by, and random formulas and views |
+| view.tests, screens/ | An Explorer that presses keys with no terminal, and the tests that use it, by subject |

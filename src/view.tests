@@ -1,24 +1,23 @@
 // A Session runs the view with no terminal.
 import io
-import math
 import random
 import system { FakeDisk }
 import ./interval
 import ./real { Real }
 import ./sheet
 
-const up = "\x1b[A"
-const down = "\x1b[B"
-const right = "\x1b[C"
-const left = "\x1b[D"
-const escape = "\x1b"
-const erase = "\x15"  // Ctrl-U
+pub const up = "\x1b[A"
+pub const down = "\x1b[B"
+pub const right = "\x1b[C"
+pub const left = "\x1b[D"
+pub const escape = "\x1b"
+pub const erase = "\x15"  // Ctrl-U
 
 with Fs, Disk, FileInfo, FileControl = FakeDisk.new()
 
-type Explorer { display: Display, session: ui.Session }
+pub type Explorer { display: Display, pub session: ui.Session }
 
-fn Explorer.new(formulas: Str, size: (Int, Int) = (80, 24)) -> Explorer {
+pub fn Explorer.new(formulas: Str, size: (Int, Int) = (80, 24)) -> Explorer {
   Fs.write_file("lesson.txt", formulas.bytes)
   var explorer = Explorer {
     display: Display.new(App.new(sheet.parse(formulas)), Source("lesson.txt", formulas)),
@@ -29,10 +28,10 @@ fn Explorer.new(formulas: Str, size: (Int, Int) = (80, 24)) -> Explorer {
   explorer
 }
 
-fn Explorer.app(self) -> edit App { @display.app }
+pub fn Explorer.app(self) -> edit App { @display.app }
 
 // Returns the screen after these keys.
-fn Explorer.press(edit self, keys: Str) -> Screen {
+pub fn Explorer.press(edit self, keys: Str) -> Screen {
   @session.send_keys(keys, uses_alt: false)
   _ = @render()
   @session.advance(pause)
@@ -45,13 +44,13 @@ fn Explorer.render(edit self) -> Text {
 }
 
 // No key zooms along x alone.
-fn Explorer.zoom_x(edit self, steps: Int) {
+pub fn Explorer.zoom_x(edit self, steps: Int) {
   expect @display.app.zoom(steps, 0)
   @display.catch_up()
 }
 
 // What the status line says of y at each of these whole numbers.
-fn Explorer.heights_at(edit self, xs: [Int]) -> List<Text> {
+pub fn Explorer.heights_at(edit self, xs: [Int]) -> List<Text> {
   xs.map(x => {
     steps = x - @app().cursor().to_int_clamped()
     line = @press((if steps < 0 { "<" } else { ">" }).repeat(steps.abs())).status()
@@ -63,33 +62,33 @@ fn Explorer.stretch(self) -> interval.Interval {
   (@app().stop else panic("the cursor isn't on a stop")).candidate.stretch
 }
 
-fn screen_after(formulas: Str, keys: Str) -> Screen {
+pub fn screen_after(formulas: Str, keys: Str) -> Screen {
   var explorer = Explorer.new(formulas)
   explorer.press(keys)
 }
 
-data Screen { text: Text }
+pub data Screen { text: Text }
 
-fn Screen.contains(self, text: Str) -> Bool { @text.contains(text) }
+pub fn Screen.contains(self, text: Str) -> Bool { @text.contains(text) }
 
-fn Screen.lines(self) -> List<Str> { @text.lines() }
+pub fn Screen.lines(self) -> List<Str> { @text.lines() }
 
 // The status line, or the input line that takes its place, is the last row but one.
-fn Screen.status(self) -> Text {
+pub fn Screen.status(self) -> Text {
   lines = @lines()
   lines[lines.size - 2].trim_end()
 }
 
-fn Screen.parameters(self) -> Text { @lines()[1].words().list().join(" ") }
+pub fn Screen.parameters(self) -> Text { @lines()[1].words().list().join(" ") }
 
 // Whether the column of cells that has `x` shows any shading, on a screen of 80 by 24.
-fn Screen.shows_shading_at(self, x: F64) -> Bool {
+pub fn Screen.shows_shading_at(self, x: F64) -> Bool {
   column = 8 + (72 + (x * 8.0).round().to_int_clamped()) / 2
   @lines()[1..22].any(line => line.chars.get(column) == '░')
 }
 
 // From the top down, without their marks.
-fn Screen.y_numbers(self) -> List<Text> {
+pub fn Screen.y_numbers(self) -> List<Text> {
   rows = @lines().map(line => line.trim().replace("─", "_").replace("‾", "_"))
   rows[1..rows.size - 3]
     .filter(row => row.chars.first() is some('0'..='9' | '-' | '…'))
@@ -97,11 +96,11 @@ fn Screen.y_numbers(self) -> List<Text> {
 }
 
 // Where the cursor's line is, if it's drawn.
-fn Screen.cursor_column(self) -> Int? {
+pub fn Screen.cursor_column(self) -> Int? {
   @lines().filter_map(line => line.char_list().find('╎')).first()
 }
 
-fn number_after(line: Str, label: Str) -> F64? {
+pub fn number_after(line: Str, label: Str) -> F64? {
   (try (try line.cut_text(label).1).words().first()).trim_suffix(",").trim_suffix(".").to_float()
 }
 
@@ -109,26 +108,6 @@ test "the screen shows the formulas, the axes and the keys" {
   screen = screen_after("y = sin(x)\nx^2", "")
   expect screen.lines()[0].contains("y = sin(x)") and screen.lines()[0].contains("x^2")
   expect screen.contains("╵-8") and screen.contains("4_") and screen.contains("q quit")
-}
-
-test "the arrows roam, and 0 comes home" {
-  home = screen_after("sin(x)", "")
-  expect screen_after("sin(x)", right.repeat(10)).contains("╵16")
-  expect screen_after("sin(x)", down.repeat(10)).contains("-14_")
-  expect screen_after("sin(x)", up + left + down + right) == home
-  expect screen_after("sin(x)", up + left + "++]0") == home
-}
-
-test "zooming in and back out restores the screen" {
-  (there, back) = each(("+", "-"), ("-", "+"), ("]", "["), ("=+]+", "-[--"))
-  var explorer = Explorer.new("tan(x)\nsqrt(x)")
-  before = explorer.press(left + up)
-  expect explorer.press(there.repeat(9)) != before
-  expect explorer.press(back.repeat(9)) == before
-}
-
-test "it says when it can't zoom any further" {
-  expect screen_after("x", "+".repeat(900)).contains("can't zoom any further")
 }
 
 test "at the edge of what a zoom can show, the cursor waits, and misses no root beyond it" {
@@ -178,38 +157,6 @@ test "in a deep zoom, each jump gets further, until one says to zoom out" (seed:
 test "a screen of any size can be drawn" {
   var explorer = Explorer.new(each("1/x", "a = 1\na/x"), (each(1, 8, 9, 30), each(1, 3, 4, 5, 9)))
   expect explorer.press(left + up + "+") succeeds
-}
-
-test "the cursor reads off the traced formula" {
-  expect screen_after("x^2\nsqrt(x)", ">>.").status() == "x = 2.125   y = 4.515625"
-  expect screen_after("x^2\nsqrt(x)", ">>\t").status() == "x = 2   y ≈ 1.4142135624"
-  expect screen_after("x^2\nx\nsqrt(x)", ",\x1b[Z").status() == "x = -0.125   y is undefined"
-  expect screen_after("sin(x)/x", "").status() == "x = 0   y is undefined"
-}
-
-test "the cursor can be on a value that's undefined, or too large for a float" {
-  expect screen_after("1/x", "\r").status() == "x = 0   y is undefined"
-  expect screen_after("exp(1000x)", ">\r").status() == "x = 1   y is too large to work out"
-}
-
-test "the view follows the cursor off its edge" {
-  expect screen_after("x", ">".repeat(30)).contains("╵28")
-}
-
-test "a zoom closes in on the cursor's point" {
-  var explorer = Explorer.new("sqrt(x)")
-  _ = explorer.press(">>" + "+".repeat(30))
-  grid = explorer.app().grid()
-  expect grid.cut + grid.xs.position_of(2.0) == 72 + 16
-  expect grid.ys.position_of(2.0.sqrt()) == 40 + 11
-}
-
-test "Enter brings the cursor's point to the middle" {
-  var explorer = Explorer.new("x + 1000")
-  _ = explorer.press(">\r")
-  grid = explorer.app().grid()
-  expect grid.xs.position_of(1.0) == 72 and grid.ys.position_of(1001.0) == 40
-  expect screen_after("1e300", "\r").status() == "The view can't go any further. Zoom out first."
 }
 
 test "a curve that isn't kept is drawn only while it's traced" {
@@ -292,37 +239,6 @@ test "? shows the keys, and Esc or ? closes them" {
   expect screen_after("x", "?").contains("stretch and squash")
   expect not screen_after("x", "?").contains("…")
   expect screen_after("x", "?r+" + each("?", "\x1b")) == screen_after("x", "")
-}
-
-test "after any keys, the cursor is on the screen and a zoom can be undone" (choices: List<u8>) {
-  var explorer = Explorer.new("tan(x)\nsqrt(4 - x^2)\nx^3 - 1000", (24, 9))
-  for choice in choices.first_items(25) {
-    events = explorer.session.active_events()
-    explorer.session.send_event(events[choice % events.size])
-    before = explorer.press("")
-    expect explorer.app().grid().xs.visible_position_of(explorer.app().cursor()) is not none
-    expect explorer.press("+-").lines()[..7] == before.lines()[..7]
-  }
-}
-
-test "a pole is shaded even where its own branch fills the other half of each cell" {
-  expect screen_after("1/x - 15", "").shows_shading_at(0.0)
-
-  screen = screen_after("tan(x^2)", "")
-  for turn in 0..25 {
-    pole = ((F64(turn) + 0.5) * math.pi).sqrt()
-    expect screen.shows_shading_at(pole) and screen.shows_shading_at(-pole)
-  }
-}
-
-test "another curve doesn't hide all of the shading" {
-  formulas = each("sqrt(x)\n9 sin(1e6 x)", "9 sin(1e6 x)\nsqrt(x)", "4.75\n-4.75\nsqrt(x)")
-  expect screen_after(formulas, "").shows_shading_at(-3.0)
-}
-
-test "nor does the cursor" {
-  var explorer = Explorer.new("2\nx/x", (80, each(5, 23, 24)))
-  expect explorer.press("").contains("░")
 }
 
 // Three curves whose meetings are known exactly. Curve n is (n + 1)(x - zeros[n]) times a factor
@@ -422,65 +338,6 @@ test "a confirmed root is written correctly, however far out it is, and at any z
     tolerance = min(root * 2e-10, explorer.app().view.x.dot_width() / 50.0)
     expect number_after(line, "Confirmed root at x ≈ ") is some(x) and x.is_near(root, tolerance)
   }
-}
-
-test "a small number on the y axis is whole, and goes again on zooming out" {
-  var explorer = Explorer.new("x")
-  first = explorer.press("")
-  expect explorer.press("+".repeat(15)).y_numbers().last() == "-0.00015"
-  expect explorer.press("-".repeat(15)) == first
-}
-
-test "the numbers on the y axis are whole after a zoom in on a crossing" {
-  numbers = screen_after("x^2-3\n-x", "c" + "+".repeat(20)).y_numbers()
-  expect numbers.size > 5
-  expect numbers.all(number => number.starts_with("-1.3027") and not number.contains("…"))
-}
-
-test "however long the numbers get, the cursor shows and a zoom can be undone" (seed: Int) {
-  var rng = random.new(seed), explorer = Explorer.new("-1.2345678", (rng.between(30, 90), 12))
-  for _ in 0..6 {
-    key = ["+", "]", "-", "<", ">", ",", right, left, up, down, "\r"][rng.below(11)]
-    before = explorer.press(key.repeat(rng.between(1, 12)))
-    steps = rng.between(1, 16)
-    zoomed = explorer.press("+".repeat(steps))
-    if zoomed.contains("can't zoom") { return }
-
-    expect before.cursor_column() is not none and zoomed.cursor_column() is not none
-    expect explorer.press("-".repeat(steps)).lines()[..10] == before.lines()[..10]
-  }
-}
-
-test "longer numbers leave the cursor in its place, unless that's in the margin" {
-  expect screen_after("-1.2345678", "+".repeat(20)).cursor_column() == 44
-  expect screen_after("-1.2345678", right.repeat(10) + "+".repeat(20)).cursor_column() == 10
-}
-
-test "from a cursor that long numbers have pushed along, each key moves as far as usual" {
-  (key, dots, position) = each((left, -8, 8), (right, 8, 0), (".", 0, 1), (",", -1, 0), ("c", 0, 3))
-  var explorer = Explorer.new("-1.2345678\nx - 1 - 3/2^23 - 1.2345678")
-  _ = explorer.press(right.repeat(10) + "+".repeat(20))
-  before = explorer.app().grid()
-  _ = explorer.press(key)
-  xs = explorer.app().grid().xs
-  expect before.cut > 0 and xs.first == before.xs.first + dots
-  expect xs.position_of(explorer.app().cursor()) == position
-}
-
-// The picture's rows, from x = 750 to the right edge, in a view that goes to about 1150.
-fn far_right_of(formula: Str) -> List<Text> {
-  screen_after(formula, "-".repeat(7) + "]".repeat(9))
-    .lines()[1..21]
-    .map(line => line.pad_end(80).char_list()[67..].map(char => "{char}").join(""))
-}
-
-test "a value that overflow has left with no bound is shaded, and not filled in" {
-  expect far_right_of("exp(x)/(1+exp(x))").all(row => row == "░".repeat(13))
-}
-
-test "overflow shades nothing that's still known, or known to be off the screen" {
-  screen = screen_after(each("1/(1+exp(x))", "exp(x)"), "-".repeat(7) + "]".repeat(9))
-  expect not screen.contains("░")
 }
 
 test "a stop that's only there because of overflow says so" {
