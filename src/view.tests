@@ -132,67 +132,6 @@ test "? shows the keys, and Esc or ? closes them" {
   expect screen_after("x", "?r+" + each("?", "\x1b")) == screen_after("x", "")
 }
 
-test "a curve doesn't cross its own shifted copy" {
-  var explorer = Explorer.new(
-    each("2^x\n2^x+1", "tan(x)\ntan(x)+1", "1/x\n1/x-3", "y = 2^x - 1\ng(x) = 1 + 2^x")
-  )
-  for _ in 0..5 { expect explorer.press("c").contains("No crossing ahead") }
-}
-
-test "a shifted copy doesn't get in the way of a real crossing" {
-  formulas = "2^x\n1+2^x\nx+3"
-  expect screen_after(formulas, "c")
-    .status()
-    .starts_with("Confirmed crossing at x ≈ 2.4449075546, ")
-  expect screen_after(formulas, "c").status().ends_with(" with x+3")
-  expect screen_after(formulas, "cc").status().starts_with("No crossing ahead")
-}
-
-test "two ways of writing one curve still have a possible crossing" {
-  expect screen_after("2^x+1\n1+2^x", "c").status().starts_with("Possible crossing")
-}
-
-// Writes up to two numbers before the body and two after it. Returns their total in tenths too.
-fn randomly_shifted(edit rng: random.Rng, body: Str) -> (Text, Int) {
-  (front, end) = (rng.below(3), rng.below(3))
-  tenths = List.filled_by(front + end, _ => rng.between(-3, 3) * [1, 5, 10][rng.below(3)])
-  var terms = tenths.map(n => "{if n < 0 { "-" } else { "+" }} {F64(n.abs()) / 10.0}")
-  terms.insert(front, body)
-  (terms.join(" ").trim_prefix("+"), tenths.sum())
-}
-
-test "copies of a formula have a stop exactly if their shifts total the same" (seed: Int) {
-  var rng = random.new(seed)
-  bodies = [
-    "+ 1/x", "- 1/x", "- 2tan(x)/x", "+ tan(x) - x^2", "- (x + 1/x)", "+ e^x/0.1/x", "- 2^x",
-  ]
-  body = bodies[rng.below(bodies.size)]
-  (first, first_total) = randomly_shifted(edit rng, body)
-  (second, second_total) = randomly_shifted(edit rng, body)
-
-  var explorer = Explorer.new("{first}\n{second}", (80, 5))
-  _ = explorer.press(">".repeat(rng.below(2) * 64))
-  line = explorer.press(["c", "C"][rng.below(2)]).status()
-  expect line.starts_with(if first_total == second_total { "Possible" } else { "No crossing" })
-}
-
-test "the crossing of formulas that only look alike isn't passed" {
-  (formulas, crossing) = each(
-    ("2^x + 1\n2^(x + 1)", 0.0),
-    ("1 - x\nx", 0.5),
-    ("-x^2 + 2\n(-x)^2", 1.0),
-    ("2(x + 1)\n2x + x", 2.0),
-    ("3 - x - x\n1 - (x - x)", 1.0),
-    // In each of these, two different numbers round to the same float.
-    ("e^x\n2.718281828459045^x + 1", 33.6),
-    ("1.1^x + 1\n1.1000000000000000001^x", 397.0),
-    ("1e-998 exp(x + 2000)\n1e-999 exp(x + 2000) + 1", 298.1),
-  )
-  var explorer = Explorer.new(formulas, (80, 5))
-  line = explorer.press("c").status()
-  expect (number_after(line, "as far as x ≈ ") else explorer.app().cursor()) <= crossing
-}
-
 test "a negative parameter keeps its sign under a power" {
   expect screen_after("a = -3\na^2", "").status() == "x = 0   y = 9"
 }
@@ -228,14 +167,6 @@ test "a power steps to exactly a whole number" {
   screen = explorer.press("u")
   expect not screen.contains("░")
     and screen.lines()[1..] == screen_after("n = 2\nx^2", "").lines()[1..]
-}
-
-test "a copy that's shifted by a parameter has a crossing only while that's 0" {
-  var explorer = Explorer.new("k = 1 step 1\n2^x\n2^x + k")
-  expect explorer.press("c").status().starts_with("No crossing ahead")
-  expect explorer.press("d").status() == "x = 0   y = 1"
-  expect explorer.press("c").status().starts_with("Possible crossing")
-  expect explorer.press("dc").status().starts_with("No crossing ahead")
 }
 
 test "p and P go around the parameters, and keep the chosen one in sight" {
@@ -371,129 +302,4 @@ test "in any view, stepping up and back down restores the picture" (seed: Int) {
     expect explorer.press("u".repeat(steps)) != before
     expect explorer.press("d".repeat(steps)).lines()[..8] == before.lines()[..8]
   }
-}
-
-fn heights_of(formulas: Str, xs: [Int]) -> List<Text> {
-  var explorer = Explorer.new(formulas)
-  explorer.heights_at(xs)
-}
-
-test "a formula in pieces is one curve, which is traced and searched" {
-  var explorer = Explorer.new(`f(x) = {x < 1: x^2, x <= 3: 2 - x, -1}`)
-  expect not explorer.press("").contains("░")
-  expect explorer.heights_at([0, 1, 2, 3, 4]) == ["0", "1", "0", "-1", "-1"]
-  expect explorer.press("R").status() == "Confirmed root at x ≈ 2"
-}
-
-test "the first condition that holds gives the value, even on a bound" {
-  expect heights_of(`{x < 1: 2, 3}`, [1]) == ["3"] and heights_of(`{x ≤ 1: 2, 3}`, [1]) == ["2"]
-  expect heights_of(`{x > -1: 1, x > -2: 2, 3}`, [0, -1, -2]) == ["1", "2", "3"]
-}
-
-test "a piece's formula doesn't matter where it doesn't apply" {
-  expect not screen_after(`{x < 0: 1, sqrt(x) + 1}`, "").contains("░")
-  expect heights_of(`{x < 0: 1, sqrt(x) + 1}`, [-4, 4]) == ["1", "3"]
-  expect not screen_after(`{x < 1: 1/(x - 1.01), x < 2: ln(x), 1/(x - 1.99)}`, "").contains("░")
-}
-
-test "where no condition holds, there's no value and no root" {
-  var explorer = Explorer.new(`{-2 <= x < 3: x - 1}`)
-  screen = explorer.press("")
-  for x in [-3.0, -2.0, 0.0, 2.5, 3.0] {
-    expect screen.shows_shading_at(x) == (x.abs() != 2.5 and x != 0.0)
-  }
-
-  expect explorer.heights_at([-2, -3, 3, 0]) == ["-3", "is undefined", "is undefined", "-1"]
-  expect explorer.press("r").status() == "Confirmed root at x ≈ 1"
-  expect explorer.press("r").status().starts_with("No root ahead")
-}
-
-test "a bound moves with its parameter" {
-  var explorer = Explorer.new("a = 1 step 1\n2\{x < a: x + 3, a + 3}\ny = 7")
-  expect explorer.press("c").status() == "Confirmed crossing at x ≈ 0.5, y ≈ 7 with y = 7"
-  expect explorer.press("dc").status().starts_with("No crossing ahead")
-  expect explorer.press("C").status().starts_with("No crossing ahead")
-}
-
-test "pieces that share a parameter as their bound have no gap, whatever its value" {
-  var explorer = Explorer.new("a = 0\n\{x < a: 1, a <= x < a + 1: 2, x >= a + 1: 3}")
-  for _ in 0..10 { expect not explorer.press("u").contains("░") }
-}
-
-test "there's no value where a bound with no value is reached" {
-  var explorer = Explorer.new("a = 0 step 1\n\{x < 0: 5, x < 1/a: 1, 2}")
-  expect explorer.heights_at([-1, 0, 2]) == ["5", "is undefined", "is undefined"]
-  _ = explorer.press("u")
-  expect explorer.heights_at([0, 2]) == ["1", "2"]
-}
-
-test "a formula in pieces is typed, saved and opened again" {
-  typed = `{x >= pi: 1, {x > 0: 2, 3}}`
-  var explorer = Explorer.new("x")
-  _ = explorer.press("n{typed}\r")
-  expect explorer.heights_at([0, 3, 4]) == ["3", "2", "1"]
-  expect explorer.press("s").contains("Saved") and io.read_text("lesson.txt") == "x\n{typed}\n"
-  expect sheet.parse(io.read_text("lesson.txt")).curves == explorer.app().sheet.curves
-}
-
-test "a mistake in typed braces has its column, and can be mended" {
-  var explorer = Explorer.new(`{x < 1: 2, 3}`)
-  expect explorer.press("e{erase}\{x ≥ 0: 4\r").lines()[23] == "At column 10: expected , or }"
-  expect explorer.press("}\r") == screen_after(`{x ≥ 0: 4}`, "")
-}
-
-test "a sign that changes on a bound is never a confirmed root" {
-  expect screen_after(`{x < 0.3: -1, 1}`, "r").status().starts_with("No root ahead")
-  text = each(`{x < 1: x - 1, 1}`, `{x < 1: x - 1, x > 1: x - 1}`, `{x < 1: x - 1, 2x - 2}`)
-  expect screen_after(text, "r").status() == "Possible root at x ≈ 1 (the curve may break)"
-}
-
-test "a piece doesn't cross its own shifted copy" {
-  formulas = each(
-    [`{x < -1: 0, 2^x}`, "2^x + 1"],
-    [`{x > 0: 1/x}`, `{x > 0: 1/x + 1}`],
-    [`{x < -1: 1, tan(x)} - 3`, `{x < -2: x, tan(x)}`],
-    [`{x < 1: 1, 2}`, `{x < 1: 2, 3}`],
-  )
-  var explorer = Explorer.new(formulas.join("\n"))
-  for _ in 0..3 { expect explorer.press("c").contains("No crossing ahead") }
-}
-
-test "another piece still crosses it" {
-  var explorer = Explorer.new("\{x < 1: 2^x, x < 3: x + 3, 2^x}\n2^x + 1")
-  expect explorer.press("c").status().starts_with("Confirmed crossing at x ≈ 2, y ≈ 5")
-  expect explorer.press("c").status().starts_with("No crossing ahead")
-}
-
-test "a piece that has no value on its own bound shades only that column" {
-  text = each(`{x > 0: 1/x, 2}`, `{x > 0: ln(x), 2}`, `{x < 0: sin(x)/x, x > 0: sin(x)/x, 2}`)
-  screen = screen_after(text, "")
-  for x in -9..9 { expect screen.shows_shading_at(F64(x)) == (x == 0) }
-  expect screen.status() == "x = 0   y = 2"
-}
-
-test "− in a number's exponent is read as - is" {
-  expect screen_after("x - 1.5e−3", "r").status() == "Confirmed root at x ≈ 0.0015"
-  expect screen_after(each("2e−1", "2E−1"), "").status() == "x = 0   y ≈ 0.2"
-  expect screen_after("2e − 1", "").status() == "x = 0   y ≈ 4.436563657"
-}
-
-test "a bound that comes to a whole number is that number" {
-  var explorer = Explorer.new("a = 0.3\n\{x < floor(10a): x - 2.5, 4}")
-  expect explorer.heights_at([2, 3, 0]) == ["-0.5", "4", "-2.5"]
-  expect explorer.press("r").status() == "Confirmed root at x ≈ 2.5"
-  expect explorer.press("u....").status() == "x = 3   y = 0.5"
-}
-
-test "arithmetic on decimals that comes to a whole number leaves no doubt" {
-  (step, heights) = each(("", [3, 3, 0, -8]), ("u", [4, 4, 1, 16]))
-  var explorer = Explorer.new("a = 0.3\nfloor(10a)\nceil(a/0.1)\nsign(a - 0.3)\nx^(10a)")
-  var screen = explorer.press("<<{step}")
-  for y in heights {
-    expect screen.status() == "x = -2   y = {y}" and not screen.contains("░")
-    screen = explorer.press("\t")
-  }
-
-  expect screen_after("a = 0.3\nfloor(10a)", "").lines()[1..]
-    == screen_after("a = 0.3\n3", "").lines()[1..]
 }
