@@ -1,4 +1,4 @@
-// Makes random changes to an App, and to a plain model of the lesson that follows the ticket.
+// Makes random changes to an App, and to a plain model of its formulas and parameters.
 import random { Rng }
 import ./sheet
 

@@ -1,12 +1,7 @@
 import random { Rng }
+import ./enclosure { over }
+import ./formula { means, problem_with }
 import ./interval { between }
-
-fn problem_with(text: Str) -> Text {
-  _ = formula.parse(text) catch e { return "{e.column}: {e.message}" }
-  "none"
-}
-
-fn means(text: Str, spelled_out: Str) -> Bool { formula.parse(text) == formula.parse(spelled_out) }
 
 test "braces stand wherever brackets can" {
   text = each("2@", "@x", "x@", "@@", "-@^2", "2^@", "@²", "1/@", "sin(@)", "f(x) = @", "g = @ + 1")
@@ -44,12 +39,13 @@ test "a mistake in braces is reported where it is" {
     (`sin{x > 0: x}`, "4: expected ( after sin"),
     (`x < 1`, "3: expected an operator, such as + or *"),
   )
-  expect problem_with(text) == problem
+  expect problem_with(formula.parse, text) == problem
 }
 
 test "braces nest as deeply as brackets" {
-  expect problem_with(`{x<1:`.repeat(199) + "x" + "}".repeat(199)) == "none"
-  expect problem_with(each(`{`, `{x<1:`, `{x<`).repeat(300)).ends_with("this is nested too deeply")
+  expect problem_with(formula.parse, `{x<1:`.repeat(199) + "x" + "}".repeat(199)) == "none"
+  expect problem_with(formula.parse, each(`{`, `{x<1:`, `{x<`).repeat(300))
+    .ends_with("this is nested too deeply")
 }
 
 test "any text with braces is read, or refused at a place in it" (picks: List<u8>) {
@@ -59,10 +55,6 @@ test "any text with braces is read, or refused at a place in it" (picks: List<u8
     expect 1 <= e.column <= text.char_count() + 1
     return
   }
-}
-
-fn over(text: Str, low: F64, high: F64) -> enclosure.Enclosure {
-  enclose(formula.parse(text), between(low, high))
 }
 
 test "pieces that leave no gap have a step, and no doubt" {
@@ -93,8 +85,8 @@ test "a bound that's in doubt leaves the value in doubt" {
   expect over(`{x < floor(log(10)): 1, 2}`, 0.5, 0.5) == :broken(:jump, [point(1.0), point(2.0)])
 }
 
-// A model that follows the ticket's words. It tries the conditions in order, at x = n/20 for each n
-// from -30 to 30. `values` has what it finds, and `text` is the formula.
+// A plain model of braces, which tries the conditions in order, at x = n/20 for each n from -30 to
+// 30. `values` has what it finds, and `text` is the formula.
 data Model { text: Text, values: List<Int?> }
 
 const last_n = 30

@@ -3,7 +3,9 @@ import ./formula { parse }
 import ./interval { between, infinity }
 import ./samples
 
-fn over(text: Str, low: F64, high: F64) -> Enclosure { enclose(parse(text), between(low, high)) }
+pub fn over(text: Str, low: F64, high: F64) -> Enclosure {
+  enclose(parse(text), between(low, high))
+}
 
 fn range_over(text: Str, low: F64, high: F64) -> Interval {
   :unbroken(arc) = over(text, low, high) else panic("{text} is broken")

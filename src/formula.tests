@@ -1,7 +1,8 @@
-fn means(text: Str, spelled_out: Str) -> Bool { parse(text) == parse(spelled_out) }
+pub fn means(text: Str, spelled_out: Str) -> Bool { parse(text) == parse(spelled_out) }
 
-fn problem_with(text: Str) -> Text {
-  _ = parse(text) catch e { return "{e.column}: {e.message}" }
+// Returns the column and the message of the mistake that `reader` finds, or "none".
+pub fn problem_with<T>(reader: fn(Str) -> T fails SyntaxError, text: Str) -> Text {
+  _ = reader(text) catch e { return "{e.column}: {e.message}" }
   "none"
 }
 
@@ -32,11 +33,12 @@ test "symbols that are pasted from a document are understood" {
 
 test "a label is skipped" {
   expect means(each("y = x", "f(x) = x", "y2=x", "area ( x ) = x"), "x")
-  expect problem_with(each("x = 3", "sin(x) = 0", "f( = x", "f(x = x", "y = x = 3")) != "none"
+  expect problem_with(parse, each("x = 3", "sin(x) = 0", "f( = x", "f(x = x", "y = x = 3"))
+    != "none"
 }
 
 test "the left side of an equation isn't taken for a label" {
-  expect problem_with(each("xy = 1", "xsin(x) = 1", "sinx = 0.5", "X = 3")) != "none"
+  expect problem_with(parse, each("xy = 1", "xsin(x) = 1", "sinx = 0.5", "X = 3")) != "none"
 }
 
 test "nothing that's run together from x, y and functions is a label" (picks: List<u8>) {
@@ -46,7 +48,9 @@ test "nothing that's run together from x, y and functions is a label" (picks: Li
   })
 
   if left is [] | ["y" | "Y"] { return }
-  for ending in ["", "2", "(x)"] { expect problem_with("{left.join("")}{ending} = 1") != "none" }
+  for ending in ["", "2", "(x)"] {
+    expect problem_with(parse, "{left.join("")}{ending} = 1") != "none"
+  }
 }
 
 test "a word is a label, even if it has x or a function in it" {
@@ -73,14 +77,14 @@ test "the constants are enclosed" {
 }
 
 test "a mistake is reported where it is" {
-  expect problem_with("") == "1: expected a number, x, a function or ("
-  expect problem_with("π + foo(x)") == "5: foo isn't x, pi, e or a known function"
-  expect problem_with("sin x") == "5: expected ( after sin"
-  expect problem_with("(x + 1") == "7: expected )"
-  expect problem_with("x2") == "2: expected an operator, such as + or *"
-  expect problem_with("x + 1e999") == "5: this isn't a number, or is too large"
-  expect problem_with("(".repeat(300)) == "201: this is nested too deeply"
-  expect problem_with("x".repeat(10_001)) == "1: a formula can have 10000 characters at most"
+  expect problem_with(parse, "") == "1: expected a number, x, a function or ("
+  expect problem_with(parse, "π + foo(x)") == "5: foo isn't x, pi, e or a known function"
+  expect problem_with(parse, "sin x") == "5: expected ( after sin"
+  expect problem_with(parse, "(x + 1") == "7: expected )"
+  expect problem_with(parse, "x2") == "2: expected an operator, such as + or *"
+  expect problem_with(parse, "x + 1e999") == "5: this isn't a number, or is too large"
+  expect problem_with(parse, "(".repeat(300)) == "201: this is nested too deeply"
+  expect problem_with(parse, "x".repeat(10_001)) == "1: a formula can have 10000 characters at most"
 }
 
 test "any text is read, or refused at a place in it" (picks: List<u8>, tail: Text) {

@@ -1,7 +1,4 @@
-fn problem_with(text: Str) -> Text {
-  _ = parse(text) catch e { return "{e.column}: {e.message}" }
-  "none"
-}
+import ./formula { problem_with }
 
 test "a parameter has a value, and may have a step" {
   expect parse(each("a = 2", " a=2 ", "a\t= 2.", "a = 000002.000000"))
@@ -24,14 +21,17 @@ test "other labels, and lines that use x, aren't parameters" {
 test "any other form is a mistake" {
   right =
     each("", "pi/2", "exp(1)", "b", "+1", "--1", "1e3", "1/2", "1 2", "1,5", ".", "= 1", "(1)")
-  expect problem_with("a = {right}") != "none" and problem_with("a = 1 step {right}") != "none"
+  expect problem_with(parse, "a = {right}") != "none"
+    and problem_with(parse, "a = 1 step {right}") != "none"
 }
 
 test "a mistake is reported where it is" {
-  expect problem_with("h = pi/2") == "5: expected a parameter's number, such as 2 or -0.25"
-  expect problem_with("a = −1/2") == "7: a parameter's line is like a = 2 or b = -1 step 0.25"
-  expect problem_with("b = 1 step {each("0", "-1", "0.0")}") == "12: a step has to be more than 0"
-  expect problem_with("a = {each("1000000", "0000001", "0.0000001", "1.0000000")}")
+  expect problem_with(parse, "h = pi/2") == "5: expected a parameter's number, such as 2 or -0.25"
+  expect problem_with(parse, "a = −1/2")
+    == "7: a parameter's line is like a = 2 or b = -1 step 0.25"
+  expect problem_with(parse, "b = 1 step {each("0", "-1", "0.0")}")
+    == "12: a step has to be more than 0"
+  expect problem_with(parse, "a = {each("1000000", "0000001", "0.0000001", "1.0000000")}")
     == "5: this has more than 6 digits on one side of the point"
 }
 

@@ -131,7 +131,7 @@ test "? shows the keys, and Esc or ? closes them" {
   expect screen_after("x", "?r+" + each("?", "\x1b")) == screen_after("x", "")
 }
 
-test "the help lists the new keys, and all of it fits 80 by 24" {
+test "the help lists the keys that change and save a lesson, and all of it fits 80 by 24" {
   screen = screen_after("a = 1\nax", "?")
   for keys in ["p P", "u d", "n", "e", "s", "q"] { expect screen.contains("│  {keys.pad_end(8)}") }
   expect screen.contains("arrows  roam") and screen.contains("Esc closes this.")
