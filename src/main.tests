@@ -132,6 +132,20 @@ test "one line that's pasted with its line end is accepted" {
   expect io.read_text("lesson.txt") == "x\nsin(x)\n"
 }
 
+test "the line break between two pasted lines can be deleted" {
+  run_as_written()
+  io.save("lesson.txt", "x")
+  _ = last_screen(["n", pasted("sin(x)\ncos(x)"), "\x1b[D".repeat(6), "\x7f", "+", "\r", "s"], 1s)
+  expect io.read_text("lesson.txt") == "x\nsin(x)+cos(x)\n"
+}
+
+test "a second paste goes on in the same line" {
+  run_as_written()
+  io.save("lesson.txt", "x")
+  _ = last_screen(["n", pasted("sin(x)\n"), pasted("+1\n"), "\r", "s"], 1s)
+  expect io.read_text("lesson.txt") == "x\nsin(x)+1\n"
+}
+
 // Cuts it up as a slow connection might, but not so slowly that Esc is taken for a key.
 fn in_random_reads(edit rng: random.Rng, keys: Str) -> List<Text> {
   var reads = List<Text>()
@@ -200,6 +214,11 @@ test "each mistake in the file is reported with its place" {
   ]
 }
 
+test "arctan isn't a function" {
+  io.save("lesson.txt", "arctan(x)")
+  expect main() == 1 and Log.lines == ["lesson.txt:1:1: arctan isn't x, pi, e or a known function"]
+}
+
 test "mistakes in parameters keep the program from starting" {
   io.save("lesson.txt", "a = 1\na = 2\nb = 1 step 0\nh = pi/2\nx + q\ny = 2\ng = x^2\n")
   expect main() == 1 and Stdout.out.is_empty()
@@ -221,6 +240,12 @@ test "mistakes in braces keep the program from starting" {
   expect main() == 1 and Stdout.out.is_empty()
   expect Log.lines.map(line => Text(line.cut(' ').0))
     == ["1:10", "2:3", "3:7", "4:4", "5:2", "6:4"].map(place => "lesson.txt:{place}:")
+}
+
+test "it takes exactly one file" {
+  (count, problem) = each((0, "too few arguments"), (2, "too many arguments"))
+  Env.arguments = List.filled(count, "lesson.txt")
+  expect main() == 2 and Log.lines.any(line => line.contains(problem))
 }
 
 test "it says so if the file is empty" {

@@ -29,3 +29,15 @@ test "a bound that comes to a whole number is that number" {
   expect explorer.press("r").status() == "Confirmed root at x ≈ 2.5"
   expect explorer.press("u....").status() == "x = 3   y = 0.5"
 }
+
+test "a sum is read from the left, so only brackets make its end a part of its own" {
+  var explorer = Explorer.new("a = 0.3\nfloor(x + a - 0.3)\nfloor(x + (a - 0.3))")
+  expect explorer.press(">>").status() == "x = 2   y may step here"
+  expect explorer.press("\t").status() == "x = 2   y = 2"
+}
+
+test "a negative number has a cube root, but no power of 1/3" {
+  var explorer = Explorer.new("x^(1/3)\ncbrt(x)")
+  expect explorer.press("<".repeat(8)).status() == "x = -8   y is undefined"
+  expect explorer.press("\t").status() == "x = -8   y ≈ -2"
+}

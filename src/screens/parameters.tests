@@ -81,3 +81,18 @@ test "in any view, stepping up and back down restores the picture" (seed: Int) {
     expect explorer.press("d".repeat(steps)).lines()[..8] == before.lines()[..8]
   }
 }
+
+test "an unknown function's name is a product, once its first letters are parameters" {
+  var explorer = Explorer.new("a = 2\nr = 3\nc = 5\narctan(x)\n30tan(x)")
+  for keys in [">", "\t"] {
+    expect explorer.press(keys).status() == "x = 1   y ≈ 46.72223174"
+  }
+}
+
+test "A = 2 and e = 0.5 are level lines, and not parameters" {
+  var explorer = Explorer.new("A = 2\ne = 0.5")
+  screen = explorer.press("")
+  expect screen.lines()[0].words().list().join(" ") == "● A = 2 ● e = 0.5"
+  expect not screen.contains("▸") and screen.status() == "x = 0   y = 2"
+  for keys in ["\t", "u"] { expect explorer.press(keys).status() == "x = 0   y = 0.5" }
+}

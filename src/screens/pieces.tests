@@ -87,3 +87,10 @@ test "a mistake in typed braces has its column, and can be mended" {
   expect explorer.press("e{erase}\{x ≥ 0: 4\r").lines()[23] == "At column 10: expected , or }"
   expect explorer.press("}\r") == screen_after(`{x ≥ 0: 4}`, "")
 }
+
+test "a single point among shading has a value, but no dot" {
+  screen = screen_after(`{1 <= x <= 1: 3}`, ">")
+  expect screen.status() == "x = 1   y = 3"
+  for dot in -72..72 { expect screen.shows_shading_at(F64(dot) / 8.0) }
+  expect not screen.text.chars.any(char => char is '\u{2801}'..='\u{28ff}')
+}

@@ -47,6 +47,15 @@ test "a stretch of zeros that the cursor starts in is one stop, and the cursor d
   expect explorer.press("R").status().starts_with("No root ahead")
 }
 
+test "two touches that are a sixth of a dot apart are a stop each" {
+  var explorer = Explorer.new("x^2(x-0.02)^2")
+  for (key, x) in [("r", "0"), ("r", "0.02"), ("R", "0")] {
+    expect explorer.press(key).status() == "Possible root at x ≈ {x} (no change of sign)"
+  }
+
+  expect explorer.press("R").status().starts_with("No root ahead")
+}
+
 test "two roots that were one stop are both visited once a zoom has set them apart" {
   touches = "(x - 1)^2 (x - 1.005)^2"
   expect screen_after(touches, "r").status()
