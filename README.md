@@ -152,6 +152,7 @@ As it runs, the program checks that each range has its ends in order, and that t
 | column, plot, graph | Subdividing a column, choosing what to draw, and painting it |
 | shift | Recognizing a curve that's only been moved up or down |
 | verdict, search, extent, trail | Confirming a root, finding the next one, finding all of its stop, and going from one to another |
+| budget | How long and how finely one search may look |
 | viewport, app | The view, and the rest of the state |
 | view, status, decimal, keyboard, main | The screen and its keys |
 | truth | The terms in which claims speak of a formula's true curve |

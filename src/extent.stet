@@ -2,6 +2,7 @@
 //
 // A search begins just behind the cursor, so it sees only a part of the suspect ground around a
 // flat root that's under it or beside it. It may run out of steps before the far end too.
+import ./budget
 import ./enclosure { enclose, value_at }
 import ./expansion
 import ./formula { Formula }
@@ -94,7 +95,7 @@ fn easy_ground(formula: Formula, start: F64, direction: Direction, axis: Axis) -
 
 // Whether the search's coarsest piece is clear here, with room to spare.
 fn is_easy(formula: Formula, x: F64, direction: Direction, axis: Axis) -> Bool {
-  piece = between(x, x + direction.sign * search.coarsest * axis.dot_width())
+  piece = between(x, x + direction.sign * budget.coarsest * axis.dot_width())
   value = value_at(formula, x) else return enclose(formula, piece).ranges().all(is_well_clear)
   is_well_clear(value.plus(expansion.slope_over(formula, piece).times(piece.minus(point(x)))))
 }

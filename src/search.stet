@@ -2,6 +2,7 @@
 //
 // The way ahead is cut into pieces, which are taken in order. A piece is passed only when it's
 // certain to have no root, so the search may stop where there's none, but can't miss one.
+import ./budget { Budget, finest }
 import ./enclosure { Enclosure, enclose, value_at }
 import ./expansion
 import ./formula { Formula }
@@ -74,25 +75,9 @@ pub fn Outcome.clear_until(self, direction: Direction) -> F64 {
 // Pieces are cut off center, so that a root at a round number doesn't land on a cut.
 const cut = 0.4871
 
-// These are parts of a dot. A piece that can't be cleared is cut down to `finest`. Near a repeated
-// root that would take too long, so after `patience` steps in one dot, `coarsest` will do.
-const finest = 1e-12
-pub const coarsest = 1.0 / 1024.0
-const patience = 2_000
-
 // Rounding scatters suspect pieces around a repeated root. Those within this much of a dot of each
 // other are one candidate.
 pub const blur = 1.0 / 16.0
-
-// These keep a key from taking more than a moment. A step's work is the size of what it evaluates.
-const min_steps = 200
-const max_steps = 40_000
-const max_work = 1_000_000
-
-// Expanding a formula's polynomials costs more than a step, and few need it. So it's tried once in
-// this many steps, and each time that it helps earns it more tries.
-const steps_between_expansions = 64
-const tries_earned = 32
 
 type Finding =
   | clear     // It has no root.
@@ -111,8 +96,8 @@ pub fn next_root(formula: Formula, search: Search) -> Outcome {
   var ahead: List<Interval> = if search.xs.is_point() { [] } else { [search.xs] }
   var suspects: Interval? = none
   start = direction.near(search.xs)
-  var reached = start, dot_start = start, steps_in_dot = 0, work = 0, expansions = 0
-  for step in 0..max_steps {
+  var reached = start, budget = Budget(start, dot_width)
+  loop {
     invariant start == start and reached == reached and not direction.is_before(reached, start)
     invariant leads_on(ahead, reached, direction)
     invariant if suspects is some(run) { lies_between(run, start, reached) }
@@ -123,21 +108,17 @@ pub fn next_root(formula: Formula, search: Search) -> Outcome {
     }
 
     piece = ahead.pop() else break
-    work += formula.size_in(piece)
-    if step >= min_steps and work > max_work { break }
+    if not budget.take_step(formula.size_in(piece)) { break }
 
     if suspects is some(run) {
       if (reached - direction.far(run)).abs() > blur * dot_width { break }
     } else if search.cutoff is some(cutoff) and direction.is_before(cutoff, reached) {
       break
-    } else if (reached - dot_start).abs() > dot_width {
-      (dot_start, steps_in_dot) = (reached, 0)
+    } else {
+      budget.note_progress(reached)
     }
 
-    steps_in_dot += 1
-    min_width = dot_width * if steps_in_dot > patience { coarsest } else { finest }
-    if (step + 1) % steps_between_expansions == 0 { expansions += 1 }
-    match inspect(formula, piece, min_width, dot_width, edit expansions) {
+    match inspect(formula, piece, edit budget) {
       :clear => reached = direction.far(piece)
       :suspect => (suspects, reached) = (piece.hull(suspects else piece), direction.far(piece))
       :one_root if suspects is not none => break
@@ -196,13 +177,7 @@ spec fn leads_on(stack: [Interval], from: F64, direction: Direction) -> Bool {
     and every i in 1..stack.size { direction.near(stack[i - 1]) == direction.far(stack[i]) }
 }
 
-fn inspect(
-  formula: Formula,
-  piece: Interval,
-  min_width: F64,
-  dot_width: F64,
-  edit expansions: Int,
-) -> Finding {
+fn inspect(formula: Formula, piece: Interval, edit budget: Budget) -> Finding {
   claim if result is :clear {
     every x: Interval { not (piece.covers(x) and is_root(formula, x)) }
   }
@@ -224,9 +199,9 @@ fn inspect(
     if arc.range.is_point() { return :suspect }
 
     var slope = arc.slope
-    if expansions > 0 and slope.has(0.0) {
+    if budget.can_expand() and slope.has(0.0) {
       slope = expansion.slope_over(formula, piece)
-      expansions = if slope.has(0.0) { expansions - 1 } else { tries_earned }
+      budget.note_expansion(has_helped: not slope.has(0.0))
     }
 
     // A curve that only rises or only falls is settled by its ends.
@@ -238,9 +213,13 @@ fn inspect(
   }
 
   (left, right) = piece.split_at(piece.at(cut)) else return :suspect
-  is_lost_in_rounding = piece.width() <= dot_width
+  is_lost_in_rounding = piece.width() <= budget.dot_width
     and [piece.low, left.high, piece.high].all(x => enclose(formula, point(x)).may_be_zero())
-  if piece.width() <= min_width or is_lost_in_rounding { :suspect } else { :parts(left, right) }
+  if piece.width() <= budget.min_width() or is_lost_in_rounding {
+    :suspect
+  } else {
+    :parts(left, right)
+  }
 }
 
 // Sees what a range can't, where a value such as exp(-x^2) is too small for a float.
