@@ -8,70 +8,86 @@ import ./expansion
 import ./formula { Formula }
 import ./interval { Interval, between, point }
 import ./search { Direction, Outcome, Search }
-import ./verdict { judge }
+import ./verdict { Candidate, judge }
 import ./viewport { Axis }
 
 // Steps of a power of two could all land on numbers so round that they hide the rounding.
 const growth = 1.9
 const halvings = 12
 
-// The cursor is at the anchor of `axis`. A stop is left as it is if its search went on from an
-// earlier one, whose stop it might take in. So is one that doesn't end on both sides, as that of
-// two curves which are the same.
-pub fn widened(formula: Formula, outcome: Outcome, axis: Axis) -> Outcome {
-  proved require outcome.misses_no_root(formula) and outcome.is_judged(formula)
-  claim result.misses_no_root(formula) and result.is_judged(formula) and result.includes(outcome)
+// The outcome of a search that has found a stop.
+pub data Extent { searched: Interval, candidate: Candidate, is_simple: Bool }
 
-  found = outcome.candidate else return outcome
-  if outcome.is_simple or not outcome.searched.has(axis.anchor) { return outcome }
-
-  low = easy_ground(formula, found.stretch.low, :left, axis) else return outcome
-  high = easy_ground(formula, found.stretch.high, :right, axis) else return outcome
-  whole = extended(formula, extended(formula, outcome, low, :left, axis), high, :right, axis)
-
-  // Rounding may hide the sign anywhere short of easy ground.
-  run = (whole.candidate else panic("a stop is only made wider")).stretch
-  candidate = search.judge_run(formula, run, whole.searched, (high - low) / search.blur)
-  Outcome { searched: whole.searched, candidate }
+pub fn Extent.of(outcome: Outcome) -> Extent? {
+  candidate = try outcome.candidate
+  Extent { searched: outcome.searched, candidate, is_simple: outcome.is_simple }
 }
 
-// Searches on as far as `end`, and takes what it suspects into the stop. A simple root is a stop of
-// its own, and so is anything beyond easy ground.
-fn extended(
-  formula: Formula,
-  outcome: Outcome,
+pub fn Extent.outcome(self) -> Outcome {
+  Outcome { searched: @searched, candidate: @candidate, is_simple: @is_simple }
+}
+
+spec fn Extent.is_true_of(self, formula: Formula) -> Bool {
+  @outcome().misses_no_root(formula) and @outcome().is_judged(formula)
+}
+
+spec fn Extent.includes(self, other: Extent) -> Bool {
+  @searched.covers(other.searched) and @candidate.stretch.covers(other.candidate.stretch)
+}
+
+// Takes in the suspect ground on both sides. The cursor is at the anchor of `axis`.
+//
+// A stop is left as it is if its search went on from an earlier one, whose stop it might take in.
+// So is one that doesn't end on both sides, as that of two curves which are the same.
+pub fn Extent.widen(edit self, formula: Formula, axis: Axis) {
+  proved require @is_true_of(formula)
+  claim @is_true_of(formula) and @includes(old self)
+
+  if @is_simple or not @searched.has(axis.anchor) { return }
+
+  low = easy_ground(formula, @candidate.stretch.low, :left, axis) else return
+  high = easy_ground(formula, @candidate.stretch.high, :right, axis) else return
+  @search_as_far_as(low, formula, :left, axis)
+  @search_as_far_as(high, formula, :right, axis)
+
+  // Rounding may hide the sign anywhere short of easy ground, so the look for one goes that far.
+  @candidate = search.judge_run(formula, @candidate.stretch, @searched, reach: high - low)
+}
+
+// Takes what it suspects on the way into the stop. A simple root is a stop of its own, and so is
+// anything beyond easy ground.
+fn Extent.search_as_far_as(
+  edit self,
   end: F64,
+  formula: Formula,
   direction: Direction,
   axis: Axis,
-) -> Outcome {
-  proved require outcome.misses_no_root(formula) and outcome.is_judged(formula)
-  claim result.misses_no_root(formula) and result.is_judged(formula) and result.includes(outcome)
+) {
+  proved require @is_true_of(formula)
+  claim @is_true_of(formula) and @includes(old self)
 
   // However deep the zoom is, this looks no more finely than if the rest of the way were one dot.
-  dot_width = max(axis.dot_width(), (end - direction.far(outcome.searched)).abs())
-  var whole = outcome
+  dot_width = max(axis.dot_width(), (end - direction.far(@searched)).abs())
   loop {
-    invariant whole.misses_no_root(formula) and whole.is_judged(formula) and whole.includes(outcome)
+    invariant @is_true_of(formula) and @includes(old self)
 
-    start = direction.far(whole.searched)
-    own = whole.candidate else break
-    if whole.searched.is_point() or not direction.is_before(start, end) { break }
+    start = direction.far(@searched)
+    if @searched.is_point() or not direction.is_before(start, end) { break }
 
     rest = search.next_root(formula, Search { xs: between(start, end), direction, dot_width })
-    gap = between(direction.far(own.stretch), rest.clear_until(direction))
+    own = @candidate.stretch
+    gap = between(direction.far(own), rest.clear_until(direction))
     is_apart = rest.candidate is not none and is_easy(formula, gap.middle(), direction, axis)
     if rest.is_simple or is_apart { break }
 
-    run = own.stretch.hull(rest.candidate?.stretch else own.stretch)
-    whole = Outcome { searched: whole.searched.hull(rest.searched), candidate: judge(formula, run) }
+    @searched = @searched.hull(rest.searched)
+    @candidate = judge(formula, own.hull(rest.candidate?.stretch else own))
 
     // Only a gap is worth another search. One that ran out of steps has had its moment.
     more = rest.candidate else break
     clear = (direction.far(rest.searched) - direction.far(more.stretch)).abs()
     if clear <= search.blur * dot_width { break }
   }
-
-  whole
 }
 
 // Returns about the nearest place from which a search can go on without suspecting anything, or

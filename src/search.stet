@@ -60,13 +60,6 @@ pub spec fn Outcome.is_judged(self, formula: Formula) -> Bool {
   if @candidate is some(found) { found.is_about(formula) and @searched.covers(found.stretch) }
 }
 
-pub spec fn Outcome.includes(self, other: Outcome) -> Bool {
-  @searched.covers(other.searched) and match other.candidate {
-    some(part) => @candidate is some(whole) and whole.stretch.covers(part.stretch)
-    none => @candidate is none
-  }
-}
-
 // There's no root before this.
 pub fn Outcome.clear_until(self, direction: Direction) -> F64 {
   if @candidate is some(found) { direction.near(found.stretch) } else { direction.far(@searched) }
@@ -133,35 +126,39 @@ pub fn next_root(formula: Formula, search: Search) -> Outcome {
   }
 
   searched = between(start, reached)
-  Outcome { searched, candidate: suspects.map(run => judge_run(formula, run, searched, dot_width)) }
+  candidate = suspects.map(run => judge_run(formula, run, searched, reach: blur * dot_width))
+  Outcome { searched, candidate }
 }
 
 // Rounding may hide the sign a little way past the last suspect piece, as it does for sin(x) - x.
-// The candidate then takes in some of the clear ground around it.
-pub fn judge_run(formula: Formula, run: Interval, searched: Interval, dot_width: F64) -> Candidate {
+// The candidate then takes in the clear ground around it, up to `reach` on each side.
+pub fn judge_run(formula: Formula, run: Interval, searched: Interval, reach: F64) -> Candidate {
   proved require searched.covers(run)
   claim result.is_about(formula) and result.stretch.covers(run) and searched.covers(result.stretch)
 
   narrowest = judge(formula, run)
   if narrowest.verdict is not :possible(:unclear_sign | :too_large) { return narrowest }
 
-  low = nearest_with_sign(formula, run.low, searched.low, dot_width)
-  high = nearest_with_sign(formula, run.high, searched.high, dot_width)
+  low = nearest_with_sign(formula, run.low, searched.low, reach)
+  high = nearest_with_sign(formula, run.high, searched.high, reach)
   judge(formula, between(low, high))
 }
 
+// A look for a sign starts this much of its reach away. In a search, that's as fine as it cuts.
+const first_share = finest / blur
+
 // Looks from `start` toward `limit` for a place where the sign is certain. Returns `start` if
-// there's none within the blur.
-fn nearest_with_sign(formula: Formula, start: F64, limit: F64, dot_width: F64) -> F64 {
+// there's none within `reach`.
+fn nearest_with_sign(formula: Formula, start: F64, limit: F64, reach: F64) -> F64 {
   proved require start <= limit or limit <= start
   claim start <= result <= limit or limit <= result <= start
 
-  var x = start, margin = finest
+  var x = start, share = first_share
   while sign_at(formula, x) is none {
-    if margin > blur { return start }
-    further = start + (limit - start).sign() * margin * dot_width
+    if share > 1.0 { return start }
+    further = start + (limit - start).sign() * share * reach
     x = if between(start, limit).has(further) { further } else { limit }
-    margin *= 2.0
+    share *= 2.0
   }
 
   x

@@ -1,7 +1,7 @@
 // Takes the cursor from one root or crossing to the next, and remembers where it has been, so that
 // it neither stops twice at one place nor passes one.
 import ./decimal
-import ./extent
+import ./extent { Extent }
 import ./formula { Formula }
 import ./interval { Interval, between }
 import ./search { Direction, Outcome, Search }
@@ -62,15 +62,17 @@ pub fn Trail.jump(edit self, targets: [Target], axis: Axis, direction: Direction
   @set_out(axis, direction)
   var outcomes = @look_at_all(targets, axis)
   nearest = nearest_of(outcomes, direction)
-  whole = extent.widened(targets[nearest].difference, outcomes[nearest], axis)
-  jump: Jump = match outcomes[nearest].candidate {
+  spec first_outcomes = outcomes
+  var found = Extent.of(outcomes[nearest])
+  jump: Jump = match edit found {
     none => :none_until(outcomes[nearest].clear_until(direction))
-    some(ahead) => :to(Stop {
-      partner: targets[nearest].partner,
-      candidate: whole.candidate else panic("a stop is only made wider"),
-      // The cursor doesn't go back to where the whole stop begins.
-      x: landing(ahead.stretch, outcomes, nearest, axis, direction),
-    })
+    some(stop) => {
+      // The cursor lands first, so that it doesn't go back to where the widened stop begins.
+      x = landing(stop.candidate.stretch, outcomes, nearest, axis, direction)
+      stop.widen(targets[nearest].difference, axis)
+      outcomes[nearest] = stop.outcome()
+      :to(Stop { partner: targets[nearest].partner, candidate: stop.candidate, x })
+    }
   }
 
   prove every at, target in targets {
@@ -79,10 +81,10 @@ pub fn Trail.jump(edit self, targets: [Target], axis: Axis, direction: Direction
     }
   } by {
     prove @is_true_of(target.partner, target.difference)
-    prove @accounts_for_roots(target, outcomes[at], axis)
+    prove @accounts_for_roots(target, first_outcomes[at], axis)
+    prove jump.goes_no_further_than(first_outcomes[at], target.partner, axis, direction)
   }
 
-  outcomes[nearest] = whole
   @record(targets, outcomes, nearest, axis)
   jump
 }
@@ -157,6 +159,24 @@ spec fn Jump.passes(self, x: Interval, axis: Axis, direction: Direction) -> Bool
     :to(stop) =>
       direction.is_before(direction.far(x), stop.x + -1e-6 * direction.sign * axis.dot_width())
     :none_until(end) => direction.is_before(direction.far(x), end)
+  }
+}
+
+// What it passes comes before anything that this search found, or is in the stop that it goes to.
+spec fn Jump.goes_no_further_than(
+  self,
+  outcome: Outcome,
+  partner: Partner,
+  axis: Axis,
+  direction: Direction,
+) -> Bool {
+  every x: Interval {
+    if @passes(x, axis, direction) {
+      direction.is_before(direction.far(x), direction.far(outcome.searched))
+        and if outcome.candidate is some(first) and first.stretch.covers(x) {
+          self is :to(stop) and stop.partner == partner and stop.candidate.stretch.covers(x)
+        }
+    }
   }
 }
 
