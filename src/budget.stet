@@ -1,6 +1,6 @@
 // Rations the effort of one search, so that a key takes no more than a moment.
 //
-// A step is one look at a part of the way ahead. The count of them settles when the search gives
+// A step is one look at a segment of the way ahead. The count of them settles when the search gives
 // up, how finely it cuts, and whether it may expand a polynomial.
 
 // A search ends after `max_steps`, or once it has taken `min_steps` and done `max_work`.
@@ -8,8 +8,8 @@ const min_steps = 200
 const max_steps = 40_000
 const max_work = 1_000_000
 
-// These are parts of a dot. What can't be cleared is cut down to `finest`. Near a repeated root
-// that would take too long, so after `patience` steps in one dot, `coarsest` will do.
+// These are parts of a dot. A segment that can't be cleared is cut down to `finest`. Near a
+// repeated root that would take too long, so after `patience` steps in one dot, `coarsest` will do.
 pub const finest = 1e-12
 pub const coarsest = 1.0 / 1024.0
 const patience = 2_000
@@ -45,7 +45,7 @@ pub fn Budget.note_progress(edit self, reached: F64) {
   }
 }
 
-// Nothing that's this narrow is cut again.
+// A segment that's this narrow isn't cut again.
 pub fn Budget.min_width(self) -> F64 {
   @dot_width * if @steps - @first_step_in_dot < patience { finest } else { coarsest }
 }

@@ -29,7 +29,8 @@ fn splits_for_ranges(formula: Formula, xs: Interval) -> Int {
 // A range is tight if it overshoots by less than this much of a dot.
 const tolerance = 0.125
 
-data Piece { xs: Interval, enclosure: Enclosure }
+// A part of the column's interval of x.
+data Segment { xs: Interval, enclosure: Enclosure }
 
 pub fn examine(formula: Formula, xs: Interval, ys: Ruler) -> Column {
   // A defined column has every value, and no place where the formula is undefined.
@@ -58,70 +59,76 @@ pub fn examine(formula: Formula, xs: Interval, ys: Ruler) -> Column {
     result is :defined(_)
   }
 
-  pieces = isolate_breaks(formula, xs)
+  segments = isolate_breaks(formula, xs)
   prove every x: Interval {
     if xs.covers(x) and is_spot(x) {
-      any piece in pieces { piece.xs.covers(x) }
+      any segment in segments { segment.xs.covers(x) }
     }
   } by {
-    spot_is_in_a_piece(pieces, xs.low, xs.high, x)
+    spot_is_in_a_segment(segments, xs.low, xs.high, x)
   }
 
   prove if enclose(formula, xs) is :unbroken(arc) and not is_unbounded_on(ys, arc.range) {
-    identical(pieces[0].enclosure, enclose(formula, xs)) and not pieces[0].overflows(ys)
+    identical(segments[0].enclosure, enclose(formula, xs)) and not segments[0].overflows(ys)
   }
 
-  summarize(formula, pieces, ys)
+  summarize(formula, segments, ys)
 }
 
 // These two are for claims.
 pub fn values_left_of_poles(formula: Formula, xs: Interval, ys: Ruler) -> List<Interval> {
-  pieces = isolate_breaks(formula, xs)
-  first = pieces.find_where(may_divide) else return []
-  known_values(formula, pieces[..first], ys)
+  segments = isolate_breaks(formula, xs)
+  first = segments.find_where(may_divide) else return []
+  known_values(formula, segments[..first], ys)
 }
 
 pub fn values_right_of_poles(formula: Formula, xs: Interval, ys: Ruler) -> List<Interval> {
-  pieces = isolate_breaks(formula, xs)
-  last = pieces.find_last_where(may_divide) else return []
-  known_values(formula, pieces[last + 1..], ys)
+  segments = isolate_breaks(formula, xs)
+  last = segments.find_last_where(may_divide) else return []
+  known_values(formula, segments[last + 1..], ys)
 }
 
-fn summarize(formula: Formula, pieces: [Piece], ys: Ruler) -> Column {
-  // One doubtful piece is enough to mark the column.
-  claim (result is :divided(_, _)) == pieces.any(piece => piece.enclosure.may_divide_by_zero())
-  claim if pieces.any(piece => piece.enclosure.may_be_undefined()) { result is not :defined(_) }
-  claim if pieces.all(piece => not piece.enclosure.may_be_undefined() and not piece.overflows(ys)) {
+fn summarize(formula: Formula, segments: [Segment], ys: Ruler) -> Column {
+  // One doubtful segment is enough to mark the column.
+  claim (result is :divided(_, _))
+    == segments.any(segment => segment.enclosure.may_divide_by_zero())
+  claim if segments.any(segment => segment.enclosure.may_be_undefined()) {
+    result is not :defined(_)
+  }
+
+  claim if segments.all(
+    segment => not segment.enclosure.may_be_undefined() and not segment.overflows(ys)
+  ) {
     result is :defined(_)
   }
 
   claim every x: Interval, y: Interval {
-    if takes(formula, x, y) and pieces_have(pieces, x, y) and result is :defined(ranges) {
+    if takes(formula, x, y) and segments_have(segments, x, y) and result is :defined(ranges) {
       is_covered(y, ranges)
     }
   }
 
-  if not pieces.any(piece => piece.enclosure.may_be_undefined()) {
-    found = stretches(formula, pieces, ys)
-    if pieces.any(piece => piece.overflows(ys)) and found.any(stretch => stretch.is_lost) {
-      return :patchy(found.filter_map(stretch => stretch.known))
+  if not segments.any(segment => segment.enclosure.may_be_undefined()) {
+    found = strokes(formula, segments, ys)
+    if segments.any(segment => segment.overflows(ys)) and found.any(stroke => stroke.is_lost) {
+      return :patchy(found.filter_map(stroke => stroke.known))
     }
 
-    return :defined(found.map(stretch => stretch.range))
+    return :defined(found.map(stroke => stroke.range))
   }
 
-  first = pieces.find_where(may_divide) else return :patchy(known_values(formula, pieces, ys))
-  last = pieces.find_last_where(may_divide) else panic("there's a first division, but no last")
+  first = segments.find_where(may_divide) else return :patchy(known_values(formula, segments, ys))
+  last = segments.find_last_where(may_divide) else panic("there's a first division, but no last")
   :divided(
-    known_values(formula, pieces[..first], ys),
-    known_values(formula, pieces[last + 1..], ys),
+    known_values(formula, segments[..first], ys),
+    known_values(formula, segments[last + 1..], ys),
   )
 }
 
-fn may_divide(piece: Piece) -> Bool { piece.enclosure.may_divide_by_zero() }
+fn may_divide(segment: Segment) -> Bool { segment.enclosure.may_divide_by_zero() }
 
 // Where a formula is defined, only overflow leaves a range without a bound.
-fn Piece.overflows(self, ys: Ruler) -> Bool {
+fn Segment.overflows(self, ys: Ruler) -> Bool {
   @enclosure.ranges().any(range => is_unbounded_on(ys, range))
 }
 
@@ -130,13 +137,13 @@ pub fn is_unbounded_on(ys: Ruler, range: Interval) -> Bool {
   not range.is_bounded() and range.overlap(ys.span()) is not none
 }
 
-fn piece_over(formula: Formula, xs: Interval) -> Piece {
-  Piece { xs, enclosure: enclose(formula, xs) }
+fn segment_over(formula: Formula, xs: Interval) -> Segment {
+  Segment { xs, enclosure: enclose(formula, xs) }
 }
 
-// Returns pieces that cover `xs` from left to right. All the broken ones are halved in each round,
-// so that one break can't use up the budget of the others.
-fn isolate_breaks(formula: Formula, xs: Interval) -> List<Piece> {
+// Returns segments that cover `xs` from left to right. All the broken ones are halved in each
+// round, so that one break can't use up the budget of the others.
+fn isolate_breaks(formula: Formula, xs: Interval) -> List<Segment> {
   // No part of the column is left out.
   claim runs_between(result, xs.low, xs.high)
   claim are_enclosed(formula, result)
@@ -144,105 +151,105 @@ fn isolate_breaks(formula: Formula, xs: Interval) -> List<Piece> {
     result.size == 1 and result[0].enclosure is :unbroken(_)
   }
 
-  var pieces: List<Piece> = [piece_over(formula, xs)], budget = splits_for_breaks
+  var segments: List<Segment> = [segment_over(formula, xs)], budget = splits_for_breaks
   loop {
-    invariant runs_between(pieces, xs.low, xs.high) and are_enclosed(formula, pieces)
+    invariant runs_between(segments, xs.low, xs.high) and are_enclosed(formula, segments)
     invariant if enclose(formula, xs) is :unbroken(_) {
-      pieces.size == 1 and pieces[0].enclosure is :unbroken(_)
+      segments.size == 1 and segments[0].enclosure is :unbroken(_)
     }
 
-    var finer = List<Piece>()
-    for at, piece in pieces {
-      invariant if at == 1 and pieces[0].enclosure is :unbroken(_) {
+    var finer = List<Segment>()
+    for at, segment in segments {
+      invariant if at == 1 and segments[0].enclosure is :unbroken(_) {
         finer.size == 1 and finer[0].enclosure is :unbroken(_)
       }
 
       invariant if at == 0 {
         finer.is_empty()
       } else {
-        runs_between(finer, xs.low, pieces[at - 1].xs.high)
+        runs_between(finer, xs.low, segments[at - 1].xs.high)
       }
 
-      is_unsettled = piece.enclosure is :broken(_, ranges) and not ranges.is_empty()
+      is_unsettled = segment.enclosure is :broken(_, ranges) and not ranges.is_empty()
       if is_unsettled
           and budget > 0
-          and piece.xs.split_at(piece.xs.middle()) is some((left, right)) {
+          and segment.xs.split_at(segment.xs.middle()) is some((left, right)) {
         budget -= 1
-        finer.push(piece_over(formula, left))
-        finer.push(piece_over(formula, right))
+        finer.push(segment_over(formula, left))
+        finer.push(segment_over(formula, right))
       } else {
-        finer.push(piece)
+        finer.push(segment)
       }
     }
 
-    if finer.size == pieces.size { return finer }
-    pieces = finer
+    if finer.size == segments.size { return finer }
+    segments = finer
   }
 }
 
-spec fn runs_between(pieces: [Piece], low: F64, high: F64) -> Bool {
-  pieces.size > 0
-    and pieces[0].xs.low == low
-    and pieces[pieces.size - 1].xs.high == high
-    and every i in 1..pieces.size { pieces[i - 1].xs.high == pieces[i].xs.low }
+spec fn runs_between(segments: [Segment], low: F64, high: F64) -> Bool {
+  segments.size > 0
+    and segments[0].xs.low == low
+    and segments[segments.size - 1].xs.high == high
+    and every i in 1..segments.size { segments[i - 1].xs.high == segments[i].xs.low }
 }
 
-spec fn are_enclosed(formula: Formula, pieces: [Piece]) -> Bool {
-  every piece in pieces {
-    enclose(formula, piece.xs) returns _ and identical(enclose(formula, piece.xs), piece.enclosure)
+spec fn are_enclosed(formula: Formula, segments: [Segment]) -> Bool {
+  every segment in segments {
+    enclose(formula, segment.xs) returns _
+      and identical(enclose(formula, segment.xs), segment.enclosure)
   }
 }
 
-spec fn pieces_have(pieces: [Piece], x: Interval, y: Interval) -> Bool {
-  any piece in pieces { piece.xs.covers(x) and encloses(piece.enclosure, y) }
+spec fn segments_have(segments: [Segment], x: Interval, y: Interval) -> Bool {
+  any segment in segments { segment.xs.covers(x) and encloses(segment.enclosure, y) }
 }
 
-proof fn spot_is_in_a_piece(pieces: [Piece], low: F64, high: F64, x: Interval) {
-  require runs_between(pieces, low, high), is_spot(x), low <= x.low, x.high <= high
-  claim any piece in pieces { piece.xs.covers(x) }
+proof fn spot_is_in_a_segment(segments: [Segment], low: F64, high: F64, x: Interval) {
+  require runs_between(segments, low, high), is_spot(x), low <= x.low, x.high <= high
+  claim any segment in segments { segment.xs.covers(x) }
 
-  last = pieces[pieces.size - 1]
+  last = segments[segments.size - 1]
   if not last.xs.covers(x) {
-    spot_is_in_a_piece(pieces[..pieces.size - 1], low, last.xs.low, x)
+    spot_is_in_a_segment(segments[..segments.size - 1], low, last.xs.low, x)
   }
 }
 
-// `range` encloses the values of a part of the column, and `known` is what's safe to draw beside an
-// undefined place. There a range may stay far too wide, as that of sin(x)/x does. It's lost if some
-// of it has no bound, and shows more than the curve is known to reach.
-data Stretch { range: Interval, known: Interval?, is_lost: Bool }
+// One upright line of the drawing. `range` encloses the values of a part of the column, and `known`
+// is what's safe to draw beside an undefined place. There a range may stay far too wide, as that of
+// sin(x)/x does. It's lost if some of it has no bound, and shows more than the curve is known to
+// reach.
+data Stroke { range: Interval, known: Interval?, is_lost: Bool }
 
-spec fn stretches_have(found: [Stretch], y: Interval) -> Bool {
-  any stretch in found { stretch.range.covers(y) }
+spec fn strokes_have(found: [Stroke], y: Interval) -> Bool {
+  any stroke in found { stroke.range.covers(y) }
 }
 
-fn known_values(formula: Formula, pieces: [Piece], ys: Ruler) -> List<Interval> {
-  stretches(formula, pieces, ys).filter_map(stretch => stretch.known)
+fn known_values(formula: Formula, segments: [Segment], ys: Ruler) -> List<Interval> {
+  strokes(formula, segments, ys).filter_map(stroke => stroke.known)
 }
 
-// Each run of unbroken pieces is one stretch, and each branch of a broken piece is another.
-fn stretches(formula: Formula, pieces: [Piece], ys: Ruler) -> List<Stretch> {
+// Each run of unbroken segments is one stroke, and each branch of a broken segment is another.
+fn strokes(formula: Formula, segments: [Segment], ys: Ruler) -> List<Stroke> {
   claim every x: Interval, y: Interval {
-    if takes(formula, x, y) and pieces_have(pieces, x, y) { stretches_have(result, y) }
+    if takes(formula, x, y) and segments_have(segments, x, y) { strokes_have(result, y) }
   }
 
-  var found = List<Stretch>(), runs = List<List<Span>>(), run = List<Span>()
-  for at, piece in pieces {
+  var found = List<Stroke>(), runs = List<List<UnbrokenSegment>>(), run = List<UnbrokenSegment>()
+  for at, segment in segments {
     invariant every x: Interval, y: Interval {
-      if pieces_have(pieces[..at], x, y) {
-        stretches_have(found, y)
-          or spans_have(run, x, y)
-          or any spans in runs { spans_have(spans, x, y) }
+      if segments_have(segments[..at], x, y) {
+        strokes_have(found, y) or arcs_have(run, x, y) or any done in runs { arcs_have(done, x, y) }
       }
     }
 
-    match piece.enclosure {
-      :unbroken(arc) => run.push(Span { xs: piece.xs, arc })
+    match segment.enclosure {
+      :unbroken(arc) => run.push(UnbrokenSegment { xs: segment.xs, arc })
       :broken(reason, ranges) => {
         if not run.is_empty() { runs.push(replace(edit run, [])) }
         found.append(ranges.map(range => {
           is_known = reason is :jump and range.width() <= ys.dot_width()
-          Stretch {
+          Stroke {
             range,
             known: if is_known { range } else { none },
             is_lost: is_unbounded_on(ys, range),
@@ -254,14 +261,14 @@ fn stretches(formula: Formula, pieces: [Piece], ys: Ruler) -> List<Stretch> {
 
   if not run.is_empty() { runs.push(run) }
   found + runs.map(
-    spans => tighten(formula, spans, ys, splits_for_ranges(formula, spans[0].xs) / runs.size)
+    each => tighten(formula, each, ys, splits_for_ranges(formula, each[0].xs) / runs.size)
   )
 }
 
-data Span { xs: Interval, arc: Arc }
+data UnbrokenSegment { xs: Interval, arc: Arc }
 
-spec fn spans_have(spans: [Span], x: Interval, y: Interval) -> Bool {
-  any span in spans { span.xs.covers(x) and span.arc.range.covers(y) }
+spec fn arcs_have(segments: [UnbrokenSegment], x: Interval, y: Interval) -> Bool {
+  any segment in segments { segment.xs.covers(x) and segment.arc.range.covers(y) }
 }
 
 // An unbroken curve is known to go at least this low and this high, and so to pass all in between.
@@ -280,11 +287,11 @@ fn Reach.accounts_for(self, range: Interval, ys: Ruler) -> Bool {
   max(below, above) <= tolerance * ys.dot_width()
 }
 
-// Halves each span whose range is wider than the curve is known to reach. Either the range shrinks,
-// or it holds a spike, and a sample lands on that.
-fn tighten(formula: Formula, run: [Span], ys: Ruler, splits: Int) -> Stretch {
+// Halves each segment whose range is wider than the curve is known to reach. Either the range
+// shrinks, or it holds a spike, and a sample lands on that.
+fn tighten(formula: Formula, run: [UnbrokenSegment], ys: Ruler, splits: Int) -> Stroke {
   claim every x: Interval, y: Interval {
-    if takes(formula, x, y) and spans_have(run, x, y) { result.range.covers(y) }
+    if takes(formula, x, y) and arcs_have(run, x, y) { result.range.covers(y) }
   }
 
   var reach = Reach {}
@@ -292,47 +299,46 @@ fn tighten(formula: Formula, run: [Span], ys: Ruler, splits: Int) -> Stretch {
     if value_at(formula, x) is some(value) { reach.add(value) }
   }
 
-  var range: Interval? = none, spans = copy run, budget = splits
+  var range: Interval? = none, pending = copy run, budget = splits
   var unbounded = List<Interval>()
-  while not spans.is_empty() {
-    // Each value is either in the range already, or in a span that's still to be looked at.
+  while not pending.is_empty() {
+    // Each value is either in the range already, or in a segment that's still to be looked at.
     invariant every x: Interval, y: Interval {
-      if takes(formula, x, y) and spans_have(run, x, y) {
-        (range is some(so_far) and so_far.covers(y)) or spans_have(spans, x, y)
+      if takes(formula, x, y) and arcs_have(run, x, y) {
+        (range is some(so_far) and so_far.covers(y)) or arcs_have(pending, x, y)
       }
     }
 
-    for span in spans { reach.add(span.arc.middle) }
+    for segment in pending { reach.add(segment.arc.middle) }
 
-    round = replace(edit spans, [])
-    for at, span in round {
+    round = replace(edit pending, [])
+    for at, segment in round {
       invariant every x: Interval, y: Interval {
-        if takes(formula, x, y) and spans_have(run, x, y) {
+        if takes(formula, x, y) and arcs_have(run, x, y) {
           (range is some(so_far) and so_far.covers(y))
-            or spans_have(spans, x, y)
-            or spans_have(round[at..], x, y)
+            or arcs_have(pending, x, y)
+            or arcs_have(round[at..], x, y)
         }
       }
 
-      is_loose = not reach.accounts_for(span.arc.range, ys) and not is_mostly_rounding(span.arc)
-      if is_loose and budget > 0 and halve(formula, span.xs) is some((left, right)) {
+      is_loose =
+        not reach.accounts_for(segment.arc.range, ys) and not is_mostly_rounding(segment.arc)
+      if is_loose and budget > 0 and halve(formula, segment.xs) is some((left, right)) {
         budget -= 1
-        spans.push(left)
-        spans.push(right)
+        pending.push(left)
+        pending.push(right)
       } else {
-        range = span.arc.range.hull(range else span.arc.range)
-        if is_unbounded_on(ys, span.arc.range) { unbounded.push(span.arc.range) }
+        range = segment.arc.range.hull(range else segment.arc.range)
+        if is_unbounded_on(ys, segment.arc.range) { unbounded.push(segment.arc.range) }
       }
     }
   }
 
-  whole = range else panic("a run has at least one span")
-  if reach.accounts_for(whole, ys) {
-    return Stretch { range: whole, known: whole, is_lost: false }
-  }
+  whole = range else panic("a run has at least one segment")
+  if reach.accounts_for(whole, ys) { return Stroke { range: whole, known: whole, is_lost: false } }
 
   is_pinned_down = reach.low - reach.high <= ys.dot_width()
-  Stretch {
+  Stroke {
     range: whole,
     known: if is_pinned_down { between(reach.low, reach.high) } else { none },
     is_lost: unbounded.any(part => not reach.accounts_for(part, ys)),
@@ -343,15 +349,15 @@ fn tighten(formula: Formula, run: [Span], ys: Ruler, splits: Int) -> Stretch {
 fn is_mostly_rounding(arc: Arc) -> Bool { arc.range.width() / 2.0 < arc.middle.width() }
 
 // A half may seem broken though the whole isn't, since it's enclosed around another middle.
-fn halve(formula: Formula, xs: Interval) -> (Span, Span)? {
+fn halve(formula: Formula, xs: Interval) -> (UnbrokenSegment, UnbrokenSegment)? {
   claim every x: Interval, y: Interval {
     if takes(formula, x, y) and xs.covers(x) and result is some((left, right)) {
-      spans_have([left, right], x, y)
+      arcs_have([left, right], x, y)
     }
   }
 
   (left, right) = try xs.split_at(xs.middle())
   :unbroken(left_arc) = enclose(formula, left) else return none
   :unbroken(right_arc) = enclose(formula, right) else return none
-  (Span { xs: left, arc: left_arc }, Span { xs: right, arc: right_arc })
+  (UnbrokenSegment { xs: left, arc: left_arc }, UnbrokenSegment { xs: right, arc: right_arc })
 }

@@ -17,37 +17,38 @@ pub fn slope_over(formula: Formula, xs: Interval) -> Interval {
   if expand(formula, xs).enclosure(xs) is :unbroken(arc) { arc.slope } else { all_reals }
 }
 
-// A polynomial's coefficients start with the constant one.
-type Part = polynomial(List<Interval>) | other(Enclosure)
+// A formula over an interval, as a polynomial if it is one. The coefficients start with the
+// constant one.
+type Expansion = polynomial(List<Interval>) | other(Enclosure)
 
 // Whatever is level, such as sqrt(2), can be a coefficient.
-fn Part.new(take found: Enclosure) -> Part {
+fn Expansion.new(take found: Enclosure) -> Expansion {
   if found is :unbroken(arc) and arc.slope == point(0.0) { return :polynomial([arc.range]) }
   :other(found)
 }
 
-fn expand(formula: Formula, xs: Interval) -> Part {
+fn expand(formula: Formula, xs: Interval) -> Expansion {
   match formula {
     :x => :polynomial([point(xs.middle()), point(1.0)])
-    :number(_) | :rounded(_, _) | :undefined => Part(enclose(formula, xs))
+    :number(_) | :rounded(_, _) | :undefined => Expansion(enclose(formula, xs))
     :negate(inner) => combine(:subtract, :polynomial([point(0.0)]), expand(inner, xs), xs)
-    :call(function, inner) => Part(enclosure.call(function, expand(inner, xs).enclosure(xs)))
+    :call(function, inner) => Expansion(enclosure.call(function, expand(inner, xs).enclosure(xs)))
     :combine(operator, a, b) => combine(operator, expand(a, xs), expand(b, xs), xs)
     :pieces(pieces) => match only_piece(pieces, xs) {
       some(at) => expand(pieces[at].formula, xs)
-      none => Part(enclose(formula, xs))
+      none => Expansion(enclose(formula, xs))
     }
   }
 }
 
-fn combine(operator: Operator, a: Part, b: Part, xs: Interval) -> Part {
+fn combine(operator: Operator, a: Expansion, b: Expansion, xs: Interval) -> Expansion {
   if a is :polynomial(left)
       and b is :polynomial(right)
       and combine_polynomials(operator, left, right) is some(coefficients) {
     return :polynomial(coefficients)
   }
 
-  Part(enclosure.combine(operator, a.enclosure(xs), b.enclosure(xs), xs))
+  Expansion(enclosure.combine(operator, a.enclosure(xs), b.enclosure(xs), xs))
 }
 
 // Returns none if the result isn't a polynomial, or its degree is too high.
@@ -92,7 +93,7 @@ fn product(a: [Interval], b: [Interval]) -> List<Interval>? {
   total
 }
 
-fn Part.enclosure(self, xs: Interval) -> Enclosure {
+fn Expansion.enclosure(self, xs: Interval) -> Enclosure {
   coefficients = match self {
     :polynomial(found) => found
     :other(found) => return found

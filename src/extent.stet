@@ -109,11 +109,11 @@ fn easy_ground(formula: Formula, start: F64, direction: Direction, axis: Axis) -
   easy
 }
 
-// Whether the search's coarsest piece is clear here, with room to spare.
+// Whether the search's coarsest segment is clear here, with room to spare.
 fn is_easy(formula: Formula, x: F64, direction: Direction, axis: Axis) -> Bool {
-  piece = between(x, x + direction.sign * budget.coarsest * axis.dot_width())
-  value = value_at(formula, x) else return enclose(formula, piece).ranges().all(is_well_clear)
-  is_well_clear(value.plus(expansion.slope_over(formula, piece).times(piece.minus(point(x)))))
+  segment = between(x, x + direction.sign * budget.coarsest * axis.dot_width())
+  value = value_at(formula, x) else return enclose(formula, segment).ranges().all(is_well_clear)
+  is_well_clear(value.plus(expansion.slope_over(formula, segment).times(segment.minus(point(x)))))
 }
 
 // Rounding can be several times larger at one x than at the next.

@@ -1,6 +1,6 @@
 // Finds the next place where a formula may be zero.
 //
-// The way ahead is cut into pieces, which are taken in order. A piece is passed only when it's
+// The way ahead is cut into segments, which are taken in order. A segment is passed only when it's
 // certain to have no root, so the search may stop where there's none, but can't miss one.
 import ./budget { Budget, finest }
 import ./enclosure { Enclosure, enclose, value_at }
@@ -65,11 +65,11 @@ pub fn Outcome.clear_until(self, direction: Direction) -> F64 {
   if @candidate is some(found) { direction.near(found.stretch) } else { direction.far(@searched) }
 }
 
-// Pieces are cut off center, so that a root at a round number doesn't land on a cut.
+// Segments are cut off center, so that a root at a round number doesn't land on a cut.
 const cut = 0.4871
 
-// Rounding scatters suspect pieces around a repeated root. Those within this much of a dot of each
-// other are one candidate.
+// Rounding scatters suspect segments around a repeated root. Those within this much of a dot of
+// each other are one candidate.
 pub const blur = 1.0 / 16.0
 
 type Finding =
@@ -100,8 +100,8 @@ pub fn next_root(formula: Formula, search: Search) -> Outcome {
       }
     }
 
-    piece = ahead.pop() else break
-    if not budget.take_step(formula.size_in(piece)) { break }
+    segment = ahead.pop() else break
+    if not budget.take_step(formula.size_in(segment)) { break }
 
     if suspects is some(run) {
       if (reached - direction.far(run)).abs() > blur * dot_width { break }
@@ -111,13 +111,14 @@ pub fn next_root(formula: Formula, search: Search) -> Outcome {
       budget.note_progress(reached)
     }
 
-    match inspect(formula, piece, edit budget) {
-      :clear => reached = direction.far(piece)
-      :suspect => (suspects, reached) = (piece.hull(suspects else piece), direction.far(piece))
+    match inspect(formula, segment, edit budget) {
+      :clear => reached = direction.far(segment)
+      :suspect =>
+        (suspects, reached) = (segment.hull(suspects else segment), direction.far(segment))
       :one_root if suspects is not none => break
       :one_root => return Outcome {
-        searched: between(start, direction.far(piece)),
-        candidate: pin_down(formula, piece),
+        searched: between(start, direction.far(segment)),
+        candidate: pin_down(formula, segment),
         is_simple: true,
       }
       :parts(left, right) =>
@@ -130,7 +131,7 @@ pub fn next_root(formula: Formula, search: Search) -> Outcome {
   Outcome { searched, candidate }
 }
 
-// Rounding may hide the sign a little way past the last suspect piece, as it does for sin(x) - x.
+// Rounding may hide the sign a little way past the last suspect segment, as it does for sin(x) - x.
 // The candidate then takes in the clear ground around it, up to `reach` on each side.
 pub fn judge_run(formula: Formula, run: Interval, searched: Interval, reach: F64) -> Candidate {
   proved require searched.covers(run)
@@ -168,51 +169,51 @@ spec fn lies_between(x: Interval, a: F64, b: F64) -> Bool {
   (a <= x.low and x.high <= b) or (b <= x.low and x.high <= a)
 }
 
-// From the top of the stack down, the pieces follow on from `from` without a gap.
+// From the top of the stack down, the segments follow on from `from` without a gap.
 spec fn leads_on(stack: [Interval], from: F64, direction: Direction) -> Bool {
   (stack.size == 0 or direction.near(stack[stack.size - 1]) == from)
     and every i in 1..stack.size { direction.near(stack[i - 1]) == direction.far(stack[i]) }
 }
 
-fn inspect(formula: Formula, piece: Interval, edit budget: Budget) -> Finding {
+fn inspect(formula: Formula, segment: Interval, edit budget: Budget) -> Finding {
   claim if result is :clear {
-    every x: Interval { not (piece.covers(x) and is_root(formula, x)) }
+    every x: Interval { not (segment.covers(x) and is_root(formula, x)) }
   }
 
   claim if result is :one_root {
-    truth.is_monotonic(formula, piece)
-      and truth.has_sign(formula, piece.low)
-      and truth.has_sign(formula, piece.high)
+    truth.is_monotonic(formula, segment)
+      and truth.has_sign(formula, segment.low)
+      and truth.has_sign(formula, segment.high)
   }
 
   claim if result is :parts(left, right) {
-    left.low == piece.low and left.high == right.low and right.high == piece.high
+    left.low == segment.low and left.high == right.low and right.high == segment.high
   }
 
-  found = enclose(formula, piece)
-  if not found.may_be_zero() or is_never_zero(formula, piece) { return :clear }
+  found = enclose(formula, segment)
+  if not found.may_be_zero() or is_never_zero(formula, segment) { return :clear }
 
   if found is :unbroken(arc) {
     if arc.range.is_point() { return :suspect }
 
     var slope = arc.slope
     if budget.can_expand() and slope.has(0.0) {
-      slope = expansion.slope_over(formula, piece)
+      slope = expansion.slope_over(formula, segment)
       budget.note_expansion(has_helped: not slope.has(0.0))
     }
 
     // A curve that only rises or only falls is settled by its ends.
     if not slope.has(0.0)
-        and sign_at(formula, piece.low) is some(first)
-        and sign_at(formula, piece.high) is some(last) {
+        and sign_at(formula, segment.low) is some(first)
+        and sign_at(formula, segment.high) is some(last) {
       return if first == last { :clear } else { :one_root }
     }
   }
 
-  (left, right) = piece.split_at(piece.at(cut)) else return :suspect
-  is_lost_in_rounding = piece.width() <= budget.dot_width
-    and [piece.low, left.high, piece.high].all(x => enclose(formula, point(x)).may_be_zero())
-  if piece.width() <= budget.min_width() or is_lost_in_rounding {
+  (left, right) = segment.split_at(segment.at(cut)) else return :suspect
+  is_lost_in_rounding = segment.width() <= budget.dot_width
+    and [segment.low, left.high, segment.high].all(x => enclose(formula, point(x)).may_be_zero())
+  if segment.width() <= budget.min_width() or is_lost_in_rounding {
     :suspect
   } else {
     :parts(left, right)
@@ -236,26 +237,26 @@ fn is_never_zero(formula: Formula, xs: Interval) -> Bool {
   }
 }
 
-// Shrinks a piece that has exactly one root, as far as the signs are certain.
-fn pin_down(formula: Formula, piece: Interval) -> Candidate {
-  proved require truth.is_monotonic(formula, piece)
-    and truth.has_sign(formula, piece.low)
-    and truth.has_sign(formula, piece.high)
-  claim result.is_about(formula) and piece.covers(result.stretch)
+// Shrinks a segment that has exactly one root, as far as the signs are certain.
+fn pin_down(formula: Formula, segment: Interval) -> Candidate {
+  proved require truth.is_monotonic(formula, segment)
+    and truth.has_sign(formula, segment.low)
+    and truth.has_sign(formula, segment.high)
+  claim result.is_about(formula) and segment.covers(result.stretch)
   claim every x: Interval {
-    if piece.covers(x) and is_root(formula, x) { result.stretch.covers(x) }
+    if segment.covers(x) and is_root(formula, x) { result.stretch.covers(x) }
   }
 
-  low = last_with_same_sign(formula, piece.low, piece.high)
-  high = last_with_same_sign(formula, piece.high, low)
+  low = last_with_same_sign(formula, segment.low, segment.high)
+  high = last_with_same_sign(formula, segment.high, low)
 
   // Each part that's cut off has the same sign at both ends, and so has no root.
   prove every x: Interval {
-    if piece.covers(x) and is_root(formula, x) { low < x.high }
+    if segment.covers(x) and is_root(formula, x) { low < x.high }
   }
 
   prove every x: Interval {
-    if piece.covers(x) and is_root(formula, x) { x.low < high }
+    if segment.covers(x) and is_root(formula, x) { x.low < high }
   }
 
   judge(formula, between(low, high))

@@ -175,10 +175,10 @@ test "no root of a random formula is passed" (seed: Int, direction: Direction) {
   passed_until =
     next_root(sample, Search { xs, direction, dot_width: 0.125 }).clear_until(direction)
   for step in -64..64 {
-    piece = between(F64(step) / 32.0, F64(step + 1) / 32.0)
-    if direction.is_before(direction.far(piece), passed_until) {
-      expect judge(sample, piece).verdict is :possible(_)
-      expect value_at(sample, piece.low) != point(0.0)
+    segment = between(F64(step) / 32.0, F64(step + 1) / 32.0)
+    if direction.is_before(direction.far(segment), passed_until) {
+      expect judge(sample, segment).verdict is :possible(_)
+      expect value_at(sample, segment.low) != point(0.0)
     }
   }
 }
@@ -206,12 +206,12 @@ test "in any view, the true sign changes at a confirmed root, and not before it"
 
   passed_until = outcome.clear_until(direction)
   for step in 0..64 {
-    piece = between(xs.at(F64(step) / 64.0), xs.at(F64(step + 1) / 64.0))
-    if not direction.is_before(direction.far(piece), passed_until) { continue }
+    segment = between(xs.at(F64(step) / 64.0), xs.at(F64(step + 1) / 64.0))
+    if not direction.is_before(direction.far(segment), passed_until) { continue }
 
-    first = true_sign(sample, piece.low) else continue
+    first = true_sign(sample, segment.low) else continue
     expect first != 0
-    if enclose(sample, piece) is :unbroken(_) { expect true_sign(sample, piece.high) != -first }
+    if enclose(sample, segment) is :unbroken(_) { expect true_sign(sample, segment.high) != -first }
   }
 }
 

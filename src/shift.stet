@@ -15,11 +15,11 @@ pub fn gap_between(a: Formula, b: Formula) -> Formula {
 
   // Formulas with braces may be copies in some stretches and not in others.
   var pieces = List<Piece>(), rest = List<Span>(), start: Cut? = none
-  for stretch in stretches_between(bounds_of(a) + bounds_of(b)) {
-    gap = shift_between(a.within(stretch.sample), b.within(stretch.sample)) else continue
-    pieces.push(Piece(Region { spans: [stretch.span] }, :number(gap)))
-    if stretch.span.start is some(end) { rest.push(Span { start, end }) }
-    start = stretch.span.end
+  for sampled in spans_between(bounds_of(a) + bounds_of(b)) {
+    gap = shift_between(a.within(sampled.sample), b.within(sampled.sample)) else continue
+    pieces.push(Piece(Region { spans: [sampled.span] }, :number(gap)))
+    if sampled.span.start is some(end) { rest.push(Span { start, end }) }
+    start = sampled.span.end
   }
 
   difference: Formula = :combine(:subtract, a, b)
@@ -50,16 +50,16 @@ fn bounds_of(formula: Formula) -> List<Interval> {
 }
 
 // A span with no bound in it, so that the pieces which apply at `sample` apply throughout.
-data Stretch { span: Span, sample: Interval }
+data SampledSpan { span: Span, sample: Interval }
 
 // Returns them from left to right, or none at all if there are no bounds.
-fn stretches_between(bounds: [Interval]) -> List<Stretch> {
-  var found = List<Stretch>(), start: Cut? = none, reached = -infinity
+fn spans_between(bounds: [Interval]) -> List<SampledSpan> {
+  var found = List<SampledSpan>(), start: Cut? = none, reached = -infinity
   for bound in bounds.sorted_by(each => each.low) {
     sample = interval.next_up(reached)
     if sample < bound.low {
       span = Span { start, end: Cut(bound.low, is_after: false) }
-      found.push(Stretch { span, sample: point(sample) })
+      found.push(SampledSpan { span, sample: point(sample) })
     }
 
     reached = max(reached, bound.high)
@@ -68,7 +68,7 @@ fn stretches_between(bounds: [Interval]) -> List<Stretch> {
   }
 
   if start is not none {
-    found.push(Stretch { span: Span { start }, sample: point(interval.next_up(reached)) })
+    found.push(SampledSpan { span: Span { start }, sample: point(interval.next_up(reached)) })
   }
 
   found
