@@ -4,6 +4,7 @@ import ./enclosure { value_at }
 import ./formula { Formula, Piece }
 import ./interval { Interval, infinity, point }
 import ./region { Cut, Region, Span }
+import ./whole
 
 // Returns a formula that's zero wherever `a` and `b` meet.
 pub fn gap_between(a: Formula, b: Formula) -> Formula {
@@ -75,6 +76,8 @@ fn spans_between(bounds: [Interval]) -> List<SampledSpan> {
 }
 
 // A formula as the total of the plain numbers that it adds, and its other terms in order.
+// Arithmetic on decimals is a plain number too, whether or not it's whole, so that 1/2 + 2^x and
+// 0.5 + 1/2 + 2^x have the same terms.
 data Sum { shift: Interval = point(0.0), terms: List<Term> = [] }
 
 data Term { is_negative: Bool, formula: Formula }
@@ -93,7 +96,7 @@ fn Sum.add(edit self, formula: Formula, is_negative: Bool) {
       @add(a, is_negative)
       @add(b, is_negative != (operator is :subtract))
     }
-    else => if is_arithmetic(formula) and value_at(formula, 0.0) is some(value) {
+    else => if whole.is_arithmetic(formula) and value_at(formula, 0.0) is some(value) {
       @add_number(value, is_negative)
     } else {
       @terms.push(term_of(formula, is_negative))
@@ -103,16 +106,6 @@ fn Sum.add(edit self, formula: Formula, is_negative: Bool) {
 
 fn Sum.add_number(edit self, value: Interval, is_negative: Bool) {
   @shift = if is_negative { @shift.minus(value) } else { @shift.plus(value) }
-}
-
-// 1/2 has to count as a plain number, since it's no longer a term once 0.5 + 1/2 is read as 1.
-fn is_arithmetic(formula: Formula) -> Bool {
-  match formula {
-    :number(_) | :rounded(_, :fraction(_)) => true
-    :negate(inner) => is_arithmetic(inner)
-    :combine(operator, a, b) => operator is not :power and is_arithmetic(a) and is_arithmetic(b)
-    :x | :rounded(_, :name(_)) | :call(_, _) | :pieces(_) | :undefined => false
-  }
 }
 
 // The minus sign of -2x is read as part of the 2. This takes it out, to match the one in 1 - 2x.

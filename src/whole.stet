@@ -3,11 +3,40 @@
 import ./formula { Formula, Piece }
 import ./fraction { Fraction }
 import ./interval { point }
+import ./operators { Operator }
+
+// What arithmetic on decimals is built from.
+type Arithmetic =
+  | float(F64)
+  | fraction(read Fraction)
+  | negate(read Formula)
+  | combine(Operator, read Formula, read Formula)
+
+// This alone decides what counts as arithmetic on decimals. It doesn't look inside the operands.
+fn Arithmetic.on_top_of(formula: Formula) -> Arithmetic? {
+  match formula {
+    :number(range) => :float(range.low)
+    :rounded(_, :fraction(exact)) => :fraction(exact.value)
+    :negate(inner) => :negate(inner)
+    :combine(operator, a, b) => if operator is :power { none } else { :combine(operator, a, b) }
+    :x | :rounded(_, _) | :call(_, _) | :pieces(_) | :undefined => none
+  }
+}
+
+// Whether it's all arithmetic on decimals, even if that has no value or is too long to work out.
+pub fn is_arithmetic(formula: Formula) -> Bool {
+  top = Arithmetic.on_top_of(formula) else return false
+  match top {
+    :float(_) | :fraction(_) => true
+    :negate(inner) => is_arithmetic(inner)
+    :combine(_, a, b) => is_arithmetic(a) and is_arithmetic(b)
+  }
+}
 
 // Returns the formula as it would be read with each such part written as its number.
-pub fn written_in(take formula: Formula) -> Formula { worked_out(formula).formula }
+pub fn written_in(formula: Formula) -> Formula { worked_out(formula).formula }
 
-// `value` is none unless it's all arithmetic on decimals.
+// `value` is none unless it's all arithmetic on decimals, and can be worked out.
 data Part { formula: Formula, value: Fraction? }
 
 fn Part.new(take formula: Formula, take value: Fraction?) -> Part {
@@ -16,20 +45,15 @@ fn Part.new(take formula: Formula, take value: Fraction?) -> Part {
   Part { formula: if number < 0.0 { :negate(size) } else { size }, value }
 }
 
-fn worked_out(take formula: Formula) -> Part {
-  match take formula {
-    :x => Part(:x, none)
-    :undefined => Part(:undefined, none)
-    :number(range) => Part(:number(range), Fraction.of_float(range.low))
-    :rounded(range, exact) => {
-      value: Fraction? = if exact is :fraction(known) { known.value } else { none }
-      Part(:rounded(range, exact), value)
-    }
+fn worked_out(formula: Formula) -> Part {
+  top = Arithmetic.on_top_of(formula) else return Part(written_inside(formula), none)
+  match top {
+    :float(value) => Part(formula, Fraction.of_float(value))
+    :fraction(value) => Part(formula, value)
     :negate(inner) => {
       part = worked_out(inner)
       Part(:negate(take part.formula), part.value?.negated())
     }
-    :call(function, inner) => Part(:call(function, written_in(inner)), none)
     :combine(operator, left, right) => {
       (a, b) = (worked_out(left), worked_out(right))
       value = if a.value is some(first) and b.value is some(second) {
@@ -40,9 +64,17 @@ fn worked_out(take formula: Formula) -> Part {
 
       Part(:combine(operator, take a.formula, take b.formula), value)
     }
-    :pieces(pieces) => Part(
-      :pieces(pieces.map(piece => Piece { ..piece, formula: written_in(piece.formula) })),
-      none,
-    )
+  }
+}
+
+// What isn't arithmetic itself may still have some inside it.
+fn written_inside(formula: Formula) -> Formula {
+  match formula {
+    :x | :number(_) | :rounded(_, _) | :undefined => formula
+    :negate(inner) => :negate(written_in(inner))
+    :call(function, inner) => :call(function, written_in(inner))
+    :combine(operator, a, b) => :combine(operator, written_in(a), written_in(b))
+    :pieces(pieces) =>
+      :pieces(pieces.map(piece => Piece { ..piece, formula: written_in(piece.formula) }))
   }
 }

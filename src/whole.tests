@@ -84,3 +84,8 @@ test "the longest arithmetic fits on the stack" {
   expect formula_of("0.1+".repeat(2_499) + "0.1") == formula_of("250")
   expect formula_of("a".repeat(10_000)) is :combine(:multiply, _, _)
 }
+
+test "arithmetic on decimals has no x, constant, function or power, but needn't have a value" {
+  expect is_arithmetic(formula_of(each("1/2", "-a + 0.1b", "1/0", "1e90 * 1e90 * 1e90")))
+  expect not is_arithmetic(formula_of(each("1 + x", "pi/2", "-abs(1)", "2^2", "2 * 1e-200")))
+}
