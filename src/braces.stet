@@ -129,7 +129,7 @@ fn read_operand(edit input: Scanner, scope: Scope) -> Operand {
 fn Operand.is_x(self) -> Bool { @text.trim() == "x" }
 
 fn Operand.as_bound(self, input: Scanner) -> Formula {
-  if @text.replace("exp", "   ").find_in(ascii_set("x\{")) is some(at) {
+  if [formula.find_x(@text), @text.find('{')].filter_map(at => at).min() is some(at) {
     fail input.error_at(@start + at, "a bound can't have x or braces")
   }
 

@@ -22,9 +22,15 @@ pub type Formula =
   // The piece for wherever no other one applies.
   | undefined
 
-// Tells a number from others in the same range. Only pi, e and a decimal of extreme length or size
-// go by a name.
-pub type Exact = fraction(Frozen<Fraction>) | name(Text)
+// Tells a number from others in the same range.
+pub type Exact =
+  | pi
+  | e
+  | fraction(Frozen<Fraction>)
+  // A decimal that's too long or extreme for a Fraction. Its range settles the exponent.
+  | significant_digits(Text)
+  // A decimal that's too small for a float, so that its range settles nothing.
+  | spelling(Text)
 
 // A region may have hundreds of spans, so the copies of a formula share it.
 pub data Piece { region: Frozen<Region>, formula: Formula }
@@ -140,6 +146,10 @@ pub fn can_be_parameter(letter: Char) -> Bool {
   letter is 'a'..='z' and letter is not 'x' | 'y' | 'e'
 }
 
+// Returns the offset of the first use of x, even in text that can't be read as a formula. Only one
+// name has an x in it, and that's blanked out letter for letter, to keep the offsets.
+pub fn find_x(text: Str) -> Size? { text.replace("exp", "   ").find('x') }
+
 fn eat_function(edit input: Scanner) -> Function? {
   for function in Function.all {
     if input.eat(function.name) { return function }
@@ -225,8 +235,8 @@ fn parse_atom(edit input: Scanner, scope: Scope) -> Formula {
   }
 
   if input.eat("x") { return :x }
-  if input.eat("pi") or input.eat("π") { return :rounded(interval.pi, :name("pi")) }
-  if input.eat("e") { return :rounded(interval.around(1.0.exp()), :name("e")) }
+  if input.eat("pi") or input.eat("π") { return :rounded(interval.pi, :pi) }
+  if input.eat("e") { return :rounded(interval.around(1.0.exp()), :e) }
 
   // Parameters go last, so that defining one never changes what another formula means.
   if input.peek() is some(letter) and scope.values.get(letter) is some(value) {
@@ -272,7 +282,6 @@ fn parse_number(edit input: Scanner) -> Formula {
   range = interval.around(nearest)
   if Fraction.read(written) is some(exact) { return :rounded(range, :fraction(Frozen.of(exact))) }
 
-  // The range settles the exponent, unless the number is too small for a float.
-  text = if nearest == 0.0 { written } else { decimal.significant(mantissa) }
-  :rounded(range, :name(text))
+  if nearest == 0.0 { return :rounded(range, :spelling(written)) }
+  :rounded(range, :significant_digits(decimal.significant(mantissa)))
 }

@@ -67,13 +67,20 @@ test "a number is exact only if it's a float" {
   expect parse(text) is :rounded(range, :fraction(exact))
     and range == interval.around(nearest)
     and Fraction.read(text) == exact.value
-  expect parse(each("1e-999", "1e−999")) == :rounded(interval.around(0.0), :name("1e-999"))
-  expect parse("1.50e-200") == :rounded(interval.around(1.5e-200), :name("15"))
+  expect parse(each("1e-999", "1e−999")) == :rounded(interval.around(0.0), :spelling("1e-999"))
+  expect parse("1.50e-200") == :rounded(interval.around(1.5e-200), :significant_digits("15"))
 }
 
 test "the constants are enclosed" {
   expect parse("pi") is :rounded(range, _) and range.low == 3.141592653589793 < range.high
   expect parse("e") is :rounded(range, _) and range.low < 2.718281828459045 < range.high
+}
+
+test "the x in a function's name isn't a use of x" {
+  for function in Function.all {
+    expect find_x("{function.name}(1)") is none
+    expect find_x("{function.name}(x)") == function.name.size + 1
+  }
 }
 
 test "a mistake is reported where it is" {

@@ -82,8 +82,7 @@ pub fn values_of(parameters: [Parameter]) -> Values {
 pub fn letter_defined_by(text: Str) -> Letter? {
   (left, right) = text.cut('=')
   [name] = left.trim().char_list() else return none
-  uses_x = (try right).replace("exp", " ").has('x')
-  if uses_x { none } else { Letter.of(name) }
+  if formula.find_x(try right) is none { Letter.of(name) } else { none }
 }
 
 // Returns none if the line isn't meant to define a parameter.
