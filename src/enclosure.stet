@@ -2,7 +2,7 @@
 import ./formula { Formula, Piece, only_piece }
 import ./functions { Function }
 import ./image { Break, Image }
-import ./interval { Interval, infinity, is_covered, point }
+import ./interval { Interval, is_covered, point }
 import ./operators { Operator, Sloped }
 
 // What's known of a formula that's defined and continuous over the whole interval.
@@ -106,65 +106,6 @@ pub proof fn other_pieces_do_not_matter(formula: Formula, xs: Interval) {
   }
 }
 
-// A value, and whether it's the overflow of a part that keeps it from being known better.
-pub data Sample { value: Enclosure, is_blurred: Bool }
-
-// Works out the value at x as `enclose` does, and follows what overflow does to it on the way.
-pub fn sample_at(formula: Formula, x: F64) -> Sample {
-  match formula {
-    :x | :number(_) | :rounded(_, _) | :undefined => Sample {
-      value: enclose(formula, point(x)),
-      is_blurred: false,
-    }
-    :negate(inner) => {
-      part = sample_at(inner, x)
-      Sample { value: negate(part.value), is_blurred: part.is_blurred }
-    }
-    :call(function, inner) => {
-      part = sample_at(inner, x)
-      Sample { value: call(function, part.value), is_blurred: part.blurs() }
-    }
-    :combine(operator, left, right) => {
-      (a, b) = (sample_at(left, x), sample_at(right, x))
-      Sample {
-        value: combine(operator, a.value, b.value, point(x)),
-        is_blurred: is_blurred_by(operator, a, b),
-      }
-    }
-    :pieces(pieces) => {
-      parts = pieces
-        .filter(piece => piece.region.may_meet(point(x)))
-        .map(piece => sample_at(piece.formula, x))
-      if parts is [only] { return only }
-      Sample {
-        value: join(parts.map(part => part.value)),
-        is_blurred: parts.any(part => part.is_blurred),
-      }
-    }
-  }
-}
-
-// Whether it passes overflow on to what's made of it: its own, or that of a part.
-fn Sample.blurs(self) -> Bool {
-  @is_blurred or (@value.spread() == infinity and not @value.may_be_undefined())
-}
-
-// A sum is as vague as its vaguer term. A factor or a divisor that's zero for its own reasons
-// decides the result, however large the other part is.
-fn is_blurred_by(operator: Operator, a: Sample, b: Sample) -> Bool {
-  match operator {
-    :add | :subtract => (a.blurs() and a.value.spread() >= b.value.spread())
-      or (b.blurs() and b.value.spread() >= a.value.spread())
-    :multiply | :divide | :power => (a.blurs() and (b.blurs() or not b.value.may_be_zero()))
-      or (b.blurs() and not a.value.may_be_zero())
-  }
-}
-
-fn Enclosure.spread(self) -> F64 {
-  ranges = @ranges()
-  (ranges.map(range => range.high).max() else 0.0) - (ranges.map(range => range.low).min() else 0.0)
-}
-
 // Somewhere in the formula is a division, a power or a tangent whose operands may give it a pole.
 fn has_zero_divisor(formula: Formula, xs: Interval) -> Bool {
   match formula {
@@ -238,7 +179,7 @@ fn Enclosure.may_be_negative(self) -> Bool { @ranges().any(range => range.low < 
 
 fn Enclosure.may_be_right_angle(self) -> Bool { @ranges().any(functions.has_right_angle) }
 
-fn negate(inner: Enclosure) -> Enclosure {
+pub fn negate(inner: Enclosure) -> Enclosure {
   match inner {
     :unbroken(arc) => :unbroken(Arc {
       range: arc.range.negated(),
@@ -352,7 +293,7 @@ fn common_part(a: Interval, b: Interval) -> Interval {
 }
 
 // Puts together the pieces around a bound. There may be a step between them, even if each is whole.
-fn join(parts: [Enclosure]) -> Enclosure {
+pub fn join(parts: [Enclosure]) -> Enclosure {
   claim result is :broken(_, _)
   claim result.may_divide_by_zero() == parts.any(part => part.may_divide_by_zero())
   claim result.may_be_undefined() == parts.any(part => part.may_be_undefined())

@@ -111,13 +111,4 @@ test "ranges are merged where they overlap, and then where they're nearest" {
 
 test "the longest formula fits on the stack" {
   expect value_at(parse("x".repeat(10_000)), 1.0) == point(1.0)
-  expect not sample_at(parse("x".repeat(10_000)), 1.0).is_blurred
-}
-
-test "a sample has the value that `enclose` gives" (seed: Int) {
-  var rng = random.new(seed)
-  for _ in 0..20 {
-    (sample, x) = (samples.random_formula(edit rng, 4), F64(rng.between(-8, 8)) / 2.0)
-    expect sample_at(sample, x).value == enclose(sample, point(x))
-  }
 }

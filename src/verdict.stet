@@ -3,6 +3,7 @@
 import ./enclosure { enclose, value_at }
 import ./formula { Formula }
 import ./interval { Interval }
+import ./overflow
 
 // Why a root is only possible.
 pub type Doubt =
@@ -21,7 +22,7 @@ pub fn judge(formula: Formula, stretch: Interval) -> Candidate {
   claim result.is_about(formula)
 
   verdict = verdict_on(formula, stretch)
-  is_too_large = verdict is :possible(_) and is_only_overflow(formula, stretch)
+  is_too_large = verdict is :possible(_) and overflow.is_only_doubt(formula, stretch)
   Candidate { stretch, verdict: if is_too_large { :possible(:too_large) } else { verdict } }
 }
 
@@ -44,22 +45,6 @@ fn verdict_on(formula: Formula, stretch: Interval) -> Verdict {
   first = sign_at(formula, stretch.low) else return :possible(:unclear_sign)
   last = sign_at(formula, stretch.high) else return :possible(:unclear_sign)
   if first == last { :possible(:same_sign) } else { :confirmed }
-}
-
-// This only chooses the reason, so samples will do. They crowd toward the ends, where a long
-// stretch of overflow may run on from a short one that has another cause.
-fn is_only_overflow(formula: Formula, stretch: Interval) -> Bool {
-  near_low = List.filled_by(16, n => 0.5.powi(n + 1)) + [0.0]
-  var has_overflow = false
-  for fraction in near_low + near_low.map(part => 1.0 - part) {
-    sample = enclosure.sample_at(formula, stretch.at(fraction))
-    if sample.value.may_be_zero() {
-      if not sample.is_blurred { return false }
-      has_overflow = true
-    }
-  }
-
-  has_overflow
 }
 
 pub type Sign = negative | positive
