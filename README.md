@@ -148,6 +148,7 @@ As it runs, the program checks that each range has its ends in order, and that t
 | braces, region | Reading pieces, and working out where each one applies |
 | sheet, line, source | A file of those, changing it, and saving it |
 | enclosure | The ranges of a whole formula over an interval |
+| enclosure_claims | The terms in which claims say where a formula may break |
 | overflow | Telling whether overflow is the reason for a doubt |
 | expansion | Tighter slopes for the search, where a polynomial's terms nearly cancel |
 | column, plot, graph | Subdividing a column, choosing what to draw, and painting it |
