@@ -8,7 +8,7 @@ import system
 import terminal
 import extra/term_ui as ui
 import ./app { App }
-import ./keyboard { Keyboard, Splitter, Splitting }
+import ./keyboard { Keyboard, Mender, Mending }
 import ./sheet { SheetError }
 import ./source { Source }
 import ./view { Display }
@@ -31,7 +31,7 @@ fn run_on_screen(edit display: Display) -> ui.Ending {
     // With the mouse off, the user can select a number and copy it. With Alt off, Esc and a key
     // that's right behind it are still two keys.
     options = ui.Options { uses_mouse: false, uses_alt: false }
-    with Splitting = Splitter {}, ScreenIo = Keyboard {} {
+    with Mending = Mender(), ScreenIo = Keyboard {} {
       ui.run(edit display, options, (edit draft, edit provider) => with ui.View = edit provider {
         view.show(edit draft)
       })
