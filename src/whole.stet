@@ -34,47 +34,39 @@ pub fn is_arithmetic(formula: Formula) -> Bool {
 }
 
 // Returns the formula as it would be read with each such part written as its number.
-pub fn written_in(formula: Formula) -> Formula { worked_out(formula).formula }
-
-// `value` is none unless it's all arithmetic on decimals, and can be worked out.
-data Part { formula: Formula, value: Fraction? }
-
-fn Part.new(take formula: Formula, take value: Fraction?) -> Part {
-  number = value?.whole_float() else return Part { formula, value }
-  size: Formula = :number(point(number.abs()))
-  Part { formula: if number < 0.0 { :negate(size) } else { size }, value }
+pub fn written_in(take formula: Formula) -> Formula {
+  var written = formula
+  _ = work_out(edit written)
+  written
 }
 
-fn worked_out(formula: Formula) -> Part {
-  top = Arithmetic.on_top_of(formula) else return Part(written_inside(formula), none)
-  match top {
-    :float(value) => Part(formula, Fraction.of_float(value))
-    :fraction(value) => Part(formula, value)
-    :negate(inner) => {
-      part = worked_out(inner)
-      Part(:negate(take part.formula), part.value?.negated())
-    }
-    :combine(operator, left, right) => {
-      (a, b) = (worked_out(left), worked_out(right))
-      value = if a.value is some(first) and b.value is some(second) {
-        first.combined(operator, second)
-      } else {
-        none
-      }
-
-      Part(:combine(operator, take a.formula, take b.formula), value)
-    }
+// Writes in the whole numbers, from the inside out. Returns the formula's value, if it's all
+// arithmetic on decimals and can be worked out.
+fn work_out(edit formula: Formula) -> Fraction? {
+  (first, second) = work_out_operands(edit formula)
+  value = match try Arithmetic.on_top_of(formula) {
+    :float(number) => try Fraction.of_float(number)
+    :fraction(exact) => exact
+    :negate(_) => (try first).negated()
+    :combine(operator, _, _) => try (try first).combined(operator, try second)
   }
+
+  if value.whole_float() is some(number) {
+    size: Formula = :number(point(number.abs()))
+    formula = if number < 0.0 { :negate(size) } else { size }
+  }
+
+  value
 }
 
-// What isn't arithmetic itself may still have some inside it.
-fn written_inside(formula: Formula) -> Formula {
-  match formula {
-    :x | :number(_) | :rounded(_, _) | :undefined => formula
-    :negate(inner) => :negate(written_in(inner))
-    :call(function, inner) => :call(function, written_in(inner))
-    :combine(operator, a, b) => :combine(operator, written_in(a), written_in(b))
-    :pieces(pieces) =>
-      :pieces(pieces.map(piece => Piece { ..piece, formula: written_in(piece.formula) }))
+fn work_out_operands(edit formula: Formula) -> (Fraction?, Fraction?) {
+  match edit formula {
+    :x | :number(_) | :rounded(_, _) | :undefined => (none, none)
+    :negate(inner) | :call(_, inner) => (work_out(edit inner), none)
+    :combine(_, a, b) => (work_out(edit a), work_out(edit b))
+    :pieces(pieces) => {
+      for edit piece in pieces { _ = work_out(edit piece.formula) }
+      (none, none)
+    }
   }
 }
