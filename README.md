@@ -103,7 +103,7 @@ A curve doesn't cross a copy of itself that's been moved up or down, such as `2^
 - A bound's column may be shaded though the formula is defined there. That happens if a piece has no value on its own bound, as in `{x > 0: ln(x), 0}`, or within rounding of it, as in `{x < 0.1: 0, sqrt(x - 0.1)}`. It also happens if a bound that isn't a float is written in two ways, as in `{x < pi/2: 1, x >= 0.5pi: 2}`.
 
 **Speed**
-- A very long formula moves slowly. A sum of 100 step functions takes a few seconds for each move in a large window. Keys that you press meanwhile all count, and the screen then skips to where they lead.
+- A very long formula moves slowly. A sum of 100 step functions takes a few seconds for each move in a large window. Keys that you press meanwhile all count, in order, and the screen then skips to where they lead.
 - A held `r` or `c` makes one search for each press. That's usually instant, but 30 presses of `c` on `2^x` and `2^(x+1)` take about 4 seconds.
 - Many curves that share a piece make `c` slow. With 30 of them, one search took 13 seconds.
 
