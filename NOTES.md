@@ -36,7 +36,7 @@
 - A formula has at most 10,000 characters and 200 levels of brackets or braces, which keeps it within the stack. Spaces around it don't count, and a parameter counts as its letter.
 
 **Roots and crossings**
-- A jump goes to the nearest root, or the nearest crossing with any other curve that's drawn, starting with one that's right under the cursor. Where three curves meet, it stops once for each of the other two. The cursor rests on the roundest number in a stop, unless that would take it past a crossing with another curve.
+- A jump goes to the nearest root, or the nearest crossing with any other curve that's drawn, starting with one that's under the cursor, or within a millionth of a dot of it. Where three curves meet, it stops once for each of the other two. The cursor rests on the roundest number in a stop, unless that would take it past a crossing with another curve.
 - One key searches about 16,000 dots ahead, or less if that's hard. It then says how far it got, and the next goes on from there. A search also ends where floats couldn't tell the dots apart, and then says to zoom out.
 - A stretch of zeros is one stop. So are candidates within a sixteenth of a dot of each other, apart from simple roots, which are each a stop. Where rounding hides the sign at a stop's end, it's widened by up to that much to find it. A wide stop is reported with both of its ends, and is searched again once zooming in has spread it more than a sixteenth of a dot ahead of the cursor.
 - The first stop from the cursor reaches as far on each side as its doubt goes, even behind the cursor, which doesn't go back to its start. If the doubt never ends on one side, as for two curves that are the same, the stop is only what one search finds ahead.
